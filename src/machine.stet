@@ -1,0 +1,68 @@
+// The rules that each machine follows.
+import ./protocol { LaunchId, Lease, Order, Phase, Standing, Tick }
+
+pub type Machine {
+  // The newest launch that it has heard of. This is on disk, so that even after a crash a late
+  // order can't revive a launch that the machine has said it stopped.
+  pub readonly launch: LaunchId? = none,
+  pub readonly phase: Phase = :stopped,
+  pub readonly lease: Lease = Lease { job: 0, limit: 0, deadline: 0 },
+  pub readonly steps: Int = 0,
+}
+  claim if @phase.is_active { @launch is not none }
+
+pub fn Machine.new() -> Machine { Machine {} }
+
+pub fn Machine.is_busy(self, now: Tick) -> Bool { @phase.is_active and now < @lease.deadline }
+
+pub fn Machine.is_running(self, now: Tick) -> Bool { @phase == :running and now < @lease.deadline }
+
+// Whether it has heard of this launch or a later one.
+pub fn Machine.has_reached(self, launch: LaunchId) -> Bool {
+  @launch is some(newest) and newest >= launch
+}
+
+pub fn Machine.standing(self) -> Standing? { Standing { launch: try @launch, phase: @phase } }
+
+pub fn Machine.obey(edit self, order: Order, now: Tick) {
+  // It only begins to run when it's told to start the very launch that it has joined.
+  claim if @phase == :running and self != old self {
+    order.command == :start and old @phase == :joined and old @launch == order.launch
+  }
+
+  // It never goes back to a launch that it has left.
+  claim if @phase.is_active and not (old @phase).is_active {
+    not (old self).has_reached(order.launch)
+  }
+
+  is_new = not @has_reached(order.launch) and not @is_busy(now)
+  is_current = @launch == order.launch and @is_busy(now)
+  match order.command {
+    :prepare(lease) => if is_new and now < lease.deadline {
+      self = Machine { launch: order.launch, phase: :joined, lease }
+    }
+    :start => if is_current { @phase = :running }
+    // A stop may overtake its prepare, which must then be refused when it comes.
+    :stop => if is_new or is_current {
+      @launch = order.launch
+      @phase = :stopped
+    }
+  }
+}
+
+// Computes one step of a calculation that takes `work` steps in all.
+pub fn Machine.compute(edit self, work: Int, now: Tick) {
+  require @is_running(now)
+
+  @steps += 1
+  if @steps >= work { @phase = :finished } else if @steps >= @lease.limit { @phase = :out_of_time }
+}
+
+pub fn Machine.watch_deadline(edit self, now: Tick) {
+  if now >= @lease.deadline { @halt() }
+}
+
+// Drops the calculation, as a crash does. A result that it already has is kept.
+pub fn Machine.halt(edit self) {
+  if @phase.is_active { @phase = :stopped }
+}

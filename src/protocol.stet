@@ -1,0 +1,38 @@
+// What the scheduler and the machines say to each other. Any message may be lost, repeated or
+// overtaken, so each names its launch and is safe to receive at any later time.
+
+pub type Tick = Int
+pub type MachineId = Size
+
+// Jobs are numbered by age, so the oldest has the lowest number.
+pub type JobId = Size
+
+// A launch is one attempt to run a job. A later launch has a higher number.
+pub type LaunchId = Size
+
+// What a machine agrees to when it joins a launch.
+pub data Lease {
+  job: JobId,
+  limit: Int,      // the most ticks that the job may compute for
+  deadline: Tick,  // when the machine stops by itself, whatever it has or hasn't heard
+}
+
+pub type Command = prepare(Lease) | start | stop
+
+// From the scheduler to a machine.
+pub data Order { machine: MachineId, launch: LaunchId, command: Command }
+
+// Where a machine stands in a launch. Once it isn't active, it never is again in that launch.
+pub table Phase | is_active: Bool {
+  joined        | true
+  running       | true
+  finished      | false
+  out_of_time   | false
+  stopped       | false
+}
+
+pub data Standing { launch: LaunchId, phase: Phase }
+
+// From a machine to the scheduler, as an answer and as a heartbeat. A machine that has heard of no
+// launch yet has no standing.
+pub data Report { machine: MachineId, standing: Standing? }

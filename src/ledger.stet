@@ -27,6 +27,9 @@ pub fn Ledger.answer(self, launch: LaunchId, machine: MachineId) -> Answer? {
 pub fn Ledger.open(edit self, members: [MachineId], lease: Lease) -> LaunchId {
   require every member in members { member < @holds.size and @holds[member] is none }
 
+  claim @launches == old @launches + [Launch { members, lease, stage: :preparing }]
+  claim result == old @launches.size
+
   launch = @launches.size
   @launches.push(Launch { members, lease, stage: :preparing })
   for member in members { @holds[member] = Hold { launch, answer: :awaited } }

@@ -1,0 +1,99 @@
+// Finds when and where a whole gang can start.
+import ./protocol { MachineId, Tick }
+import ./topology { Switch }
+
+pub type GangSize = Size where it >= 1
+
+// What the scheduler knows of a machine. `free_at` is the present tick if it's idle, and otherwise
+// the deadline of the launch that holds it.
+pub data Outlook { is_live: Bool, free_at: Tick }
+
+pub data Booking { start: Tick, machines: List<MachineId> }
+
+// The right number of different machines, all under one switch.
+pub spec fn is_gang(machines: [MachineId], size: Int, switch: Switch) -> Bool {
+  machines.size == size
+    and (every machine in machines { switch.has(machine) })
+    and (every machine in machines { machines.count_of(machine) == 1 })
+}
+
+// Whether each of its machines is live, and will be free in time.
+pub fn Booking.is_sound(self, outlooks: [Outlook]) -> Bool {
+  @machines.all(machine => {
+    machine < outlooks.size and outlooks[machine].is_live and outlooks[machine].free_at <= @start
+  })
+}
+
+// The live machines of a switch that will be free at this tick.
+pub fn free_by(tick: Tick, switch: Switch, outlooks: [Outlook]) -> List<MachineId> {
+  claim is_gang(result, result.size, switch)
+  claim Booking { start: tick, machines: result }.is_sound(outlooks)
+
+  var free = List<MachineId>()
+  for machine in switch.first..switch.end {
+    invariant every found in free {
+      switch.first <= found < machine and free.count_of(found) == 1
+    }
+
+    if outlooks[machine].is_live and outlooks[machine].free_at <= tick { free.push(machine) }
+  }
+
+  free
+}
+
+fn earliest_under(
+  switch: Switch,
+  outlooks: [Outlook],
+  size: GangSize,
+  preferred: [MachineId],
+) -> Booking? {
+  claim if result is some(booking) {
+    is_gang(booking.machines, size, switch) and booking.is_sound(outlooks)
+  }
+
+  live = free_by(Int.max_value(), switch, outlooks)
+  start = try live.map(machine => outlooks[machine].free_at).sorted().get(size - 1)
+
+  // Taking the machines that come free last leaves the idle ones for jobs of any length.
+  kept = Set.of(preferred)
+  ranked = free_by(start, switch, outlooks)
+    .sorted_by(machine => (not kept.has(machine), -outlooks[machine].free_at))
+  Booking { start, machines: ranked[..size].sorted() }
+}
+
+// The earliest booking, using the `preferred` machines where that costs no time. Returns none if no
+// switch has enough live machines.
+pub fn earliest(
+  switches: [Switch],
+  outlooks: [Outlook],
+  size: GangSize,
+  preferred: [MachineId] = [],
+) -> Booking? {
+  claim if result is some(booking) {
+    booking.is_sound(outlooks)
+      and any switch in switches { is_gang(booking.machines, size, switch) }
+  }
+
+  switches
+    .filter_map(switch => earliest_under(switch, outlooks, size, preferred))
+    .min_by(booking => booking.start)
+}
+
+// Keeps a booking unless it has lost a machine or can be brought forward.
+pub fn revise(
+  current: Booking,
+  switches: [Switch],
+  outlooks: [Outlook],
+  size: GangSize,
+) -> Booking? {
+  // A sound booking is never dropped or put off.
+  claim if current.is_sound(outlooks) { result is some(next) and next.start <= current.start }
+  claim if result is some(next) { next.is_sound(outlooks) }
+  claim if result is some(next) {
+    next == current or any switch in switches { is_gang(next.machines, size, switch) }
+  }
+
+  best = earliest(switches, outlooks, size, current.machines)
+  is_sooner = best is some(booking) and booking.start < current.start
+  if current.is_sound(outlooks) and not is_sooner { current } else { best }
+}

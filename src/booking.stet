@@ -1,5 +1,5 @@
 // Finds when and where a whole gang can start.
-import ./protocol { MachineId, Tick }
+import ./protocol { JobId, MachineId, Tick }
 import ./topology { Switch }
 
 pub type GangSize = Size where it >= 1
@@ -8,7 +8,13 @@ pub type GangSize = Size where it >= 1
 // the deadline of the launch that holds it.
 pub data Outlook { is_live: Bool, free_at: Tick }
 
+// A waiting job. `ticks` is the longest that a launch of it can hold its machines.
+pub data Request { job: JobId, size: GangSize, ticks: Int }
+
 pub data Booking { start: Tick, machines: List<MachineId> }
+
+// A job to launch now.
+pub data Placement { job: JobId, machines: List<MachineId>, deadline: Tick }
 
 // The right number of different machines, all under one switch.
 pub spec fn is_gang(machines: [MachineId], size: Int, switch: Switch) -> Bool {
@@ -96,4 +102,16 @@ pub fn revise(
   best = earliest(switches, outlooks, size, current.machines)
   is_sooner = best is some(booking) and booking.start < current.start
   if current.is_sound(outlooks) and not is_sooner { current } else { best }
+}
+
+// Gives a job these machines from now until its deadline.
+pub fn place(
+  request: Request,
+  machines: [MachineId],
+  edit outlooks: [Outlook],
+  now: Tick,
+) -> Placement {
+  deadline = now + request.ticks
+  for machine in machines { outlooks[machine].free_at = deadline }
+  Placement { job: request.job, machines, deadline }
 }

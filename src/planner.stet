@@ -1,0 +1,151 @@
+// Decides which jobs to launch, keeps the oldest job's reservation, and says why it changes.
+import ./booking { Booking, Outlook, Placement, Request, earliest, place, revise }
+import ./protocol { JobId, MachineId, Tick }
+import ./topology { Switch }
+
+pub data Reservation { job: JobId, booking: Booking }
+
+pub type Reason =
+  | oldest(busy: List<MachineId>)  // made, to wait for these machines
+  | sooner(freed: List<MachineId>, returned: List<MachineId>)
+  | repaired(lost: List<MachineId>)
+  | at_risk(lost: List<MachineId>)  // kept, since nothing can replace these machines
+  | no_room                         // no switch has enough live machines
+  | displaced(older: JobId)
+  | ended  // the result of an earlier launch came late
+
+pub data Change { job: JobId, before: Booking?, after: Booking?, reason: Reason }
+
+pub type Decision = change(Change) | launch(Placement)
+
+pub type Planner {
+  switches: List<Switch>,
+  pub readonly reservation: Reservation? = none,
+  previous: List<Outlook> = [],     // how the last round left the machines
+  passed_over: Set<JobId> = Set(),  // jobs that have been told that there's no room
+}
+
+pub fn Planner.new(switches: [Switch]) -> Planner { Planner { switches } }
+
+// Plans one round, for a queue that has the oldest job first. Call it whenever the queue or a
+// machine's outlook changes, and at the reserved start.
+pub fn Planner.plan(
+  edit self,
+  queue: [Request],
+  edit outlooks: [Outlook],
+  now: Tick,
+) -> List<Decision> {
+  var decisions = List<Decision>()
+  if @reservation is some(held) and not queue.any(request => request.job == held.job) {
+    decisions.push(@rebook(held.job, none, :ended))
+  }
+
+  room =
+    @switches.map(switch => outlooks[switch.first..switch.end].count(each => each.is_live)).max()
+  for request in queue {
+    if @passed_over.has(request.job) and room is some(most) and request.size > most { continue }
+    next = @book(request, outlooks, now, edit decisions) else continue
+    if next.start > now { break }
+
+    @reservation = none
+    decisions.push(:launch(place(request, next.machines, edit outlooks, now)))
+  }
+
+  @previous = outlooks
+  decisions
+}
+
+// Finds a start for the job that's next in line, and brings the reservation up to date with it.
+fn Planner.book(
+  edit self,
+  request: Request,
+  outlooks: [Outlook],
+  now: Tick,
+  edit decisions: List<Decision>,
+) -> Booking? {
+  found = if @booking_of(request.job) is some(current) {
+    @review(request, current, outlooks, now, edit decisions)
+  } else {
+    @book_first(request, outlooks, now, edit decisions)
+  }
+
+  if found is not none {
+    _ = @passed_over.swap_remove(request.job)
+  } else if @passed_over.add(request.job) {
+    decisions.push(@rebook(request.job, none, :no_room))
+  }
+
+  found
+}
+
+fn Planner.book_first(
+  edit self,
+  request: Request,
+  outlooks: [Outlook],
+  now: Tick,
+  edit decisions: List<Decision>,
+) -> Booking? {
+  found = try earliest(@switches, outlooks, request.size)
+  if @reservation is some(younger) {
+    decisions.push(@rebook(younger.job, none, :displaced(request.job)))
+  }
+
+  if found.start > now {
+    busy = found.machines.filter(machine => outlooks[machine].free_at == found.start)
+    decisions.push(@rebook(request.job, found, :oldest(busy)))
+  }
+
+  found
+}
+
+fn Planner.review(
+  edit self,
+  request: Request,
+  current: Booking,
+  outlooks: [Outlook],
+  now: Tick,
+  edit decisions: List<Decision>,
+) -> Booking? {
+  lost = current.machines.filter(machine => not outlooks[machine].is_live)
+  next = revise(current, @switches, outlooks, request.size) else {
+    // If it were dropped at once, a brief silence would let long jobs take its other machines.
+    if now >= current.start { return none }
+    if lost.any(machine => @previous[machine].is_live) {
+      decisions.push(@rebook(request.job, current, :at_risk(lost)))
+    }
+
+    return current
+  }
+
+  if next != current {
+    reason: Reason = if lost.is_empty() { @why_sooner(next) } else { :repaired(lost) }
+    decisions.push(@rebook(request.job, next, reason))
+  }
+
+  next
+}
+
+// Names the machines that ruled this booking out in the last round.
+fn Planner.why_sooner(self, next: Booking) -> Reason {
+  returned = next.machines.filter(machine => not @previous[machine].is_live)
+  freed = next.machines.filter(
+    machine => @previous[machine].is_live and @previous[machine].free_at > next.start
+  )
+  :sooner(freed, returned)
+}
+
+fn Planner.booking_of(self, job: JobId) -> Booking? {
+  if @reservation is some(held) and held.job == job { held.booking } else { none }
+}
+
+// Apart from a launch that uses it up, this is the only way that a reservation changes.
+fn Planner.rebook(edit self, job: JobId, after: Booking?, reason: Reason) -> Decision {
+  before = @booking_of(job)
+  if after is some(next) {
+    @reservation = Reservation { job, booking: next }
+  } else if before is not none {
+    @reservation = none
+  }
+
+  :change(Change { job, before, after, reason })
+}

@@ -1,0 +1,68 @@
+import ./racks { free_at, silent, switches }
+
+const wide = Request { job: 1, size: 3, ticks: 100 }
+const first = Booking { start: 30, machines: [0, 1, 2] }
+
+fn Planner.round(edit self, now: Tick, queue: [Request], ticks: [Int]) -> List<Decision> {
+  var outlooks = free_at(ticks)
+  @plan(queue, edit outlooks, now)
+}
+
+fn reserved() -> Planner {
+  var planner = Planner(switches)
+  _ = planner.round(0, [wide], [0, 30, 30, 90, 90, 90])
+  planner
+}
+
+fn changed(after: Booking?, reason: Reason) -> Decision {
+  :change(Change { job: wide.job, before: first, after, reason })
+}
+
+test "the oldest job gets a reservation, and launches on it" {
+  var planner = Planner(switches)
+  expect planner.round(0, [wide], [0, 30, 30, 90, 90, 90])
+    == [:change(Change { job: 1, before: none, after: first, reason: :oldest([1, 2]) })]
+  expect planner.round(10, [wide], [10, 30, 30, 90, 90, 90]).is_empty()
+  expect planner.round(30, [wide], [30, 30, 30, 90, 90, 90])
+    == [:launch(Placement { job: 1, machines: [0, 1, 2], deadline: 130 })]
+  expect planner.reservation is none
+}
+
+test "a machine that's freed early brings the reservation forward" {
+  var planner = reserved()
+  expect planner.round(10, [wide], [10, 30, 10, 10, 90, 90]) == [
+    changed(Booking { start: 10, machines: [0, 2, 3] }, :sooner([2, 3], [])),
+    :launch(Placement { job: 1, machines: [0, 2, 3], deadline: 110 }),
+  ]
+}
+
+test "a silent machine is replaced, and its return undoes the delay" {
+  var planner = reserved()
+  later = Booking { start: 90, machines: [1, 2, 3] }
+  expect planner.round(10, [wide], [silent, 30, 30, 90, 90, 90]) == [changed(later, :repaired([0]))]
+  expect planner.round(20, [wide], [20, 30, 30, 90, 90, 90])
+    == [:change(Change { job: 1, before: later, after: first, reason: :sooner([], [0]) })]
+}
+
+test "a reservation that can't be repaired stands until its start, and then others go ahead" {
+  var planner = reserved()
+  queue = [wide, Request { job: 2, size: 1, ticks: 500 }]
+  expect planner.round(10, queue, [10, silent, 30, silent, 90, 90])
+    == [changed(first, :at_risk([1]))]
+  expect planner.round(29, queue, [29, silent, 30, silent, 90, 90]).is_empty()
+  expect planner.round(30, queue, [30, silent, 30, silent, 90, 90])
+    == [changed(none, :no_room), :launch(Placement { job: 2, machines: [0], deadline: 530 })]
+  expect planner.round(31, [wide], [530, silent, 31, silent, 90, 90]).is_empty()
+}
+
+test "an older job that comes back takes the reservation" {
+  var planner = reserved()
+  decisions = planner.round(10, [Request { ..wide, job: 0 }, wide], [10, 30, 30, 90, 90, 90])
+  expect decisions[0] == changed(none, :displaced(0))
+  expect planner.reservation == Reservation { job: 0, booking: first }
+}
+
+test "a job that has left the queue gives up its reservation" {
+  var planner = reserved()
+  expect planner.round(10, [], [10, 30, 30, 90, 90, 90]) == [changed(none, :ended)]
+}

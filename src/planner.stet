@@ -1,5 +1,6 @@
 // Decides which jobs to launch, keeps the oldest job's reservation, and says why it changes.
 import ./booking { Booking, Outlook, Placement, Request, earliest, place, revise }
+import ./gaps { fill_gaps }
 import ./protocol { JobId, MachineId, Tick }
 import ./topology { Switch }
 
@@ -16,7 +17,7 @@ pub type Reason =
 
 pub data Change { job: JobId, before: Booking?, after: Booking?, reason: Reason }
 
-pub type Decision = change(Change) | launch(Placement)
+pub type Decision = change(Change) | launch(Placement) | fill(Placement, ahead_of: Reservation)
 
 pub type Planner {
   switches: List<Switch>,
@@ -42,10 +43,17 @@ pub fn Planner.plan(
 
   room =
     @switches.map(switch => outlooks[switch.first..switch.end].count(each => each.is_live)).max()
-  for request in queue {
+  for place_in_line, request in queue {
     if @passed_over.has(request.job) and room is some(most) and request.size > most { continue }
     next = @book(request, outlooks, now, edit decisions) else continue
-    if next.start > now { break }
+    if next.start > now {
+      younger = queue[place_in_line + 1..]
+      for placed in fill_gaps(younger, next, @switches, edit outlooks, now) {
+        decisions.push(:fill(placed, Reservation { job: request.job, booking: next }))
+      }
+
+      break
+    }
 
     @reservation = none
     decisions.push(:launch(place(request, next.machines, edit outlooks, now)))

@@ -66,3 +66,12 @@ test "a job that has left the queue gives up its reservation" {
   var planner = reserved()
   expect planner.round(10, [], [10, 30, 30, 90, 90, 90]) == [changed(none, :ended)]
 }
+
+test "a younger job fills a gap, and the reservation stays as it is" {
+  var planner = reserved()
+  held = Reservation { job: 1, booking: first }
+  expect planner.round(10, [wide, Request { job: 2, size: 1, ticks: 20 }], [10, 30, 30, 90, 90, 90])
+    == [:fill(Placement { job: 2, machines: [0], deadline: 30 }, held)]
+  expect planner.round(11, [wide], [30, 30, 30, 90, 90, 90]).is_empty()
+  expect planner.reservation == held
+}

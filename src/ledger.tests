@@ -9,7 +9,7 @@ fn with_launch() -> Ledger {
 }
 
 fn Ledger.hear(edit self, machine: MachineId, launch: LaunchId, phase: Phase) {
-  @record(Report { machine, standing: Standing { launch, phase } })
+  @record(Report { machine, standing: Standing { launch, phase }, sent_at: 0 })
 }
 
 test "a launch starts once every member has joined, however often one answers" {

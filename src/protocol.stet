@@ -35,4 +35,4 @@ pub data Standing { launch: LaunchId, phase: Phase }
 
 // From a machine to the scheduler, as an answer and as a heartbeat. A machine that has heard of no
 // launch yet has no standing.
-pub data Report { machine: MachineId, standing: Standing? }
+pub data Report { machine: MachineId, standing: Standing?, sent_at: Tick }

@@ -114,7 +114,7 @@ pub fn World.watch_deadline(edit self, id: MachineId) { @machines[id].watch_dead
 pub fn World.compute(edit self, id: MachineId, work: Int) { @machines[id].compute(work, @now) }
 
 pub fn World.send_report(edit self, id: MachineId) {
-  @reports.push(Report { machine: id, standing: @machines[id].standing() })
+  @reports.push(Report { machine: id, standing: @machines[id].standing(), sent_at: @now })
 }
 
 pub fn World.deliver_order(edit self, which: Size) {

@@ -1,0 +1,217 @@
+// The rules that the scheduler follows. It knows of the machines only what their reports tell it.
+import ./booking { GangSize, Outlook, Placement, Request }
+import ./ledger { Ledger }
+import ./planner { Change, Planner, Reservation }
+import ./protocol { JobId, LaunchId, Lease, MachineId, Order, Report, Tick }
+import ./topology { Switch }
+
+pub type Outcome = finished | out_of_time | too_large
+
+pub type Trouble =
+  | dropped_out(MachineId)
+  | silent(List<MachineId>)
+  | not_joined(List<MachineId>)
+  | overdue
+
+pub type Notice =
+  | submitted(JobId)
+  | rebooked(Change)
+  | prepared(LaunchId, ahead_of: Reservation?)
+  | started(LaunchId)
+  | failed(LaunchId, Trouble)
+  | confirmed(LaunchId, List<MachineId>)  // released, having confirmed that they stopped
+  | expired(LaunchId, List<MachineId>)    // released at the deadline
+  | ended(JobId, Outcome)
+  | silent(List<MachineId>)
+  | back(List<MachineId>)
+
+// How often a machine reports, and an order that isn't confirmed is sent again.
+pub fn repeat_interval(timeout: Int) -> Int { timeout.ceil_div(10) }
+
+data Entry { request: Request, limit: Int, has_ended: Bool = false }
+
+pub type Scheduler {
+  switches: List<Switch>,
+  timeout: Int,
+  pub readonly ledger: Ledger,
+  planner: Planner,
+  last_heard: List<Tick>,
+  is_live: List<Bool>,
+  jobs: List<Entry> = [],
+  pub readonly queue: List<Request> = [],  // oldest first
+  pub readonly open: List<LaunchId> = [],  // the launches that still hold a machine
+  needs_plan: Bool = false,
+  advanced: List<LaunchId> = [],  // the launches whose new stage hasn't been sent yet
+  notices: List<Notice> = [],
+}
+
+pub fn Scheduler.new(switches: [Switch], timeout: Int) -> Scheduler {
+  machines = switches.sum(switch => switch.size())
+  Scheduler {
+    switches,
+    timeout,
+    ledger: Ledger(machines),
+    planner: Planner(switches),
+    last_heard: List.filled(machines, 0),
+    is_live: List.filled(machines, true),
+  }
+}
+
+// Jobs are numbered in the order of these calls.
+pub fn Scheduler.submit(edit self, size: GangSize, limit: Int) {
+  // A launch gets one timeout to prepare and one to start, so neither uses up the job's own time.
+  request = Request { job: @jobs.size, size, ticks: limit + 2 * @timeout }
+  @jobs.push(Entry { request, limit })
+  @notices.push(:submitted(request.job))
+  if @switches.any(switch => switch.size() >= size) {
+    @enqueue(request.job)
+  } else {
+    @conclude(request.job, :too_large)
+  }
+}
+
+pub fn Scheduler.receive(edit self, report: Report) {
+  // A report that was long on its way doesn't show that its machine is still alive.
+  @last_heard[report.machine] = max(@last_heard[report.machine], report.sent_at)
+  @ledger.record(report)
+  standing = report.standing else return
+  job = @ledger.launches[standing.launch].lease.job
+  match standing.phase {
+    :joined | :running => {}
+    :finished => @conclude(job, :finished)
+    :out_of_time => @conclude(job, :out_of_time)
+    :stopped => @abandon(standing.launch, :dropped_out(report.machine))
+  }
+}
+
+// Call this once each tick, after that tick's jobs and reports. Returns the orders to send, and
+// what has happened since the last call.
+pub fn Scheduler.tick(edit self, now: Tick) -> (List<Order>, List<Notice>) {
+  @listen_for_silence(now)
+  for launch in replace(edit @open, []) {
+    @supervise(launch, now)
+    if @held_by(launch).size > 0 { @open.push(launch) }
+  }
+
+  if @needs_plan or @planner.reservation?.booking.start == now { @plan(now) }
+  (@due_orders(now), replace(edit @notices, []))
+}
+
+fn Scheduler.enqueue(edit self, job: JobId) {
+  @queue.insert(@queue.partition_point(request => request.job < job), @jobs[job].request)
+  @needs_plan = true
+}
+
+// A result counts even if its launch was given up on, and then any retry is called off.
+fn Scheduler.conclude(edit self, job: JobId, outcome: Outcome) {
+  if @jobs[job].has_ended { return }
+  @jobs[job].has_ended = true
+  @notices.push(:ended(job, outcome))
+  @queue.retain(request => request.job != job)
+  @needs_plan = true
+  for launch in @open.filter(launch => @ledger.launches[launch].lease.job == job) { @stop(launch) }
+}
+
+fn Scheduler.abandon(edit self, launch: LaunchId, trouble: Trouble) {
+  if @ledger.launches[launch].stage == :stopping { return }
+  @stop(launch)
+  @notices.push(:failed(launch, trouble))
+  @enqueue(@ledger.launches[launch].lease.job)
+}
+
+fn Scheduler.stop(edit self, launch: LaunchId) {
+  @ledger.stop(launch)
+  @advanced.push(launch)
+}
+
+fn Scheduler.listen_for_silence(edit self, now: Tick) {
+  var silent = List<MachineId>(), back = List<MachineId>()
+  for machine, heard in @last_heard {
+    is_live = now - heard < @timeout
+    if is_live == @is_live[machine] { continue }
+    @is_live[machine] = is_live
+    @needs_plan = true
+    if is_live { back.push(machine) } else { silent.push(machine) }
+  }
+
+  if not silent.is_empty() { @notices.push(:silent(silent)) }
+  if not back.is_empty() { @notices.push(:back(back)) }
+}
+
+fn Scheduler.supervise(edit self, launch: LaunchId, now: Tick) {
+  if @trouble(launch, now) is some(trouble) { @abandon(launch, trouble) }
+  if @ledger.try_start(launch) {
+    @advanced.push(launch)
+    @notices.push(:started(launch))
+  }
+
+  if @ledger.launches[launch].stage == :stopping { @release(launch, now) }
+}
+
+fn Scheduler.trouble(self, id: LaunchId, now: Tick) -> Trouble? {
+  launch = @ledger.launches[id]
+  silent = launch.members.filter(member => not @is_live[member])
+  if not silent.is_empty() { return :silent(silent) }
+  if now >= launch.lease.deadline { return :overdue }
+
+  join_by = launch.lease.deadline - launch.lease.limit - @timeout
+  if launch.stage != :preparing or now < join_by { return none }
+  missing = launch.members.filter(member => @ledger.answer(id, member) == :awaited)
+  if missing.is_empty() { none } else { :not_joined(missing) }
+}
+
+fn Scheduler.held_by(self, launch: LaunchId) -> List<MachineId> {
+  @ledger.launches[launch].members.filter(member => @ledger.answer(launch, member) is not none)
+}
+
+fn Scheduler.release(edit self, launch: LaunchId, now: Tick) {
+  held = @held_by(launch)
+
+  // The live members go back together. One at a time, they'd look like gaps, and small jobs would
+  // take them from a gang that could have had them all a moment later.
+  is_settling = held.any(member => @is_live[member] and @ledger.answer(launch, member) != :stopped)
+  if is_settling and now < @ledger.launches[launch].lease.deadline { return }
+
+  var confirmed = List<MachineId>(), expired = List<MachineId>()
+  for member in held {
+    has_confirmed = @ledger.answer(launch, member) == :stopped
+    if not @ledger.try_release(member, now) { continue }
+    @needs_plan = true
+    if has_confirmed { confirmed.push(member) } else { expired.push(member) }
+  }
+
+  if not confirmed.is_empty() { @notices.push(:confirmed(launch, confirmed)) }
+  if not expired.is_empty() { @notices.push(:expired(launch, expired)) }
+}
+
+fn Scheduler.outlook(self, machine: MachineId, now: Tick) -> Outlook {
+  held_until = @ledger.holds[machine].map(hold => @ledger.launches[hold.launch].lease.deadline)
+  Outlook { is_live: @is_live[machine], free_at: held_until else now }
+}
+
+fn Scheduler.plan(edit self, now: Tick) {
+  @needs_plan = false
+  var outlooks = List.filled_by(@is_live.size, machine => @outlook(machine, now))
+  for decision in @planner.plan(@queue, edit outlooks, now) {
+    match decision {
+      :change(change) => @notices.push(:rebooked(change))
+      :launch(placed) => @prepare(placed, none)
+      :fill(placed, ahead_of) => @prepare(placed, ahead_of)
+    }
+  }
+}
+
+fn Scheduler.prepare(edit self, placed: Placement, ahead_of: Reservation?) {
+  lease = Lease { job: placed.job, limit: @jobs[placed.job].limit, deadline: placed.deadline }
+  launch = @ledger.open(placed.machines, lease)
+  @queue.retain(request => request.job != placed.job)
+  @open.push(launch)
+  @advanced.push(launch)
+  @notices.push(:prepared(launch, ahead_of))
+}
+
+fn Scheduler.due_orders(edit self, now: Tick) -> List<Order> {
+  advanced = replace(edit @advanced, [])
+  due = if now % repeat_interval(@timeout) == 0 { @open[..] } else { advanced[..] }
+  due.flat_map(launch => @held_by(launch).filter_map(member => @ledger.order_for(member)))
+}

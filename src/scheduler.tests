@@ -1,0 +1,58 @@
+import ./protocol { Phase, Standing }
+
+// One job, whose launch 0 is prepared on both machines at tick 0, with a deadline of 140.
+fn preparing() -> Scheduler {
+  var scheduler = Scheduler([Switch { name: "a", first: 0, end: 2 }], 20)
+  scheduler.submit(2, 100)
+  _ = scheduler.tick(0)
+  scheduler
+}
+
+fn Scheduler.hear(edit self, now: Tick, phases: [(MachineId, Phase)]) -> List<Notice> {
+  for (machine, phase) in phases {
+    @receive(Report { machine, standing: Standing { launch: 0, phase }, sent_at: now })
+  }
+
+  @tick(now).1.filter(notice => notice is not :rebooked(_))
+}
+
+test "a launch is prepared, started, finished and released" {
+  var scheduler = preparing()
+  expect scheduler.hear(1, [(0, :joined)]).is_empty()
+  expect scheduler.tick(2).0.map(order => order.machine) == [1]
+  expect scheduler.hear(3, [(1, :joined)]) == [:started(0)]
+  expect scheduler.hear(10, [(0, :finished)]) == [:ended(0, :finished)]
+  expect scheduler.hear(11, [(1, :finished)]) == [:confirmed(0, [0, 1])]
+  expect scheduler.open.is_empty()
+}
+
+test "a member that doesn't join in time fails the launch, and the job keeps its place" {
+  var scheduler = preparing()
+  scheduler.submit(1, 5)
+  scheduler.receive(Report { machine: 1, standing: none, sent_at: 19 })
+  expect scheduler.hear(20, [(0, :joined)]) == [:submitted(1), :failed(0, :not_joined([1]))]
+  expect scheduler.hear(21, [(0, :stopped)]).is_empty()
+  expect scheduler.hear(22, [(1, :stopped)]) == [:confirmed(0, [0, 1]), :prepared(1, none)]
+  expect scheduler.ledger.launches[1].lease.job == 0
+}
+
+test "a silent member is held until the deadline" {
+  var scheduler = preparing()
+  expect scheduler.hear(20, [(0, :joined)]) == [:silent([1]), :failed(0, :silent([1]))]
+  expect scheduler.hear(21, [(0, :stopped)]) == [:confirmed(0, [0])]
+  expect scheduler.hear(139, [(0, :stopped)]).is_empty()
+  expect scheduler.hear(140, []) == [:expired(0, [1])]
+}
+
+test "an old report doesn't revive a silent machine" {
+  var scheduler = preparing()
+  _ = scheduler.hear(20, [(0, :joined)])
+  scheduler.receive(Report { machine: 1, standing: none, sent_at: 0 })
+  expect scheduler.hear(21, []).is_empty()
+}
+
+test "a job that no switch could ever hold is refused" {
+  var scheduler = preparing()
+  scheduler.submit(3, 5)
+  expect scheduler.hear(1, []) == [:submitted(1), :ended(1, :too_large)]
+}

@@ -7,3 +7,13 @@ pub data Switch { name: Text, first: MachineId, end: MachineId } where first < e
 
 pub fn Switch.size(self) -> Int { @end - @first }
 pub fn Switch.has(self, machine: MachineId) -> Bool { @first <= machine < @end }
+
+// Looks up a switch's name, for all of its machines, or one machine's.
+pub fn machines_named(switches: [Switch], name: Str) -> List<MachineId>? {
+  (switch_name, digits) = name.cut('.')
+  switch = try switches.first_where(each => each.name == switch_name)
+  text =
+    digits else return List.filled_by(switch.size(), offset => MachineId(switch.first + offset))
+  number = try text.to_int()
+  if 1 <= number <= switch.size() { [switch.first + number - 1] } else { none }
+}

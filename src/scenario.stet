@@ -1,0 +1,153 @@
+// Reads a scenario: the switches, the jobs, and what goes wrong. README.md gives the format.
+import ./booking { GangSize }
+import ./network { Quality }
+import ./protocol { MachineId, Tick }
+import ./topology { Switch, machines_named }
+
+// These keep sums of times far from overflow, and a slip of the keyboard from using all memory.
+const max_number = 1_000_000_000
+const max_machines = 1_000_000
+
+// `work` is how long the calculation really takes, which the scheduler isn't told.
+pub data Job { name: Text, size: GangSize, limit: Int, work: Int, at: Tick }
+
+// A crash stops a machine. A cut leaves it computing, but out of the scheduler's reach.
+pub type FaultKind = crash | cut
+pub data Fault { kind: FaultKind, machines: List<MachineId>, at: Tick, until: Tick? }
+
+pub data Scenario {
+  switches: List<Switch> = [],
+  jobs: List<Job> = [],  // oldest first
+  faults: List<Fault> = [],
+  quality: Quality = Quality {},
+  timeout: Int = 20,
+}
+
+pub data Invalid { message: Text }
+
+// The `key=number` words of a line that haven't been used yet.
+type Fields { unused: Map<Text, Text> }
+
+fn Fields.new(words: [Str]) -> Fields {
+  var unused = Map<Text, Text>()
+  for word in words {
+    (key, some(value)) = word.cut('=')
+      else fail Invalid { message: "expected key=number, not {word}" }
+    if unused.has(key) { fail Invalid { message: "{key} is given twice" } }
+    unused[key] = value
+  }
+
+  Fields { unused }
+}
+
+fn Fields.optional(edit self, key: Str, low: Int, high: Int = max_number) -> Int? {
+  text = try @unused.swap_remove(key)
+  if text.to_int() is some(number) and low <= number <= high { return number }
+  fail Invalid { message: "{key} must be a whole number from {low} to {high.with_commas()}" }
+}
+
+fn Fields.required(edit self, key: Str, low: Int) -> Int {
+  @optional(key, low) else fail Invalid { message: "{key} is missing" }
+}
+
+fn Fields.finish(self) {
+  if @unused.keys().first() is some(key) { fail Invalid { message: "unknown key {key}" } }
+}
+
+pub fn parse(text: Str) -> Scenario {
+  var scenario = Scenario {}, declared = Set<Text>()
+  for index, line in text.lines() {
+    scenario.add_line(line.cut('#').0.words().list(), edit declared) catch problem {
+      fail Invalid { message: "line {index + 1}: {problem.message}" }
+    }
+  }
+
+  if scenario.switches.is_empty() { fail Invalid { message: "the scenario has no switch" } }
+  scenario.jobs.sort_by(job => job.at)
+  scenario
+}
+
+fn Scenario.add_line(edit self, words: [Str], edit declared: Set<Text>) {
+  keyword = words.first() else return
+  match keyword {
+    "network" => {
+      declare(edit declared, "the network")
+      @set_network(Fields(words[1..]))
+    }
+    "switch" => {
+      declare(edit declared, "switch {new_name(words)}")
+      @add_switch(words[1], Fields(words[2..]))
+    }
+    "job" => {
+      declare(edit declared, "job {new_name(words)}")
+      @add_job(words[1], Fields(words[2..]))
+    }
+    "crash" => @add_fault(:crash, subject(words), Fields(words[2..]))
+    "cut" => @add_fault(:cut, subject(words), Fields(words[2..]))
+    else => fail Invalid { message: "expected switch, job, crash, cut or network, not {keyword}" }
+  }
+}
+
+fn declare(edit declared: Set<Text>, what: Str) {
+  if not declared.add(what) { fail Invalid { message: "{what} is declared twice" } }
+}
+
+fn subject(words: [Str]) -> Str {
+  if words.get(1) is some(name) and not name.contains("=") { return name }
+  fail Invalid { message: "expected a name after {words[0]}" }
+}
+
+fn new_name(words: [Str]) -> Str {
+  name = subject(words)
+  if name.char_list().any(letter => letter.is_unsafe_to_print()) {
+    fail Invalid { message: "a name can't have control characters" }
+  }
+
+  name
+}
+
+fn Scenario.set_network(edit self, take fields: Fields) {
+  @quality = Quality {
+    loss: fields.optional("loss", 0, 100) else 0,
+    duplicate: fields.optional("duplicate", 0, 100) else 0,
+    late: fields.optional("late", 0, 100) else 0,
+    delay: fields.optional("delay", 1) else 1,
+  }
+
+  @timeout = fields.optional("timeout", 1) else max(@timeout, 5 * @quality.delay)
+  fields.finish()
+}
+
+fn Scenario.add_switch(edit self, name: Str, take fields: Fields) {
+  if name.contains(".") { fail Invalid { message: "a switch's name can't have a dot" } }
+  first = @switches.last()?.end else 0
+  end = first + fields.required("machines", 1)
+  if end > max_machines {
+    fail Invalid { message: "more than {max_machines.with_commas()} machines" }
+  }
+
+  @switches.push(Switch { name, first, end })
+  fields.finish()
+}
+
+fn Scenario.add_job(edit self, name: Str, take fields: Fields) {
+  size = fields.required("size", 1)
+  limit = fields.required("limit", 1)
+  work = fields.optional("work", 1) else limit
+  @jobs.push(Job { name, size, limit, work, at: fields.optional("at", 0) else 0 })
+  fields.finish()
+}
+
+fn Scenario.add_fault(edit self, kind: FaultKind, name: Str, take fields: Fields) {
+  machines = machines_named(@switches, name)
+    else fail Invalid { message: "no switch or machine above is named {name}" }
+  at = fields.required("at", 0)
+  @faults.push(Fault {
+    kind,
+    machines,
+    at,
+    until: fields.optional("for", 1).map(ticks => at + ticks),
+  })
+
+  fields.finish()
+}

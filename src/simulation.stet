@@ -1,0 +1,207 @@
+// Runs a scheduler and its machines on the simulated network, a tick at a time, and records what
+// really happened.
+import random
+import ./ledger { Launch }
+import ./machine { Machine }
+import ./network { Network }
+import ./protocol { LaunchId, MachineId, Order, Report, Standing, Tick }
+import ./scenario { Fault, Scenario }
+import ./scheduler { Notice, Scheduler, repeat_interval }
+
+pub type Condition = up | cut_off | down
+
+pub type Happening = notice(Notice) | condition(Condition, List<MachineId>)
+pub data Event { at: Tick, what: Happening }
+
+// One machine during one tick.
+pub data Status {
+  condition: Condition,
+  held_by: LaunchId?,    // according to the scheduler
+  busy_with: Standing?,  // according to the machine
+  is_computing: Bool,
+}
+
+pub data Span { from: Tick, until: Tick, status: Status }
+
+pub type Ending = complete | stuck | cut_short
+
+pub data Run {
+  ending: Ending,
+  last_tick: Tick,
+  events: List<Event>,
+  launches: List<Launch>,
+  tracks: List<List<Span>>,  // for each machine
+}
+
+pub data Settings { seed: Int = 1, until: Tick? = none }
+
+// Faults may overlap, so this counts those that are in force.
+data Host { node: Machine = Machine(), crashes: Int = 0, cuts: Int = 0, track: List<Span> = [] }
+
+fn Host.condition(self) -> Condition {
+  if @crashes > 0 { :down } else if @cuts > 0 { :cut_off } else { :up }
+}
+
+type Simulation {
+  scenario: Scenario,
+  scheduler: Scheduler,
+  hosts: List<Host>,
+  orders: Network<Order>,
+  reports: Network<Report>,
+  now: Tick = 0,
+  submitted: Size = 0,
+  events: List<Event> = [],
+}
+
+pub fn play(scenario: Scenario, settings: Settings = Settings {}) -> Run {
+  var simulation = Simulation {
+    scenario,
+    scheduler: Scheduler(scenario.switches, scenario.timeout),
+    hosts: List.filled(scenario.switches.sum(switch => switch.size()), Host {}),
+    orders: Network<Order>(scenario.quality, random.stream(settings.seed, 0)),
+    reports: Network<Report>(scenario.quality, random.stream(settings.seed, 1)),
+  }
+
+  ending = simulation.run(settings.until)
+  Run {
+    ending,
+    last_tick: simulation.now,
+    events: simulation.events,
+    launches: simulation.scheduler.ledger.launches,
+    tracks: simulation.hosts.map(host => host.track),
+  }
+}
+
+// A bad enough network defeats every launch. Unless it's told when to stop, a run gives up once
+// there has been time to try each job this often, one after another.
+const patience = 20
+
+fn Simulation.run(edit self, until: Tick?) -> Ending {
+  script =
+    @scenario.jobs.map(job => job.at) + @scenario.faults.map(fault => fault.until else fault.at)
+  script_end = script.max() else 0
+  serial_time = @scenario.jobs.sum(job => job.limit + 2 * @scenario.timeout)
+  last_tick = until else (script_end + patience * serial_time)
+  loop {
+    @step()
+    if @submitted == @scenario.jobs.size and @scheduler.open.is_empty() {
+      if @scheduler.queue.is_empty() { return :complete }
+      if @now >= script_end + @scenario.timeout and not @has_room() { return :stuck }
+    }
+
+    if @now >= last_tick { return :cut_short }
+    @now += 1
+  }
+}
+
+// Whether any waiting job fits on the machines that are really up.
+fn Simulation.has_room(self) -> Bool {
+  @scenario.switches.any(switch => {
+    up = @hosts[switch.first..switch.end].count(host => host.condition() == :up)
+    @scheduler.queue.any(request => request.size <= up)
+  })
+}
+
+fn Simulation.step(edit self) {
+  @apply_faults()
+  @run_machines()
+  @run_scheduler()
+  @calculate()
+}
+
+fn Simulation.log(edit self, take what: Happening) { @events.push(Event { at: @now, what }) }
+
+fn Simulation.apply_faults(edit self) {
+  due = @scenario.faults.filter(fault => fault.at == @now or fault.until == @now)
+  if due.is_empty() { return }
+
+  before = @hosts.map(host => host.condition())
+  for fault in due { @apply(fault) }
+  for condition in Condition.all {
+    var changed = List<MachineId>()
+    for id, host in @hosts {
+      if host.condition() == condition and before[id] != condition { changed.push(id) }
+    }
+
+    if not changed.is_empty() { @log(:condition(condition, changed)) }
+  }
+}
+
+fn Simulation.apply(edit self, fault: Fault) {
+  change = if fault.at == @now { 1 } else { -1 }
+  for id in fault.machines {
+    edit host = @hosts[id]
+    match fault.kind {
+      :crash => {
+        host.crashes += change
+        host.node.halt()
+      }
+      :cut => host.cuts += change
+    }
+  }
+}
+
+fn Simulation.run_machines(edit self) {
+  for order in @orders.deliver(@now) {
+    if @hosts[order.machine].condition() != :up { continue }
+    @hosts[order.machine].node.obey(order, @now)
+    @send_report(order.machine)
+  }
+
+  is_heartbeat = @now % repeat_interval(@scenario.timeout) == 0
+  for id in 0..@hosts.size {
+    @hosts[id].node.watch_deadline(@now)
+    if is_heartbeat and @hosts[id].condition() == :up { @send_report(id) }
+  }
+}
+
+fn Simulation.send_report(edit self, id: MachineId) {
+  report = Report { machine: id, standing: @hosts[id].node.standing(), sent_at: @now }
+  _ = @reports.send(report, @now)
+}
+
+fn Simulation.run_scheduler(edit self) {
+  while @scenario.jobs.get(@submitted) is some(job) and job.at == @now {
+    @scheduler.submit(job.size, job.limit)
+    @submitted += 1
+  }
+
+  for report in @reports.deliver(@now) {
+    if @hosts[report.machine].cuts == 0 { @scheduler.receive(report) }
+  }
+
+  (orders, notices) = @scheduler.tick(@now)
+  for notice in notices { @log(:notice(notice)) }
+  for order in orders {
+    if @hosts[order.machine].cuts == 0 { _ = @orders.send(order, @now) }
+  }
+}
+
+// The members of a gang exchange data at each step, so it stalls unless all of them are running.
+fn Simulation.calculate(edit self) {
+  var running = Map<LaunchId, Int>()
+  for host in @hosts {
+    if host.node.is_running(@now) and host.node.launch is some(launch) { running.increment(launch) }
+  }
+
+  for id in 0..@hosts.size {
+    edit host = @hosts[id]
+    is_computing = host.node.is_running(@now)
+      and host.node.launch is some(launch)
+      and running[launch] == @scenario.jobs[host.node.lease.job].size
+    host.note(@now, @scheduler.ledger.holds[id]?.launch, is_computing)
+    if is_computing {
+      host.node.compute(@scenario.jobs[host.node.lease.job].work, @now)
+    }
+  }
+}
+
+fn Host.note(edit self, now: Tick, held_by: LaunchId?, is_computing: Bool) {
+  busy_with = if @node.phase.is_active { @node.standing() } else { none }
+  status = Status { condition: @condition(), held_by, busy_with, is_computing }
+  if @track.last()?.status == status {
+    @track[@track.size - 1].until = now + 1
+  } else {
+    @track.push(Span { from: now, until: now + 1, status })
+  }
+}

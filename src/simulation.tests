@@ -1,0 +1,54 @@
+import ./scenario { parse }
+
+fn Run.when(self, notice: Notice) -> Tick? {
+  @events.first_where(event => event.what == :notice(notice))?.at
+}
+
+const pair = "switch a machines=2\njob x size=2 limit=100 work=50\n"
+
+test "a gang computes for exactly as long as its work takes" {
+  run = play(parse(pair))
+  expect run.ending == :complete
+  computing = run.tracks[each(0, 1)].filter(span => span.status.is_computing)
+  expect computing.map(span => (span.from, span.until)) == [(3, 53)]
+}
+
+test "a job that overruns is stopped at its limit, and isn't retried" {
+  run = play(parse("switch a machines=1\njob x size=1 limit=10 work=11"))
+
+  // Its last step is at 12, and the heartbeat at 14 carries the news.
+  expect run.when(:ended(0, :out_of_time)) == 15 and run.launches.size == 1
+}
+
+test "a crash that's too brief to look like silence still fails the launch" {
+  run = play(parse(pair + "crash a.2 at=10 for=1"))
+  expect run.when(:failed(0, :dropped_out(1))) == 13
+  expect run.ending == :complete and run.launches.size == 2
+}
+
+test "a gang that's cut off finishes, and its late result counts" {
+  run = play(parse(pair + "cut a at=10 for=70"))
+  expect run.when(:failed(0, :silent([0, 1]))) == 28
+  expect run.when(:ended(0, :finished)) == 81 and run.launches.size == 1
+}
+
+test "a late result calls off the retry" {
+  run = play(parse(pair + "switch b machines=2\ncut a at=10 for=50"))
+  expect run.when(:ended(0, :finished)) == 61
+  expect run.when(:confirmed(1, [2, 3])) == 63
+}
+
+test "a run ends when too few machines are left for good" {
+  run = play(parse(pair + "crash a.2 at=10\ncrash a.2 at=5 for=10"))
+  expect run.ending == :stuck and run.when(:expired(0, [1])) == 140
+}
+
+test "a run gives up on a network that loses everything" {
+  expect play(parse(pair + "network loss=100")).ending == :cut_short
+}
+
+test "a seed repeats its run" {
+  scenario = parse(pair + "network loss=30 delay=3")
+  expect play(scenario) == play(scenario)
+  expect play(scenario) != play(scenario, Settings { seed: 2 })
+}

@@ -1,0 +1,217 @@
+// Checks the rules in NOTES.md on whole runs of random scenarios. It reads only a run's record, and
+// calls none of the code that makes the decisions.
+import random
+import ./planner { Change, Reservation }
+import ./protocol { JobId, LaunchId, MachineId, Tick }
+import ./scenario { Scenario, parse }
+import ./scheduler { Notice, Outcome }
+import ./simulation { Run, Settings, play }
+
+fn audit_launches(plot: Scenario, run: Run) {
+  for launch in run.launches {
+    size = plot.jobs[launch.lease.job].size
+    expect launch.members.size == size and Set.of(launch.members).size == size
+    expect plot.switches.any(each => launch.members.all(id => each.first <= id < each.end))
+  }
+
+  for track in run.tracks {
+    for span in track {
+      busy = span.status.busy_with else continue
+      expect span.status.held_by == busy.launch
+      expect span.until <= run.launches[busy.launch].lease.deadline
+      if busy.phase != :running { continue }
+      for member in run.launches[busy.launch].members {
+        expect run.tracks[member].any(
+          other => other.from < span.from and other.status.busy_with?.launch == busy.launch
+        )
+      }
+    }
+  }
+}
+
+// A machine that's released early must have been stopped and in reach, so as to confirm it.
+fn audit_reuse(run: Run) {
+  for track in run.tracks {
+    for hold in track.chunks_by(span => span.status.held_by) {
+      launch = hold[0].status.held_by else continue
+      released_at = hold[hold.size - 1].until
+      expect released_at > run.last_tick
+        or released_at == run.launches[launch].lease.deadline
+        or hold.any(span => span.status.condition == :up and span.status.busy_with is none)
+    }
+  }
+}
+
+// What a reader of the log would believe so far.
+data Reader {
+  now: Tick = 0,
+  reservation: Reservation? = none,
+  waiting: Set<JobId> = Set(),
+  ended: Set<JobId> = Set(),
+  silent: Set<MachineId> = Set(),
+  freed_at: Map<MachineId, Tick> = Map(),
+  back_at: Map<MachineId, Tick> = Map(),
+}
+
+fn Reader.fits(self, plot: Scenario, job: JobId) -> Bool {
+  plot.switches.any(each => {
+    each.end - each.first - @silent.count(id => each.first <= id < each.end) >= plot.jobs[job].size
+  })
+}
+
+fn Reader.is_next(self, plot: Scenario, job: JobId) -> Bool {
+  @waiting.has(job) and @waiting.all(other => other >= job or not @fits(plot, other))
+}
+
+fn Reader.read_change(edit self, plot: Scenario, change: Change) {
+  if change.before is some(before) {
+    expect @reservation == Reservation { job: change.job, booking: before }
+    @reservation = none
+  }
+
+  if change.after is some(after) {
+    expect @reservation is none and @is_next(plot, change.job)
+    @reservation = Reservation { job: change.job, booking: after }
+  }
+
+  match change.reason {
+    :oldest(busy) => expect change.before is none and busy.size > 0
+    :sooner(freed, returned) => {
+      expect change.before is some(before)
+        and change.after is some(after)
+        and after.start < before.start
+      expect freed.size + returned.size > 0
+      expect freed.all(id => @freed_at.get(id) == @now)
+        and returned.all(id => @back_at.get(id) == @now)
+    }
+    :repaired(lost) | :at_risk(lost) => {
+      expect lost.size > 0 and lost.all(id => @silent.has(id))
+      expect change.before is some(before) and lost.all(id => before.machines.has(id))
+      expect @fits(plot, change.job) == (change.reason is :repaired(_))
+    }
+    :no_room => expect not @fits(plot, change.job)
+    :displaced(older) => expect older < change.job and @is_next(plot, older)
+    :ended => expect @ended.has(change.job)
+  }
+}
+
+fn Reader.read_launch(edit self, plot: Scenario, run: Run, id: LaunchId, ahead_of: Reservation?) {
+  launch = run.launches[id]
+  if ahead_of is some(held) {
+    expect @reservation == held and held.job < launch.lease.job
+    expect launch.lease.deadline <= held.booking.start
+      or launch.members.all(member => not held.booking.machines.has(member))
+  } else {
+    expect @is_next(plot, launch.lease.job)
+    if @reservation.take() is some(held) {
+      expect held.job == launch.lease.job
+      expect held.booking.start == @now and held.booking.machines == launch.members
+    }
+  }
+
+  expect @waiting.swap_remove(launch.lease.job)
+}
+
+fn Reader.read_end(edit self, plot: Scenario, run: Run, id: JobId, outcome: Outcome) {
+  expect @ended.add(id)
+  _ = @waiting.swap_remove(id)
+  job = plot.jobs[id]
+  if plot.switches.all(each => each.end - each.first < job.size) {
+    expect outcome == :too_large
+    return
+  }
+
+  expect outcome == if job.work <= job.limit { :finished } else { :out_of_time }
+  for number, launch in run.launches {
+    if launch.lease.job != id { continue }
+    steps = launch.members.map(
+      member => run.tracks[member]
+        .filter(span => span.status.is_computing and span.status.held_by == number)
+        .sum(span => span.until - span.from)
+    )
+    if steps.all(count => count == min(job.work, job.limit)) { return }
+  }
+
+  panic("{job.name} has a result that no launch computed")
+}
+
+fn Reader.read(edit self, plot: Scenario, run: Run, notice: Notice) {
+  match notice {
+    :submitted(job) => @waiting.add(job)
+    :failed(launch, _) => expect @waiting.add(run.launches[launch].lease.job)
+    :rebooked(change) => @read_change(plot, change)
+    :prepared(launch, ahead_of) => @read_launch(plot, run, launch, ahead_of)
+    :ended(job, outcome) => @read_end(plot, run, job, outcome)
+    :confirmed(_, machines) => for id in machines { @freed_at[id] = @now }
+    :silent(machines) => @silent.extend(machines)
+    :back(machines) => for id in machines {
+      expect @silent.swap_remove(id)
+      @back_at[id] = @now
+    }
+    :started(_) | :expired(_, _) => {}
+  }
+}
+
+fn audit(plot: Scenario, run: Run) {
+  audit_launches(plot, run)
+  audit_reuse(run)
+
+  var reader = Reader {}
+  for event in run.events {
+    reader.now = event.at
+    if reader.reservation is some(held) { expect event.at <= held.booking.start }
+    if event.what is :notice(notice) { reader.read(plot, run, notice) }
+  }
+
+  if run.ending == :complete { expect reader.ended.size == plot.jobs.size }
+}
+
+// Up to 3 switches, 12 jobs and 6 faults. It leaves the network to the caller.
+fn random_scenario(seed: Int, faults_end: Bool) -> Text {
+  var rng = random.new(seed), text = ""
+  sizes = List.filled_by(rng.between(1, 3), _ => rng.between(1, 5))
+  for index, size in sizes { text.add("switch s{index} machines={size}\n") }
+  for index in 0..rng.between(1, 12) {
+    limit = rng.between(1, if rng.chance(0.5) { 20 } else { 300 })
+    text.add("job j{index} size={rng.between(1, 4)} limit={limit} ")
+    text.add("work={rng.between(1, limit + 5)} at={rng.below(5) * 50}\n")
+  }
+
+  for _ in 0..rng.below(7) {
+    index = rng.below(sizes.size)
+    text.add(if rng.chance(0.5) { "crash s{index}" } else { "cut s{index}" })
+    if rng.chance(0.8) { text.add(".{rng.between(1, sizes[index])}") }
+    text.add(" at={rng.below(400)}")
+    if faults_end or rng.chance(0.7) {
+      text.add(" for={rng.between(1, if rng.chance(0.3) { 5 } else { 300 })}")
+    }
+
+    text.add("\n")
+  }
+
+  text
+}
+
+test "once the faults are over, every job gets its result" (seed: u32) {
+  text = random_scenario(seed, true) + "network loss=20 duplicate=20 late=10 delay=3"
+  plot = parse(text)
+  run = play(plot, Settings { seed })
+  audit(plot, run)
+  expect run.ending == :complete
+}
+
+type Share = Int where 0 <= it <= 100
+type Wait = Int where 1 <= it <= 40
+
+test "the rules hold on any network" (
+  seed: u32,
+  loss: Share,
+  duplicate: Share,
+  late: Share,
+  timeout: Wait,
+) {
+  network =
+    "network loss={loss} duplicate={duplicate} late={late} delay={1 + seed % 4} timeout={timeout}"
+  plot = parse(random_scenario(seed, false) + network)
+  audit(plot, play(plot, Settings { seed, until: 1000 }))
+}

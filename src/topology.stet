@@ -17,3 +17,20 @@ pub fn machines_named(switches: [Switch], name: Str) -> List<MachineId>? {
   number = try text.to_int()
   if 1 <= number <= switch.size() { [switch.first + number - 1] } else { none }
 }
+
+// Names machines that are in ascending order, as in "a.1-3, b.2".
+pub fn names(switches: [Switch], machines: [MachineId]) -> Text {
+  var runs = List<Text>(), at = 0
+  while at < machines.size {
+    first = machines[at]
+    switch = switches[switches.partition_point(each => each.end <= first)]
+    var count = 1
+    while first + count < switch.end and machines.get(at + count) == first + count { count += 1 }
+    number = first - switch.first + 1
+    range = if count == 1 { "{number}" } else { "{number}-{number + count - 1}" }
+    runs.push("{switch.name}.{range}")
+    at += count
+  }
+
+  runs.join(", ")
+}

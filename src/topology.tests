@@ -1,0 +1,8 @@
+import ./racks { switches }
+
+expect names(switches, [0, 2, 3, 4, 5]) == "a.1, a.3-4, b.1-2"
+
+test "a machine's name leads back to it" {
+  machine: MachineId = each(0..6)
+  expect machines_named(switches, names(switches, [machine])) is some(found) and found == [machine]
+}

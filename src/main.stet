@@ -5,13 +5,15 @@ import system
 import ./narrative
 import ./scenario { Scenario }
 import ./simulation { Run, Settings }
+import ./timeline { Width }
 
 // Simulates a gang scheduler on a faulty network. It reads the scenario from FILE, or else from
 // standard input.
 data Options {
   file: cli.File?,
-  seed: Int = 1,  // decides which messages are lost, repeated and delayed
-  until: Size?,   // stop after tick N at the latest
+  seed: Int = 1,      // decides which messages are lost, repeated and delayed
+  until: Size?,       // stop after tick N at the latest
+  width: Width = 90,  // draw the timeline in at most N columns
 }
 
 Options is cli.Cli { file as "FILE" }
@@ -24,8 +26,10 @@ fn conclusion(run: Run) -> Text {
   }
 }
 
-fn report(plot: Scenario, run: Run) -> Text {
+fn report(plot: Scenario, run: Run, width: Width) -> Text {
   sections = [
+    timeline.draw(plot, run, width),
+    timeline.job_table(plot, run),
     "Events (* explains a reservation)\n{narrative.tell(plot, run)}",
     "{conclusion(run)}\n",
   ]
@@ -42,7 +46,7 @@ fn main() -> u8 {
   text = input.utf8() else return complain(2, "the scenario isn't UTF-8")
   plot = scenario.parse(text) catch problem { return complain(2, problem.message) }
   run = simulation.play(plot, Settings { seed: options.seed, until: options.until })
-  io.with_stdout(add => add(report(plot, run))) catch e {
+  io.with_stdout(add => add(report(plot, run, options.width))) catch e {
     return complain(3, "the output is incomplete: {e}")
   }
 

@@ -2,9 +2,33 @@
 import server/scenarios { CommandResult, run_command }
 
 const repair: Str = embed "../examples/repair.txt"
+const repair_output: Str = embed "../test/repair.out"
+const storm: Str = embed "../examples/storm.txt"
 
 fn with_tool(scene: fn()) {
   scenarios.run(main, autostart: false, files: [("repair", repair)], scene)
+}
+
+test "prints the timeline, the jobs and the events" with scenarios {
+  with_tool(() => {
+    expect run_command("repair --width 70") == CommandResult { stdout: repair_output }
+  })
+}
+
+test "explains each way that a reservation is lost or regained" with scenarios {
+  with_tool(() => {
+    output = run_command("", input: storm).stdout
+    for line in [
+      "* membrane: can't be reserved: no switch has enough machines that answer",
+      "* solvent: reservation for 560 on b.1-2 withdrawn: kinase is older, and is back in line",
+      "* kinase: reservation for 830 on a.1-4 withdrawn: the result of an earlier launch came in",
+      "* screen: moved from 830 on a.1-3 to 762 on b.1, b.3-4: b.1 answered again",
+    ] {
+      expect output.contains(line)
+    }
+
+    expect run_command("--seed 2", input: storm).stdout != output
+  })
 }
 
 test "a run that leaves work undone exits with 1" with scenarios {

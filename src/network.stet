@@ -20,22 +20,17 @@ pub fn Network.new<M>(quality: Quality, take rng: random.Rng) -> Network<M> {
   Network { quality, rng, due: Map() }
 }
 
-// Returns the ticks at which the message will arrive, which is none if it's lost.
-pub fn Network.send<M: Copy>(edit self, message: M, now: Tick) -> List<Tick> {
+pub fn Network.send<M: Copy>(edit self, message: M, now: Tick) {
   from message
 
-  if @happens(@quality.loss) { return [] }
+  if @happens(@quality.loss) { return }
 
-  var arrivals = List<Tick>()
   copies = if @happens(@quality.duplicate) { 2 } else { 1 }
   for _ in 0..copies {
     longest = if @happens(@quality.late) { @quality.delay * lateness } else { @quality.delay }
     arrival = now + @rng.between(1, longest)
     @due.get_or_insert(arrival, []).push(message)
-    arrivals.push(arrival)
   }
-
-  arrivals
 }
 
 pub fn Network.deliver(edit self, now: Tick) -> List<M> { @due.swap_remove(now) else [] }

@@ -1,7 +1,7 @@
 // Sends the numbers below 1,000 at tick 0, and returns those that have arrived by `until`.
 fn received(quality: Quality, until: Tick) -> List<Int> {
   var network = Network<Int>(quality, random.new(1))
-  for number in 0..1000 { _ = network.send(number, 0) }
+  for number in 0..1000 { network.send(number, 0) }
 
   var numbers = List<Int>()
   for now in 1..=until { numbers.append(network.deliver(now)) }

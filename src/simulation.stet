@@ -157,7 +157,7 @@ fn Simulation.run_machines(edit self) {
 
 fn Simulation.send_report(edit self, id: MachineId) {
   report = Report { machine: id, standing: @hosts[id].node.standing(), sent_at: @now }
-  _ = @reports.send(report, @now)
+  @reports.send(report, @now)
 }
 
 fn Simulation.run_scheduler(edit self) {
@@ -173,7 +173,7 @@ fn Simulation.run_scheduler(edit self) {
   (orders, notices) = @scheduler.tick(@now)
   for notice in notices { @log(:notice(notice)) }
   for order in orders {
-    if @hosts[order.machine].cuts == 0 { _ = @orders.send(order, @now) }
+    if @hosts[order.machine].cuts == 0 { @orders.send(order, @now) }
   }
 }
 

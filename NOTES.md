@@ -6,6 +6,7 @@
   other choice is to keep every spare machine idle in case it's needed.
 - **What if no switch has enough working machines for the oldest job?** Here its reservation is
   kept until its start, in case they come back. After that, younger jobs go ahead until they do.
+  A job whose launch has just failed has used its reservation, so they go ahead at once.
 - **Do the nodes share a clock?** Here they do, and reuse after a time limit depends on it.
 - **Can the scheduler fail?** Here only machines and the network do.
 
@@ -17,3 +18,21 @@
 4. A job gets exactly as many machines as it asked for, all under one switch.
 5. No reservation changes without a true explanation.
 6. No job is lost: one whose launch fails keeps its place in the queue.
+
+## Other rules
+- The time limit that frees a silent machine is its launch's deadline. A gap has to be long enough
+  for that deadline too, and not just for the job's own limit.
+- Only the oldest waiting job has a reservation. Jobs submitted together go in the order written.
+- A reserved start is when *prepare* is sent. Computing begins a few messages later.
+- A reservation moves earlier whenever it can. It moves later only when one of its machines goes
+  silent, and it's withdrawn if an older job comes back into line.
+- A calculation stalls unless all its members are running. A retry begins it again from nothing.
+- A failed launch is retried without limit. A job that uses up its own time limit isn't retried.
+- A retry may run while a cut-off gang is still computing the same job. The first result to arrive
+  counts, and the other launch is stopped.
+- A launch's machines that still answer are released together, once all have confirmed stopping.
+- A job that's larger than every switch is refused when it's submitted, and the run goes on.
+- A run stops once the waiting jobs can never fit. Without `--until`, it also gives up when, after
+  the last job or fault, there has been time to try every job 20 times, one after another.
+- A timeline column shows what took most of its ticks, and job letters repeat after Z.
+- A log line in parentheses is a real fault or recovery, which the scheduler can't see.

@@ -25,6 +25,11 @@ pub spec fn is_gang(machines: [MachineId], size: Int, switch: Switch) -> Bool {
 
 // Whether each of its machines is live, and will be free in time.
 pub fn Booking.is_sound(self, outlooks: [Outlook]) -> Bool {
+  // Other claims rely on this meaning, so a slip in the code mustn't change it.
+  claim result == every machine in @machines {
+    outlooks.get(machine) is some(outlook) and outlook.is_live and outlook.free_at <= @start
+  }
+
   @machines.all(machine => {
     machine < outlooks.size and outlooks[machine].is_live and outlooks[machine].free_at <= @start
   })

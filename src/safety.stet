@@ -24,7 +24,9 @@ pub type World {
 
   // While a machine is busy with a launch, that launch holds it, so no other can be given it.
   claim every id, node in @machines {
-    if node.is_busy(@now) and node.launch is some(launch) {
+    if node.phase is :joined | :running
+        and @now < node.lease.deadline
+        and node.launch is some(launch) {
       is_held(@ledger, id, launch, node.lease)
     }
   }

@@ -50,3 +50,19 @@ test "bad input exits with 2" with scenarios {
     expect run_command("repair --until -1").exit_code == 2
   })
 }
+
+test "a brief silence doesn't let a long job take the reserved machines" with scenarios {
+  input = """
+    switch a machines=3
+    job x size=1 limit=100
+    job wide size=3 limit=5
+    job long size=1 limit=500
+    cut a.2 at=10 for=30
+    """
+
+  with_tool(() => {
+    output = run_command("", input: input).stdout
+    expect output.contains("* wide: reservation for 140 on a.1-3 at risk: a.2 went silent")
+    expect output.contains("105   wide: launch 2 prepares on a.1-3")
+  })
+}

@@ -4,6 +4,7 @@ import server/scenarios { CommandResult, run_command }
 const repair: Str = embed "../examples/repair.txt"
 const repair_output: Str = embed "../test/repair.out"
 const storm: Str = embed "../examples/storm.txt"
+const silences = embed "../test/silences/"
 
 fn with_tool(scene: fn()) {
   scenarios.run(main, autostart: false, files: [("repair", repair)], scene)
@@ -64,5 +65,18 @@ test "a brief silence doesn't let a long job take the reserved machines" with sc
     output = run_command("", input: input).stdout
     expect output.contains("* wide: reservation for 140 on a.1-3 at risk: a.2 went silent")
     expect output.contains("105   wide: launch 2 prepares on a.1-3")
+  })
+}
+
+fn silence_file(name: Str) -> Text {
+  (_, bytes) = silences.first_where(file => file.0 == name) else panic("{name} is missing")
+  bytes.utf8_lossy()
+}
+
+test "a start that a silence put off is kept from gap fillers" with scenarios {
+  name = each("brief", "for_good", "exact_fit", "other_switch", "moved_twice", "back_earlier")
+  with_tool(() => {
+    expect run_command("--width 60", input: silence_file("{name}.txt"))
+      == CommandResult { stdout: silence_file("{name}.out") }
   })
 }

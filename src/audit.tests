@@ -1,6 +1,7 @@
 // Checks the rules in NOTES.md on whole runs of random scenarios. It reads only a run's record, and
 // calls none of the code that makes the decisions.
 import random
+import ./booking { Booking }
 import ./planner { Change, Reservation }
 import ./protocol { JobId, LaunchId, MachineId, Tick }
 import ./scenario { Scenario, parse }
@@ -46,9 +47,11 @@ fn audit_reuse(run: Run) {
 data Reader {
   now: Tick = 0,
   reservation: Reservation? = none,
+  protected: List<Booking> = [],
   waiting: Set<JobId> = Set(),
   ended: Set<JobId> = Set(),
   silent: Set<MachineId> = Set(),
+  taken: Set<MachineId> = Set(),
   freed_at: Map<MachineId, Tick> = Map(),
   back_at: Map<MachineId, Tick> = Map(),
 }
@@ -63,10 +66,19 @@ fn Reader.is_next(self, plot: Scenario, job: JobId) -> Bool {
   @waiting.has(job) and @waiting.all(other => other >= job or not @fits(plot, other))
 }
 
+// Whether a gap filler may hold this machine until the deadline.
+fn Reader.can_spare(self, machine: MachineId, deadline: Tick, reserved: Booking) -> Bool {
+  (@protected + [reserved]).all(
+    booking => not (booking.machines.has(machine) and @now < booking.start < deadline)
+  )
+}
+
 fn Reader.read_change(edit self, plot: Scenario, change: Change) {
   if change.before is some(before) {
     expect @reservation == Reservation { job: change.job, booking: before }
     @reservation = none
+    @protected.push(before)
+    @protected.retain(had => change.after is some(after) and had.start < after.start)
   }
 
   if change.after is some(after) {
@@ -101,14 +113,17 @@ fn Reader.read_launch(edit self, plot: Scenario, run: Run, id: LaunchId, ahead_o
     expect @reservation == held and held.job < launch.lease.job
     expect launch.lease.deadline <= held.booking.start
       or launch.members.all(member => not held.booking.machines.has(member))
+    expect launch.members.all(member => @can_spare(member, launch.lease.deadline, held.booking))
   } else {
     expect @is_next(plot, launch.lease.job)
     if @reservation.take() is some(held) {
       expect held.job == launch.lease.job
       expect held.booking.start == @now and held.booking.machines == launch.members
+      @protected.clear()
     }
   }
 
+  @taken.extend(launch.members)
   expect @waiting.swap_remove(launch.lease.job)
 }
 
@@ -142,13 +157,48 @@ fn Reader.read(edit self, plot: Scenario, run: Run, notice: Notice) {
     :rebooked(change) => @read_change(plot, change)
     :prepared(launch, ahead_of) => @read_launch(plot, run, launch, ahead_of)
     :ended(job, outcome) => @read_end(plot, run, job, outcome)
-    :confirmed(_, machines) => for id in machines { @freed_at[id] = @now }
+    :confirmed(_, machines) => for id in machines {
+      expect @taken.swap_remove(id)
+      @freed_at[id] = @now
+    }
+    :expired(_, machines) => for id in machines { expect @taken.swap_remove(id) }
     :silent(machines) => @silent.extend(machines)
     :back(machines) => for id in machines {
       expect @silent.swap_remove(id)
       @back_at[id] = @now
     }
-    :started(_) | :expired(_, _) => {}
+    :started(_) => {}
+  }
+}
+
+// No job is left waiting at the end of a tick in which it should have launched.
+fn Reader.end_tick(edit self, plot: Scenario) {
+  held = @reservation else return
+  for booking in @protected {
+    if booking.start == @now { expect booking.machines.any(id => @silent.has(id)) }
+  }
+
+  @protected.retain(booking => booking.start > @now)
+  for id in @waiting {
+    if id <= held.job { continue }
+    deadline = @now + plot.jobs[id].limit + 2 * plot.timeout
+    for switch in plot.switches {
+      var spare = 0
+      for machine in switch.first..switch.end {
+        is_idle = not @taken.has(machine) and not @silent.has(machine)
+        if is_idle and @can_spare(machine, deadline, held.booking) { spare += 1 }
+      }
+
+      expect spare < plot.jobs[id].size
+    }
+  }
+}
+
+// A protected start may come on a tick that has no line in the log.
+fn Reader.advance(edit self, plot: Scenario, to: Tick) {
+  while @now < to {
+    @end_tick(plot)
+    @now = min(to, @protected.map(booking => booking.start).min() else to)
   }
 }
 
@@ -158,11 +208,12 @@ fn audit(plot: Scenario, run: Run) {
 
   var reader = Reader {}
   for event in run.events {
-    reader.now = event.at
+    reader.advance(plot, event.at)
     if reader.reservation is some(held) { expect event.at <= held.booking.start }
     if event.what is :notice(notice) { reader.read(plot, run, notice) }
   }
 
+  reader.advance(plot, run.last_tick + 1)
   if run.ending == :complete { expect reader.ended.size == plot.jobs.size }
 }
 
@@ -214,4 +265,37 @@ test "the rules hold on any network" (
     "network loss={loss} duplicate={duplicate} late={late} delay={1 + seed % 4} timeout={timeout}"
   plot = parse(random_scenario(seed, false) + network)
   audit(plot, play(plot, Settings { seed, until: 1000 }))
+}
+
+// A wide job waits on a few idle machines and some that come free at different times, while small
+// jobs arrive and machines go silent. So its reservation often moves later, and more than once.
+fn crowded_scenario(seed: Int) -> Text {
+  var rng = random.new(seed), text = ""
+  sizes = List.filled_by(rng.between(1, 2), _ => rng.between(6, 8))
+  for index, size in sizes {
+    text.add("switch s{index} machines={size}\n")
+    for number in 1..=size {
+      is_brief = rng.chance(0.5)
+      limit = if is_brief { 1 } else { rng.between(2, 12) * 50 }
+      text.add("job first{index}_{number} size=1 limit={limit}\n")
+      if rng.chance(if is_brief { 0.6 } else { 0.05 }) {
+        text.add("cut s{index}.{number} at={rng.between(10, 150)} for={rng.between(20, 150)}\n")
+      }
+    }
+  }
+
+  text.add("job wide size={rng.between(4, 6)} limit=20\n")
+  for index in 0..rng.between(2, 8) {
+    text.add("job small{index} size={rng.between(1, 2)} ")
+    text.add("limit={rng.between(1, 40) * 10} at={rng.below(20) * 10}\n")
+  }
+
+  text
+}
+
+test "the rules hold when silences put off a wide job" (seed: u32, is_lossy: Bool) {
+  plot = parse(crowded_scenario(seed) + if is_lossy { "network loss=20 delay=3" } else { "" })
+  run = play(plot, Settings { seed })
+  audit(plot, run)
+  expect run.ending == :complete
 }

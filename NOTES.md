@@ -1,31 +1,36 @@
 # Notes
 
 ## Open questions
-- **May a long job fill a gap on machines that aren't reserved?** Here it may. If a reserved machine
-  then fails, the repair may have to wait for that job. That delay is put down to the failure. The
-  other choice is to keep every spare machine idle in case it's needed.
-- **What if no switch has enough working machines for the oldest job?** Here its reservation is
-  kept until its start, in case they come back. After that, younger jobs go ahead until they do.
-  A job whose launch has just failed has used its reservation, so they go ahead at once.
-- **Do the nodes share a clock?** Here they do, and reuse after a time limit depends on it.
-- **Can the scheduler fail?** Here only machines and the network do.
+None.
 
 ## Rules that must always hold
-1. A gap-filling job never pushes back the oldest job's reserved start.
+1. A gap-filling job never pushes back the oldest job's reserved start, or a protected one.
 2. No calculation advances until all its members have joined the same launch.
 3. Machines from a failed launch are reused only after they confirm stopping or their time limit
    passes, so no machine is ever given a job while it's still busy with another.
 4. A job gets exactly as many machines as it asked for, all under one switch.
 5. No reservation changes without a true explanation.
 6. No job is lost: one whose launch fails keeps its place in the queue.
+7. If all the machines of a protected start are answering when it comes, and the job is still next
+   in line, it launches by then.
 
 ## Other rules
+- The nodes share a clock, and reuse after a time limit depends on it.
+- Only machines and the network fail. The scheduler doesn't.
 - The time limit that frees a silent machine is its launch's deadline. A gap has to be long enough
   for that deadline too, and not just for the job's own limit.
 - Only the oldest waiting job has a reservation. Jobs submitted together go in the order written.
 - A reserved start is when *prepare* is sent. Computing begins a few messages later.
 - A reservation moves earlier whenever it can. It moves later only when one of its machines goes
   silent, and it's withdrawn if an older job comes back into line.
+- A job of any length may fill a gap on machines that are neither reserved nor protected. If a
+  reserved machine then fails, the repair may have to wait for that job.
+- If no switch has enough working machines for the oldest job, its reservation is kept until its
+  start, in case they come back. After that, younger jobs go ahead until they do. A job whose launch
+  has just failed has used its reservation, so they go ahead at once.
+- A gap filler goes under the first switch with enough machines that it may take, and takes the
+  reserved ones first. That preference, and "before" or "beside" in the log, go by the current
+  reservation alone.
 - A calculation stalls unless all its members are running. A retry begins it again from nothing.
 - A failed launch is retried without limit. A job that uses up its own time limit isn't retried.
 - A retry may run while a cut-off gang is still computing the same job. The first result to arrive

@@ -52,6 +52,17 @@ stops by itself at the deadline.
 A machine's rules are in src/machine.stet. The scheduler's are in src/scheduler.stet, which uses
 src/ledger.stet for the exchange and src/planner.stet for reservations. src/simulation.stet joins them.
 
+## How the oldest job keeps its start
+A gap-filling job may take a reserved machine only if its deadline is at or before the reserved start.
+
+A silent machine may come back. So each time that a reservation moves later, the start and machines
+that it had stay *protected* in the same way. A move to the same or an earlier tick leaves no
+protection. One ends when its start comes, when the reservation is back at that start or earlier, or
+when the reservation is used or withdrawn, and a job that it held back can launch on that very tick.
+Protections have no lines in the log.
+
+Younger jobs can still delay the oldest if a failure outlasts its reserved start, or breaks its launch.
+
 ## What's proved
 src/safety.stet joins the real ledger to the real machines, and proves two rules for any number of
 machines, any crashes, and any loss, repetition or reordering of messages. It assumes a shared clock,

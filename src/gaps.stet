@@ -1,13 +1,33 @@
-// Slips younger jobs in around the oldest job's reservation.
+// Slips younger jobs in around the oldest job's reservation and its protected starts.
 import ./booking { Booking, Outlook, Placement, Request, free_by, is_gang, place }
 import ./protocol { MachineId, Tick }
 import ./topology { Switch }
+
+// For each machine of these bookings, the first start that needs it.
+fn first_starts(bookings: [Booking]) -> Map<MachineId, Tick> {
+  claim every booking in bookings {
+    every machine in booking.machines {
+      result.get(machine) is some(start) and start <= booking.start
+    }
+  }
+
+  var starts = Map<MachineId, Tick>()
+  for booking in bookings {
+    for machine in booking.machines {
+      edit start = starts.get_or_insert(machine, booking.start)
+      start = min(start, booking.start)
+    }
+  }
+
+  starts
+}
 
 // Picks idle machines under this switch for a job that's launched out of turn.
 fn gap_under(
   switch: Switch,
   request: Request,
   reserved: Booking,
+  protected_from: Map<MachineId, Tick>,
   outlooks: [Outlook],
   now: Tick,
 ) -> List<MachineId>? {
@@ -17,11 +37,20 @@ fn gap_under(
     every machine in gang { not reserved.machines.has(machine) }
   }
 
+  claim if result is some(gang) {
+    every machine in gang {
+      if protected_from.get(machine) is some(start) { now + request.ticks <= start }
+    }
+  }
+
   // This goes by the deadline, since a launch that fails may hold its machines until then.
-  ends_in_time = now + request.ticks <= reserved.start
+  deadline = now + request.ticks
   promised = Set.of(reserved.machines)
-  usable =
-    free_by(now, switch, outlooks).filter(machine => ends_in_time or not promised.has(machine))
+  usable = free_by(now, switch, outlooks).filter(machine => {
+    if protected_from.get(machine) is some(start) and start < deadline { return false }
+    deadline <= reserved.start or not promised.has(machine)
+  })
+
   if usable.size < request.size { return none }
 
   // A short job takes reserved machines first, since only the others will do for a long one.
@@ -32,6 +61,7 @@ fn gap_under(
 pub fn fill_gaps(
   queue: [Request],
   reserved: Booking,
+  protected: [Booking],
   switches: [Switch],
   edit outlooks: [Outlook],
   now: Tick,
@@ -42,17 +72,30 @@ pub fn fill_gaps(
       or every machine in placed.machines { not reserved.machines.has(machine) }
   }
 
+  // The same goes for each protected start.
+  claim every placed in result {
+    every booking in protected {
+      placed.deadline <= booking.start
+        or every machine in placed.machines { not booking.machines.has(machine) }
+    }
+  }
+
   // If the oldest job could start on time before, it still can.
   claim if reserved.is_sound(old outlooks) { reserved.is_sound(outlooks) }
 
+  protected_from = first_starts(protected)
+  starts = protected.map(booking => booking.start) + [reserved.start]
   var placements = List<Placement>()
 
-  // Gaps only shrink, so there's no need to search again for a shape that didn't fit.
-  var misfits = Set<(Int, Bool)>()
+  // Gaps only shrink, so there's no need to search again for a shape that didn't fit. A job's
+  // shape is its size, and the number of starts that it would overrun.
+  var misfits = Set<(Int, Int)>()
   for request in queue {
-    shape = (Int(request.size), now + request.ticks <= reserved.start)
+    shape = (Int(request.size), starts.count(start => start < now + request.ticks))
     if misfits.has(shape) { continue }
-    gangs = switches.filter_map(switch => gap_under(switch, request, reserved, outlooks, now))
+    gangs = switches.filter_map(
+      switch => gap_under(switch, request, reserved, protected_from, outlooks, now)
+    )
     if gangs.first() is some(gang) {
       placements.push(place(request, gang, edit outlooks, now))
     } else {

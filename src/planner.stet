@@ -22,20 +22,27 @@ pub type Decision = change(Change) | launch(Placement) | fill(Placement, ahead_o
 pub type Planner {
   switches: List<Switch>,
   pub readonly reservation: Reservation? = none,
+  protected: List<Booking> = [],    // the earlier starts that the reservation may yet get back
   previous: List<Outlook> = [],     // how the last round left the machines
   passed_over: Set<JobId> = Set(),  // jobs that have been told that there's no room
 }
 
 pub fn Planner.new(switches: [Switch]) -> Planner { Planner { switches } }
 
+// Whether a reserved or a protected start has come.
+pub fn Planner.is_due(self, now: Tick) -> Bool {
+  @reservation?.booking.start == now or @protected.any(booking => booking.start == now)
+}
+
 // Plans one round, for a queue that has the oldest job first. Call it whenever the queue or a
-// machine's outlook changes, and at the reserved start.
+// machine's outlook changes, and at each tick when it `is_due`.
 pub fn Planner.plan(
   edit self,
   queue: [Request],
   edit outlooks: [Outlook],
   now: Tick,
 ) -> List<Decision> {
+  @protected.retain(booking => booking.start > now)
   var decisions = List<Decision>()
   if @reservation is some(held) and not queue.any(request => request.job == held.job) {
     decisions.push(@rebook(held.job, none, :ended))
@@ -48,14 +55,14 @@ pub fn Planner.plan(
     next = @book(request, outlooks, now, edit decisions) else continue
     if next.start > now {
       younger = queue[place_in_line + 1..]
-      for placed in fill_gaps(younger, next, @switches, edit outlooks, now) {
+      for placed in fill_gaps(younger, next, @protected, @switches, edit outlooks, now) {
         decisions.push(:fill(placed, Reservation { job: request.job, booking: next }))
       }
 
       break
     }
 
-    @reservation = none
+    @end_reservation()
     decisions.push(:launch(place(request, next.machines, edit outlooks, now)))
   }
 
@@ -128,6 +135,9 @@ fn Planner.review(
   if next != current {
     reason: Reason = if lost.is_empty() { @why_sooner(next) } else { :repaired(lost) }
     decisions.push(@rebook(request.job, next, reason))
+
+    // The silent machines may yet answer in time for the start that it had.
+    if now < current.start < next.start { @protected.push(current) }
   }
 
   next
@@ -151,9 +161,15 @@ fn Planner.rebook(edit self, job: JobId, after: Booking?, reason: Reason) -> Dec
   before = @booking_of(job)
   if after is some(next) {
     @reservation = Reservation { job, booking: next }
+    @protected.retain(booking => booking.start < next.start)
   } else if before is not none {
-    @reservation = none
+    @end_reservation()
   }
 
   :change(Change { job, before, after, reason })
+}
+
+fn Planner.end_reservation(edit self) {
+  @reservation = none
+  @protected.clear()
 }

@@ -75,3 +75,49 @@ test "a younger job fills a gap, and the reservation stays as it is" {
   expect planner.round(11, [wide], [30, 30, 30, 90, 90, 90]).is_empty()
   expect planner.reservation == held
 }
+
+const long = Request { job: 2, size: 1, ticks: 50 }
+
+// The reservation has moved to 90, and `first` is protected, which holds `long` back.
+fn put_off() -> Planner {
+  var planner = reserved()
+  expect planner.round(10, [wide, long], [10, silent, 30, 90, 90, 90])
+    == [changed(Booking { start: 90, machines: [0, 2, 3] }, :repaired([1]))]
+  planner
+}
+
+fn fills(decisions: [Decision]) -> Bool { decisions.any(decision => decision is :fill(_, _)) }
+
+test "a protection ends on the tick of its start" {
+  var planner = put_off()
+  expect not planner.is_due(29) and planner.is_due(30)
+  expect planner.round(29, [wide, long], [29, silent, 30, 90, 90, 90]).is_empty()
+  expect fills(planner.round(30, [wide, long], [30, silent, 30, 90, 90, 90]))
+}
+
+test "a move leaves no protection if it's to the same tick, or the start has come" {
+  var same = reserved(), due = reserved()
+  expect fills(same.round(10, [wide, long], [10, silent, 30, 30, 10, 90]))
+  expect fills(due.round(30, [wide, long], [30, silent, 30, 90, 90, 90]))
+  expect same.protected.is_empty() and due.protected.is_empty()
+}
+
+test "a protection ends when an older job takes the reservation" {
+  var planner = put_off()
+  older = Request { ..wide, job: 0 }
+  expect fills(planner.round(20, [older, wide, long], [20, silent, 30, 90, 90, 90]))
+}
+
+test "a protection isn't handed on to the next job in line" {
+  var planner = put_off()
+  queue = [Request { ..wide, job: 2 }, Request { ..long, job: 3 }]
+  expect fills(planner.round(20, queue, [20, silent, 30, 90, 90, 90]))
+}
+
+test "a protection outlasts an older job that has no room, and a reservation at risk" {
+  var planner = put_off()
+  queue = [Request { job: 0, size: 4, ticks: 100 }, wide, long]
+  expect not fills(planner.round(20, queue, [20, silent, 30, 90, 90, 90]))
+  expect not fills(planner.round(21, queue, [21, silent, 30, silent, 90, 90]))
+  expect planner.protected == [first]
+}

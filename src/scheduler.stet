@@ -93,7 +93,7 @@ pub fn Scheduler.tick(edit self, now: Tick) -> (List<Order>, List<Notice>) {
     if @held_by(launch).size > 0 { @open.push(launch) }
   }
 
-  if @needs_plan or @planner.reservation?.booking.start == now { @plan(now) }
+  if @needs_plan or @planner.is_due(now) { @plan(now) }
   (@due_orders(now), replace(edit @notices, []))
 }
 

@@ -57,6 +57,12 @@ fn gap_under(
   usable.sorted_by(machine => not promised.has(machine))[..request.size].sorted()
 }
 
+// A job either keeps off the booking's machines, or has to leave them by its start.
+pub spec fn leaves_room(placed: Placement, booking: Booking) -> Bool {
+  placed.deadline <= booking.start
+    or every machine in placed.machines { not booking.machines.has(machine) }
+}
+
 // Places each of these jobs that fits, oldest first.
 pub fn fill_gaps(
   queue: [Request],
@@ -66,22 +72,22 @@ pub fn fill_gaps(
   edit outlooks: [Outlook],
   now: Tick,
 ) -> List<Placement> {
-  // A job either keeps off the reserved machines, or has to leave them by the reserved start.
+  claim every placed in result { leaves_room(placed, reserved) }
   claim every placed in result {
-    placed.deadline <= reserved.start
-      or every machine in placed.machines { not reserved.machines.has(machine) }
-  }
-
-  // The same goes for each protected start.
-  claim every placed in result {
-    every booking in protected {
-      placed.deadline <= booking.start
-        or every machine in placed.machines { not booking.machines.has(machine) }
-    }
+    every booking in protected { leaves_room(placed, booking) }
   }
 
   // If the oldest job could start on time before, it still can.
   claim if reserved.is_sound(old outlooks) { reserved.is_sound(outlooks) }
+
+  // A protected machine that would have been free in time still will be, even if it's silent now.
+  claim every booking in protected {
+    every machine in booking.machines {
+      if (old outlooks).get(machine) is some(before) and before.free_at <= booking.start {
+        outlooks[machine].free_at <= booking.start
+      }
+    }
+  }
 
   protected_from = first_starts(protected)
   starts = protected.map(booking => booking.start) + [reserved.start]

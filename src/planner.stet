@@ -1,6 +1,6 @@
 // Decides which jobs to launch, keeps the oldest job's reservation, and says why it changes.
 import ./booking { Booking, Outlook, Placement, Request, earliest, place, revise }
-import ./gaps { fill_gaps }
+import ./gaps { fill_gaps, leaves_room }
 import ./protocol { JobId, MachineId, Tick }
 import ./topology { Switch }
 
@@ -26,12 +26,27 @@ pub type Planner {
   previous: List<Outlook> = [],     // how the last round left the machines
   passed_over: Set<JobId> = Set(),  // jobs that have been told that there's no room
 }
+  // A protection never outlives the reservation, or stands once that's back at its start.
+  claim every booking in @protected {
+    @reservation is some(held) and booking.start < held.booking.start
+  }
 
 pub fn Planner.new(switches: [Switch]) -> Planner { Planner { switches } }
 
 // Whether a reserved or a protected start has come.
 pub fn Planner.is_due(self, now: Tick) -> Bool {
   @reservation?.booking.start == now or @protected.any(booking => booking.start == now)
+}
+
+// No gap filler holds a machine past a reserved or a protected start that needs it.
+spec fn Planner.is_respected_by(self, decisions: [Decision]) -> Bool {
+  every decision in decisions {
+    if decision is :fill(placed, _) {
+      @reservation is some(held)
+        and leaves_room(placed, held.booking)
+        and every booking in @protected { leaves_room(placed, booking) }
+    }
+  }
 }
 
 // Plans one round, for a queue that has the oldest job first. Call it whenever the queue or a
@@ -42,6 +57,8 @@ pub fn Planner.plan(
   edit outlooks: [Outlook],
   now: Tick,
 ) -> List<Decision> {
+  claim @is_respected_by(result)
+
   @protected.retain(booking => booking.start > now)
   var decisions = List<Decision>()
   if @reservation is some(held) and not queue.any(request => request.job == held.job) {
@@ -51,11 +68,15 @@ pub fn Planner.plan(
   room =
     @switches.map(switch => outlooks[switch.first..switch.end].count(each => each.is_live)).max()
   for place_in_line, request in queue {
+    invariant every decision in decisions { decision is not :fill(_, _) }
+
     if @passed_over.has(request.job) and room is some(most) and request.size > most { continue }
     next = @book(request, outlooks, now, edit decisions) else continue
     if next.start > now {
       younger = queue[place_in_line + 1..]
       for placed in fill_gaps(younger, next, @protected, @switches, edit outlooks, now) {
+        invariant @is_respected_by(decisions)
+
         decisions.push(:fill(placed, Reservation { job: request.job, booking: next }))
       }
 
@@ -78,6 +99,8 @@ fn Planner.book(
   now: Tick,
   edit decisions: List<Decision>,
 ) -> Booking? {
+  claim if result is some(next) and next.start > now { @reservation?.booking == next }
+
   found = if @booking_of(request.job) is some(current) {
     @review(request, current, outlooks, now, edit decisions)
   } else {
@@ -121,6 +144,13 @@ fn Planner.review(
   now: Tick,
   edit decisions: List<Decision>,
 ) -> Booking? {
+  // A move protects the start that it leaves, and ends only the protections that it gets back to.
+  claim if result is some(next) {
+    every had in old @protected + [current] {
+      if now < had.start < next.start { @protected.has(had) }
+    }
+  }
+
   lost = current.machines.filter(machine => not outlooks[machine].is_live)
   next = revise(current, @switches, outlooks, request.size) else {
     // If it were dropped at once, a brief silence would let long jobs take its other machines.

@@ -39,6 +39,9 @@ pub fn Booking.is_sound(self, outlooks: [Outlook]) -> Bool {
 pub fn free_by(tick: Tick, switch: Switch, outlooks: [Outlook]) -> List<MachineId> {
   claim is_gang(result, result.size, switch)
   claim Booking { start: tick, machines: result }.is_sound(outlooks)
+  claim every machine in switch.first..switch.end {
+    if outlooks[machine].is_live and outlooks[machine].free_at <= tick { result.has(machine) }
+  }
 
   var free = List<MachineId>()
   for machine in switch.first..switch.end {
@@ -62,8 +65,23 @@ fn earliest_under(
     is_gang(booking.machines, size, switch) and booking.is_sound(outlooks)
   }
 
+  claim every other: Booking {
+    if is_gang(other.machines, size, switch) and other.is_sound(outlooks) {
+      result is some(booking) and booking.start <= other.start
+    }
+  }
+
   live = free_by(Int.max_value(), switch, outlooks)
-  start = try live.map(machine => outlooks[machine].free_at).sorted().get(size - 1)
+  ticks = live.map(machine => outlooks[machine].free_at).sorted()
+  prove every other: Booking {
+    if is_gang(other.machines, size, switch) and other.is_sound(outlooks) {
+      ticks.get(size - 1) is some(tick) and tick <= other.start
+    }
+  } by {
+    first_free_are_no_later(other, live, outlooks, ticks)
+  }
+
+  start = try ticks.get(size - 1)
 
   // Taking the machines that come free last leaves the idle ones for jobs of any length.
   kept = Set.of(preferred)
@@ -85,6 +103,13 @@ pub fn earliest(
       and any switch in switches { is_gang(booking.machines, size, switch) }
   }
 
+  claim every other: Booking {
+    if other.is_sound(outlooks)
+        and any switch in switches { is_gang(other.machines, size, switch) } {
+      result is some(booking) and booking.start <= other.start
+    }
+  }
+
   switches
     .filter_map(switch => earliest_under(switch, outlooks, size, preferred))
     .min_by(booking => booking.start)
@@ -104,6 +129,14 @@ pub fn revise(
     next == current or any switch in switches { is_gang(next.machines, size, switch) }
   }
 
+  // No gang could start sooner, so a protected start comes back once its machines all answer.
+  claim every other: Booking {
+    if other.is_sound(outlooks)
+        and any switch in switches { is_gang(other.machines, size, switch) } {
+      result is some(next) and next.start <= other.start
+    }
+  }
+
   best = earliest(switches, outlooks, size, current.machines)
   is_sooner = best is some(booking) and booking.start < current.start
   if current.is_sound(outlooks) and not is_sooner { current } else { best }
@@ -119,4 +152,50 @@ pub fn place(
   deadline = now + request.ticks
   for machine in machines { outlooks[machine].free_at = deadline }
   Placement { job: request.job, machines, deadline }
+}
+
+// If a gang is free by its start, then so are that many of the first machines to come free.
+proof fn first_free_are_no_later(
+  gang: Booking,
+  live: [MachineId],
+  outlooks: [Outlook],
+  ticks: [Tick],
+) {
+  require every machine in live { machine < outlooks.size }
+  require ticks == live.map(machine => outlooks[machine].free_at).sorted()
+  require gang.machines.size >= 1
+  require every machine in gang.machines {
+    live.has(machine)
+      and gang.machines.count_of(machine) == 1
+      and outlooks[machine].free_at <= gang.start
+  }
+
+  claim ticks.get(gang.machines.size - 1) is some(tick) and tick <= gang.start
+
+  in_time = live.filter(machine => outlooks[machine].free_at <= gang.start)
+  prove every i in 0..gang.machines.size {
+    every j in 0..i { gang.machines[i] != gang.machines[j] }
+  } by {
+    count_of_repeated(gang.machines, j, i)
+  }
+
+  pigeonhole(gang.machines, machine => machine, in_time)
+  early_ticks_sort_first(
+    live.map(machine => outlooks[machine].free_at),
+    ticks,
+    gang.machines.size - 1,
+    gang.start,
+  )
+}
+
+proof fn early_ticks_sort_first(ticks: [Tick], sorted: [Tick], at: Int, limit: Tick) {
+  require is_permutation(ticks, sorted), sorted.is_sorted()
+  require 0 <= at < ticks.count(tick => tick <= limit)
+  claim at < sorted.size and sorted[at] <= limit
+
+  permutation_sum(ticks, sorted, tick => Int(tick <= limit))
+  prove sorted.count(tick => tick <= limit) > at
+  prove sorted[..at] + sorted[at..] == sorted
+  count_join(sorted[..at], sorted[at..], tick => tick <= limit)
+  count_range(sorted[at..], tick => tick <= limit)
 }

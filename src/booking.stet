@@ -175,8 +175,6 @@ proof fn first_free_are_no_later(
   in_time = live.filter(machine => outlooks[machine].free_at <= gang.start)
   prove every i in 0..gang.machines.size {
     every j in 0..i { gang.machines[i] != gang.machines[j] }
-  } by {
-    count_of_repeated(gang.machines, j, i)
   }
 
   pigeonhole(gang.machines, machine => machine, in_time)
@@ -193,9 +191,6 @@ proof fn early_ticks_sort_first(ticks: [Tick], sorted: [Tick], at: Int, limit: T
   require 0 <= at < ticks.count(tick => tick <= limit)
   claim at < sorted.size and sorted[at] <= limit
 
-  permutation_sum(ticks, sorted, tick => Int(tick <= limit))
   prove sorted.count(tick => tick <= limit) > at
   prove sorted[..at] + sorted[at..] == sorted
-  count_join(sorted[..at], sorted[at..], tick => tick <= limit)
-  count_range(sorted[at..], tick => tick <= limit)
 }

@@ -76,13 +76,21 @@ These are proved of the planner's steps:
 
 - A gap-filling job either keeps off the reserved machines or has its deadline by the reserved start.
   A reservation that could be kept before the gaps were filled can still be kept afterward.
+- The same goes for each protected start: a machine that would have been free for it still will be,
+  even one that's silent for now.
+- When a reservation moves later, the start that it had is protected, unless that has already come.
+  A move ends only the protections that it gets back to, and there are none without a reservation.
 - Revising a reservation that can be kept never drops or delays it.
+- No gang of answering machines could start sooner than the one that a search or a revision finds. So
+  once a protected start's machines all answer and will be free for it, a revision brings the
+  reservation back to that start or earlier.
 - Any gang that a search finds is the right number of different machines, under one switch.
 
 That a new launch takes only free machines is checked on every launch.
 
 ## What's only tested
-That the scheduler and the simulation call those parts rightly, that the earliest start and the gaps
-are found, that each explanation is true, and that every job gets its result once the faults are
-over. src/audit.tests checks the rules in NOTES.md on whole runs of random scenarios. Reading
-scenarios and drawing the timeline are only tested too.
+That the planner, the scheduler and the simulation call those parts rightly, so that a protection
+lasts just as long as it should, and the job launches by a protected start whose machines all answer.
+That the gaps are found, that each explanation is true, and that every job gets its result once the
+faults are over. src/audit.tests checks the rules in NOTES.md on whole runs of random scenarios.
+Reading scenarios and drawing the timeline are only tested too.

@@ -8,12 +8,14 @@ import ./scenario { Scenario, parse }
 import ./scheduler { Notice, Outcome }
 import ./simulation { Run, Settings, play }
 
+fn audit_gang(plot: Scenario, job: JobId, machines: [MachineId]) {
+  size = plot.jobs[job].size
+  expect machines.size == size and Set.of(machines).size == size
+  expect plot.switches.any(each => machines.all(id => each.first <= id < each.end))
+}
+
 fn audit_launches(plot: Scenario, run: Run) {
-  for launch in run.launches {
-    size = plot.jobs[launch.lease.job].size
-    expect launch.members.size == size and Set.of(launch.members).size == size
-    expect plot.switches.any(each => launch.members.all(id => each.first <= id < each.end))
-  }
+  for launch in run.launches { audit_gang(plot, launch.lease.job, launch.members) }
 
   for track in run.tracks {
     for span in track {
@@ -51,7 +53,7 @@ data Reader {
   waiting: Set<JobId> = Set(),
   ended: Set<JobId> = Set(),
   silent: Set<MachineId> = Set(),
-  taken: Set<MachineId> = Set(),
+  held_until: Map<MachineId, Tick> = Map(),
   freed_at: Map<MachineId, Tick> = Map(),
   back_at: Map<MachineId, Tick> = Map(),
 }
@@ -64,6 +66,23 @@ fn Reader.fits(self, plot: Scenario, job: JobId) -> Bool {
 
 fn Reader.is_next(self, plot: Scenario, job: JobId) -> Bool {
   @waiting.has(job) and @waiting.all(other => other >= job or not @fits(plot, other))
+}
+
+fn Reader.free_at(self, machine: MachineId) -> Tick { @held_until.get(machine) else @now }
+
+// The first tick at which some switch is sure to have enough free machines that answer.
+fn Reader.earliest_start(self, plot: Scenario, job: JobId) -> Tick? {
+  var starts = List<Tick>()
+  for switch in plot.switches {
+    var ticks = List<Tick>()
+    for id in switch.first..switch.end {
+      if not @silent.has(id) { ticks.push(@free_at(id)) }
+    }
+
+    if ticks.sorted().get(plot.jobs[job].size - 1) is some(start) { starts.push(start) }
+  }
+
+  starts.min()
 }
 
 // Whether a gap filler may hold this machine until the deadline.
@@ -83,6 +102,7 @@ fn Reader.read_change(edit self, plot: Scenario, change: Change) {
 
   if change.after is some(after) {
     expect @reservation is none and @is_next(plot, change.job)
+    audit_gang(plot, change.job, after.machines)
     @reservation = Reservation { job: change.job, booking: after }
   }
 
@@ -123,7 +143,12 @@ fn Reader.read_launch(edit self, plot: Scenario, run: Run, id: LaunchId, ahead_o
     }
   }
 
-  @taken.extend(launch.members)
+  expect launch.lease.deadline == @now + plot.jobs[launch.lease.job].limit + 2 * plot.timeout
+  for member in launch.members {
+    expect not @held_until.has(member) and not @silent.has(member)
+    @held_until[member] = launch.lease.deadline
+  }
+
   expect @waiting.swap_remove(launch.lease.job)
 }
 
@@ -158,10 +183,10 @@ fn Reader.read(edit self, plot: Scenario, run: Run, notice: Notice) {
     :prepared(launch, ahead_of) => @read_launch(plot, run, launch, ahead_of)
     :ended(job, outcome) => @read_end(plot, run, job, outcome)
     :confirmed(_, machines) => for id in machines {
-      expect @taken.swap_remove(id)
+      expect @held_until.swap_remove(id) is not none
       @freed_at[id] = @now
     }
-    :expired(_, machines) => for id in machines { expect @taken.swap_remove(id) }
+    :expired(_, machines) => for id in machines { expect @held_until.swap_remove(id) == @now }
     :silent(machines) => @silent.extend(machines)
     :back(machines) => for id in machines {
       expect @silent.swap_remove(id)
@@ -171,21 +196,41 @@ fn Reader.read(edit self, plot: Scenario, run: Run, notice: Notice) {
   }
 }
 
+// The next job in line has the earliest reservation that it could, on machines that will be free.
+fn Reader.check_reservation(self, plot: Scenario) {
+  held = @reservation else {
+    expect @waiting.all(job => not @fits(plot, job))
+    return
+  }
+
+  expect @is_next(plot, held.job) and @now < held.booking.start
+  for booking in @protected + [held.booking] {
+    expect booking.machines.all(id => @free_at(id) <= booking.start)
+  }
+
+  // If there's no room for the job, its reservation is only kept in case machines come back.
+  if @earliest_start(plot, held.job) is some(start) {
+    expect held.booking.start == start and held.booking.machines.all(id => not @silent.has(id))
+  }
+}
+
 // No job is left waiting at the end of a tick in which it should have launched.
 fn Reader.end_tick(edit self, plot: Scenario) {
-  held = @reservation else return
+  expect @held_until.all((_, deadline) => @now < deadline)
   for booking in @protected {
     if booking.start == @now { expect booking.machines.any(id => @silent.has(id)) }
   }
 
   @protected.retain(booking => booking.start > @now)
+  @check_reservation(plot)
+  held = @reservation else return
   for id in @waiting {
     if id <= held.job { continue }
     deadline = @now + plot.jobs[id].limit + 2 * plot.timeout
     for switch in plot.switches {
       var spare = 0
       for machine in switch.first..switch.end {
-        is_idle = not @taken.has(machine) and not @silent.has(machine)
+        is_idle = not @held_until.has(machine) and not @silent.has(machine)
         if is_idle and @can_spare(machine, deadline, held.booking) { spare += 1 }
       }
 
@@ -194,11 +239,11 @@ fn Reader.end_tick(edit self, plot: Scenario) {
   }
 }
 
-// A protected start may come on a tick that has no line in the log.
+// Ticks that have no line in the log are checked too.
 fn Reader.advance(edit self, plot: Scenario, to: Tick) {
   while @now < to {
     @end_tick(plot)
-    @now = min(to, @protected.map(booking => booking.start).min() else to)
+    @now += 1
   }
 }
 

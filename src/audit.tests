@@ -54,8 +54,8 @@ data Reader {
   ended: Set<JobId> = Set(),
   silent: Set<MachineId> = Set(),
   held_until: Map<MachineId, Tick> = Map(),
-  freed_at: Map<MachineId, Tick> = Map(),
-  back_at: Map<MachineId, Tick> = Map(),
+  just_freed: Map<MachineId, Tick> = Map(),  // on this tick, each with the deadline that it had
+  just_back: Set<MachineId> = Set(),
 }
 
 fn Reader.fits(self, plot: Scenario, job: JobId) -> Bool {
@@ -106,20 +106,32 @@ fn Reader.read_change(edit self, plot: Scenario, change: Change) {
     @reservation = Reservation { job: change.job, booking: after }
   }
 
+  @check_reason(plot, change)
+}
+
+// A reason fits the change, and names just the machines that caused it.
+fn Reader.check_reason(self, plot: Scenario, change: Change) {
+  expect (change.after is none) == (change.reason is :no_room | :displaced(_) | :ended)
   match change.reason {
-    :oldest(busy) => expect change.before is none and busy.size > 0
+    :oldest(busy) => {
+      expect change.before is none and busy.size > 0
+      expect change.after is some(after)
+        and busy == after.machines.filter(id => @held_until.get(id) == after.start)
+    }
     :sooner(freed, returned) => {
-      expect change.before is some(before)
-        and change.after is some(after)
-        and after.start < before.start
+      after = change.after else panic("a move has somewhere to go")
+      expect change.before is some(before) and after.start < before.start
       expect freed.size + returned.size > 0
-      expect freed.all(id => @freed_at.get(id) == @now)
-        and returned.all(id => @back_at.get(id) == @now)
+      expect returned == after.machines.filter(id => @just_back.has(id))
+      expect freed == after.machines.filter(id => {
+        @just_freed.get(id) is some(deadline) and deadline > after.start and not @just_back.has(id)
+      })
     }
     :repaired(lost) | :at_risk(lost) => {
-      expect lost.size > 0 and lost.all(id => @silent.has(id))
-      expect change.before is some(before) and lost.all(id => before.machines.has(id))
+      expect lost.size > 0
+      expect change.before is some(before) and lost == before.machines.filter(id => @silent.has(id))
       expect @fits(plot, change.job) == (change.reason is :repaired(_))
+      expect (change.after == change.before) == (change.reason is :at_risk(_))
     }
     :no_room => expect not @fits(plot, change.job)
     :displaced(older) => expect older < change.job and @is_next(plot, older)
@@ -183,14 +195,13 @@ fn Reader.read(edit self, plot: Scenario, run: Run, notice: Notice) {
     :prepared(launch, ahead_of) => @read_launch(plot, run, launch, ahead_of)
     :ended(job, outcome) => @read_end(plot, run, job, outcome)
     :confirmed(_, machines) => for id in machines {
-      expect @held_until.swap_remove(id) is not none
-      @freed_at[id] = @now
+      @just_freed[id] = @held_until.swap_remove(id) else panic("machine {id} wasn't held")
     }
     :expired(_, machines) => for id in machines { expect @held_until.swap_remove(id) == @now }
     :silent(machines) => @silent.extend(machines)
     :back(machines) => for id in machines {
       expect @silent.swap_remove(id)
-      @back_at[id] = @now
+      @just_back.add(id)
     }
     :started(_) => {}
   }
@@ -243,6 +254,8 @@ fn Reader.end_tick(edit self, plot: Scenario) {
 fn Reader.advance(edit self, plot: Scenario, to: Tick) {
   while @now < to {
     @end_tick(plot)
+    @just_freed.clear()
+    @just_back.clear()
     @now += 1
   }
 }

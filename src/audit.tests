@@ -1,12 +1,14 @@
-// Checks the rules in NOTES.md on whole runs of random scenarios. It reads only a run's record, and
-// calls none of the code that makes the decisions.
+// Checks the rules in NOTES.md on whole runs of random scenarios. It reads only a run's record and
+// its printed log, and calls none of the code that makes the decisions.
 import random
 import ./booking { Booking }
+import ./narrative
 import ./planner { Change, Reservation }
 import ./protocol { JobId, LaunchId, MachineId, Tick }
 import ./scenario { Scenario, parse }
 import ./scheduler { Notice, Outcome }
 import ./simulation { Run, Settings, play }
+import ./transcript { read_log }
 
 fn audit_gang(plot: Scenario, job: JobId, machines: [MachineId]) {
   size = plot.jobs[job].size
@@ -264,8 +266,11 @@ fn audit(plot: Scenario, run: Run) {
   audit_launches(plot, run)
   audit_reuse(run)
 
+  printed = read_log(narrative.tell(plot, run), plot, run.launches)
+  expect printed == run.events
+
   var reader = Reader {}
-  for event in run.events {
+  for event in printed {
     reader.advance(plot, event.at)
     if reader.reservation is some(held) { expect event.at <= held.booking.start }
     if event.what is :notice(notice) { reader.read(plot, run, notice) }

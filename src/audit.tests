@@ -4,10 +4,10 @@ import random
 import ./booking { Booking }
 import ./narrative
 import ./planner { Change, Reservation }
-import ./protocol { JobId, LaunchId, MachineId, Tick }
+import ./protocol { JobId, LaunchId, MachineId, Standing, Tick }
 import ./scenario { Scenario, parse }
 import ./scheduler { Notice, Outcome }
-import ./simulation { Run, Settings, play }
+import ./simulation { Run, Settings, Status, play }
 import ./transcript { read_log }
 
 fn audit_gang(plot: Scenario, job: JobId, machines: [MachineId]) {
@@ -34,15 +34,41 @@ fn audit_launches(plot: Scenario, run: Run) {
   }
 }
 
-// A machine that's released early must have been stopped and in reach, so as to confirm it.
+// A machine computes on just those ticks when all of its launch's members are running that launch.
+fn audit_computing(run: Run) {
+  for id, launch in run.launches {
+    running = Standing { launch: id, phase: :running }
+    for member in launch.members {
+      for span in run.tracks[member] {
+        statuses = launch.members.map(other => run.status(other, span.from))
+        is_whole = statuses.all(status => status.busy_with == running)
+        expect statuses.all(status => (status.is_computing and status.held_by == id) == is_whole)
+      }
+    }
+  }
+
+  for track in run.tracks {
+    for span in track {
+      if span.status.is_computing { expect span.status.busy_with is not none }
+      if span.status.condition == :down { expect span.status.busy_with is none }
+    }
+  }
+}
+
+fn Run.status(self, machine: MachineId, at: Tick) -> Status {
+  @tracks[machine].first_where(span => at < span.until)?.status else panic("a track ends early")
+}
+
+// A machine that's released early must have been in reach since it stopped, so as to confirm it.
 fn audit_reuse(run: Run) {
   for track in run.tracks {
     for hold in track.chunks_by(span => span.status.held_by) {
       launch = hold[0].status.held_by else continue
       released_at = hold[hold.size - 1].until
+      last_busy = hold.find_last_where(span => span.status.busy_with is not none) else -1
       expect released_at > run.last_tick
         or released_at == run.launches[launch].lease.deadline
-        or hold.any(span => span.status.condition == :up and span.status.busy_with is none)
+        or hold[last_busy + 1..].any(span => span.status.condition == :up)
     }
   }
 }
@@ -264,6 +290,7 @@ fn Reader.advance(edit self, plot: Scenario, to: Tick) {
 
 fn audit(plot: Scenario, run: Run) {
   audit_launches(plot, run)
+  audit_computing(run)
   audit_reuse(run)
 
   printed = read_log(narrative.tell(plot, run), plot, run.launches)
@@ -312,6 +339,40 @@ test "once the faults are over, every job gets its result" (seed: u32) {
   run = play(plot, Settings { seed })
   audit(plot, run)
   expect run.ending == :complete
+}
+
+// The audit believes the log about who is silent, so this holds the log to what really happened.
+test "on a perfect network, a machine is silent just when it has missed a timeout's heartbeats" (
+  seed: u32,
+) {
+  plot = parse(random_scenario(seed, false) + "network timeout=10")
+  run = play(plot, Settings { until: 800 })
+  for id in 0..run.tracks.size {
+    var expected = List<(Tick, Bool)>(), last_heard = 0, was_silent = false
+    for now in 1..=run.last_tick {
+      // With this timeout it reports on every tick, and a report takes one tick.
+      if run.status(id, now - 1).condition == :up and not is_cut(plot, id, now) {
+        last_heard = now - 1
+      }
+
+      is_silent = now >= last_heard + 10
+      if is_silent != was_silent { expected.push((now, is_silent)) }
+      was_silent = is_silent
+    }
+
+    expect expected == run.events.filter_map(event => match event.what {
+      :notice(:silent(ids)) if ids.has(id) => (event.at, true)
+      :notice(:back(ids)) if ids.has(id) => (event.at, false)
+      else => none
+    })
+  }
+}
+
+fn is_cut(plot: Scenario, machine: MachineId, now: Tick) -> Bool {
+  plot.faults.any(fault => {
+    is_over = fault.until is some(until) and until <= now
+    fault.kind == :cut and fault.machines.has(machine) and fault.at <= now and not is_over
+  })
 }
 
 type Share = Int where 0 <= it <= 100

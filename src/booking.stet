@@ -9,7 +9,7 @@ pub type GangSize = Size where it >= 1
 pub data Outlook { is_live: Bool, free_at: Tick }
 
 // A waiting job. `ticks` is the longest that a launch of it can hold its machines.
-pub data Request { job: JobId, size: GangSize, ticks: Int }
+pub data Request { job: JobId, size: GangSize, ticks: Int } where ticks >= 1
 
 pub data Booking { start: Tick, machines: List<MachineId> }
 
@@ -21,6 +21,55 @@ pub spec fn is_gang(machines: [MachineId], size: Int, switch: Switch) -> Bool {
   machines.size == size
     and (every machine in machines { switch.has(machine) })
     and (every machine in machines { machines.count_of(machine) == 1 })
+}
+
+pub spec fn is_gang_in(machines: [MachineId], size: Int, switches: [Switch]) -> Bool {
+  opaque
+
+  claim if result { machines.size == size }
+
+  any switch in switches { is_gang(machines, size, switch) }
+}
+
+pub spec fn is_oldest_first(queue: [Request]) -> Bool {
+  every j in 0..queue.size {
+    every i in 0..j { queue[i].job < queue[j].job }
+  }
+}
+
+// It gives one of these jobs just what that asked for.
+pub spec fn Placement.serves(self, queue: [Request], switches: [Switch], now: Tick) -> Bool {
+  any request in queue {
+    @job == request.job
+      and @deadline == now + request.ticks
+      and is_gang_in(@machines, request.size, switches)
+  }
+}
+
+// Its machines were live and idle before, and are held until its deadline afterward.
+pub spec fn Placement.takes_idle(self, before: [Outlook], after: [Outlook], now: Tick) -> Bool {
+  now < @deadline and every machine in @machines {
+    machine < before.size
+      and machine < after.size
+      and before[machine].is_live
+      and before[machine].free_at <= now
+      and after[machine].free_at == @deadline
+  }
+}
+
+// The only difference is that some idle machines are now held.
+pub spec fn only_idle_taken(before: [Outlook], after: [Outlook], now: Tick) -> Bool {
+  after.size == before.size and every id in 0..before.size {
+    after[id].is_live == before[id].is_live
+      and (after[id].free_at == before[id].free_at or before[id].free_at <= now < after[id].free_at)
+  }
+}
+
+// So no job is placed twice.
+pub spec fn are_oldest_first(placements: [Placement]) -> Bool {
+  every j in 0..placements.size {
+    every i in 0..j { placements[i].job < placements[j].job }
+  }
 }
 
 // Whether each of its machines is live, and will be free in time.
@@ -149,6 +198,14 @@ pub fn place(
   edit outlooks: [Outlook],
   now: Tick,
 ) -> Placement {
+  proved require Booking { start: now, machines }.is_sound(outlooks)
+
+  claim result.job == request.job and result.machines == machines
+  claim result.deadline == now + request.ticks
+  claim result.takes_idle(old outlooks, outlooks, now)
+  claim only_idle_taken(old outlooks, outlooks, now)
+  claim every id in 0..outlooks.size { machines.has(id) or outlooks[id] == (old outlooks)[id] }
+
   deadline = now + request.ticks
   for machine in machines { outlooks[machine].free_at = deadline }
   Placement { job: request.job, machines, deadline }

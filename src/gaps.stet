@@ -1,5 +1,8 @@
 // Slips younger jobs in around the oldest job's reservation and its protected starts.
-import ./booking { Booking, Outlook, Placement, Request, free_by, is_gang, place }
+import ./booking {
+  Booking, Outlook, Placement, Request, are_oldest_first, free_by, is_gang, is_gang_in,
+  is_oldest_first, only_idle_taken, place,
+}
 import ./protocol { MachineId, Tick }
 import ./topology { Switch }
 
@@ -89,6 +92,12 @@ pub fn fill_gaps(
     }
   }
 
+  // Each job that's placed gets a whole gang of idle machines, and just one.
+  claim every placed in result { placed.serves(queue, switches, now) }
+  claim every placed in result { placed.takes_idle(old outlooks, outlooks, now) }
+  claim only_idle_taken(old outlooks, outlooks, now)
+  claim if is_oldest_first(queue) { are_oldest_first(result) }
+
   protected_from = first_starts(protected)
   starts = protected.map(booking => booking.start) + [reserved.start]
   var placements = List<Placement>()
@@ -96,13 +105,23 @@ pub fn fill_gaps(
   // Gaps only shrink, so there's no need to search again for a shape that didn't fit. A job's
   // shape is its size, and the number of starts that it would overrun.
   var misfits = Set<(Int, Int)>()
-  for request in queue {
+  for at, request in queue {
+    invariant only_idle_taken(old outlooks, outlooks, now)
+    invariant every placed in placements { placed.serves(queue, switches, now) }
+    invariant every placed in placements { placed.takes_idle(old outlooks, outlooks, now) }
+    invariant if is_oldest_first(queue) and at < queue.size {
+      every placed in placements { placed.job < queue[at].job }
+    }
+
+    invariant if is_oldest_first(queue) { are_oldest_first(placements) }
+
     shape = (Int(request.size), starts.count(start => start < now + request.ticks))
     if misfits.has(shape) { continue }
     gangs = switches.filter_map(
       switch => gap_under(switch, request, reserved, protected_from, outlooks, now)
     )
     if gangs.first() is some(gang) {
+      prove is_gang_in(gang, request.size, switches)
       placements.push(place(request, gang, edit outlooks, now))
     } else {
       misfits.add(shape)

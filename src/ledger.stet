@@ -62,6 +62,15 @@ pub fn Ledger.try_start(edit self, launch: LaunchId) -> Bool {
 
 pub fn Ledger.stop(edit self, launch: LaunchId) { @launches[launch].stage = :stopping }
 
+pub fn Ledger.stop_all(edit self, ids: [LaunchId]) {
+  claim @holds == old @holds and @launches.size == old @launches.size
+  claim every id, launch in old @launches {
+    @launches[id] == if ids.has(id) { Launch { ..launch, stage: :stopping } } else { launch }
+  }
+
+  for id in ids { @stop(id) }
+}
+
 // Frees a machine, if it has confirmed stopping or its launch's deadline has passed.
 pub fn Ledger.try_release(edit self, machine: MachineId, now: Tick) -> Bool {
   hold = @holds[machine] else return false

@@ -1,5 +1,8 @@
 // Decides which jobs to launch, keeps the oldest job's reservation, and says why it changes.
-import ./booking { Booking, Outlook, Placement, Request, earliest, place, revise }
+import ./booking {
+  Booking, Outlook, Placement, Request, are_oldest_first, earliest, is_gang_in, is_oldest_first,
+  only_idle_taken, place, revise,
+}
 import ./gaps { fill_gaps, leaves_room }
 import ./protocol { JobId, MachineId, Tick }
 import ./topology { Switch }
@@ -20,7 +23,7 @@ pub data Change { job: JobId, before: Booking?, after: Booking?, reason: Reason 
 pub type Decision = change(Change) | launch(Placement) | fill(Placement, ahead_of: Reservation)
 
 pub type Planner {
-  switches: List<Switch>,
+  pub readonly switches: List<Switch>,
   pub readonly reservation: Reservation? = none,
   protected: List<Booking> = [],    // the earlier starts that the reservation may yet get back
   previous: List<Outlook> = [],     // how the last round left the machines
@@ -49,6 +52,23 @@ spec fn Planner.is_respected_by(self, decisions: [Decision]) -> Bool {
   }
 }
 
+// The jobs that these decisions launch, whether in turn or in a gap.
+pub spec fn placements(decisions: [Decision]) -> List<Placement> {
+  last = decisions.last() else return []
+  earlier = placements(decisions[..decisions.size - 1])
+  match last {
+    :change(_) => earlier
+    :launch(placed) | :fill(placed, _) => earlier + [placed]
+  }
+}
+
+// If the reservation is this job's, it's for a gang of the right size.
+pub spec fn Planner.suits(self, request: Request) -> Bool {
+  if @reservation is some(held) and held.job == request.job {
+    is_gang_in(held.booking.machines, request.size, @switches)
+  }
+}
+
 // Plans one round, for a queue that has the oldest job first. Call it whenever the queue or a
 // machine's outlook changes, and at each tick when it `is_due`.
 pub fn Planner.plan(
@@ -57,7 +77,20 @@ pub fn Planner.plan(
   edit outlooks: [Outlook],
   now: Tick,
 ) -> List<Decision> {
+  proved require is_oldest_first(queue)
+  proved require every request in queue { @suits(request) }
+
   claim @is_respected_by(result)
+
+  // Each job that's placed gets a whole gang of idle machines, and just one.
+  claim every placed in placements(result) { placed.serves(queue, @switches, now) }
+  claim every placed in placements(result) { placed.takes_idle(old outlooks, outlooks, now) }
+  claim only_idle_taken(old outlooks, outlooks, now)
+  claim are_oldest_first(placements(result))
+  claim every request in queue { @suits(request) }
+  claim if @reservation is some(held) {
+    any request in queue { request.job == held.job }
+  }
 
   @protected.retain(booking => booking.start > now)
   var decisions = List<Decision>()
@@ -69,12 +102,30 @@ pub fn Planner.plan(
     @switches.map(switch => outlooks[switch.first..switch.end].count(each => each.is_live)).max()
   for place_in_line, request in queue {
     invariant every decision in decisions { decision is not :fill(_, _) }
+    invariant every placed in placements(decisions) { placed.serves(queue, @switches, now) }
+    invariant every placed in placements(decisions) {
+      placed.takes_idle(old outlooks, outlooks, now)
+    }
+
+    invariant only_idle_taken(old outlooks, outlooks, now)
+    invariant are_oldest_first(placements(decisions))
+    invariant if place_in_line < queue.size {
+      every placed in placements(decisions) { placed.job < queue[place_in_line].job }
+    }
+
+    invariant every waiting in queue { @suits(waiting) }
+    invariant if @reservation is some(held) {
+      any waiting in queue { waiting.job == held.job }
+    }
 
     if @passed_over.has(request.job) and room is some(most) and request.size > most { continue }
     next = @book(request, outlooks, now, edit decisions) else continue
     if next.start > now {
       younger = queue[place_in_line + 1..]
-      for placed in fill_gaps(younger, next, @protected, @switches, edit outlooks, now) {
+      fillers = fill_gaps(younger, next, @protected, @switches, edit outlooks, now)
+      spec in_turn = placements(decisions)
+      for done, placed in fillers {
+        invariant placements(decisions) == in_turn + fillers[..done]
         invariant @is_respected_by(decisions)
 
         decisions.push(:fill(placed, Reservation { job: request.job, booking: next }))
@@ -99,7 +150,19 @@ fn Planner.book(
   now: Tick,
   edit decisions: List<Decision>,
 ) -> Booking? {
+  proved require @suits(request)
+
   claim if result is some(next) and next.start > now { @reservation?.booking == next }
+  claim placements(decisions) == placements(old decisions)
+  claim if result is some(next) { is_gang_in(next.machines, request.size, @switches) }
+  claim if result is some(next) and next.start <= now { next.is_sound(outlooks) }
+  claim if @reservation is some(held) {
+    if result is some(next) {
+      held.job == request.job and held.booking == next
+    } else {
+      old @reservation == held
+    }
+  }
 
   found = if @booking_of(request.job) is some(current) {
     @review(request, current, outlooks, now, edit decisions)
@@ -202,4 +265,18 @@ fn Planner.rebook(edit self, job: JobId, after: Booking?, reason: Reason) -> Dec
 fn Planner.end_reservation(edit self) {
   @reservation = none
   @protected.clear()
+}
+
+pub proof fn next_placement(decisions: [Decision], at: Int) {
+  require 0 <= at < decisions.size
+
+  spec count = placements(decisions[..at]).size
+  claim if decisions[at] is :launch(placed) | :fill(placed, _) {
+    placements(decisions).get(count) == placed
+  }
+
+  claim placements(decisions[..at + 1]).size
+    == if decisions[at] is :change(_) { count } else { count + 1 }
+
+  if at < decisions.size - 1 { next_placement(decisions[..decisions.size - 1], at) }
 }

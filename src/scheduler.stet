@@ -1,7 +1,7 @@
 // The rules that the scheduler follows. It knows of the machines only what their reports tell it.
-import ./booking { GangSize, Outlook, Placement, Request }
+import ./booking { GangSize, Outlook, Placement, Request, is_gang_in, is_oldest_first }
 import ./ledger { Ledger }
-import ./planner { Change, Planner, Reservation }
+import ./planner { Change, Planner, Reservation, next_placement, placements }
 import ./protocol { JobId, LaunchId, Lease, MachineId, Order, Report, Tick }
 import ./topology { Switch }
 
@@ -28,22 +28,73 @@ pub type Notice =
 // How often a machine reports, and an order that isn't confirmed is sent again.
 pub fn repeat_interval(timeout: Int) -> Int { timeout.ceil_div(10) }
 
-data Entry { request: Request, limit: Int, has_ended: Bool = false }
+pub data Entry { request: Request, limit: Int, has_ended: Bool }
 
 pub type Scheduler {
-  switches: List<Switch>,
+  pub readonly switches: List<Switch>,
   timeout: Int,
   pub readonly ledger: Ledger,
   planner: Planner,
   last_heard: List<Tick>,
   is_live: List<Bool>,
-  jobs: List<Entry> = [],
+  pub readonly jobs: List<Entry> = [],
   pub readonly queue: List<Request> = [],  // oldest first
   pub readonly open: List<LaunchId> = [],  // the launches that still hold a machine
   needs_plan: Bool = false,
   advanced: List<LaunchId> = [],  // the launches whose new stage hasn't been sent yet
   notices: List<Notice> = [],
 }
+  // No job is lost. Each has ended, is waiting or has a launch under way.
+  claim every id, job in @jobs {
+    job.has_ended
+      or @queue.has(job.request)
+      or any launch in @ledger.launches { launch.lease.job == id and launch.stage != :stopping }
+  }
+
+  // A job waits in the place that its age gives it, for what it first asked for.
+  claim is_oldest_first(@queue)
+  claim every id, job in @jobs { job.request.job == id }
+  claim every request in @queue {
+    request.job < @jobs.size
+      and @jobs[request.job].request == request
+      and not @jobs[request.job].has_ended
+  }
+
+  // Every launch has as many machines as its job asked for, all under one switch.
+  claim every launch in @ledger.launches {
+    launch.lease.job < @jobs.size
+      and is_gang_in(launch.members, @jobs[launch.lease.job].request.size, @switches)
+  }
+
+  // A launch that's under way is supervised. Its job hasn't ended, isn't waiting and has no other.
+  claim every id, launch in @ledger.launches {
+    if launch.stage != :stopping {
+      @open.has(id)
+        and not @jobs[launch.lease.job].has_ended
+        and every request in @queue { request.job != launch.lease.job }
+    }
+  }
+  claim every id, launch in @ledger.launches {
+    every earlier in 0..id {
+      if @ledger.launches[earlier].lease.job == launch.lease.job {
+        @ledger.launches[earlier].stage == :stopping
+      }
+    }
+  }
+
+  // It keeps all of its machines.
+  claim every id, launch in @ledger.launches {
+    if launch.stage != :stopping {
+      every member in launch.members {
+        member < @ledger.holds.size and @ledger.holds[member]?.launch == id
+      }
+    }
+  }
+
+  claim @planner.switches == @switches
+  claim if @planner.reservation is some(held) {
+    held.job < @jobs.size and @planner.suits(@jobs[held.job].request)
+  }
 
 pub fn Scheduler.new(switches: [Switch], timeout: Int) -> Scheduler {
   machines = switches.sum(switch => switch.size())
@@ -59,18 +110,37 @@ pub fn Scheduler.new(switches: [Switch], timeout: Int) -> Scheduler {
 
 // Jobs are numbered in the order of these calls.
 pub fn Scheduler.submit(edit self, size: GangSize, limit: Int) {
+  claim @jobs.size == old @jobs.size + 1 and (old @jobs).is_prefix_of(@jobs)
+
+  // A job is only refused if it's larger than every switch.
+  claim @jobs.last() is some(job)
+    and job.request.size == size
+    and job.limit == limit
+    and job.has_ended == every switch in @switches { switch.end - switch.first < size }
+
   // A launch gets one timeout to prepare and one to start, so neither uses up the job's own time.
   request = Request { job: @jobs.size, size, ticks: limit + 2 * @timeout }
-  @jobs.push(Entry { request, limit })
+  is_too_large = @switches.all(switch => switch.size() < size)
+  @jobs.push(Entry { request, limit, has_ended: is_too_large })
   @notices.push(:submitted(request.job))
-  if @switches.any(switch => switch.size() >= size) {
-    @enqueue(request.job)
+  if is_too_large {
+    @notices.push(:ended(request.job, :too_large))
   } else {
-    @conclude(request.job, :too_large)
+    enqueue(edit @queue, request)
   }
+
+  @needs_plan = true
 }
 
 pub fn Scheduler.receive(edit self, report: Report) {
+  // A job ends just when a result comes from one of its own launches.
+  claim @jobs.size == old @jobs.size and every id, job in old @jobs {
+    is_result = report.standing is some(standing)
+      and standing.phase is :finished | :out_of_time
+      and @ledger.launches.get(standing.launch)?.lease.job == id
+    @jobs[id] == Entry { ..job, has_ended: job.has_ended or is_result }
+  }
+
   // A report that was long on its way doesn't show that its machine is still alive.
   @last_heard[report.machine] = max(@last_heard[report.machine], report.sent_at)
   @ledger.record(report)
@@ -87,19 +157,23 @@ pub fn Scheduler.receive(edit self, report: Report) {
 // Call this once each tick, after that tick's jobs and reports. Returns the orders to send, and
 // what has happened since the last call.
 pub fn Scheduler.tick(edit self, now: Tick) -> (List<Order>, List<Notice>) {
-  @listen_for_silence(now)
-  for launch in replace(edit @open, []) {
-    @supervise(launch, now)
-    if @held_by(launch).size > 0 { @open.push(launch) }
-  }
+  claim @jobs == old @jobs
 
+  @listen_for_silence(now)
+  for launch in copy @open { @supervise(launch, now) }
+  @close_released()
   if @needs_plan or @planner.is_due(now) { @plan(now) }
   (@due_orders(now), replace(edit @notices, []))
 }
 
-fn Scheduler.enqueue(edit self, job: JobId) {
-  @queue.insert(@queue.partition_point(request => request.job < job), @jobs[job].request)
-  @needs_plan = true
+fn enqueue(edit queue: List<Request>, request: Request) {
+  proved require is_oldest_first(queue), every other in queue { other.job != request.job }
+
+  claim is_oldest_first(queue) and queue.has(request)
+  claim every other in queue { other == request or (old queue).has(other) }
+  claim every other in old queue { queue.has(other) }
+
+  queue.insert(queue.partition_point(other => other.job < request.job), request)
 }
 
 // A result counts even if its launch was given up on, and then any retry is called off.
@@ -109,19 +183,18 @@ fn Scheduler.conclude(edit self, job: JobId, outcome: Outcome) {
   @notices.push(:ended(job, outcome))
   @queue.retain(request => request.job != job)
   @needs_plan = true
-  for launch in @open.filter(launch => @ledger.launches[launch].lease.job == job) { @stop(launch) }
+  launches = @open.filter(launch => @ledger.launches[launch].lease.job == job)
+  @ledger.stop_all(launches)
+  @advanced.extend(launches)
 }
 
 fn Scheduler.abandon(edit self, launch: LaunchId, trouble: Trouble) {
   if @ledger.launches[launch].stage == :stopping { return }
-  @stop(launch)
-  @notices.push(:failed(launch, trouble))
-  @enqueue(@ledger.launches[launch].lease.job)
-}
-
-fn Scheduler.stop(edit self, launch: LaunchId) {
   @ledger.stop(launch)
   @advanced.push(launch)
+  @notices.push(:failed(launch, trouble))
+  enqueue(edit @queue, @jobs[@ledger.launches[launch].lease.job].request)
+  @needs_plan = true
 }
 
 fn Scheduler.listen_for_silence(edit self, now: Tick) {
@@ -165,6 +238,8 @@ fn Scheduler.held_by(self, launch: LaunchId) -> List<MachineId> {
 }
 
 fn Scheduler.release(edit self, launch: LaunchId, now: Tick) {
+  proved require @ledger.launches.get(launch)?.stage == :stopping
+
   held = @held_by(launch)
 
   // The live members go back together. One at a time, they'd look like gaps, and small jobs would
@@ -184,6 +259,14 @@ fn Scheduler.release(edit self, launch: LaunchId, now: Tick) {
   if not expired.is_empty() { @notices.push(:expired(launch, expired)) }
 }
 
+fn Scheduler.close_released(edit self) {
+  @open = @open.filter(
+    launch => @ledger.launches[launch].members.any(
+      member => @ledger.answer(launch, member) is not none
+    )
+  )
+}
+
 fn Scheduler.outlook(self, machine: MachineId, now: Tick) -> Outlook {
   held_until = @ledger.holds[machine].map(hold => @ledger.launches[hold.launch].lease.deadline)
   Outlook { is_live: @is_live[machine], free_at: held_until else now }
@@ -192,7 +275,13 @@ fn Scheduler.outlook(self, machine: MachineId, now: Tick) -> Outlook {
 fn Scheduler.plan(edit self, now: Tick) {
   @needs_plan = false
   var outlooks = List.filled_by(@is_live.size, machine => @outlook(machine, now))
-  for decision in @planner.plan(@queue, edit outlooks, now) {
+  decisions = @planner.plan(@queue, edit outlooks, now)
+  for done, decision in decisions {
+    invariant every i in placements(decisions[..done]).size..placements(decisions).size {
+      placements(decisions)[i].serves(@queue, @switches, now)
+    }
+
+    proof next_placement(decisions, done)
     match decision {
       :change(change) => @notices.push(:rebooked(change))
       :launch(placed) => @prepare(placed, none)
@@ -202,6 +291,12 @@ fn Scheduler.plan(edit self, now: Tick) {
 }
 
 fn Scheduler.prepare(edit self, placed: Placement, ahead_of: Reservation?) {
+  proved require any request in @queue {
+    request.job == placed.job and is_gang_in(placed.machines, request.size, @switches)
+  }
+
+  claim every request in old @queue { request.job == placed.job or @queue.has(request) }
+
   lease = Lease { job: placed.job, limit: @jobs[placed.job].limit, deadline: placed.deadline }
   launch = @ledger.open(placed.machines, lease)
   @queue.retain(request => request.job != placed.job)

@@ -13,6 +13,59 @@ pub type Ledger { pub readonly holds: List<Hold?>, pub readonly launches: List<L
   claim every held in @holds {
     if held is some(hold) { hold.launch < @launches.size }
   }
+  claim every machine, held in @holds {
+    if held is some(hold) { @launches[hold.launch].members.has(machine) }
+  }
+
+// All that a scheduler may do to its ledger between two reports, whatever its policy.
+pub spec fn Ledger.may_follow(self, earlier: Ledger, now: Tick) -> Bool {
+  opaque
+  @releases_safely(earlier, now) and @starts_safely(earlier)
+}
+
+// A hold ends only when its machine has confirmed stopping, or its launch's deadline has passed.
+pub spec fn Ledger.releases_safely(self, earlier: Ledger, now: Tick) -> Bool {
+  @holds.size == earlier.holds.size and every machine, held in earlier.holds {
+    if @holds[machine] != held {
+      (if held is some(hold) {
+        hold.answer == :stopped or now >= earlier.launches[hold.launch].lease.deadline
+      }) and (if @holds[machine] is some(hold) { hold.answer == :awaited })
+    }
+  }
+}
+
+// A launch keeps its members and its lease, and starts only when each has answered that it joined.
+pub spec fn Ledger.starts_safely(self, earlier: Ledger) -> Bool {
+  earlier.launches.size <= @launches.size
+    and (every id, launch in earlier.launches {
+      @launches[id].members == launch.members and @launches[id].lease == launch.lease
+    })
+    and every id, launch in @launches {
+      if launch.stage == :started and earlier.launches.get(id)?.stage != :started {
+        every member in launch.members {
+          member < earlier.holds.size
+            and earlier.holds[member] is some(hold)
+            and hold.launch == id
+            and hold.answer == :joined
+        }
+      }
+    }
+}
+
+// A report changes only its own machine's answer, to what it says of the launch that holds that.
+pub spec fn Ledger.learns_only(self, earlier: Ledger, report: Report) -> Bool {
+  @holds.size == earlier.holds.size and every machine, held in earlier.holds {
+    if @holds[machine] != held {
+      machine == report.machine
+        and report.standing is some(said)
+        and held is some(before)
+        and @holds[machine] is some(after)
+        and before.launch == said.launch
+        and after.launch == said.launch
+        and (after.answer == :stopped) == (said.phase is :finished | :out_of_time | :stopped)
+    }
+  }
+}
 
 pub fn Ledger.new(machines: Size) -> Ledger {
   Ledger { holds: List.filled(machines, none), launches: [] }
@@ -29,6 +82,10 @@ pub fn Ledger.open(edit self, members: [MachineId], lease: Lease) -> LaunchId {
 
   claim @launches == old @launches + [Launch { members, lease, stage: :preparing }]
   claim result == old @launches.size
+  claim @holds.size == old @holds.size and every machine, held in old @holds {
+    @holds[machine]
+      == if members.has(machine) { Hold { launch: result, answer: :awaited } } else { held }
+  }
 
   launch = @launches.size
   @launches.push(Launch { members, lease, stage: :preparing })
@@ -79,8 +136,22 @@ pub fn Ledger.try_release(edit self, machine: MachineId, now: Tick) -> Bool {
   is_safe
 }
 
+// A prepare goes only to a machine that its launch holds, and a start only for a started launch.
+pub spec fn Ledger.allows(self, order: Order) -> Bool {
+  order.machine < @holds.size
+    and @holds[order.machine] is some(hold)
+    and hold.launch == order.launch
+    and match order.command {
+      :prepare(lease) => hold.answer != :stopped and lease == @launches[hold.launch].lease
+      :start => @launches[hold.launch].stage == :started
+      :stop => @launches[hold.launch].stage == :stopping
+    }
+}
+
 // The order that a machine has yet to confirm, if there is one.
 pub fn Ledger.order_for(self, machine: MachineId) -> Order? {
+  claim if result is some(order) { @allows(order) }
+
   hold = try @holds[machine]
   launch = @launches[hold.launch]
   command: Command = match launch.stage {
@@ -91,4 +162,12 @@ pub fn Ledger.order_for(self, machine: MachineId) -> Order? {
   }
 
   Order { machine, launch: hold.launch, command }
+}
+
+pub proof fn steps_chain(first: Ledger, second: Ledger, third: Ledger, now: Tick) {
+  about second.may_follow(first, now), third.may_follow(second, now)
+
+  require second.may_follow(first, now), third.may_follow(second, now)
+
+  claim third.may_follow(first, now)
 }

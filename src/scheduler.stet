@@ -133,6 +133,8 @@ pub fn Scheduler.submit(edit self, size: GangSize, limit: Int) {
 }
 
 pub fn Scheduler.receive(edit self, report: Report) {
+  claim @ledger.learns_only(old @ledger, report) and @ledger.starts_safely(old @ledger)
+
   // A job ends just when a result comes from one of its own launches.
   claim @jobs.size == old @jobs.size and every id, job in old @jobs {
     is_result = report.standing is some(standing)
@@ -158,9 +160,16 @@ pub fn Scheduler.receive(edit self, report: Report) {
 // what has happened since the last call.
 pub fn Scheduler.tick(edit self, now: Tick) -> (List<Order>, List<Notice>) {
   claim @jobs == old @jobs
+  claim @ledger.may_follow(old @ledger, now)
+  claim every order in result.0 { @ledger.allows(order) }
 
   @listen_for_silence(now)
-  for launch in copy @open { @supervise(launch, now) }
+  for launch in copy @open {
+    invariant @ledger.may_follow(old @ledger, now)
+
+    @supervise(launch, now)
+  }
+
   @close_released()
   if @needs_plan or @planner.is_due(now) { @plan(now) }
   (@due_orders(now), replace(edit @notices, []))
@@ -212,6 +221,8 @@ fn Scheduler.listen_for_silence(edit self, now: Tick) {
 }
 
 fn Scheduler.supervise(edit self, launch: LaunchId, now: Tick) {
+  claim @ledger.may_follow(old @ledger, now)
+
   if @trouble(launch, now) is some(trouble) { @abandon(launch, trouble) }
   if @ledger.try_start(launch) {
     @advanced.push(launch)
@@ -239,6 +250,8 @@ fn Scheduler.held_by(self, launch: LaunchId) -> List<MachineId> {
 
 fn Scheduler.release(edit self, launch: LaunchId, now: Tick) {
   proved require @ledger.launches.get(launch)?.stage == :stopping
+
+  claim @ledger.may_follow(old @ledger, now)
 
   held = @held_by(launch)
 
@@ -273,10 +286,13 @@ fn Scheduler.outlook(self, machine: MachineId, now: Tick) -> Outlook {
 }
 
 fn Scheduler.plan(edit self, now: Tick) {
+  claim @ledger.may_follow(old @ledger, now)
+
   @needs_plan = false
   var outlooks = List.filled_by(@is_live.size, machine => @outlook(machine, now))
   decisions = @planner.plan(@queue, edit outlooks, now)
   for done, decision in decisions {
+    invariant @ledger.may_follow(old @ledger, now)
     invariant every i in placements(decisions[..done]).size..placements(decisions).size {
       placements(decisions)[i].serves(@queue, @switches, now)
     }
@@ -295,6 +311,7 @@ fn Scheduler.prepare(edit self, placed: Placement, ahead_of: Reservation?) {
     request.job == placed.job and is_gang_in(placed.machines, request.size, @switches)
   }
 
+  claim every now: Tick { @ledger.may_follow(old @ledger, now) }
   claim every request in old @queue { request.job == placed.job or @queue.has(request) }
 
   lease = Lease { job: placed.job, limit: @jobs[placed.job].limit, deadline: placed.deadline }
@@ -306,6 +323,8 @@ fn Scheduler.prepare(edit self, placed: Placement, ahead_of: Reservation?) {
 }
 
 fn Scheduler.due_orders(edit self, now: Tick) -> List<Order> {
+  claim every order in result { @ledger.allows(order) }
+
   advanced = replace(edit @advanced, [])
   due = if now % repeat_interval(@timeout) == 0 { @open[..] } else { advanced[..] }
   due.flat_map(launch => @held_by(launch).filter_map(member => @ledger.order_for(member)))

@@ -64,7 +64,7 @@ Protections have no lines in the log.
 Younger jobs can still delay the oldest if a failure outlasts its reserved start, or breaks its launch.
 
 ## What's proved
-src/safety.stet joins the real ledger to the real machines, and proves two rules for any number of
+src/world.stet joins the scheduler and the machines that the simulation runs, and proves two rules for any number of
 machines, any crashes, and any loss, repetition or reordering of messages. It assumes a shared clock,
 and that a machine remembers its newest launch through a crash.
 

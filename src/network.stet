@@ -14,7 +14,7 @@ pub data Quality {
 // A late message takes up to this many times as long, so that it can outlive its launch.
 const lateness = 50
 
-pub type Network<M> { quality: Quality, rng: random.Rng, due: Map<Tick, List<M>> }
+pub type Network<M> { quality: Quality, rng: random.Rng, pub readonly due: Map<Tick, List<M>> }
 
 pub fn Network.new<M>(quality: Quality, take rng: random.Rng) -> Network<M> {
   Network { quality, rng, due: Map() }

@@ -6,7 +6,8 @@ import ./machine { Machine }
 import ./network { Network }
 import ./protocol { LaunchId, MachineId, Order, Report, Standing, Tick }
 import ./scenario { Fault, Scenario }
-import ./scheduler { Notice, Scheduler, repeat_interval }
+import ./scheduler { Notice, repeat_interval }
+import ./world { World }
 
 pub type Condition = up | cut_off | down
 
@@ -36,7 +37,7 @@ pub data Run {
 pub data Settings { seed: Int = 1, until: Tick? = none }
 
 // Faults may overlap, so this counts those that are in force.
-data Host { node: Machine = Machine(), crashes: Int = 0, cuts: Int = 0, track: List<Span> = [] }
+data Host { crashes: Int = 0, cuts: Int = 0, track: List<Span> = [] }
 
 fn Host.condition(self) -> Condition {
   if @crashes > 0 { :down } else if @cuts > 0 { :cut_off } else { :up }
@@ -44,19 +45,25 @@ fn Host.condition(self) -> Condition {
 
 type Simulation {
   scenario: Scenario,
-  scheduler: Scheduler,
+  world: World,
   hosts: List<Host>,
   orders: Network<Order>,
   reports: Network<Report>,
-  now: Tick = 0,
   submitted: Size = 0,
   events: List<Event> = [],
 }
+  // The network carries only what the nodes have really sent.
+  claim every _, orders in @orders.due {
+    every order in orders { @world.orders.has(order) }
+  }
+  claim every _, reports in @reports.due {
+    every report in reports { @world.reports.has(report) }
+  }
 
 pub fn play(scenario: Scenario, settings: Settings = Settings {}) -> Run {
   var simulation = Simulation {
     scenario,
-    scheduler: Scheduler(scenario.switches, scenario.timeout),
+    world: World(scenario.switches, scenario.timeout),
     hosts: List.filled(scenario.switches.sum(switch => switch.size()), Host {}),
     orders: Network<Order>(scenario.quality, random.stream(settings.seed, 0)),
     reports: Network<Report>(scenario.quality, random.stream(settings.seed, 1)),
@@ -65,9 +72,9 @@ pub fn play(scenario: Scenario, settings: Settings = Settings {}) -> Run {
   ending = simulation.run(settings.until)
   Run {
     ending,
-    last_tick: simulation.now,
+    last_tick: simulation.world.now,
     events: simulation.events,
-    launches: simulation.scheduler.ledger.launches,
+    launches: simulation.world.scheduler.ledger.launches,
     tracks: simulation.hosts.map(host => host.track),
   }
 }
@@ -84,13 +91,13 @@ fn Simulation.run(edit self, until: Tick?) -> Ending {
   last_tick = until else (script_end + patience * serial_time)
   loop {
     @step()
-    if @submitted == @scenario.jobs.size and @scheduler.open.is_empty() {
-      if @scheduler.queue.is_empty() { return :complete }
-      if @now >= script_end + @scenario.timeout and not @has_room() { return :stuck }
+    if @submitted == @scenario.jobs.size and @world.scheduler.open.is_empty() {
+      if @world.scheduler.queue.is_empty() { return :complete }
+      if @world.now >= script_end + @scenario.timeout and not @has_room() { return :stuck }
     }
 
-    if @now >= last_tick { return :cut_short }
-    @now += 1
+    if @world.now >= last_tick { return :cut_short }
+    @world.pass_time()
   }
 }
 
@@ -98,7 +105,7 @@ fn Simulation.run(edit self, until: Tick?) -> Ending {
 fn Simulation.has_room(self) -> Bool {
   @scenario.switches.any(switch => {
     up = @hosts[switch.first..switch.end].count(host => host.condition() == :up)
-    @scheduler.queue.any(request => request.size <= up)
+    @world.scheduler.queue.any(request => request.size <= up)
   })
 }
 
@@ -109,10 +116,10 @@ fn Simulation.step(edit self) {
   @calculate()
 }
 
-fn Simulation.log(edit self, take what: Happening) { @events.push(Event { at: @now, what }) }
+fn Simulation.log(edit self, take what: Happening) { @events.push(Event { at: @world.now, what }) }
 
 fn Simulation.apply_faults(edit self) {
-  due = @scenario.faults.filter(fault => fault.at == @now or fault.until == @now)
+  due = @scenario.faults.filter(fault => fault.at == @world.now or fault.until == @world.now)
   if due.is_empty() { return }
 
   before = @hosts.map(host => host.condition())
@@ -128,13 +135,13 @@ fn Simulation.apply_faults(edit self) {
 }
 
 fn Simulation.apply(edit self, fault: Fault) {
-  change = if fault.at == @now { 1 } else { -1 }
+  change = if fault.at == @world.now { 1 } else { -1 }
   for id in fault.machines {
     edit host = @hosts[id]
     match fault.kind {
       :crash => {
         host.crashes += change
-        host.node.halt()
+        @world.crash(id)
       }
       :cut => host.cuts += change
     }
@@ -142,62 +149,60 @@ fn Simulation.apply(edit self, fault: Fault) {
 }
 
 fn Simulation.run_machines(edit self) {
-  for order in @orders.deliver(@now) {
+  for order in @orders.deliver(@world.now) {
     if @hosts[order.machine].condition() != :up { continue }
-    @hosts[order.machine].node.obey(order, @now)
+    @world.deliver_order(order)
     @send_report(order.machine)
   }
 
-  is_heartbeat = @now % repeat_interval(@scenario.timeout) == 0
+  is_heartbeat = @world.now % repeat_interval(@scenario.timeout) == 0
   for id in 0..@hosts.size {
-    @hosts[id].node.watch_deadline(@now)
+    @world.watch_deadline(id)
     if is_heartbeat and @hosts[id].condition() == :up { @send_report(id) }
   }
 }
 
 fn Simulation.send_report(edit self, id: MachineId) {
-  report = Report { machine: id, standing: @hosts[id].node.standing(), sent_at: @now }
-  @reports.send(report, @now)
+  report = @world.report_from(id)
+  @reports.send(report, @world.now)
 }
 
 fn Simulation.run_scheduler(edit self) {
-  while @scenario.jobs.get(@submitted) is some(job) and job.at == @now {
-    @scheduler.submit(job.size, job.limit)
+  while @scenario.jobs.get(@submitted) is some(job) and job.at == @world.now {
+    @world.submit(job.size, job.limit)
     @submitted += 1
   }
 
-  for report in @reports.deliver(@now) {
-    if @hosts[report.machine].cuts == 0 { @scheduler.receive(report) }
+  for report in @reports.deliver(@world.now) {
+    if @hosts[report.machine].cuts == 0 { @world.deliver_report(report) }
   }
 
-  (orders, notices) = @scheduler.tick(@now)
+  (orders, notices) = @world.schedule()
   for notice in notices { @log(:notice(notice)) }
   for order in orders {
-    if @hosts[order.machine].cuts == 0 { @orders.send(order, @now) }
+    if @hosts[order.machine].cuts == 0 { @orders.send(order, @world.now) }
   }
 }
 
 // The members of a gang exchange data at each step, so it stalls unless all of them are running.
 fn Simulation.calculate(edit self) {
   var running = Map<LaunchId, Int>()
-  for host in @hosts {
-    if host.node.is_running(@now) and host.node.launch is some(launch) { running.increment(launch) }
+  for node in @world.machines {
+    if node.is_running(@world.now) and node.launch is some(launch) { running.increment(launch) }
   }
 
   for id in 0..@hosts.size {
-    edit host = @hosts[id]
-    is_computing = host.node.is_running(@now)
-      and host.node.launch is some(launch)
-      and running[launch] == @scenario.jobs[host.node.lease.job].size
-    host.note(@now, @scheduler.ledger.holds[id]?.launch, is_computing)
-    if is_computing {
-      host.node.compute(@scenario.jobs[host.node.lease.job].work, @now)
-    }
+    node = @world.machines[id]
+    is_computing = node.is_running(@world.now)
+      and node.launch is some(launch)
+      and running[launch] == @scenario.jobs[node.lease.job].size
+    @hosts[id].note(node, @world.now, @world.scheduler.ledger.holds[id]?.launch, is_computing)
+    if is_computing { @world.compute(id, @scenario.jobs[node.lease.job].work) }
   }
 }
 
-fn Host.note(edit self, now: Tick, held_by: LaunchId?, is_computing: Bool) {
-  busy_with = if @node.phase.is_active { @node.standing() } else { none }
+fn Host.note(edit self, node: Machine, now: Tick, held_by: LaunchId?, is_computing: Bool) {
+  busy_with = if node.phase.is_active { node.standing() } else { none }
   status = Status { condition: @condition(), held_by, busy_with, is_computing }
   if @track.last()?.status == status {
     @track[@track.size - 1].until = now + 1

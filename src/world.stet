@@ -1,24 +1,29 @@
-// The proof that the exchange is safe as a whole. A World joins the real Ledger to any number of
-// real Machines, and has a method for each thing that can happen. Every message ever sent stays in
-// it, to be delivered at any time, many times or never. The program doesn't run this module.
+// The scheduler and its machines, with the proof that their exchange is safe as a whole. A World
+// has a method for each thing that can happen, and the simulation can change its nodes in no other
+// way. Any message that has ever been sent may be delivered at any time, many times or never.
+import ./booking { GangSize }
 import ./ledger { Ledger }
 import ./machine { Machine }
 import ./protocol { LaunchId, Lease, MachineId, Order, Report, Tick }
+import ./scheduler { Notice, Scheduler }
+import ./topology { Switch }
 
 pub type World {
-  now: Tick,
-  ledger: Ledger,
-  machines: List<Machine>,
-  orders: List<Order>,
-  reports: List<Report>,
-  joins: List<(MachineId, LaunchId)>,  // which machines have really joined which launches
+  pub readonly now: Tick = 0,
+  pub readonly scheduler: Scheduler,
+  pub readonly machines: List<Machine>,
+  pub readonly orders: ProofOnly<List<Order>> = proof_only([]),
+  pub readonly reports: ProofOnly<List<Report>> = proof_only([]),
+
+  // Which machines have really joined which launches.
+  joins: ProofOnly<List<(MachineId, LaunchId)>> = proof_only([]),
 }
-  claim @machines.size == @ledger.holds.size
+  claim @machines.size == @scheduler.ledger.holds.size
 
   // No machine runs a launch until all of its members have joined that launch.
   claim every node in @machines {
     if node.phase == :running and node.launch is some(launch) {
-      all_joined(@ledger, @joins, launch)
+      all_joined(@scheduler.ledger, @joins, launch)
     }
   }
 
@@ -27,7 +32,7 @@ pub type World {
     if node.phase is :joined | :running
         and @now < node.lease.deadline
         and node.launch is some(launch) {
-      is_held(@ledger, id, launch, node.lease)
+      is_held(@scheduler.ledger, id, launch, node.lease)
     }
   }
 
@@ -35,11 +40,11 @@ pub type World {
   claim every id, node in @machines {
     if node.phase.is_active and node.launch is some(launch) { @joins.has((id, launch)) }
   }
-  claim every id, held in @ledger.holds {
+  claim every id, held in @scheduler.ledger.holds {
     if held is some(hold) and hold.answer == :joined { @joins.has((id, hold.launch)) }
   }
-  claim every id, launch in @ledger.launches {
-    if launch.stage == :started { all_joined(@ledger, @joins, id) }
+  claim every id, launch in @scheduler.ledger.launches {
+    if launch.stage == :started { all_joined(@scheduler.ledger, @joins, id) }
   }
 
   // A report stays true however late it comes.
@@ -53,11 +58,11 @@ pub type World {
     if order.command is :prepare(lease) {
       @now >= lease.deadline
         or @machines[order.machine].has_reached(order.launch)
-        or is_held(@ledger, order.machine, order.launch, lease)
+        or is_held(@scheduler.ledger, order.machine, order.launch, lease)
     }
   }
   claim every order in @orders {
-    if order.command == :start { all_joined(@ledger, @joins, order.launch) }
+    if order.command == :start { all_joined(@scheduler.ledger, @joins, order.launch) }
   }
 
 spec fn all_joined(books: Ledger, joins: [(MachineId, LaunchId)], launch: LaunchId) -> Bool {
@@ -81,32 +86,29 @@ spec fn is_true(report: Report, sender: Machine, joins: [(MachineId, LaunchId)])
     and not (sender.launch == standing.launch and sender.phase.is_active)
 }
 
-pub fn World.new(size: Size) -> World {
-  World {
-    now: 0,
-    ledger: Ledger(size),
-    machines: List.filled(size, Machine()),
-    orders: [],
-    reports: [],
-    joins: [],
-  }
+pub fn World.new(switches: [Switch], timeout: Int) -> World {
+  scheduler = Scheduler(switches, timeout)
+  World { machines: List.filled(scheduler.ledger.holds.size, Machine()), scheduler }
 }
 
 pub fn World.pass_time(edit self) { @now += 1 }
 
-// What a scheduler can do, whatever its policy.
+// What can happen at the scheduler.
 
-pub fn World.open(edit self, members: [MachineId], lease: Lease) {
-  _ = @ledger.open(members, lease)
+pub fn World.submit(edit self, size: GangSize, limit: Int) { @scheduler.submit(size, limit) }
+
+pub fn World.deliver_report(edit self, report: Report) {
+  proved require @reports.has(report)
+
+  @scheduler.receive(report)
 }
 
-pub fn World.start(edit self, launch: LaunchId) { _ = @ledger.try_start(launch) }
-pub fn World.stop(edit self, launch: LaunchId) { @ledger.stop(launch) }
-pub fn World.release(edit self, id: MachineId) { _ = @ledger.try_release(id, @now) }
-pub fn World.deliver_report(edit self, which: Size) { @ledger.record(@reports[which]) }
+pub fn World.schedule(edit self) -> (List<Order>, List<Notice>) {
+  claim @orders == old @orders + result.0
 
-pub fn World.send_order(edit self, id: MachineId) {
-  if @ledger.order_for(id) is some(order) { @orders.push(order) }
+  (orders, notices) = @scheduler.tick(@now)
+  @orders = proof_only(@orders + orders)
+  (orders, notices)
 }
 
 // What can happen on a machine.
@@ -115,13 +117,20 @@ pub fn World.crash(edit self, id: MachineId) { @machines[id].halt() }
 pub fn World.watch_deadline(edit self, id: MachineId) { @machines[id].watch_deadline(@now) }
 pub fn World.compute(edit self, id: MachineId, work: Int) { @machines[id].compute(work, @now) }
 
-pub fn World.send_report(edit self, id: MachineId) {
-  @reports.push(Report { machine: id, standing: @machines[id].standing(), sent_at: @now })
+pub fn World.report_from(edit self, id: MachineId) -> Report {
+  claim @reports == old @reports + [result]
+
+  report = Report { machine: id, standing: @machines[id].standing(), sent_at: @now }
+  @reports = proof_only(@reports + [report])
+  report
 }
 
-pub fn World.deliver_order(edit self, which: Size) {
-  order = @orders[which]
+pub fn World.deliver_order(edit self, order: Order) {
+  proved require @orders.has(order)
+
   @machines[order.machine].obey(order, @now)
   node = @machines[order.machine]
-  if node.phase == :joined and node.launch is some(launch) { @joins.push((order.machine, launch)) }
+  if node.phase == :joined and node.launch is some(launch) {
+    @joins = proof_only(@joins + [(order.machine, launch)])
+  }
 }

@@ -184,21 +184,13 @@ fn Simulation.run_scheduler(edit self) {
   }
 }
 
-// The members of a gang exchange data at each step, so it stalls unless all of them are running.
 fn Simulation.calculate(edit self) {
-  var running = Map<LaunchId, Int>()
-  for node in @world.machines {
-    if node.is_running(@world.now) and node.launch is some(launch) { running.increment(launch) }
+  can_compute = @world.who_can_compute()
+  for id, node in @world.machines {
+    @hosts[id].note(node, @world.now, @world.scheduler.ledger.holds[id]?.launch, can_compute[id])
   }
 
-  for id in 0..@hosts.size {
-    node = @world.machines[id]
-    is_computing = node.is_running(@world.now)
-      and node.launch is some(launch)
-      and running[launch] == @scenario.jobs[node.lease.job].size
-    @hosts[id].note(node, @world.now, @world.scheduler.ledger.holds[id]?.launch, is_computing)
-    if is_computing { @world.compute(id, @scenario.jobs[node.lease.job].work) }
-  }
+  @world.compute(can_compute, @scenario.jobs)
 }
 
 fn Host.note(edit self, node: Machine, now: Tick, held_by: LaunchId?, is_computing: Bool) {

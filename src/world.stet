@@ -5,6 +5,7 @@ import ./booking { GangSize }
 import ./ledger { Ledger }
 import ./machine { Machine }
 import ./protocol { LaunchId, Lease, MachineId, Order, Report, Tick }
+import ./scenario { Job }
 import ./scheduler { Notice, Scheduler }
 import ./topology { Switch }
 
@@ -36,7 +37,14 @@ pub type World {
     }
   }
 
-  // The rest say why those two stay true. Whatever anyone believes about a join is so.
+  // Only `compute` advances a calculation.
+  claim every method except [compute] {
+    @machines.size == old @machines.size and every id, node in old @machines {
+      @machines[id].steps == node.steps or @machines[id].steps == 0
+    }
+  }
+
+  // The rest say why the first two stay true. Whatever anyone believes about a join is so.
   claim every id, node in @machines {
     if node.phase.is_active and node.launch is some(launch) { @joins.has((id, launch)) }
   }
@@ -115,7 +123,6 @@ pub fn World.schedule(edit self) -> (List<Order>, List<Notice>) {
 
 pub fn World.crash(edit self, id: MachineId) { @machines[id].halt() }
 pub fn World.watch_deadline(edit self, id: MachineId) { @machines[id].watch_deadline(@now) }
-pub fn World.compute(edit self, id: MachineId, work: Int) { @machines[id].compute(work, @now) }
 
 pub fn World.report_from(edit self, id: MachineId) -> Report {
   claim @reports == old @reports + [result]
@@ -132,5 +139,63 @@ pub fn World.deliver_order(edit self, order: Order) {
   node = @machines[order.machine]
   if node.phase == :joined and node.launch is some(launch) {
     @joins = proof_only(@joins + [(order.machine, launch)])
+  }
+}
+
+// Whether this machine is running a launch, and so is each of that launch's members.
+pub spec fn World.is_in_whole_gang(self, id: Int) -> Bool {
+  @machines.get(id)?.launch is some(launch) and @is_running(id, launch) and @is_whole(launch)
+}
+
+spec fn World.is_whole(self, launch: LaunchId) -> Bool {
+  launch < @scheduler.ledger.launches.size
+    and every member in @scheduler.ledger.launches[launch].members { @is_running(member, launch) }
+}
+
+spec fn World.is_running(self, id: Int, launch: LaunchId) -> Bool {
+  @machines.get(id) is some(node)
+    and node.launch == launch
+    and node.phase == :running
+    and @now < node.lease.deadline
+}
+
+// The members of a gang exchange data at each step, so it stalls unless all of them are running.
+pub fn World.who_can_compute(self) -> List<Bool> {
+  claim result.size == @machines.size
+  claim every id, can_compute in result { can_compute == @is_in_whole_gang(id) }
+
+  var is_whole = Map<LaunchId, Bool>(), answers = List.filled(@machines.size, false)
+  for id, node in @machines {
+    invariant every launch, known in is_whole { known == @is_whole(launch) }
+    invariant every other, answer in answers { answer == (other < id and @is_in_whole_gang(other)) }
+
+    if not node.is_running(@now) { continue }
+    launch = node.launch else continue
+    answers[id] = is_whole.get_or_insert_by(launch, () => @all_running(launch))
+  }
+
+  answers
+}
+
+fn World.all_running(self, launch: LaunchId) -> Bool {
+  claim result == @is_whole(launch)
+
+  @scheduler.ledger.launches[launch].members.all(
+    member => @machines[member].launch == launch and @machines[member].is_running(@now)
+  )
+}
+
+pub fn World.compute(edit self, can_compute: [Bool], jobs: [Job]) {
+  proved require can_compute.size == @machines.size
+  proved require every id, answer in can_compute { answer == @is_in_whole_gang(id) }
+
+  // Each member of a whole gang advances one step, and no other machine does.
+  claim @machines.size == old @machines.size and every id, node in old @machines {
+    @machines[id].steps == node.steps + Int((old self).is_in_whole_gang(id))
+  }
+
+  for id, answer in can_compute {
+    edit node = @machines[id]
+    if answer { node.compute(jobs[node.lease.job].work, @now) }
   }
 }

@@ -31,6 +31,25 @@ pub spec fn is_gang_in(machines: [MachineId], size: Int, switches: [Switch]) -> 
   any switch in switches { is_gang(machines, size, switch) }
 }
 
+pub spec fn liveness(outlooks: [Outlook]) -> List<Bool> { outlooks.map(outlook => outlook.is_live) }
+
+// Some switch has this many live machines.
+pub spec fn has_room(size: Int, switches: [Switch], live: [Bool]) -> Bool {
+  opaque
+  any switch in switches { live_under(switch, live) >= size }
+}
+
+pub spec fn live_under(switch: Switch, live: [Bool]) -> Int {
+  if switch.end <= live.size { live[switch.first..switch.end].count(is_live => is_live) } else { 0 }
+}
+
+// Each of its machines will be free in time, though some may be silent.
+pub spec fn Booking.will_be_free(self, outlooks: [Outlook]) -> Bool {
+  every machine in @machines {
+    machine < outlooks.size and outlooks[machine].free_at <= @start
+  }
+}
+
 pub spec fn is_oldest_first(queue: [Request]) -> Bool {
   every j in 0..queue.size {
     every i in 0..j { queue[i].job < queue[j].job }
@@ -87,6 +106,7 @@ pub fn Booking.is_sound(self, outlooks: [Outlook]) -> Bool {
 // The live machines of a switch that will be free at this tick.
 pub fn free_by(tick: Tick, switch: Switch, outlooks: [Outlook]) -> List<MachineId> {
   claim is_gang(result, result.size, switch)
+  claim if tick == Int.max_value() { result.size == live_under(switch, liveness(outlooks)) }
   claim Booking { start: tick, machines: result }.is_sound(outlooks)
   claim every machine in switch.first..switch.end {
     if outlooks[machine].is_live and outlooks[machine].free_at <= tick { result.has(machine) }
@@ -94,6 +114,11 @@ pub fn free_by(tick: Tick, switch: Switch, outlooks: [Outlook]) -> List<MachineI
 
   var free = List<MachineId>()
   for machine in switch.first..switch.end {
+    invariant if tick == Int.max_value() and machine > switch.first {
+      machine <= outlooks.size
+        and free.size == liveness(outlooks)[switch.first..machine].count(is_live => is_live)
+    }
+
     invariant every found in free {
       switch.first <= found < machine and free.count_of(found) == 1
     }
@@ -110,6 +135,7 @@ fn earliest_under(
   size: GangSize,
   preferred: [MachineId],
 ) -> Booking? {
+  claim (result is not none) == (live_under(switch, liveness(outlooks)) >= size)
   claim if result is some(booking) {
     is_gang(booking.machines, size, switch) and booking.is_sound(outlooks)
   }
@@ -147,6 +173,7 @@ pub fn earliest(
   size: GangSize,
   preferred: [MachineId] = [],
 ) -> Booking? {
+  claim (result is not none) == has_room(size, switches, liveness(outlooks))
   claim if result is some(booking) {
     booking.is_sound(outlooks)
       and any switch in switches { is_gang(booking.machines, size, switch) }
@@ -174,6 +201,7 @@ pub fn revise(
   // A sound booking is never dropped or put off.
   claim if current.is_sound(outlooks) { result is some(next) and next.start <= current.start }
   claim if result is some(next) { next.is_sound(outlooks) }
+  claim if result is none { not has_room(size, switches, liveness(outlooks)) }
   claim if result is some(next) {
     next == current or any switch in switches { is_gang(next.machines, size, switch) }
   }

@@ -1,7 +1,7 @@
 // Decides which jobs to launch, keeps the oldest job's reservation, and says why it changes.
 import ./booking {
-  Booking, Outlook, Placement, Request, are_oldest_first, earliest, is_gang_in, is_oldest_first,
-  only_idle_taken, place, revise,
+  Booking, Outlook, Placement, Request, are_oldest_first, earliest, has_room, is_gang, live_under,
+  liveness, is_gang_in, is_oldest_first, only_idle_taken, place, revise,
 }
 import ./gaps { fill_gaps, leaves_room }
 import ./protocol { JobId, MachineId, Tick }
@@ -25,7 +25,8 @@ pub type Decision = change(Change) | launch(Placement) | fill(Placement, ahead_o
 pub type Planner {
   pub readonly switches: List<Switch>,
   pub readonly reservation: Reservation? = none,
-  protected: List<Booking> = [],    // the earlier starts that the reservation may yet get back
+  // the earlier starts that the reservation may yet get back
+  pub readonly protected: List<Booking> = [],
   previous: List<Outlook> = [],     // how the last round left the machines
   passed_over: Set<JobId> = Set(),  // jobs that have been told that there's no room
 }
@@ -33,6 +34,7 @@ pub type Planner {
   claim every booking in @protected {
     @reservation is some(held) and booking.start < held.booking.start
   }
+  claim if @reservation is some(held) { not @passed_over.has(held.job) }
 
 pub fn Planner.new(switches: [Switch]) -> Planner { Planner { switches } }
 
@@ -59,6 +61,20 @@ pub spec fn placements(decisions: [Decision]) -> List<Placement> {
   match last {
     :change(_) => earlier
     :launch(placed) | :fill(placed, _) => earlier + [placed]
+  }
+}
+
+pub spec fn launches(decisions: [Decision], job: JobId) -> Bool {
+  any placed in placements(decisions) { placed.job == job }
+}
+
+// If any gang of live machines could be booked, then this is one, and none could start sooner.
+pub spec fn is_best(booking: Booking, switches: [Switch], outlooks: [Outlook]) -> Bool {
+  opaque
+  every other: Booking {
+    if other.is_sound(outlooks) and is_gang_in(other.machines, booking.machines.size, switches) {
+      booking.is_sound(outlooks) and booking.start <= other.start
+    }
   }
 }
 
@@ -92,14 +108,22 @@ pub fn Planner.plan(
     any request in queue { request.job == held.job }
   }
 
+  // The oldest job that's left, of those that there's room for, has the reservation.
+  claim every request in queue {
+    if has_room(request.size, @switches, liveness(outlooks)) {
+      launches(result, request.job) or (@reservation is some(held) and held.job <= request.job)
+    }
+  }
+
+  claim if @reservation is some(held) { is_best(held.booking, @switches, outlooks) }
+
   @protected.retain(booking => booking.start > now)
   var decisions = List<Decision>()
   if @reservation is some(held) and not queue.any(request => request.job == held.job) {
     decisions.push(@rebook(held.job, none, :ended))
   }
 
-  room =
-    @switches.map(switch => outlooks[switch.first..switch.end].count(each => each.is_live)).max()
+  room = most_live(@switches, outlooks)
   for place_in_line, request in queue {
     invariant every decision in decisions { decision is not :fill(_, _) }
     invariant every placed in placements(decisions) { placed.serves(queue, @switches, now) }
@@ -114,11 +138,16 @@ pub fn Planner.plan(
     }
 
     invariant every waiting in queue { @suits(waiting) }
-    invariant if @reservation is some(held) {
-      any waiting in queue { waiting.job == held.job }
+    invariant liveness(outlooks) == liveness(old outlooks)
+    invariant every older in queue[..place_in_line] {
+      launches(decisions, older.job) or not has_room(older.size, @switches, liveness(old outlooks))
     }
 
-    if @passed_over.has(request.job) and room is some(most) and request.size > most { continue }
+    invariant if @reservation is some(held) {
+      any waiting in queue[place_in_line..] { waiting.job == held.job }
+    }
+
+    if @passed_over.has(request.job) and request.size > room { continue }
     next = @book(request, outlooks, now, edit decisions) else continue
     if next.start > now {
       younger = queue[place_in_line + 1..]
@@ -142,6 +171,16 @@ pub fn Planner.plan(
   decisions
 }
 
+// The size of the largest gang that could be made of live machines.
+fn most_live(switches: [Switch], outlooks: [Outlook]) -> Int {
+  claim every size: Int {
+    if size > result { not has_room(size, switches, liveness(outlooks)) }
+  }
+
+  switches.map(switch => outlooks[switch.first..switch.end].count(each => each.is_live)).max()
+    else 0
+}
+
 // Finds a start for the job that's next in line, and brings the reservation up to date with it.
 fn Planner.book(
   edit self,
@@ -154,6 +193,11 @@ fn Planner.book(
 
   claim if result is some(next) and next.start > now { @reservation?.booking == next }
   claim placements(decisions) == placements(old decisions)
+  claim if result is some(next) { is_best(next, @switches, outlooks) }
+  claim if result is none {
+    @reservation?.job != request.job and not has_room(request.size, @switches, liveness(outlooks))
+  }
+
   claim if result is some(next) { is_gang_in(next.machines, request.size, @switches) }
   claim if result is some(next) and next.start <= now { next.is_sound(outlooks) }
   claim if @reservation is some(held) {
@@ -170,10 +214,9 @@ fn Planner.book(
     @book_first(request, outlooks, now, edit decisions)
   }
 
-  if found is not none {
-    _ = @passed_over.swap_remove(request.job)
-  } else if @passed_over.add(request.job) {
+  if found is none and not @passed_over.has(request.job) {
     decisions.push(@rebook(request.job, none, :no_room))
+    @passed_over.add(request.job)
   }
 
   found
@@ -187,6 +230,7 @@ fn Planner.book_first(
   edit decisions: List<Decision>,
 ) -> Booking? {
   found = try earliest(@switches, outlooks, request.size)
+  _ = @passed_over.swap_remove(request.job)
   if @reservation is some(younger) {
     decisions.push(@rebook(younger.job, none, :displaced(request.job)))
   }
@@ -207,6 +251,8 @@ fn Planner.review(
   now: Tick,
   edit decisions: List<Decision>,
 ) -> Booking? {
+  proved require @reservation == Reservation { job: request.job, booking: current }
+
   // A move protects the start that it leaves, and ends only the protections that it gets back to.
   claim if result is some(next) {
     every had in old @protected + [current] {
@@ -251,6 +297,8 @@ fn Planner.booking_of(self, job: JobId) -> Booking? {
 
 // Apart from a launch that uses it up, this is the only way that a reservation changes.
 fn Planner.rebook(edit self, job: JobId, after: Booking?, reason: Reason) -> Decision {
+  proved require after is none or not @passed_over.has(job)
+
   before = @booking_of(job)
   if after is some(next) {
     @reservation = Reservation { job, booking: next }

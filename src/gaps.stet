@@ -83,7 +83,9 @@ pub fn fill_gaps(
   // If the oldest job could start on time before, it still can.
   claim if reserved.is_sound(old outlooks) { reserved.is_sound(outlooks) }
 
-  // A protected machine that would have been free in time still will be, even if it's silent now.
+  // A reserved or protected machine that would have been free in time still will be, even if it's
+  // silent now.
+  claim if reserved.will_be_free(old outlooks) { reserved.will_be_free(outlooks) }
   claim every booking in protected {
     every machine in booking.machines {
       if (old outlooks).get(machine) is some(before) and before.free_at <= booking.start {

@@ -76,6 +76,12 @@ pub fn Ledger.answer(self, launch: LaunchId, machine: MachineId) -> Answer? {
   if @holds[machine] is some(hold) and hold.launch == launch { hold.answer } else { none }
 }
 
+// Nothing holds this machine past that tick.
+pub spec fn Ledger.is_free_by(self, machine: MachineId, tick: Tick) -> Bool {
+  machine < @holds.size
+    and if @holds[machine] is some(hold) { @launches[hold.launch].lease.deadline <= tick }
+}
+
 // Begins a launch on machines that nothing holds.
 pub fn Ledger.open(edit self, members: [MachineId], lease: Lease) -> LaunchId {
   require every member in members { member < @holds.size and @holds[member] is none }
@@ -165,8 +171,6 @@ pub fn Ledger.order_for(self, machine: MachineId) -> Order? {
 }
 
 pub proof fn steps_chain(first: Ledger, second: Ledger, third: Ledger, now: Tick) {
-  about second.may_follow(first, now), third.may_follow(second, now)
-
   require second.may_follow(first, now), third.may_follow(second, now)
 
   claim third.may_follow(first, now)

@@ -78,10 +78,30 @@ pub spec fn is_best(booking: Booking, switches: [Switch], outlooks: [Outlook]) -
   }
 }
 
-// If the reservation is this job's, it's for a gang of the right size.
+// The reserved start and the protected ones.
+pub spec fn Planner.promised(self) -> List<Booking> {
+  if @reservation is some(held) { @protected + [held.booking] } else { [] }
+}
+
+pub spec fn Planner.reserves_by(self, job: JobId, start: Tick) -> Bool {
+  @reservation is some(held) and held.job == job and held.booking.start <= start
+}
+
+pub spec fn Planner.protects(self, job: JobId, booking: Booking) -> Bool {
+  @reservation?.job == job and @protected.has(booking)
+}
+
+// It's waiting, and there's no room for any older job that is.
+pub spec fn is_next(job: JobId, queue: [Request], switches: [Switch], live: [Bool]) -> Bool {
+  (any request in queue { request.job == job }) and every request in queue {
+    request.job >= job or not has_room(request.size, switches, live)
+  }
+}
+
+// If the reservation is this job's, all that it's promised are gangs of the right size.
 pub spec fn Planner.suits(self, request: Request) -> Bool {
   if @reservation is some(held) and held.job == request.job {
-    is_gang_in(held.booking.machines, request.size, @switches)
+    every booking in @promised() { is_gang_in(booking.machines, request.size, @switches) }
   }
 }
 
@@ -95,8 +115,39 @@ pub fn Planner.plan(
 ) -> List<Decision> {
   proved require is_oldest_first(queue)
   proved require every request in queue { @suits(request) }
+  proved require every booking in @promised() {
+    now <= booking.start and booking.will_be_free(outlooks)
+  }
 
   claim @is_respected_by(result)
+  claim every booking in @promised() { now < booking.start and booking.will_be_free(outlooks) }
+
+  // While a job is next in line, it keeps or regains each promised start whose machines all answer.
+  // No reservation is left for the present tick, so if that start has come, the job launches.
+  claim if old @reservation is some(held)
+      and is_next(held.job, queue, @switches, liveness(old outlooks)) {
+    every had in (old self).promised() {
+      if had.is_sound(old outlooks) {
+        launches(result, held.job) or @reserves_by(held.job, had.start)
+      }
+    }
+  }
+
+  // Any other promised start is protected until it comes.
+  claim if old @reservation is some(held)
+      and is_next(held.job, queue, @switches, liveness(old outlooks)) {
+    every had in (old self).promised() {
+      had.start == now
+        or launches(result, held.job)
+        or @reserves_by(held.job, had.start)
+        or @protects(held.job, had)
+    }
+  }
+
+  // Nothing else is protected.
+  claim every booking in @protected {
+    (old self).promised().has(booking) and @reservation?.job == (old @reservation)?.job
+  }
 
   // Each job that's placed gets a whole gang of idle machines, and just one.
   claim every placed in placements(result) { placed.serves(queue, @switches, now) }
@@ -118,6 +169,7 @@ pub fn Planner.plan(
   claim if @reservation is some(held) { is_best(held.booking, @switches, outlooks) }
 
   @protected.retain(booking => booking.start > now)
+  spec unexpired = @protected
   var decisions = List<Decision>()
   if @reservation is some(held) and not queue.any(request => request.job == held.job) {
     decisions.push(@rebook(held.job, none, :ended))
@@ -138,6 +190,17 @@ pub fn Planner.plan(
     }
 
     invariant every waiting in queue { @suits(waiting) }
+    invariant if @reservation is not none {
+      @reservation == old @reservation and @protected == unexpired and outlooks == old outlooks
+    }
+
+    invariant if @reservation is none
+        and old @reservation is some(held)
+        and is_next(held.job, queue, @switches, liveness(old outlooks)) {
+      launches(decisions, held.job)
+        or (held.booking.start == now and not held.booking.is_sound(old outlooks))
+    }
+
     invariant liveness(outlooks) == liveness(old outlooks)
     invariant every older in queue[..place_in_line] {
       launches(decisions, older.job) or not has_room(older.size, @switches, liveness(old outlooks))
@@ -152,6 +215,7 @@ pub fn Planner.plan(
     if next.start > now {
       younger = queue[place_in_line + 1..]
       fillers = fill_gaps(younger, next, @protected, @switches, edit outlooks, now)
+      prove every booking in @protected { booking.will_be_free(outlooks) }
       spec in_turn = placements(decisions)
       for done, placed in fillers {
         invariant placements(decisions) == in_turn + fillers[..done]
@@ -190,10 +254,36 @@ fn Planner.book(
   edit decisions: List<Decision>,
 ) -> Booking? {
   proved require @suits(request)
+  proved require every booking in @promised() {
+    now <= booking.start and booking.will_be_free(outlooks)
+  }
 
   claim if result is some(next) and next.start > now { @reservation?.booking == next }
   claim placements(decisions) == placements(old decisions)
-  claim if result is some(next) { is_best(next, @switches, outlooks) }
+  claim if result is some(next) {
+    is_best(next, @switches, outlooks) and next.will_be_free(outlooks)
+  }
+
+  claim every booking in @protected {
+    @reservation?.job == (old @reservation)?.job
+      and ((old @protected).has(booking)
+        or (now < booking.start and (old @reservation)?.booking == booking))
+  }
+
+  claim if old @reservation is some(held) and held.job == request.job {
+    if result is some(next) {
+      every had in (old self).promised() {
+        if now < had.start < next.start { @protected.has(had) }
+      }
+    } else {
+      held.booking.start == now and not held.booking.is_sound(outlooks)
+    }
+  } else if result is none {
+    @reservation == old @reservation and @protected == old @protected
+  } else {
+    has_room(request.size, @switches, liveness(outlooks))
+  }
+
   claim if result is none {
     @reservation?.job != request.job and not has_room(request.size, @switches, liveness(outlooks))
   }

@@ -1,6 +1,7 @@
 // The rules that the scheduler follows. It knows of the machines only what their reports tell it.
 import ./booking { GangSize, Outlook, Placement, Request, is_gang_in, is_oldest_first }
-import ./ledger { Ledger }
+import ./gaps { leaves_room }
+import ./ledger { Ledger, steps_chain }
 import ./planner { Change, Planner, Reservation, next_placement, placements }
 import ./protocol { JobId, LaunchId, Lease, MachineId, Order, Report, Tick }
 import ./topology { Switch }
@@ -34,7 +35,7 @@ pub type Scheduler {
   pub readonly switches: List<Switch>,
   timeout: Int,
   pub readonly ledger: Ledger,
-  planner: Planner,
+  pub readonly planner: Planner,
   last_heard: List<Tick>,
   is_live: List<Bool>,
   pub readonly jobs: List<Entry> = [],
@@ -91,6 +92,12 @@ pub type Scheduler {
     }
   }
 
+  // No launch holds a machine past a reserved or a protected start that needs it.
+  claim every booking in @planner.promised() {
+    every machine in booking.machines { @ledger.is_free_by(machine, booking.start) }
+  }
+
+  claim @is_live.size == @ledger.holds.size
   claim @planner.switches == @switches
   claim if @planner.reservation is some(held) {
     held.job < @jobs.size and @planner.suits(@jobs[held.job].request)
@@ -159,6 +166,9 @@ pub fn Scheduler.receive(edit self, report: Report) {
 // Call this once each tick, after that tick's jobs and reports. Returns the orders to send, and
 // what has happened since the last call.
 pub fn Scheduler.tick(edit self, now: Tick) -> (List<Order>, List<Notice>) {
+  proved require every booking in @planner.promised() { now <= booking.start }
+
+  claim every booking in @planner.promised() { now < booking.start }
   claim @jobs == old @jobs
   claim @ledger.may_follow(old @ledger, now)
   claim every order in result.0 { @ledger.allows(order) }
@@ -286,23 +296,33 @@ fn Scheduler.outlook(self, machine: MachineId, now: Tick) -> Outlook {
 }
 
 fn Scheduler.plan(edit self, now: Tick) {
+  proved require every booking in @planner.promised() { now <= booking.start }
+
+  claim every booking in @planner.promised() { now < booking.start }
   claim @ledger.may_follow(old @ledger, now)
 
   @needs_plan = false
   var outlooks = List.filled_by(@is_live.size, machine => @outlook(machine, now))
   decisions = @planner.plan(@queue, edit outlooks, now)
+  prove every placed in placements(decisions) {
+    every booking in @planner.promised() { leaves_room(placed, booking) }
+  }
+
   for done, decision in decisions {
     invariant @ledger.may_follow(old @ledger, now)
     invariant every i in placements(decisions[..done]).size..placements(decisions).size {
       placements(decisions)[i].serves(@queue, @switches, now)
     }
 
+    spec before = @ledger
     proof next_placement(decisions, done)
     match decision {
       :change(change) => @notices.push(:rebooked(change))
       :launch(placed) => @prepare(placed, none)
       :fill(placed, ahead_of) => @prepare(placed, ahead_of)
     }
+
+    proof steps_chain(old @ledger, before, @ledger, now)
   }
 }
 
@@ -310,6 +330,8 @@ fn Scheduler.prepare(edit self, placed: Placement, ahead_of: Reservation?) {
   proved require any request in @queue {
     request.job == placed.job and is_gang_in(placed.machines, request.size, @switches)
   }
+
+  proved require every booking in @planner.promised() { leaves_room(placed, booking) }
 
   claim every now: Tick { @ledger.may_follow(old @ledger, now) }
   claim every request in old @queue { request.job == placed.job or @queue.has(request) }

@@ -110,6 +110,8 @@ fn Simulation.has_room(self) -> Bool {
 }
 
 fn Simulation.step(edit self) {
+  claim @world.has_nothing_due()
+
   @apply_faults()
   @run_machines()
   @run_scheduler()
@@ -168,6 +170,8 @@ fn Simulation.send_report(edit self, id: MachineId) {
 }
 
 fn Simulation.run_scheduler(edit self) {
+  claim @world.has_nothing_due()
+
   while @scenario.jobs.get(@submitted) is some(job) and job.at == @world.now {
     @world.submit(job.size, job.limit)
     @submitted += 1

@@ -37,6 +37,9 @@ pub type World {
     }
   }
 
+  // No reserved or protected start goes by without the scheduler acting on it.
+  claim every booking in @scheduler.planner.promised() { @now <= booking.start }
+
   // Only `compute` advances a calculation.
   claim every method except [compute] {
     @machines.size == old @machines.size and every id, node in old @machines {
@@ -99,7 +102,15 @@ pub fn World.new(switches: [Switch], timeout: Int) -> World {
   World { machines: List.filled(scheduler.ledger.holds.size, Machine()), scheduler }
 }
 
-pub fn World.pass_time(edit self) { @now += 1 }
+pub spec fn World.has_nothing_due(self) -> Bool {
+  every booking in @scheduler.planner.promised() { @now < booking.start }
+}
+
+pub fn World.pass_time(edit self) {
+  proved require @has_nothing_due()
+
+  @now += 1
+}
 
 // What can happen at the scheduler.
 

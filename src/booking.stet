@@ -84,6 +84,13 @@ pub spec fn only_idle_taken(before: [Outlook], after: [Outlook], now: Tick) -> B
   }
 }
 
+// Each machine whose outlook has changed went to one of these jobs.
+pub spec fn accounts_for(placements: [Placement], before: [Outlook], after: [Outlook]) -> Bool {
+  every id: MachineId {
+    before.get(id) == after.get(id) or any placed in placements { placed.machines.has(id) }
+  }
+}
+
 // So no job is placed twice.
 pub spec fn are_oldest_first(placements: [Placement]) -> Bool {
   every j in 0..placements.size {

@@ -1,7 +1,7 @@
 // Slips younger jobs in around the oldest job's reservation and its protected starts.
 import ./booking {
-  Booking, Outlook, Placement, Request, are_oldest_first, free_by, is_gang, is_gang_in,
-  is_oldest_first, only_idle_taken, place,
+  Booking, Outlook, Placement, Request, accounts_for, are_oldest_first, free_by, is_gang,
+  is_gang_in, is_oldest_first, only_idle_taken, place,
 }
 import ./protocol { MachineId, Tick }
 import ./topology { Switch }
@@ -98,6 +98,7 @@ pub fn fill_gaps(
   claim every placed in result { placed.serves(queue, switches, now) }
   claim every placed in result { placed.takes_idle(old outlooks, outlooks, now) }
   claim only_idle_taken(old outlooks, outlooks, now)
+  claim accounts_for(result, old outlooks, outlooks)
   claim if is_oldest_first(queue) { are_oldest_first(result) }
 
   protected_from = first_starts(protected)
@@ -108,6 +109,7 @@ pub fn fill_gaps(
   // shape is its size, and the number of starts that it would overrun.
   var misfits = Set<(Int, Int)>()
   for at, request in queue {
+    invariant accounts_for(placements, old outlooks, outlooks)
     invariant only_idle_taken(old outlooks, outlooks, now)
     invariant every placed in placements { placed.serves(queue, switches, now) }
     invariant every placed in placements { placed.takes_idle(old outlooks, outlooks, now) }

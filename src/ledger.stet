@@ -76,10 +76,17 @@ pub fn Ledger.answer(self, launch: LaunchId, machine: MachineId) -> Answer? {
   if @holds[machine] is some(hold) and hold.launch == launch { hold.answer } else { none }
 }
 
+pub spec fn Ledger.held_until(self, machine: MachineId) -> Tick? {
+  if machine < @holds.size and @holds[machine] is some(hold) {
+    @launches[hold.launch].lease.deadline
+  } else {
+    none
+  }
+}
+
 // Nothing holds this machine past that tick.
 pub spec fn Ledger.is_free_by(self, machine: MachineId, tick: Tick) -> Bool {
-  machine < @holds.size
-    and if @holds[machine] is some(hold) { @launches[hold.launch].lease.deadline <= tick }
+  machine < @holds.size and (@held_until(machine) else tick) <= tick
 }
 
 // Begins a launch on machines that nothing holds.

@@ -1,7 +1,7 @@
 // Decides which jobs to launch, keeps the oldest job's reservation, and says why it changes.
 import ./booking {
-  Booking, Outlook, Placement, Request, are_oldest_first, earliest, has_room, is_gang, live_under,
-  liveness, is_gang_in, is_oldest_first, only_idle_taken, place, revise,
+  Booking, Outlook, Placement, Request, accounts_for, are_oldest_first, earliest, has_room, is_gang,
+  live_under, liveness, is_gang_in, is_oldest_first, only_idle_taken, place, revise,
 }
 import ./gaps { fill_gaps, leaves_room }
 import ./protocol { JobId, MachineId, Tick }
@@ -153,6 +153,7 @@ pub fn Planner.plan(
   claim every placed in placements(result) { placed.serves(queue, @switches, now) }
   claim every placed in placements(result) { placed.takes_idle(old outlooks, outlooks, now) }
   claim only_idle_taken(old outlooks, outlooks, now)
+  claim accounts_for(placements(result), old outlooks, outlooks)
   claim are_oldest_first(placements(result))
   claim every request in queue { @suits(request) }
   claim if @reservation is some(held) {
@@ -183,6 +184,7 @@ pub fn Planner.plan(
       placed.takes_idle(old outlooks, outlooks, now)
     }
 
+    invariant accounts_for(placements(decisions), old outlooks, outlooks)
     invariant only_idle_taken(old outlooks, outlooks, now)
     invariant are_oldest_first(placements(decisions))
     invariant if place_in_line < queue.size {

@@ -1,8 +1,13 @@
 // The rules that the scheduler follows. It knows of the machines only what their reports tell it.
-import ./booking { GangSize, Outlook, Placement, Request, is_gang_in, is_oldest_first }
+import ./booking {
+  Booking, are_oldest_first, has_room, liveness, GangSize, Outlook, Placement, Request, is_gang_in,
+  is_oldest_first,
+}
 import ./gaps { leaves_room }
 import ./ledger { Ledger, steps_chain }
-import ./planner { Change, Planner, Reservation, next_placement, placements }
+import ./planner {
+  Change, Planner, Reservation, Decision, is_best, is_next, launches, next_placement, placements,
+}
 import ./protocol { JobId, LaunchId, Lease, MachineId, Order, Report, Tick }
 import ./topology { Switch }
 
@@ -97,6 +102,9 @@ pub type Scheduler {
     every machine in booking.machines { @ledger.is_free_by(machine, booking.start) }
   }
 
+  // A tick only skips planning if the last plan still stands.
+  claim @needs_plan or @has_best_reservation()
+  claim every pub method except [tick] { identical(@planner, old @planner) }
   claim @is_live.size == @ledger.holds.size
   claim @planner.switches == @switches
   claim if @planner.reservation is some(held) {
@@ -163,12 +171,63 @@ pub fn Scheduler.receive(edit self, report: Report) {
   }
 }
 
+// If there's room for a waiting job, then it or an older one has the reservation. If any gang of
+// answering machines could be booked for that job, it has one, and none could start sooner.
+pub spec fn Scheduler.has_best_reservation(self) -> Bool {
+  (every request in @queue {
+    if has_room(request.size, @switches, @is_live) {
+      @planner.reservation is some(held) and held.job <= request.job
+    }
+  })
+    and if @planner.reservation is some(held) {
+      is_earliest(held.booking, @switches, @ledger, @is_live)
+    }
+}
+
+pub spec fn is_earliest(booking: Booking, switches: [Switch], books: Ledger, live: [Bool]) -> Bool {
+  every other: Booking {
+    if is_gang_in(other.machines, booking.machines.size, switches)
+        and can_keep(other, books, live) {
+      booking.start <= other.start and can_keep(booking, books, live)
+    }
+  }
+}
+
+pub spec fn can_keep(booking: Booking, books: Ledger, live: [Bool]) -> Bool {
+  every machine in booking.machines {
+    live.get(machine) == true and books.is_free_by(machine, booking.start)
+  }
+}
+
+// This job is still waiting and next in line, and no older one has launched since.
+pub spec fn Scheduler.is_still_next(self, job: JobId, earlier: Ledger) -> Bool {
+  is_next(job, @queue, @switches, @is_live)
+    and every id in earlier.launches.size..@ledger.launches.size {
+      @ledger.launches[id].lease.job >= job
+    }
+}
+
+// Only a silent machine keeps a job from a start that it was promised, which is then protected
+// until it comes.
+pub spec fn Scheduler.honors(self, job: JobId, promise: Booking, now: Tick) -> Bool {
+  @planner.reserves_by(job, promise.start)
+    or ((any machine in promise.machines { @is_live.get(machine) == false })
+      and (promise.start == now or @planner.protects(job, promise)))
+}
+
 // Call this once each tick, after that tick's jobs and reports. Returns the orders to send, and
 // what has happened since the last call.
 pub fn Scheduler.tick(edit self, now: Tick) -> (List<Order>, List<Notice>) {
   proved require every booking in @planner.promised() { now <= booking.start }
 
+  // Together these say that once a promised start has come, with all its machines answering, a job
+  // that's next in line isn't left waiting.
   claim every booking in @planner.promised() { now < booking.start }
+  claim if old @planner.reservation is some(held) and @is_still_next(held.job, old @ledger) {
+    every had in (old @planner).promised() { @honors(held.job, had, now) }
+  }
+
+  claim @has_best_reservation()
   claim @jobs == old @jobs
   claim @ledger.may_follow(old @ledger, now)
   claim every order in result.0 { @ledger.allows(order) }
@@ -181,7 +240,8 @@ pub fn Scheduler.tick(edit self, now: Tick) -> (List<Order>, List<Notice>) {
   }
 
   @close_released()
-  if @needs_plan or @planner.is_due(now) { @plan(now) }
+  if @planner.is_due(now) { @needs_plan = true }
+  if @needs_plan { @plan(now) }
   (@due_orders(now), replace(edit @notices, []))
 }
 
@@ -202,9 +262,9 @@ fn Scheduler.conclude(edit self, job: JobId, outcome: Outcome) {
   @notices.push(:ended(job, outcome))
   @queue.retain(request => request.job != job)
   @needs_plan = true
-  launches = @open.filter(launch => @ledger.launches[launch].lease.job == job)
-  @ledger.stop_all(launches)
-  @advanced.extend(launches)
+  tries = @open.filter(launch => @ledger.launches[launch].lease.job == job)
+  @ledger.stop_all(tries)
+  @advanced.extend(tries)
 }
 
 fn Scheduler.abandon(edit self, launch: LaunchId, trouble: Trouble) {
@@ -296,19 +356,82 @@ fn Scheduler.outlook(self, machine: MachineId, now: Tick) -> Outlook {
 }
 
 fn Scheduler.plan(edit self, now: Tick) {
+  proved require @needs_plan
   proved require every booking in @planner.promised() { now <= booking.start }
 
   claim every booking in @planner.promised() { now < booking.start }
   claim @ledger.may_follow(old @ledger, now)
+  claim if old @planner.reservation is some(held) and @is_still_next(held.job, old @ledger) {
+    every had in (old @planner).promised() { @honors(held.job, had, now) }
+  }
+
+  var outlooks = List.filled_by(@is_live.size, machine => @outlook(machine, now))
+  prove liveness(outlooks) == @is_live
+  prove every had in @planner.promised() {
+    had.is_sound(outlooks) or any machine in had.machines { @is_live.get(machine) == false }
+  }
+
+  decisions = @planner.plan(@queue, edit outlooks, now)
+  @carry_out(decisions, proof_only(now))
+  prove if old @planner.reservation is some(held) and @is_still_next(held.job, old @ledger) {
+    is_next(held.job, old @queue, @switches, @is_live) and not launches(decisions, held.job)
+  }
+
+  prove every id in 0..outlooks.size { outlooks[id] == @outlook(id, now) }
+  proof if @planner.reservation is some(held) {
+    best_is_earliest(self, held.booking, outlooks, now)
+  }
 
   @needs_plan = false
-  var outlooks = List.filled_by(@is_live.size, machine => @outlook(machine, now))
-  decisions = @planner.plan(@queue, edit outlooks, now)
-  prove every placed in placements(decisions) {
+}
+
+// These jobs' machines are now held until their deadlines, and the others are as they were.
+spec fn is_recorded(made: [Placement], before: Ledger, after: Ledger) -> Bool {
+  (every placed in made {
+    every id in placed.machines {
+      before.held_until(id) is none and after.held_until(id) == placed.deadline
+    }
+  })
+    and every id: MachineId {
+      after.held_until(id) == before.held_until(id)
+        or any placed in made { placed.machines.has(id) }
+    }
+}
+
+fn Scheduler.carry_out(edit self, decisions: [Decision], now: ProofOnly<Tick>) {
+  proved require @needs_plan and are_oldest_first(placements(decisions))
+  proved require every placed in placements(decisions) { placed.serves(@queue, @switches, now) }
+  proved require every placed in placements(decisions) {
     every booking in @planner.promised() { leaves_room(placed, booking) }
   }
 
+  claim @ledger.may_follow(old @ledger, now)
+
+  claim is_recorded(placements(decisions), old @ledger, @ledger)
+
+  // Just the jobs that were placed leave the queue, each for a new launch.
+  claim every request in @queue {
+    (old @queue).has(request) and not launches(decisions, request.job)
+  }
+
+  claim every request in old @queue {
+    @queue.has(request) or any id in old @ledger.launches.size..@ledger.launches.size {
+      @ledger.launches[id].lease.job == request.job
+    }
+  }
+
   for done, decision in decisions {
+    invariant is_recorded(placements(decisions[..done]), old @ledger, @ledger)
+    invariant every request in @queue {
+      (old @queue).has(request) and not launches(decisions[..done], request.job)
+    }
+
+    invariant every request in old @queue {
+      @queue.has(request) or any id in old @ledger.launches.size..@ledger.launches.size {
+        @ledger.launches[id].lease.job == request.job
+      }
+    }
+
     invariant @ledger.may_follow(old @ledger, now)
     invariant every i in placements(decisions[..done]).size..placements(decisions).size {
       placements(decisions)[i].serves(@queue, @switches, now)
@@ -327,12 +450,14 @@ fn Scheduler.plan(edit self, now: Tick) {
 }
 
 fn Scheduler.prepare(edit self, placed: Placement, ahead_of: Reservation?) {
+  proved require @needs_plan
   proved require any request in @queue {
     request.job == placed.job and is_gang_in(placed.machines, request.size, @switches)
   }
 
   proved require every booking in @planner.promised() { leaves_room(placed, booking) }
 
+  claim is_recorded([placed], old @ledger, @ledger)
   claim every now: Tick { @ledger.may_follow(old @ledger, now) }
   claim every request in old @queue { request.job == placed.job or @queue.has(request) }
 
@@ -350,4 +475,18 @@ fn Scheduler.due_orders(edit self, now: Tick) -> List<Order> {
   advanced = replace(edit @advanced, [])
   due = if now % repeat_interval(@timeout) == 0 { @open[..] } else { advanced[..] }
   due.flat_map(launch => @held_by(launch).filter_map(member => @ledger.order_for(member)))
+}
+
+proof fn best_is_earliest(scheduler: Scheduler, booking: Booking, outlooks: [Outlook], now: Tick) {
+  require now < booking.start, is_best(booking, scheduler.switches, outlooks)
+  require outlooks.size == scheduler.is_live.size
+  require every id in 0..outlooks.size { outlooks[id] == scheduler.outlook(id, now) }
+
+  claim is_earliest(booking, scheduler.switches, scheduler.ledger, scheduler.is_live)
+
+  prove every other: Booking {
+    if can_keep(other, scheduler.ledger, scheduler.is_live) {
+      Booking { ..other, start: max(other.start, now) }.is_sound(outlooks)
+    }
+  }
 }

@@ -3,6 +3,7 @@ import ./booking {
   Booking, Outlook, Placement, Request, accounts_for, are_oldest_first, earliest, has_room, is_gang,
   live_under, liveness, is_gang_in, is_oldest_first, only_idle_taken, place, revise,
 }
+import ./explanations { as_told, is_unbroken }
 import ./gaps { fill_gaps, leaves_room }
 import ./protocol { JobId, MachineId, Tick }
 import ./topology { Switch }
@@ -169,6 +170,10 @@ pub fn Planner.plan(
 
   claim if @reservation is some(held) { is_best(held.booking, @switches, outlooks) }
 
+  // The decisions tell of each change to the reservation.
+  claim is_unbroken(old @reservation, result, now)
+    and as_told(old @reservation, result) == @reservation
+
   @protected.retain(booking => booking.start > now)
   spec unexpired = @protected
   var decisions = List<Decision>()
@@ -185,6 +190,8 @@ pub fn Planner.plan(
     }
 
     invariant accounts_for(placements(decisions), old outlooks, outlooks)
+    invariant is_unbroken(old @reservation, decisions, now)
+    invariant as_told(old @reservation, decisions) == @reservation
     invariant only_idle_taken(old outlooks, outlooks, now)
     invariant are_oldest_first(placements(decisions))
     invariant if place_in_line < queue.size {
@@ -221,6 +228,8 @@ pub fn Planner.plan(
       spec in_turn = placements(decisions)
       for done, placed in fillers {
         invariant placements(decisions) == in_turn + fillers[..done]
+        invariant is_unbroken(old @reservation, decisions, now)
+        invariant as_told(old @reservation, decisions) == @reservation
         invariant @is_respected_by(decisions)
 
         decisions.push(:fill(placed, Reservation { job: request.job, booking: next }))
@@ -262,6 +271,13 @@ fn Planner.book(
 
   claim if result is some(next) and next.start > now { @reservation?.booking == next }
   claim placements(decisions) == placements(old decisions)
+  claim every first: Reservation? {
+    if is_unbroken(first, old decisions, now)
+        and as_told(first, old decisions) == old @reservation {
+      is_unbroken(first, decisions, now) and as_told(first, decisions) == @reservation
+    }
+  }
+
   claim if result is some(next) {
     is_best(next, @switches, outlooks) and next.will_be_free(outlooks)
   }

@@ -215,6 +215,12 @@ pub spec fn Scheduler.honors(self, job: JobId, promise: Booking, now: Tick) -> B
       and (promise.start == now or @planner.protects(job, promise)))
 }
 
+pub spec fn tell_of(notices: [Notice], decisions: [Decision]) -> Bool {
+  every decision in decisions {
+    if decision is :change(change) { notices.has(:rebooked(change)) }
+  }
+}
+
 // Call this once each tick, after that tick's jobs and reports. Returns the orders to send, and
 // what has happened since the last call.
 pub fn Scheduler.tick(edit self, now: Tick) -> (List<Order>, List<Notice>) {
@@ -226,6 +232,9 @@ pub fn Scheduler.tick(edit self, now: Tick) -> (List<Order>, List<Notice>) {
   claim if old @planner.reservation is some(held) and @is_still_next(held.job, old @ledger) {
     every had in (old @planner).promised() { @honors(held.job, had, now) }
   }
+
+  // Each change that the planner makes is passed on.
+  claim every Planner.plan(_, _, _, _) returned decisions { tell_of(result.1, decisions) }
 
   claim @has_best_reservation()
   claim @jobs == old @jobs
@@ -359,6 +368,7 @@ fn Scheduler.plan(edit self, now: Tick) {
   proved require @needs_plan
   proved require every booking in @planner.promised() { now <= booking.start }
 
+  claim every Planner.plan(_, _, _, _) returned made { tell_of(@notices, made) }
   claim every booking in @planner.promised() { now < booking.start }
   claim @ledger.may_follow(old @ledger, now)
   claim if old @planner.reservation is some(held) and @is_still_next(held.job, old @ledger) {
@@ -407,6 +417,7 @@ fn Scheduler.carry_out(edit self, decisions: [Decision], now: ProofOnly<Tick>) {
 
   claim @ledger.may_follow(old @ledger, now)
 
+  claim tell_of(@notices, decisions)
   claim is_recorded(placements(decisions), old @ledger, @ledger)
 
   // Just the jobs that were placed leave the queue, each for a new launch.
@@ -421,6 +432,7 @@ fn Scheduler.carry_out(edit self, decisions: [Decision], now: ProofOnly<Tick>) {
   }
 
   for done, decision in decisions {
+    invariant tell_of(@notices, decisions[..done])
     invariant is_recorded(placements(decisions[..done]), old @ledger, @ledger)
     invariant every request in @queue {
       (old @queue).has(request) and not launches(decisions[..done], request.job)

@@ -1,6 +1,8 @@
 // What it means for a round's decisions to explain the reservation. Only claims use this module.
+import ./booking { Booking, Outlook, Request, has_room, liveness }
 import ./planner { Change, Decision, Reservation }
 import ./protocol { JobId, MachineId, Tick }
+import ./topology { Switch }
 
 // What someone who knew the `first` reservation would take it to be after reading these decisions.
 pub spec fn as_told(first: Reservation?, decisions: [Decision]) -> Reservation? {
@@ -30,5 +32,56 @@ spec fn begins_with(decision: Decision, known: Reservation?, now: Tick) -> Bool 
         and held.booking.start <= now
     }
     :fill(_, ahead_of) => known == ahead_of
+  }
+}
+
+// What a reason is judged by: who is waiting, and the machines in the last round and in this one.
+pub spec data Facts {
+  queue: List<Request>,
+  switches: List<Switch>,
+  previous: List<Outlook>,
+  outlooks: List<Outlook>,
+}
+
+pub spec fn Facts.bear_out(self, change: Change) -> Bool {
+  opaque
+  match (change.before, change.after, change.reason) {
+    (none, some(made), :oldest(busy)) => busy.size > 0 and every id in busy {
+      made.machines.has(id) and @outlooks.get(id)?.free_at == made.start
+    }
+    (some(had), some(next), :sooner(freed, returned)) => next.start < had.start
+      and freed.size + returned.size > 0
+      and (every id in freed { next.machines.has(id) and @came_free(id, next.start) })
+      and every id in returned { next.machines.has(id) and @came_back(id) }
+    (some(had), some(next), :repaired(lost)) => next != had and @are_lost(lost, had)
+    (some(had), some(next), :at_risk(lost)) =>
+      next == had and @are_lost(lost, had) and @is_waiting(change.job, with_room: false)
+    (_, none, :no_room) => @is_waiting(change.job, with_room: false)
+    (some(_), none, :displaced(older)) => older < change.job and @is_waiting(older, with_room: true)
+    (some(_), none, :ended) => every request in @queue { request.job != change.job }
+    else => false
+  }
+}
+
+spec fn Facts.came_free(self, id: MachineId, start: Tick) -> Bool {
+  @previous.get(id) is some(before)
+    and @outlooks.get(id) is some(after)
+    and after.free_at <= start < before.free_at
+}
+
+spec fn Facts.came_back(self, id: MachineId) -> Bool {
+  @previous.get(id)?.is_live == false and @outlooks.get(id)?.is_live == true
+}
+
+// These are just the booking's silent machines, and there's at least one.
+spec fn Facts.are_lost(self, lost: [MachineId], booking: Booking) -> Bool {
+  lost.size > 0 and every id: MachineId {
+    lost.has(id) == (booking.machines.has(id) and @outlooks.get(id)?.is_live == false)
+  }
+}
+
+spec fn Facts.is_waiting(self, job: JobId, with_room: Bool) -> Bool {
+  any request in @queue {
+    request.job == job and has_room(request.size, @switches, liveness(@outlooks)) == with_room
   }
 }

@@ -3,7 +3,7 @@ import ./booking {
   Booking, Outlook, Placement, Request, accounts_for, are_oldest_first, earliest, has_room, is_gang,
   live_under, liveness, is_gang_in, is_oldest_first, only_idle_taken, place, revise,
 }
-import ./explanations { as_told, is_unbroken }
+import ./explanations { Facts, as_told, is_unbroken }
 import ./gaps { fill_gaps, leaves_room }
 import ./protocol { JobId, MachineId, Tick }
 import ./topology { Switch }
@@ -28,8 +28,8 @@ pub type Planner {
   pub readonly reservation: Reservation? = none,
   // the earlier starts that the reservation may yet get back
   pub readonly protected: List<Booking> = [],
-  previous: List<Outlook> = [],     // how the last round left the machines
-  passed_over: Set<JobId> = Set(),  // jobs that have been told that there's no room
+  pub readonly previous: List<Outlook> = [],  // how the last round left the machines
+  passed_over: Set<JobId> = Set(),            // jobs that have been told that there's no room
 }
   // A protection never outlives the reservation, or stands once that's back at its start.
   claim every booking in @protected {
@@ -114,11 +114,20 @@ pub fn Planner.plan(
   edit outlooks: [Outlook],
   now: Tick,
 ) -> List<Decision> {
+  spec facts = Facts {
+    queue,
+    switches: old @switches,
+    previous: old @previous,
+    outlooks: old outlooks,
+  }
+
   proved require is_oldest_first(queue)
   proved require every request in queue { @suits(request) }
   proved require every booking in @promised() {
     now <= booking.start and booking.will_be_free(outlooks)
   }
+
+  proved require if @reservation is some(held) { is_best(held.booking, @switches, @previous) }
 
   claim @is_respected_by(result)
   claim every booking in @promised() { now < booking.start and booking.will_be_free(outlooks) }
@@ -156,6 +165,7 @@ pub fn Planner.plan(
   claim only_idle_taken(old outlooks, outlooks, now)
   claim accounts_for(placements(result), old outlooks, outlooks)
   claim are_oldest_first(placements(result))
+  claim every placed in placements(result) { @reservation?.job != placed.job }
   claim every request in queue { @suits(request) }
   claim if @reservation is some(held) {
     any request in queue { request.job == held.job }
@@ -173,6 +183,19 @@ pub fn Planner.plan(
   // The decisions tell of each change to the reservation.
   claim is_unbroken(old @reservation, result, now)
     and as_told(old @reservation, result) == @reservation
+
+  // Each reason is true. A new reservation may be waiting for jobs that this very round launched.
+  claim every decision in result {
+    if decision is :change(change) {
+      if change.reason is :oldest(_) {
+        Facts { ..facts, outlooks }.bear_out(change)
+      } else {
+        facts.bear_out(change)
+      }
+    }
+  }
+
+  claim @previous == outlooks
 
   @protected.retain(booking => booking.start > now)
   spec unexpired = @protected
@@ -192,6 +215,10 @@ pub fn Planner.plan(
     invariant accounts_for(placements(decisions), old outlooks, outlooks)
     invariant is_unbroken(old @reservation, decisions, now)
     invariant as_told(old @reservation, decisions) == @reservation
+    invariant every decision in decisions {
+      if decision is :change(change) { change.reason is not :oldest(_) and facts.bear_out(change) }
+    }
+
     invariant only_idle_taken(old outlooks, outlooks, now)
     invariant are_oldest_first(placements(decisions))
     invariant if place_in_line < queue.size {
@@ -225,6 +252,16 @@ pub fn Planner.plan(
       younger = queue[place_in_line + 1..]
       fillers = fill_gaps(younger, next, @protected, @switches, edit outlooks, now)
       prove every booking in @protected { booking.will_be_free(outlooks) }
+      prove every decision in decisions {
+        if decision is :change(change) {
+          if change.reason is :oldest(_) {
+            Facts { ..facts, outlooks }.bear_out(change)
+          } else {
+            facts.bear_out(change)
+          }
+        }
+      }
+
       spec in_turn = placements(decisions)
       for done, placed in fillers {
         invariant placements(decisions) == in_turn + fillers[..done]
@@ -265,12 +302,29 @@ fn Planner.book(
   edit decisions: List<Decision>,
 ) -> Booking? {
   proved require @suits(request)
+  proved require if @reservation is some(held) {
+    request.job <= held.job and is_best(held.booking, @switches, @previous)
+  }
+
   proved require every booking in @promised() {
     now <= booking.start and booking.will_be_free(outlooks)
   }
 
   claim if result is some(next) and next.start > now { @reservation?.booking == next }
   claim placements(decisions) == placements(old decisions)
+  claim every decision in decisions {
+    (old decisions).has(decision)
+      or (decision is :change(change)
+        and change.reason is not :ended
+        and Facts { queue: [request], switches: @switches, previous: @previous, outlooks }.bear_out(
+          change
+        )
+        and (if change.reason is :oldest(_) {
+          change.after == result and result is some(next) and now < next.start
+        })
+        and if change.before is not none { old @reservation is not none })
+  }
+
   claim every first: Reservation? {
     if is_unbroken(first, old decisions, now)
         and as_told(first, old decisions) == old @reservation {
@@ -345,6 +399,8 @@ fn Planner.book_first(
 
   if found.start > now {
     busy = found.machines.filter(machine => outlooks[machine].free_at == found.start)
+    prove not Booking { ..found, start: found.start - 1 }.is_sound(outlooks)
+    prove busy.size > 0
     decisions.push(@rebook(request.job, found, :oldest(busy)))
   }
 
@@ -360,6 +416,8 @@ fn Planner.review(
   edit decisions: List<Decision>,
 ) -> Booking? {
   proved require @reservation == Reservation { job: request.job, booking: current }
+  proved require current.machines.size == request.size and current.will_be_free(outlooks)
+  proved require is_best(current, @switches, @previous)
 
   // A move protects the start that it leaves, and ends only the protections that it gets back to.
   claim if result is some(next) {
@@ -392,6 +450,17 @@ fn Planner.review(
 
 // Names the machines that ruled this booking out in the last round.
 fn Planner.why_sooner(self, next: Booking) -> Reason {
+  proved require not next.is_sound(@previous)
+
+  claim result is :sooner(freed, returned)
+    and freed.size + returned.size > 0
+    and (every id in freed {
+      next.machines.has(id) and @previous.get(id) is some(was) and was.free_at > next.start
+    })
+    and every id in returned {
+      next.machines.has(id) and @previous.get(id)?.is_live == false
+    }
+
   returned = next.machines.filter(machine => not @previous[machine].is_live)
   freed = next.machines.filter(
     machine => @previous[machine].is_live and @previous[machine].free_at > next.start

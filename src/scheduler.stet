@@ -106,6 +106,14 @@ pub type Scheduler {
   claim @needs_plan or @has_best_reservation()
   claim every pub method except [tick] { identical(@planner, old @planner) }
   claim @is_live.size == @ledger.holds.size
+  claim if @planner.reservation is some(held) {
+    is_best(held.booking, @switches, @planner.previous)
+  }
+
+  // So if the reserved job has left the queue, that's because its result came in.
+  claim if @planner.reservation is some(held) {
+    @jobs.get(held.job) is some(job) and (job.has_ended or @queue.has(job.request))
+  }
   claim @planner.switches == @switches
   claim if @planner.reservation is some(held) {
     held.job < @jobs.size and @planner.suits(@jobs[held.job].request)
@@ -410,6 +418,7 @@ spec fn is_recorded(made: [Placement], before: Ledger, after: Ledger) -> Bool {
 
 fn Scheduler.carry_out(edit self, decisions: [Decision], now: ProofOnly<Tick>) {
   proved require @needs_plan and are_oldest_first(placements(decisions))
+  proved require every placed in placements(decisions) { @planner.reservation?.job != placed.job }
   proved require every placed in placements(decisions) { placed.serves(@queue, @switches, now) }
   proved require every placed in placements(decisions) {
     every booking in @planner.promised() { leaves_room(placed, booking) }
@@ -462,7 +471,7 @@ fn Scheduler.carry_out(edit self, decisions: [Decision], now: ProofOnly<Tick>) {
 }
 
 fn Scheduler.prepare(edit self, placed: Placement, ahead_of: Reservation?) {
-  proved require @needs_plan
+  proved require @needs_plan and @planner.reservation?.job != placed.job
   proved require any request in @queue {
     request.job == placed.job and is_gang_in(placed.machines, request.size, @switches)
   }

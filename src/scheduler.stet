@@ -97,6 +97,11 @@ pub type Scheduler {
     }
   }
 
+  // No machine is held by a launch that's no longer supervised.
+  claim every held in @ledger.holds {
+    if held is some(hold) { @open.has(hold.launch) }
+  }
+
   // No launch holds a machine past a reserved or a protected start that needs it.
   claim every booking in @planner.promised() {
     every machine in booking.machines { @ledger.is_free_by(machine, booking.start) }

@@ -1,6 +1,7 @@
 // Runs a scheduler and its machines on the simulated network, a tick at a time, and records what
 // really happened.
 import random
+import ./booking { is_gang_in }
 import ./ledger { Launch }
 import ./machine { Machine }
 import ./network { Network }
@@ -52,6 +53,15 @@ type Simulation {
   submitted: Size = 0,
   events: List<Event> = [],
 }
+  // The scheduler has the scenario's switches, and each job so far as it was written.
+  claim @world.scheduler.switches == @scenario.switches
+  claim @world.scheduler.jobs.size == @submitted
+  claim every id, entry in @world.scheduler.jobs {
+    @scenario.jobs.get(id) is some(job)
+      and entry.request.size == job.size
+      and entry.limit == job.limit
+  }
+
   // The network carries only what the nodes have really sent.
   claim every _, orders in @orders.due {
     every order in orders { @world.orders.has(order) }
@@ -61,6 +71,12 @@ type Simulation {
   }
 
 pub fn play(scenario: Scenario, settings: Settings = Settings {}) -> Run {
+  // A job gets exactly as many machines as it asked for, all under one switch.
+  claim every launch in result.launches {
+    scenario.jobs.get(launch.lease.job) is some(job)
+      and is_gang_in(launch.members, job.size, scenario.switches)
+  }
+
   var simulation = Simulation {
     scenario,
     world: World(scenario.switches, scenario.timeout),
@@ -84,6 +100,13 @@ pub fn play(scenario: Scenario, settings: Settings = Settings {}) -> Run {
 const patience = 20
 
 fn Simulation.run(edit self, until: Tick?) -> Ending {
+  // A run is only complete once every job has ended and every machine is released.
+  claim if result == :complete {
+    @world.scheduler.jobs.size == @scenario.jobs.size
+      and (every job in @world.scheduler.jobs { job.has_ended })
+      and every hold in @world.scheduler.ledger.holds { hold is none }
+  }
+
   script =
     @scenario.jobs.map(job => job.at) + @scenario.faults.map(fault => fault.until else fault.at)
   script_end = script.max() else 0

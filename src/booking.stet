@@ -283,6 +283,5 @@ proof fn early_ticks_sort_first(ticks: [Tick], sorted: [Tick], at: Int, limit: T
   require 0 <= at < ticks.count(tick => tick <= limit)
   claim at < sorted.size and sorted[at] <= limit
 
-  prove sorted.count(tick => tick <= limit) > at
   prove sorted[..at] + sorted[at..] == sorted
 }

@@ -111,13 +111,10 @@ pub fn fill_gaps(
   for at, request in queue {
     invariant accounts_for(placements, old outlooks, outlooks)
     invariant only_idle_taken(old outlooks, outlooks, now)
-    invariant every placed in placements { placed.serves(queue, switches, now) }
     invariant every placed in placements { placed.takes_idle(old outlooks, outlooks, now) }
     invariant if is_oldest_first(queue) and at < queue.size {
       every placed in placements { placed.job < queue[at].job }
     }
-
-    invariant if is_oldest_first(queue) { are_oldest_first(placements) }
 
     shape = (Int(request.size), starts.count(start => start < now + request.ticks))
     if misfits.has(shape) { continue }

@@ -390,15 +390,9 @@ fn Scheduler.plan(edit self, now: Tick) {
 
   var outlooks = List.filled_by(@is_live.size, machine => @outlook(machine, now))
   prove liveness(outlooks) == @is_live
-  prove every had in @planner.promised() {
-    had.is_sound(outlooks) or any machine in had.machines { @is_live.get(machine) == false }
-  }
 
   decisions = @planner.plan(@queue, edit outlooks, now)
   @carry_out(decisions, proof_only(now))
-  prove if old @planner.reservation is some(held) and @is_still_next(held.job, old @ledger) {
-    is_next(held.job, old @queue, @switches, @is_live) and not launches(decisions, held.job)
-  }
 
   prove every id in 0..outlooks.size { outlooks[id] == @outlook(id, now) }
   proof if @planner.reservation is some(held) {

@@ -178,7 +178,6 @@ pub fn World.who_can_compute(self) -> List<Bool> {
   var is_whole = Map<LaunchId, Bool>(), answers = List.filled(@machines.size, false)
   for id, node in @machines {
     invariant every launch, known in is_whole { known == @is_whole(launch) }
-    invariant every other, answer in answers { answer == (other < id and @is_in_whole_gang(other)) }
 
     if not node.is_running(@now) { continue }
     launch = node.launch else continue

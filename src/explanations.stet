@@ -43,6 +43,20 @@ pub spec data Facts {
   outlooks: List<Outlook>,
 }
 
+// A new reservation may be waiting for jobs that the same round launched, so its reason is judged
+// by how the round `left` the machines.
+pub spec fn Facts.bear_out_all(self, decisions: [Decision], left: [Outlook]) -> Bool {
+  every decision in decisions {
+    if decision is :change(change) {
+      if change.reason is :oldest(_) {
+        Facts { ..self, outlooks: left }.bear_out(change)
+      } else {
+        @bear_out(change)
+      }
+    }
+  }
+}
+
 pub spec fn Facts.bear_out(self, change: Change) -> Bool {
   opaque
   match (change.before, change.after, change.reason) {

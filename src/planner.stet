@@ -1,7 +1,7 @@
 // Decides which jobs to launch, keeps the oldest job's reservation, and says why it changes.
 import ./booking {
-  Booking, Outlook, Placement, Request, accounts_for, are_oldest_first, earliest, has_room, is_gang,
-  live_under, liveness, is_gang_in, is_oldest_first, only_idle_taken, place, revise,
+  Booking, Outlook, Placement, Request, accounts_for, are_oldest_first, earliest, has_room,
+  is_gang_in, is_oldest_first, liveness, only_idle_taken, place, revise,
 }
 import ./explanations { Facts, as_told, is_unbroken }
 import ./gaps { fill_gaps, leaves_room }
@@ -26,15 +26,16 @@ pub type Decision = change(Change) | launch(Placement) | fill(Placement, ahead_o
 pub type Planner {
   pub readonly switches: List<Switch>,
   pub readonly reservation: Reservation? = none,
-  // the earlier starts that the reservation may yet get back
-  pub readonly protected: List<Booking> = [],
-  pub readonly previous: List<Outlook> = [],  // how the last round left the machines
-  passed_over: Set<JobId> = Set(),            // jobs that have been told that there's no room
+  pub readonly protected: List<Booking> = [],  // earlier starts that it may yet get back
+  pub readonly previous: List<Outlook> = [],   // how the last round left the machines
+  passed_over: Set<JobId> = Set(),             // jobs that have been told that there's no room
 }
   // A protection never outlives the reservation, or stands once that's back at its start.
   claim every booking in @protected {
     @reservation is some(held) and booking.start < held.booking.start
   }
+
+  // So the loss of a reservation for want of room is never kept quiet as old news.
   claim if @reservation is some(held) { not @passed_over.has(held.job) }
 
 pub fn Planner.new(switches: [Switch]) -> Planner { Planner { switches } }
@@ -42,68 +43,6 @@ pub fn Planner.new(switches: [Switch]) -> Planner { Planner { switches } }
 // Whether a reserved or a protected start has come.
 pub fn Planner.is_due(self, now: Tick) -> Bool {
   @reservation?.booking.start == now or @protected.any(booking => booking.start == now)
-}
-
-// No gap filler holds a machine past a reserved or a protected start that needs it.
-spec fn Planner.is_respected_by(self, decisions: [Decision]) -> Bool {
-  every decision in decisions {
-    if decision is :fill(placed, _) {
-      @reservation is some(held)
-        and leaves_room(placed, held.booking)
-        and every booking in @protected { leaves_room(placed, booking) }
-    }
-  }
-}
-
-// The jobs that these decisions launch, whether in turn or in a gap.
-pub spec fn placements(decisions: [Decision]) -> List<Placement> {
-  last = decisions.last() else return []
-  earlier = placements(decisions[..decisions.size - 1])
-  match last {
-    :change(_) => earlier
-    :launch(placed) | :fill(placed, _) => earlier + [placed]
-  }
-}
-
-pub spec fn launches(decisions: [Decision], job: JobId) -> Bool {
-  any placed in placements(decisions) { placed.job == job }
-}
-
-// If any gang of live machines could be booked, then this is one, and none could start sooner.
-pub spec fn is_best(booking: Booking, switches: [Switch], outlooks: [Outlook]) -> Bool {
-  opaque
-  every other: Booking {
-    if other.is_sound(outlooks) and is_gang_in(other.machines, booking.machines.size, switches) {
-      booking.is_sound(outlooks) and booking.start <= other.start
-    }
-  }
-}
-
-// The reserved start and the protected ones.
-pub spec fn Planner.promised(self) -> List<Booking> {
-  if @reservation is some(held) { @protected + [held.booking] } else { [] }
-}
-
-pub spec fn Planner.reserves_by(self, job: JobId, start: Tick) -> Bool {
-  @reservation is some(held) and held.job == job and held.booking.start <= start
-}
-
-pub spec fn Planner.protects(self, job: JobId, booking: Booking) -> Bool {
-  @reservation?.job == job and @protected.has(booking)
-}
-
-// It's waiting, and there's no room for any older job that is.
-pub spec fn is_next(job: JobId, queue: [Request], switches: [Switch], live: [Bool]) -> Bool {
-  (any request in queue { request.job == job }) and every request in queue {
-    request.job >= job or not has_room(request.size, switches, live)
-  }
-}
-
-// If the reservation is this job's, all that it's promised are gangs of the right size.
-pub spec fn Planner.suits(self, request: Request) -> Bool {
-  if @reservation is some(held) and held.job == request.job {
-    every booking in @promised() { is_gang_in(booking.machines, request.size, @switches) }
-  }
 }
 
 // Plans one round, for a queue that has the oldest job first. Call it whenever the queue or a
@@ -129,6 +68,7 @@ pub fn Planner.plan(
 
   proved require if @reservation is some(held) { is_best(held.booking, @switches, @previous) }
 
+  // Each promised start is still to come, and its machines will be free for it.
   claim @is_respected_by(result)
   claim every booking in @promised() { now < booking.start and booking.will_be_free(outlooks) }
 
@@ -184,17 +124,8 @@ pub fn Planner.plan(
   claim is_unbroken(old @reservation, result, now)
     and as_told(old @reservation, result) == @reservation
 
-  // Each reason is true. A new reservation may be waiting for jobs that this very round launched.
-  claim every decision in result {
-    if decision is :change(change) {
-      if change.reason is :oldest(_) {
-        Facts { ..facts, outlooks }.bear_out(change)
-      } else {
-        facts.bear_out(change)
-      }
-    }
-  }
-
+  // Each reason that they give is true.
+  claim facts.bear_out_all(result, outlooks)
   claim @previous == outlooks
 
   @protected.retain(booking => booking.start > now)
@@ -252,16 +183,7 @@ pub fn Planner.plan(
       younger = queue[place_in_line + 1..]
       fillers = fill_gaps(younger, next, @protected, @switches, edit outlooks, now)
       prove every booking in @protected { booking.will_be_free(outlooks) }
-      prove every decision in decisions {
-        if decision is :change(change) {
-          if change.reason is :oldest(_) {
-            Facts { ..facts, outlooks }.bear_out(change)
-          } else {
-            facts.bear_out(change)
-          }
-        }
-      }
-
+      prove facts.bear_out_all(decisions, outlooks)
       spec in_turn = placements(decisions)
       for done, placed in fillers {
         invariant placements(decisions) == in_turn + fillers[..done]
@@ -311,14 +233,15 @@ fn Planner.book(
   }
 
   claim if result is some(next) and next.start > now { @reservation?.booking == next }
+
+  // It adds only changes, with true reasons, and they tell of all that it does to the reservation.
   claim placements(decisions) == placements(old decisions)
   claim every decision in decisions {
+    facts = Facts { queue: [request], switches: @switches, previous: @previous, outlooks }
     (old decisions).has(decision)
       or (decision is :change(change)
         and change.reason is not :ended
-        and Facts { queue: [request], switches: @switches, previous: @previous, outlooks }.bear_out(
-          change
-        )
+        and facts.bear_out(change)
         and (if change.reason is :oldest(_) {
           change.after == result and result is some(next) and now < next.start
         })
@@ -336,12 +259,14 @@ fn Planner.book(
     is_best(next, @switches, outlooks) and next.will_be_free(outlooks)
   }
 
+  // The only start that it may newly protect is the one that the same job had.
   claim every booking in @protected {
     @reservation?.job == (old @reservation)?.job
       and ((old @protected).has(booking)
         or (now < booking.start and (old @reservation)?.booking == booking))
   }
 
+  // A reservation is lost only if it can't be kept when it comes, or to an older job with room.
   claim if old @reservation is some(held) and held.job == request.job {
     if result is some(next) {
       every had in (old self).promised() {
@@ -399,6 +324,8 @@ fn Planner.book_first(
 
   if found.start > now {
     busy = found.machines.filter(machine => outlooks[machine].free_at == found.start)
+
+    // If it waited for no machine, it could start a tick sooner.
     prove not Booking { ..found, start: found.start - 1 }.is_sound(outlooks)
     prove busy.size > 0
     decisions.push(@rebook(request.job, found, :oldest(busy)))
@@ -490,6 +417,70 @@ fn Planner.rebook(edit self, job: JobId, after: Booking?, reason: Reason) -> Dec
 fn Planner.end_reservation(edit self) {
   @reservation = none
   @protected.clear()
+}
+
+// The rest of this file is the terms that claims use, and a lemma.
+
+// No gap filler holds a machine past a reserved or a protected start that needs it.
+spec fn Planner.is_respected_by(self, decisions: [Decision]) -> Bool {
+  every decision in decisions {
+    if decision is :fill(placed, _) {
+      @reservation is some(held)
+        and leaves_room(placed, held.booking)
+        and every booking in @protected { leaves_room(placed, booking) }
+    }
+  }
+}
+
+// The jobs that these decisions launch, whether in turn or in a gap.
+pub spec fn placements(decisions: [Decision]) -> List<Placement> {
+  last = decisions.last() else return []
+  earlier = placements(decisions[..decisions.size - 1])
+  match last {
+    :change(_) => earlier
+    :launch(placed) | :fill(placed, _) => earlier + [placed]
+  }
+}
+
+pub spec fn launches(decisions: [Decision], job: JobId) -> Bool {
+  any placed in placements(decisions) { placed.job == job }
+}
+
+// If any gang of live machines could be booked, then this is one, and none could start sooner.
+pub spec fn is_best(booking: Booking, switches: [Switch], outlooks: [Outlook]) -> Bool {
+  opaque
+  every other: Booking {
+    if other.is_sound(outlooks) and is_gang_in(other.machines, booking.machines.size, switches) {
+      booking.is_sound(outlooks) and booking.start <= other.start
+    }
+  }
+}
+
+// The reserved start and the protected ones.
+pub spec fn Planner.promised(self) -> List<Booking> {
+  if @reservation is some(held) { @protected + [held.booking] } else { [] }
+}
+
+pub spec fn Planner.reserves_by(self, job: JobId, start: Tick) -> Bool {
+  @reservation is some(held) and held.job == job and held.booking.start <= start
+}
+
+pub spec fn Planner.protects(self, job: JobId, booking: Booking) -> Bool {
+  @reservation?.job == job and @protected.has(booking)
+}
+
+// It's waiting, and there's no room for any older job that is.
+pub spec fn is_next(job: JobId, queue: [Request], switches: [Switch], live: [Bool]) -> Bool {
+  (any request in queue { request.job == job }) and every request in queue {
+    request.job >= job or not has_room(request.size, switches, live)
+  }
+}
+
+// If the reservation is this job's, all that it's promised are gangs of the right size.
+pub spec fn Planner.suits(self, request: Request) -> Bool {
+  if @reservation is some(held) and held.job == request.job {
+    every booking in @promised() { is_gang_in(booking.machines, request.size, @switches) }
+  }
 }
 
 pub proof fn next_placement(decisions: [Decision], at: Int) {

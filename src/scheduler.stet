@@ -1,12 +1,12 @@
 // The rules that the scheduler follows. It knows of the machines only what their reports tell it.
 import ./booking {
-  Booking, are_oldest_first, has_room, liveness, GangSize, Outlook, Placement, Request, is_gang_in,
-  is_oldest_first,
+  Booking, GangSize, Outlook, Placement, Request, are_oldest_first, has_room, is_gang_in,
+  is_oldest_first, liveness,
 }
 import ./gaps { leaves_room }
 import ./ledger { Ledger, steps_chain }
 import ./planner {
-  Change, Planner, Reservation, Decision, is_best, is_next, launches, next_placement, placements,
+  Change, Decision, Planner, Reservation, is_best, is_next, launches, next_placement, placements,
 }
 import ./protocol { JobId, LaunchId, Lease, MachineId, Order, Report, Tick }
 import ./topology { Switch }
@@ -109,17 +109,21 @@ pub type Scheduler {
 
   // A tick only skips planning if the last plan still stands.
   claim @needs_plan or @has_best_reservation()
-  claim every pub method except [tick] { identical(@planner, old @planner) }
-  claim @is_live.size == @ledger.holds.size
-  claim if @planner.reservation is some(held) {
-    is_best(held.booking, @switches, @planner.previous)
-  }
 
-  // So if the reserved job has left the queue, that's because its result came in.
+  // The reservation changes only in a tick, where that's explained.
+  claim every pub method except [tick] { identical(@planner, old @planner) }
+
+  // If the reserved job has left the queue, that's because its result came in.
   claim if @planner.reservation is some(held) {
     @jobs.get(held.job) is some(job) and (job.has_ended or @queue.has(job.request))
   }
+
+  // The planner's next round relies on these.
+  claim @is_live.size == @ledger.holds.size
   claim @planner.switches == @switches
+  claim if @planner.reservation is some(held) {
+    is_best(held.booking, @switches, @planner.previous)
+  }
   claim if @planner.reservation is some(held) {
     held.job < @jobs.size and @planner.suits(@jobs[held.job].request)
   }
@@ -184,56 +188,6 @@ pub fn Scheduler.receive(edit self, report: Report) {
   }
 }
 
-// If there's room for a waiting job, then it or an older one has the reservation. If any gang of
-// answering machines could be booked for that job, it has one, and none could start sooner.
-pub spec fn Scheduler.has_best_reservation(self) -> Bool {
-  (every request in @queue {
-    if has_room(request.size, @switches, @is_live) {
-      @planner.reservation is some(held) and held.job <= request.job
-    }
-  })
-    and if @planner.reservation is some(held) {
-      is_earliest(held.booking, @switches, @ledger, @is_live)
-    }
-}
-
-pub spec fn is_earliest(booking: Booking, switches: [Switch], books: Ledger, live: [Bool]) -> Bool {
-  every other: Booking {
-    if is_gang_in(other.machines, booking.machines.size, switches)
-        and can_keep(other, books, live) {
-      booking.start <= other.start and can_keep(booking, books, live)
-    }
-  }
-}
-
-pub spec fn can_keep(booking: Booking, books: Ledger, live: [Bool]) -> Bool {
-  every machine in booking.machines {
-    live.get(machine) == true and books.is_free_by(machine, booking.start)
-  }
-}
-
-// This job is still waiting and next in line, and no older one has launched since.
-pub spec fn Scheduler.is_still_next(self, job: JobId, earlier: Ledger) -> Bool {
-  is_next(job, @queue, @switches, @is_live)
-    and every id in earlier.launches.size..@ledger.launches.size {
-      @ledger.launches[id].lease.job >= job
-    }
-}
-
-// Only a silent machine keeps a job from a start that it was promised, which is then protected
-// until it comes.
-pub spec fn Scheduler.honors(self, job: JobId, promise: Booking, now: Tick) -> Bool {
-  @planner.reserves_by(job, promise.start)
-    or ((any machine in promise.machines { @is_live.get(machine) == false })
-      and (promise.start == now or @planner.protects(job, promise)))
-}
-
-pub spec fn tell_of(notices: [Notice], decisions: [Decision]) -> Bool {
-  every decision in decisions {
-    if decision is :change(change) { notices.has(:rebooked(change)) }
-  }
-}
-
 // Call this once each tick, after that tick's jobs and reports. Returns the orders to send, and
 // what has happened since the last call.
 pub fn Scheduler.tick(edit self, now: Tick) -> (List<Order>, List<Notice>) {
@@ -261,7 +215,7 @@ pub fn Scheduler.tick(edit self, now: Tick) -> (List<Order>, List<Notice>) {
     @supervise(launch, now)
   }
 
-  @close_released()
+  @open = @open.filter(launch => @held_by(launch).size > 0)
   if @planner.is_due(now) { @needs_plan = true }
   if @needs_plan { @plan(now) }
   (@due_orders(now), replace(edit @notices, []))
@@ -364,14 +318,6 @@ fn Scheduler.release(edit self, launch: LaunchId, now: Tick) {
   if not expired.is_empty() { @notices.push(:expired(launch, expired)) }
 }
 
-fn Scheduler.close_released(edit self) {
-  @open = @open.filter(
-    launch => @ledger.launches[launch].members.any(
-      member => @ledger.answer(launch, member) is not none
-    )
-  )
-}
-
 fn Scheduler.outlook(self, machine: MachineId, now: Tick) -> Outlook {
   held_until = @ledger.holds[machine].map(hold => @ledger.launches[hold.launch].lease.deadline)
   Outlook { is_live: @is_live[machine], free_at: held_until else now }
@@ -400,19 +346,6 @@ fn Scheduler.plan(edit self, now: Tick) {
   }
 
   @needs_plan = false
-}
-
-// These jobs' machines are now held until their deadlines, and the others are as they were.
-spec fn is_recorded(made: [Placement], before: Ledger, after: Ledger) -> Bool {
-  (every placed in made {
-    every id in placed.machines {
-      before.held_until(id) is none and after.held_until(id) == placed.deadline
-    }
-  })
-    and every id: MachineId {
-      after.held_until(id) == before.held_until(id)
-        or any placed in made { placed.machines.has(id) }
-    }
 }
 
 fn Scheduler.carry_out(edit self, decisions: [Decision], now: ProofOnly<Tick>) {
@@ -495,6 +428,72 @@ fn Scheduler.due_orders(edit self, now: Tick) -> List<Order> {
   advanced = replace(edit @advanced, [])
   due = if now % repeat_interval(@timeout) == 0 { @open[..] } else { advanced[..] }
   due.flat_map(launch => @held_by(launch).filter_map(member => @ledger.order_for(member)))
+}
+
+// The rest of this file is the terms that claims use, and a lemma.
+
+// If there's room for a waiting job, then it or an older one has the reservation. If any gang of
+// answering machines could be booked for that job, it has one, and none could start sooner.
+pub spec fn Scheduler.has_best_reservation(self) -> Bool {
+  (every request in @queue {
+    if has_room(request.size, @switches, @is_live) {
+      @planner.reservation is some(held) and held.job <= request.job
+    }
+  })
+    and if @planner.reservation is some(held) {
+      (any request in @queue { request.job == held.job })
+        and is_earliest(held.booking, @switches, @ledger, @is_live)
+    }
+}
+
+pub spec fn is_earliest(booking: Booking, switches: [Switch], books: Ledger, live: [Bool]) -> Bool {
+  every other: Booking {
+    if is_gang_in(other.machines, booking.machines.size, switches)
+        and can_keep(other, books, live) {
+      booking.start <= other.start and can_keep(booking, books, live)
+    }
+  }
+}
+
+pub spec fn can_keep(booking: Booking, books: Ledger, live: [Bool]) -> Bool {
+  every machine in booking.machines {
+    live.get(machine) == true and books.is_free_by(machine, booking.start)
+  }
+}
+
+// This job is still waiting and next in line, and no older one has launched since.
+pub spec fn Scheduler.is_still_next(self, job: JobId, earlier: Ledger) -> Bool {
+  is_next(job, @queue, @switches, @is_live)
+    and every id in earlier.launches.size..@ledger.launches.size {
+      @ledger.launches[id].lease.job >= job
+    }
+}
+
+// Only a silent machine keeps a job from a start that it was promised, which is then protected
+// until it comes.
+pub spec fn Scheduler.honors(self, job: JobId, promise: Booking, now: Tick) -> Bool {
+  @planner.reserves_by(job, promise.start)
+    or ((any machine in promise.machines { @is_live.get(machine) == false })
+      and (promise.start == now or @planner.protects(job, promise)))
+}
+
+pub spec fn tell_of(notices: [Notice], decisions: [Decision]) -> Bool {
+  every decision in decisions {
+    if decision is :change(change) { notices.has(:rebooked(change)) }
+  }
+}
+
+// These jobs' machines are now held until their deadlines, and the others are as they were.
+spec fn is_recorded(made: [Placement], before: Ledger, after: Ledger) -> Bool {
+  (every placed in made {
+    every id in placed.machines {
+      before.held_until(id) is none and after.held_until(id) == placed.deadline
+    }
+  })
+    and every id: MachineId {
+      after.held_until(id) == before.held_until(id)
+        or any placed in made { placed.machines.has(id) }
+    }
 }
 
 proof fn best_is_earliest(scheduler: Scheduler, booking: Booking, outlooks: [Outlook], now: Tick) {

@@ -19,7 +19,7 @@ pub data Placement { job: JobId, machines: List<MachineId>, deadline: Tick }
 // The right number of different machines, all under one switch.
 pub spec fn is_gang(machines: [MachineId], size: Int, switch: Switch) -> Bool {
   machines.size == size
-    and (every machine in machines { switch.has(machine) })
+    and (every machine in machines { switch.first <= machine < switch.end })
     and (every machine in machines { machines.count_of(machine) == 1 })
 }
 

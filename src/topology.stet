@@ -6,7 +6,6 @@ import ./protocol { MachineId }
 pub data Switch { name: Text, first: MachineId, end: MachineId } where first < end
 
 pub fn Switch.size(self) -> Int { @end - @first }
-pub fn Switch.has(self, machine: MachineId) -> Bool { @first <= machine < @end }
 
 // Looks up a switch's name, for all of its machines, or one machine's.
 pub fn machines_named(switches: [Switch], name: Str) -> List<MachineId>? {

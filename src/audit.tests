@@ -84,6 +84,8 @@ data Reader {
   held_until: Map<MachineId, Tick> = Map(),
   just_freed: Map<MachineId, Tick> = Map(),  // on this tick, each with the deadline that it had
   just_back: Set<MachineId> = Set(),
+  unremarked: Set<MachineId> = Set(),  // silent, and not yet blamed for a reservation at risk
+  told_no_room: Set<JobId> = Set(),
 }
 
 fn Reader.fits(self, plot: Scenario, job: JobId) -> Bool {
@@ -131,10 +133,13 @@ fn Reader.read_change(edit self, plot: Scenario, change: Change) {
   if change.after is some(after) {
     expect @reservation is none and @is_next(plot, change.job)
     audit_gang(plot, change.job, after.machines)
+    _ = @told_no_room.swap_remove(change.job)
     @reservation = Reservation { job: change.job, booking: after }
   }
 
   @check_reason(plot, change)
+  if change.reason is :at_risk(lost) { @unremarked.retain(id => not lost.has(id)) }
+  if change.reason is :no_room { expect @told_no_room.add(change.job) }
 }
 
 // A reason fits the change, and names just the machines that caused it.
@@ -176,6 +181,7 @@ fn Reader.read_launch(edit self, plot: Scenario, run: Run, id: LaunchId, ahead_o
     expect launch.members.all(member => @can_spare(member, launch.lease.deadline, held.booking))
   } else {
     expect @is_next(plot, launch.lease.job)
+    _ = @told_no_room.swap_remove(launch.lease.job)
     if @reservation.take() is some(held) {
       expect held.job == launch.lease.job
       expect held.booking.start == @now and held.booking.machines == launch.members
@@ -226,7 +232,10 @@ fn Reader.read(edit self, plot: Scenario, run: Run, notice: Notice) {
       @just_freed[id] = @held_until.swap_remove(id) else panic("machine {id} wasn't held")
     }
     :expired(_, machines) => for id in machines { expect @held_until.swap_remove(id) == @now }
-    :silent(machines) => @silent.extend(machines)
+    :silent(machines) => {
+      @silent.extend(machines)
+      @unremarked.extend(machines)
+    }
     :back(machines) => for id in machines {
       expect @silent.swap_remove(id)
       @just_back.add(id)
@@ -238,7 +247,7 @@ fn Reader.read(edit self, plot: Scenario, run: Run, notice: Notice) {
 // The next job in line has the earliest reservation that it could, on machines that will be free.
 fn Reader.check_reservation(self, plot: Scenario) {
   held = @reservation else {
-    expect @waiting.all(job => not @fits(plot, job))
+    expect @waiting.all(job => not @fits(plot, job) and @told_no_room.has(job))
     return
   }
 
@@ -246,6 +255,10 @@ fn Reader.check_reservation(self, plot: Scenario) {
   for booking in @protected + [held.booking] {
     expect booking.machines.all(id => @free_at(id) <= booking.start)
   }
+
+  // Older jobs have been told why they were passed over, and this one of each machine it has lost.
+  expect @waiting.all(job => job >= held.job or @told_no_room.has(job))
+  expect held.booking.machines.all(id => not (@silent.has(id) and @unremarked.has(id)))
 
   // If there's no room for the job, its reservation is only kept in case machines come back.
   if @earliest_start(plot, held.job) is some(start) {

@@ -50,7 +50,8 @@ time, it sends *stop*, and the job returns to its place in the queue. A machine 
 stops by itself at the deadline.
 
 A machine's rules are in src/machine.stet. The scheduler's are in src/scheduler.stet, which uses
-src/ledger.stet for the exchange and src/planner.stet for reservations. src/simulation.stet joins them.
+src/ledger.stet for the exchange and src/planner.stet for reservations. src/world.stet joins them,
+and src/simulation.stet adds the network and the faults.
 
 ## How the oldest job keeps its start
 A gap-filling job may take a reserved machine only if its deadline is at or before the reserved start.
@@ -64,33 +65,56 @@ Protections have no lines in the log.
 Younger jobs can still delay the oldest if a failure outlasts its reserved start, or breaks its launch.
 
 ## What's proved
-src/world.stet joins the scheduler and the machines that the simulation runs, and proves two rules for any number of
-machines, any crashes, and any loss, repetition or reordering of messages. It assumes a shared clock,
-and that a machine remembers its newest launch through a crash.
+These hold of the code that the command runs, for any number of machines and jobs, any crashes, and any
+loss, repetition or reordering of messages. They assume a shared clock, and that a machine remembers its
+newest launch through a crash. The numbers are those of the rules in NOTES.md.
 
+**Launches (2, 3 and 4).** The simulation reaches its nodes only through src/world.stet, and delivers
+only messages that they've sent.
 - No machine runs a launch until all its members have joined that same launch.
-- While a machine is busy with a launch, the scheduler holds it for that launch. So it isn't released
-  until it has stopped or the deadline has passed.
+- In a step of computing, a machine advances if, and only if, it and all the members of its launch are
+  running that launch. Nothing else advances it.
+- The scheduler releases a machine only once it has confirmed stopping or the deadline has passed. While
+  a machine is really busy with a launch, the scheduler holds it for that launch.
+- Every launch has as many different machines as its job asked for, all under one switch.
 
-These are proved of the planner's steps:
+**Reservations (1 and 7),** after each tick of src/scheduler.stet. A machine *answers* if the scheduler
+believes so, and a job has *room* if some switch has enough machines that answer.
+- If a waiting job has room, then it or an older waiting job has the reservation.
+- If any gang of answering machines could be reserved for that job, it has one, and none could start
+  sooner, going by the deadlines of the launches that hold them.
+- No launch holds a machine past a reserved or protected start that needs it.
+- While a job stays next in line, its reservation is no later than any of its reserved or protected
+  starts whose machines all answer. So once such a start has come, the job is no longer waiting.
+- A start that it loses to a silence is protected until it comes, or the reservation gets back to it, or
+  the job is no longer next in line. Nothing else is protected.
 
-- A gap-filling job either keeps off the reserved machines or has its deadline by the reserved start.
-  A reservation that could be kept before the gaps were filled can still be kept afterward.
-- The same goes for each protected start: a machine that would have been free for it still will be,
-  even one that's silent for now.
-- When a reservation moves later, the start that it had is protected, unless that has already come.
-  A move ends only the protections that it gets back to, and there are none without a reservation.
-- Revising a reservation that can be kept never drops or delays it.
-- No gang of answering machines could start sooner than the one that a search or a revision finds. So
-  once a protected start's machines all answer and will be free for it, a revision brings the
-  reservation back to that start or earlier.
-- Any gang that a search finds is the right number of different machines, under one switch.
+**Explanations (5),** for each round of src/planner.stet, in the terms of src/explanations.stet.
+- Reading the round's decisions in order leads from the old reservation to the new one, with no step
+  missing. The scheduler passes on each change as a notice, and changes the reservation at no other time.
+- Each reason is true of the queue and the machines as the planner was shown them. One that names
+  machines names at least one.
 
-That a new launch takes only free machines is checked on every launch.
+**Jobs (6).**
+- Each submitted job is in just one state: waiting, ended, or with one launch under way.
+- The queue is oldest first, so a job whose launch fails gets its place back.
+- A job ends only by a result from one of its own launches, or by being larger than every switch.
+- A run is called complete only if every job has ended and every machine is released.
+
+## What's checked as it runs
+That a new launch takes only machines that nothing holds is checked on every launch. So are the indexes
+and sums that the compiler can't prove safe. The proofs don't rule out a stop at one of these checks.
 
 ## What's only tested
-That the planner, the scheduler and the simulation call those parts rightly, so that a protection
-lasts just as long as it should, and the job launches by a protected start whose machines all answer.
-That the gaps are found, that each explanation is true, and that every job gets its result once the
-faults are over. src/audit.tests checks the rules in NOTES.md on whole runs of random scenarios.
-Reading scenarios and drawing the timeline are only tested too.
+- That work gets done: orders go out, launches start or time out, machines are released by their
+  deadlines, the gaps are found, and every job gets its result once the faults are over.
+- That a younger job goes ahead of one with room only as a gap filler.
+- That the scheduler is right about which machines answer, and that a deadline is the job's limit plus
+  two timeouts.
+- That an explanation names all the machines that a job waits for, or that came free or came back. That
+  a job is told when it has no room, or its reservation is at risk.
+- That the notices reach the log, with none added, and that the printed words say what they do.
+- Reading scenarios, applying their faults, and drawing the timeline and the table of jobs.
+
+src/audit.tests checks the rules in NOTES.md at each tick of whole runs of random scenarios. It goes by
+the printed log, which src/transcript.tests reads back, and by what each machine really did.

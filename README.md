@@ -87,11 +87,11 @@ believes so, and a job has *room* if some switch has enough machines that answer
 - While a job stays next in line, its reservation is no later than any of its reserved or protected
   starts whose machines all answer. So once such a start has come, the job is no longer waiting.
 - A start that it loses to a silence is protected until it comes, or the reservation gets back to it, or
-  the job is no longer next in line. Nothing else is protected.
+  the job is no longer next in line. A planning round protects nothing else.
 
 **Explanations (5),** for each round of src/planner.stet, in the terms of src/explanations.stet.
 - Reading the round's decisions in order leads from the old reservation to the new one, with no step
-  missing. The scheduler passes on each change as a notice, and changes the reservation at no other time.
+  missing. The scheduler passes on each change as a notice, and changes the reservation only in a tick.
 - Each reason is true of the queue and the machines as the planner was shown them. One that names
   machines names at least one.
 

@@ -68,6 +68,41 @@ test "a brief silence doesn't let a long job take the reserved machines" with sc
   })
 }
 
+test "a reservation that's rescued names the machines that came back" with scenarios {
+  input = """
+    switch a machines=2
+    switch b machines=2
+    job x size=1 limit=500
+    job wide size=2 limit=10 at=30
+    cut b at=0 for=100
+    crash a.2 at=40
+    """
+
+  with_tool(() => {
+    expect run_command("", input: input).stdout.contains(
+      "moved from 540 on a.1-2 to 101 on b.1-2: a.2 went silent, and b.1-2 answered again\n"
+    )
+  })
+}
+
+test "a silence doesn't get the credit when machines come free on the same tick" with scenarios {
+  input = """
+    switch a machines=2
+    switch b machines=2
+    job x size=1 limit=500
+    job y size=2 limit=900 work=53
+    job wide size=2 limit=10
+    crash a.2 at=48
+    network timeout=10
+    """
+
+  with_tool(() => {
+    expect run_command("", input: input).stdout.contains(
+      "moved from 520 on a.1-2 to 57 on b.1-2: a.2 went silent, and b.1-2 came free early\n"
+    )
+  })
+}
+
 fn silence_file(name: Str) -> Text {
   (_, bytes) = silences.first_where(file => file.0 == name) else panic("{name} is missing")
   bytes.utf8_lossy()

@@ -138,8 +138,20 @@ fn Reader.read_change(edit self, plot: Scenario, change: Change) {
   }
 
   @check_reason(plot, change)
+  @check_credit(change)
   if change.reason is :at_risk(lost) { @unremarked.retain(id => not lost.has(id)) }
   if change.reason is :no_room { expect @told_no_room.add(change.job) }
+}
+
+// Whatever else it says, a move names each machine that it couldn't have had a tick before.
+fn Reader.check_credit(self, change: Change) {
+  (some(before), some(after)) = (change.before, change.after) else return
+  if before == after { return }
+
+  named: List<MachineId> = if change.reason is :sooner(freed, back) { freed + back } else { [] }
+  expect named.sorted() == after.machines.filter(id => {
+    @just_back.has(id) or (@just_freed.get(id) is some(deadline) and deadline > after.start)
+  })
 }
 
 // A reason fits the change, and names just the machines that caused it.

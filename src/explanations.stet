@@ -1,6 +1,6 @@
 // What it means for a round's decisions to explain the reservation. Only claims use this module.
 import ./booking { Booking, Outlook, Request, has_room, liveness }
-import ./planner { Change, Decision, Reservation }
+import ./planner { Change, Decision, Reason, Reservation }
 import ./protocol { JobId, MachineId, Tick }
 import ./topology { Switch }
 
@@ -59,6 +59,25 @@ pub spec fn Facts.bear_out_all(self, decisions: [Decision], left: [Outlook]) -> 
 
 pub spec fn Facts.bear_out(self, change: Change) -> Bool {
   opaque
+  @is_true(change) and @accounts_for(change)
+}
+
+// A reason can be true and still explain nothing. Only machines that came free or came back can
+// bring a start forward or rescue one at risk, and only a silence can cause any other move.
+spec fn Facts.accounts_for(self, change: Change) -> Bool {
+  (some(had), some(next)) = (change.before, change.after) else return true
+  next == had
+    or ((if next.start < had.start or not had.is_sound(@previous) { names_a_gain(change.reason) })
+      and if next.start >= had.start { names_a_loss(change.reason) })
+}
+
+spec fn names_a_gain(reason: Reason) -> Bool {
+  reason is :sooner(freed, returned) and freed.size + returned.size > 0
+}
+
+spec fn names_a_loss(reason: Reason) -> Bool { reason is :repaired(lost) and lost.size > 0 }
+
+spec fn Facts.is_true(self, change: Change) -> Bool {
   match (change.before, change.after, change.reason) {
     (none, some(made), :oldest(busy)) => busy.size > 0 and every id in busy {
       made.machines.has(id) and @outlooks.get(id)?.free_at == made.start

@@ -94,6 +94,8 @@ believes so, and a job has *room* if some switch has enough machines that answer
   missing. The scheduler passes on each change as a notice, and changes the reservation only in a tick.
 - Each reason is true of the queue and the machines as the planner was shown them. One that names
   machines names at least one.
+- A move to an earlier start, or out of risk, names a machine that has just come free or come back. A move
+  to the same start or a later one names a silent machine.
 
 **Jobs (6).**
 - Each submitted job is in just one state: waiting, ended, or with one launch under way.

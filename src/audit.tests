@@ -138,20 +138,8 @@ fn Reader.read_change(edit self, plot: Scenario, change: Change) {
   }
 
   @check_reason(plot, change)
-  @check_credit(change)
   if change.reason is :at_risk(lost) { @unremarked.retain(id => not lost.has(id)) }
   if change.reason is :no_room { expect @told_no_room.add(change.job) }
-}
-
-// Whatever else it says, a move names each machine that it couldn't have had a tick before.
-fn Reader.check_credit(self, change: Change) {
-  (some(before), some(after)) = (change.before, change.after) else return
-  if before == after { return }
-
-  named: List<MachineId> = if change.reason is :sooner(freed, back) { freed + back } else { [] }
-  expect named.sorted() == after.machines.filter(id => {
-    @just_back.has(id) or (@just_freed.get(id) is some(deadline) and deadline > after.start)
-  })
 }
 
 // A reason fits the change, and names just the machines that caused it.
@@ -163,20 +151,20 @@ fn Reader.check_reason(self, plot: Scenario, change: Change) {
       expect change.after is some(after)
         and busy == after.machines.filter(id => @held_until.get(id) == after.start)
     }
-    :sooner(freed, returned) => {
-      after = change.after else panic("a move has somewhere to go")
-      expect change.before is some(before) and after.start < before.start
-      expect freed.size + returned.size > 0
+    :moved(lost, freed, returned) => {
+      (some(before), some(after)) = (change.before, change.after) else panic("a move has two ends")
+      expect after != before and @fits(plot, change.job)
+      expect if after.start < before.start { freed.size + returned.size > 0 } else { lost.size > 0 }
+      expect lost == before.machines.filter(id => @silent.has(id))
       expect returned == after.machines.filter(id => @just_back.has(id))
       expect freed == after.machines.filter(id => {
         @just_freed.get(id) is some(deadline) and deadline > after.start and not @just_back.has(id)
       })
     }
-    :repaired(lost) | :at_risk(lost) => {
+    :at_risk(lost) => {
       expect lost.size > 0
       expect change.before is some(before) and lost == before.machines.filter(id => @silent.has(id))
-      expect @fits(plot, change.job) == (change.reason is :repaired(_))
-      expect (change.after == change.before) == (change.reason is :at_risk(_))
+      expect change.after == change.before and not @fits(plot, change.job)
     }
     :no_room => expect not @fits(plot, change.job)
     :displaced(older) => expect older < change.job and @is_next(plot, older)

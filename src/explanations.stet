@@ -1,6 +1,6 @@
 // What it means for a round's decisions to explain the reservation. Only claims use this module.
 import ./booking { Booking, Outlook, Request, has_room, liveness }
-import ./planner { Change, Decision, Reason, Reservation }
+import ./planner { Change, Decision, Reservation }
 import ./protocol { JobId, MachineId, Tick }
 import ./topology { Switch }
 
@@ -59,41 +59,31 @@ pub spec fn Facts.bear_out_all(self, decisions: [Decision], left: [Outlook]) -> 
 
 pub spec fn Facts.bear_out(self, change: Change) -> Bool {
   opaque
-  @is_true(change) and @accounts_for(change)
-}
-
-// A reason can be true and still explain nothing. Only machines that came free or came back can
-// bring a start forward or rescue one at risk, and only a silence can cause any other move.
-spec fn Facts.accounts_for(self, change: Change) -> Bool {
-  (some(had), some(next)) = (change.before, change.after) else return true
-  next == had
-    or ((if next.start < had.start or not had.is_sound(@previous) { names_a_gain(change.reason) })
-      and if next.start >= had.start { names_a_loss(change.reason) })
-}
-
-spec fn names_a_gain(reason: Reason) -> Bool {
-  reason is :sooner(freed, returned) and freed.size + returned.size > 0
-}
-
-spec fn names_a_loss(reason: Reason) -> Bool { reason is :repaired(lost) and lost.size > 0 }
-
-spec fn Facts.is_true(self, change: Change) -> Bool {
   match (change.before, change.after, change.reason) {
     (none, some(made), :oldest(busy)) => busy.size > 0 and every id in busy {
       made.machines.has(id) and @outlooks.get(id)?.free_at == made.start
     }
-    (some(had), some(next), :sooner(freed, returned)) => next.start < had.start
-      and freed.size + returned.size > 0
+    (some(had), some(next), :moved(lost, freed, returned)) => next != had
+      and @are_lost(lost, had)
       and (every id in freed { next.machines.has(id) and @came_free(id, next.start) })
-      and every id in returned { next.machines.has(id) and @came_back(id) }
-    (some(had), some(next), :repaired(lost)) => next != had and @are_lost(lost, had)
-    (some(had), some(next), :at_risk(lost)) =>
-      next == had and @are_lost(lost, had) and @is_waiting(change.job, with_room: false)
+      and (every id in returned { next.machines.has(id) and @came_back(id) })
+      and @account_for(had, next, losses: lost.size, gains: freed.size + returned.size)
+    (some(had), some(next), :at_risk(lost)) => next == had
+      and lost.size > 0
+      and @are_lost(lost, had)
+      and @is_waiting(change.job, with_room: false)
     (_, none, :no_room) => @is_waiting(change.job, with_room: false)
     (some(_), none, :displaced(older)) => older < change.job and @is_waiting(older, with_room: true)
     (some(_), none, :ended) => every request in @queue { request.job != change.job }
     else => false
   }
+}
+
+// A reason can be true and still explain nothing. It takes machines that came free or came back to
+// bring a start forward or to rescue one at risk, and a silence for any move that isn't forward.
+spec fn Facts.account_for(self, had: Booking, next: Booking, losses: Int, gains: Int) -> Bool {
+  (if next.start < had.start or not had.is_sound(@previous) { gains > 0 })
+    and if next.start >= had.start { losses > 0 }
 }
 
 spec fn Facts.came_free(self, id: MachineId, start: Tick) -> Bool {
@@ -106,9 +96,9 @@ spec fn Facts.came_back(self, id: MachineId) -> Bool {
   @previous.get(id)?.is_live == false and @outlooks.get(id)?.is_live == true
 }
 
-// These are just the booking's silent machines, and there's at least one.
+// These are just the booking's silent machines.
 spec fn Facts.are_lost(self, lost: [MachineId], booking: Booking) -> Bool {
-  lost.size > 0 and every id: MachineId {
+  every id: MachineId {
     lost.has(id) == (booking.machines.has(id) and @outlooks.get(id)?.is_live == false)
   }
 }

@@ -98,13 +98,13 @@ fn Narrator.change(self, change: Change) -> Text {
 fn Narrator.reason(self, reason: Reason) -> Text {
   match reason {
     :oldest(busy) => "it's next in line, and {@names(busy)} may be held until then"
-    :sooner(freed, returned) => {
+    :moved(lost, freed, returned) => {
       var causes = List<Text>()
+      if not lost.is_empty() { causes.push("{@names(lost)} went silent") }
       if not freed.is_empty() { causes.push("{@names(freed)} came free early") }
       if not returned.is_empty() { causes.push("{@names(returned)} answered again") }
       causes.join(", and ")
     }
-    :repaired(lost) => "{@names(lost)} went silent"
     :at_risk(lost) => "{@names(lost)} went silent, and there's no replacement"
     :no_room => "no switch has enough machines that answer"
     :displaced(older) => "{@job(older)} is older, and is back in line"

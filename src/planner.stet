@@ -12,8 +12,7 @@ pub data Reservation { job: JobId, booking: Booking }
 
 pub type Reason =
   | oldest(busy: List<MachineId>)  // made, to wait for these machines
-  | sooner(freed: List<MachineId>, returned: List<MachineId>)
-  | repaired(lost: List<MachineId>)
+  | moved(lost: List<MachineId>, freed: List<MachineId>, returned: List<MachineId>)
   | at_risk(lost: List<MachineId>)  // kept, since nothing can replace these machines
   | no_room                         // no switch has enough live machines
   | displaced(older: JobId)
@@ -365,8 +364,13 @@ fn Planner.review(
   }
 
   if next != current {
-    reason: Reason = if lost.is_empty() { @why_sooner(next) } else { :repaired(lost) }
-    decisions.push(@rebook(request.job, next, reason))
+    // The last round left the best booking, so a better one wasn't to be had then.
+    prove if next.start < current.start or not current.is_sound(@previous) {
+      not next.is_sound(@previous)
+    }
+
+    (freed, returned) = @gains(next)
+    decisions.push(@rebook(request.job, next, :moved(lost, freed, returned)))
 
     // The silent machines may yet answer in time for the start that it had.
     if now < current.start < next.start { @protected.push(current) }
@@ -375,24 +379,22 @@ fn Planner.review(
   next
 }
 
-// Names the machines that ruled this booking out in the last round.
-fn Planner.why_sooner(self, next: Booking) -> Reason {
-  proved require not next.is_sound(@previous)
+// The machines that ruled this booking out in the last round: those held too long, and the silent.
+fn Planner.gains(self, next: Booking) -> (List<MachineId>, List<MachineId>) {
+  claim next.is_sound(@previous) or result.0.size + result.1.size > 0
+  claim every id in result.0 {
+    next.machines.has(id) and @previous.get(id) is some(was) and was.free_at > next.start
+  }
 
-  claim result is :sooner(freed, returned)
-    and freed.size + returned.size > 0
-    and (every id in freed {
-      next.machines.has(id) and @previous.get(id) is some(was) and was.free_at > next.start
-    })
-    and every id in returned {
-      next.machines.has(id) and @previous.get(id)?.is_live == false
-    }
+  claim every id in result.1 {
+    next.machines.has(id) and @previous.get(id)?.is_live == false
+  }
 
   returned = next.machines.filter(machine => not @previous[machine].is_live)
   freed = next.machines.filter(
     machine => @previous[machine].is_live and @previous[machine].free_at > next.start
   )
-  :sooner(freed, returned)
+  (freed, returned)
 }
 
 fn Planner.booking_of(self, job: JobId) -> Booking? {

@@ -31,7 +31,7 @@ test "the oldest job gets a reservation, and launches on it" {
 test "a machine that's freed early brings the reservation forward" {
   var planner = reserved()
   expect planner.round(10, [wide], [10, 30, 10, 10, 90, 90]) == [
-    changed(Booking { start: 10, machines: [0, 2, 3] }, :sooner([2, 3], [])),
+    changed(Booking { start: 10, machines: [0, 2, 3] }, :moved([], [2, 3], [])),
     :launch(Placement { job: 1, machines: [0, 2, 3], deadline: 110 }),
   ]
 }
@@ -39,9 +39,10 @@ test "a machine that's freed early brings the reservation forward" {
 test "a silent machine is replaced, and its return undoes the delay" {
   var planner = reserved()
   later = Booking { start: 90, machines: [1, 2, 3] }
-  expect planner.round(10, [wide], [silent, 30, 30, 90, 90, 90]) == [changed(later, :repaired([0]))]
+  expect planner.round(10, [wide], [silent, 30, 30, 90, 90, 90])
+    == [changed(later, :moved([0], [], []))]
   expect planner.round(20, [wide], [20, 30, 30, 90, 90, 90])
-    == [:change(Change { job: 1, before: later, after: first, reason: :sooner([], [0]) })]
+    == [:change(Change { job: 1, before: later, after: first, reason: :moved([], [], [0]) })]
 }
 
 test "a reservation that can't be repaired stands until its start, and then others go ahead" {
@@ -82,7 +83,7 @@ const long = Request { job: 2, size: 1, ticks: 50 }
 fn put_off() -> Planner {
   var planner = reserved()
   expect planner.round(10, [wide, long], [10, silent, 30, 90, 90, 90])
-    == [changed(Booking { start: 90, machines: [0, 2, 3] }, :repaired([1]))]
+    == [changed(Booking { start: 90, machines: [0, 2, 3] }, :moved([1], [], []))]
   planner
 }
 

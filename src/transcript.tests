@@ -106,13 +106,6 @@ fn Transcript.reason(self, text: Str) -> Reason {
     return :oldest(busy)
   }
 
-  if blanks(text, "_ came free early, and _ answered again") is some([freed, back]) {
-    return :sooner(@machines(freed), @machines(back))
-  }
-
-  if @named_in(text, "_ came free early") is some(freed) { return :sooner(freed, []) }
-  if @named_in(text, "_ answered again") is some(back) { return :sooner([], back) }
-  if @named_in(text, "_ went silent") is some(lost) { return :repaired(lost) }
   if @named_in(text, "_ went silent, and there's no replacement") is some(lost) {
     return :at_risk(lost)
   }
@@ -124,8 +117,24 @@ fn Transcript.reason(self, text: Str) -> Reason {
   match text {
     "no switch has enough machines that answer" => :no_room
     "the result of an earlier launch came in" => :ended
-    else => panic("{text} isn't a reason")
+    else => @causes_of_move(text)
   }
+}
+
+fn Transcript.causes_of_move(self, text: Str) -> Reason {
+  causes = text.split_text(", and ").list()
+  var named = List<List<MachineId>>(), used = 0
+  for form in ["_ went silent", "_ came free early", "_ answered again"] {
+    if causes.get(used) is some(cause) and @named_in(cause, form) is some(machines) {
+      named.push(machines)
+      used += 1
+    } else {
+      named.push([])
+    }
+  }
+
+  if used < causes.size { panic("{text} isn't a reason") }
+  :moved(named[0], named[1], named[2])
 }
 
 fn Transcript.happening(self, text: Str) -> Happening {

@@ -103,6 +103,27 @@ test "a silence doesn't get the credit when machines come free on the same tick"
   })
 }
 
+test "a gap filler that fails is told again that it has no room" with scenarios {
+  input = """
+    switch a machines=3
+    job x size=1 limit=200
+    job wide size=3 limit=10 at=30
+    job pair size=2 limit=100 at=30
+    job young size=1 limit=10 at=300
+    cut a.2 at=0 for=50
+    cut a.3 at=0 for=50
+    crash a.2 at=60
+    crash a.3 at=60
+    """
+
+  with_tool(() => {
+    output = run_command("", input: input).stdout
+    expect output.contains(" 30 * pair: can't be reserved")
+    expect output.contains(" 51   pair: launch 2 prepares on a.2-3, deadline 191, in a gap")
+    expect output.contains("240 * pair: can't be reserved")
+  })
+}
+
 fn silence_file(name: Str) -> Text {
   (_, bytes) = silences.first_where(file => file.0 == name) else panic("{name} is missing")
   bytes.utf8_lossy()

@@ -181,7 +181,6 @@ fn Reader.read_launch(edit self, plot: Scenario, run: Run, id: LaunchId, ahead_o
     expect launch.members.all(member => @can_spare(member, launch.lease.deadline, held.booking))
   } else {
     expect @is_next(plot, launch.lease.job)
-    _ = @told_no_room.swap_remove(launch.lease.job)
     if @reservation.take() is some(held) {
       expect held.job == launch.lease.job
       expect held.booking.start == @now and held.booking.machines == launch.members
@@ -195,6 +194,8 @@ fn Reader.read_launch(edit self, plot: Scenario, run: Run, id: LaunchId, ahead_o
     @held_until[member] = launch.lease.deadline
   }
 
+  // Any launch shows that the job had room, so what it was told before explains no later wait.
+  _ = @told_no_room.swap_remove(launch.lease.job)
   expect @waiting.swap_remove(launch.lease.job)
 }
 
@@ -433,6 +434,31 @@ fn crowded_scenario(seed: Int) -> Text {
 test "the rules hold when silences put off a wide job" (seed: u32, is_lossy: Bool) {
   plot = parse(crowded_scenario(seed) + if is_lossy { "network loss=20 delay=3" } else { "" })
   run = play(plot, Settings { seed })
+  audit(plot, run)
+  expect run.ending == :complete
+}
+
+// Most of one switch goes down again and again, so jobs lose their room, run and lose it again.
+fn flickering_scenario(seed: Int) -> Text {
+  var rng = random.new(seed), text = "switch s machines=5\n"
+  text.add("job first size=1 limit={rng.between(100, 400)}\n")
+  for index in 0..rng.between(2, 6) {
+    text.add("job j{index} size={rng.between(2, 5)} limit={rng.between(1, 100)} at=30\n")
+  }
+
+  for round in 0..4 {
+    ticks = rng.between(40, 110)
+    for number in 2..=5 {
+      if rng.chance(0.9) { text.add("crash s.{number} at={round * 120} for={ticks}\n") }
+    }
+  }
+
+  text
+}
+
+test "the rules hold when room comes and goes" (seed: u32) {
+  plot = parse(flickering_scenario(seed))
+  run = play(plot)
   audit(plot, run)
   expect run.ending == :complete
 }

@@ -28,7 +28,7 @@ None.
 - If no switch has enough working machines for the oldest job, its reservation is kept until its
   start, in case they come back. After that, younger jobs go ahead until they do. A job whose launch
   has just failed has used its reservation, so they go ahead at once.
-- A job is told that there's no room for it just once, until it's next reserved or launched in turn.
+- A job is told that there's no room for it just once, until it's next reserved or launched.
 - A gap filler goes under the first switch with enough machines that it may take, and takes the
   reserved ones first. That preference, and "before" or "beside" in the log, go by the current
   reservation alone.

@@ -190,6 +190,7 @@ pub fn Planner.plan(
         invariant as_told(old @reservation, decisions) == @reservation
         invariant @is_respected_by(decisions)
 
+        _ = @passed_over.swap_remove(placed.job)
         decisions.push(:fill(placed, Reservation { job: request.job, booking: next }))
       }
 

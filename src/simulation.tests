@@ -43,6 +43,18 @@ test "a run ends when too few machines are left for good" {
   expect run.ending == :stuck and run.when(:expired(0, [1])) == 140
 }
 
+test "a run with too few machines left waits for a result that's on its way" {
+  text = "switch a machines=1\njob x size=1 limit=10\ncrash a at=20\nnetwork late=50 delay=2"
+  run = play(parse(text), Settings { seed: 5 })
+  expect run.ending == :complete and run.when(:ended(0, :finished)) == 86
+}
+
+test "a run with too few machines left waits for a result that will be sent again" {
+  text = pair + "cut a at=30 for=200\ncrash a.2 at=100\nnetwork loss=40 timeout=4"
+  run = play(parse(text), Settings { seed: 74 })
+  expect run.ending == :complete and run.when(:ended(0, :finished)) == 239
+}
+
 test "a run gives up on a network that loses everything" {
   expect play(parse(pair + "network loss=100")).ending == :cut_short
 }

@@ -7,7 +7,7 @@ import ./planner { Change, Reservation }
 import ./protocol { JobId, LaunchId, MachineId, Standing, Tick }
 import ./scenario { Scenario, parse }
 import ./scheduler { Notice, Outcome }
-import ./simulation { Run, Settings, Status, play }
+import ./simulation { Event, Run, Settings, Status, play }
 import ./transcript { read_log }
 
 fn audit_gang(plot: Scenario, job: JobId, machines: [MachineId]) {
@@ -462,3 +462,31 @@ test "the rules hold when room comes and goes" (seed: u32) {
   audit(plot, run)
   expect run.ending == :complete
 }
+
+// Just after a job computes its last step, one of its machines dies, and the other dies or is cut
+// off for a while. So its result has few chances on a poor network.
+fn doomed_scenario(seed: Int) -> Text {
+  var rng = random.new(seed), text = "switch s machines=2\n"
+  text.add("job x size=2 limit=10 work={rng.between(8, 12)}\n")
+  text.add("job y size=2 limit=10\n")
+  text.add("network loss={rng.below(30)} late={rng.between(20, 60)} timeout={rng.between(5, 10)}\n")
+
+  unharmed = play(parse(text), Settings { seed })
+  done = unharmed.tracks[0].first_where(span => span.status.is_computing)?.until else 0
+  text.add("crash s.1 at={done + 1}\n")
+  text + if rng.chance(0.5) { "crash s.2 at={done + 1}\n" } else { "cut s.2 at={done} for=60\n" }
+}
+
+test "a run is only stuck if going on would end no more jobs" (seed: u32) {
+  text = doomed_scenario(seed)
+  plot = parse(text)
+  run = play(plot, Settings { seed, until: 2000 })
+  audit(plot, run)
+  expect run.ending != :cut_short
+
+  // This machine is already down for good, so the fault does nothing but keep the run going.
+  longer = play(parse(text + "crash s.1 at=1000"), Settings { seed })
+  expect run.results() == longer.results()
+}
+
+fn Run.results(self) -> List<Event> { @events.filter(event => event.what is :notice(:ended(_, _))) }

@@ -38,7 +38,8 @@ None.
   counts, and the other launch is stopped.
 - A launch's machines that still answer are released together, once all have confirmed stopping.
 - A job that's larger than every switch is refused when it's submitted, and the run goes on.
-- A run stops once the waiting jobs can never fit. Without `--until`, it also gives up when, after
-  the last job or fault, there has been time to try every job 20 times, one after another.
+- A run stops once the waiting jobs can never fit, and no result for one can still arrive. Without
+  `--until`, it also gives up when, after the last job or fault, there has been time to try every job
+  20 times, one after another.
 - A timeline column shows what took most of its ticks, and job letters repeat after Z.
 - A log line in parentheses is a real fault or recovery, which the scheduler can't see.

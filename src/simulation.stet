@@ -116,7 +116,7 @@ fn Simulation.run(edit self, until: Tick?) -> Ending {
     @step()
     if @submitted == @scenario.jobs.size and @world.scheduler.open.is_empty() {
       if @world.scheduler.queue.is_empty() { return :complete }
-      if @world.now >= script_end + @scenario.timeout and not @has_room() { return :stuck }
+      if @world.now >= script_end + @scenario.timeout and @is_stuck() { return :stuck }
     }
 
     if @world.now >= last_tick { return :cut_short }
@@ -124,12 +124,32 @@ fn Simulation.run(edit self, until: Tick?) -> Ending {
   }
 }
 
+// This takes it that no fault will begin or end.
+fn Simulation.is_stuck(self) -> Bool { not @has_room() and not @is_result_coming() }
+
 // Whether any waiting job fits on the machines that are really up.
 fn Simulation.has_room(self) -> Bool {
   @scenario.switches.any(switch => {
     up = @hosts[switch.first..switch.end].count(host => host.condition() == :up)
     @world.scheduler.queue.any(request => request.size <= up)
   })
+}
+
+// A result may be on the network, or on a machine that will repeat it in its next heartbeat.
+fn Simulation.is_result_coming(self) -> Bool {
+  for id, node in @world.machines {
+    if @hosts[id].condition() == :up and @would_end_a_job(node.standing()) { return true }
+  }
+
+  @reports.due.any((_, reports) => {
+    reports.any(report => @hosts[report.machine].cuts == 0 and @would_end_a_job(report.standing))
+  })
+}
+
+fn Simulation.would_end_a_job(self, standing: Standing?) -> Bool {
+  scheduler = @world.scheduler
+  standing is some(Standing { launch, phase: :finished | :out_of_time })
+    and not scheduler.jobs[scheduler.ledger.launches[launch].lease.job].has_ended
 }
 
 fn Simulation.step(edit self) {

@@ -42,6 +42,17 @@ test "a run that leaves work undone exits with 1" with scenarios {
   })
 }
 
+test "a run exits with 0 if every job has ended, though a machine is still held" with scenarios {
+  input = "switch a machines=2\njob x size=1 limit=5000 work=50\ncrash a.1 at=10"
+  with_tool(() => {
+    outcome = run_command("--until 100", input: input)
+    expect outcome.exit_code == 0
+    expect outcome.stdout.ends_with(
+      "Every job has ended, but not every machine is released, at tick 100.\n"
+    )
+  })
+}
+
 test "bad input exits with 2" with scenarios {
   with_tool(() => {
     expect run_command("x")

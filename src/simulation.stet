@@ -107,6 +107,11 @@ fn Simulation.run(edit self, until: Tick?) -> Ending {
       and every hold in @world.scheduler.ledger.holds { hold is none }
   }
 
+  // It says that work is left just when some job hasn't ended.
+  claim (result is :stuck | :cut_short)
+    == (@world.scheduler.jobs.size != @scenario.jobs.size
+      or any job in @world.scheduler.jobs { not job.has_ended })
+
   script =
     @scenario.jobs.map(job => job.at) + @scenario.faults.map(fault => fault.until else fault.at)
   script_end = script.max() else 0

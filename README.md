@@ -101,7 +101,8 @@ believes so, and a job has *room* if some switch has enough machines that answer
 - Each submitted job is in just one state: waiting, ended, or with one launch under way.
 - The queue is oldest first, so a job whose launch fails gets its place back.
 - A job ends only by a result from one of its own launches, or by being larger than every switch.
-- A run is called complete only if every job has ended and every machine is released.
+- A run is called complete only if every job has ended and every machine is released. It's said to have
+  work left just when a job hasn't ended.
 
 ## What's checked as it runs
 That a new launch takes only machines that nothing holds is checked on every launch. So are the indexes

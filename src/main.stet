@@ -21,6 +21,8 @@ Options is cli.Cli { file as "FILE" }
 fn conclusion(run: Run) -> Text {
   match run.ending {
     :complete => "Every job has ended, and every machine is released, at tick {run.last_tick}."
+    :still_held =>
+      "Every job has ended, but not every machine is released, at tick {run.last_tick}."
     :stuck => "Stopped at tick {run.last_tick}: too few machines are left for the waiting jobs."
     :cut_short => "Stopped at tick {run.last_tick} with work left. A later --until goes further."
   }
@@ -50,5 +52,5 @@ fn main() -> u8 {
     return complain(3, "the output is incomplete: {e}")
   }
 
-  if run.ending == :complete { 0 } else { 1 }
+  if run.ending is :stuck | :cut_short { 1 } else { 0 }
 }

@@ -25,7 +25,11 @@ pub data Status {
 
 pub data Span { from: Tick, until: Tick, status: Status }
 
-pub type Ending = complete | stuck | cut_short
+pub type Ending =
+  | complete
+  | still_held  // it reached its last tick after every job had ended, but with a machine held
+  | stuck
+  | cut_short
 
 pub data Run {
   ending: Ending,
@@ -124,9 +128,16 @@ fn Simulation.run(edit self, until: Tick?) -> Ending {
       if @world.now >= script_end + @scenario.timeout and @is_stuck() { return :stuck }
     }
 
-    if @world.now >= last_tick { return :cut_short }
+    if @world.now >= last_tick {
+      return if @has_work_left() { :cut_short } else { :still_held }
+    }
+
     @world.pass_time()
   }
+}
+
+fn Simulation.has_work_left(self) -> Bool {
+  @submitted != @scenario.jobs.size or @world.scheduler.jobs.any(job => not job.has_ended)
 }
 
 // This takes it that no fault will begin or end.

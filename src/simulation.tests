@@ -64,3 +64,15 @@ test "a seed repeats its run" {
   expect play(scenario) == play(scenario)
   expect play(scenario) != play(scenario, Settings { seed: 2 })
 }
+
+// The size of the events, written out, when small jobs fill a switch that a wide one has reserved.
+fn record_size(machines: Int) -> Int {
+  var text = "switch a machines={machines}\njob first size=1 limit=9\n"
+  text.add("job wide size={machines} limit=1\n")
+  for index in 1..machines { text.add("job j{index} size=1 limit=1\n") }
+  "{play(parse(text)).events}".size
+}
+
+test "twice the machines and gap fillers take about twice the room to record" {
+  expect record_size(200) < record_size(100) * 5 / 2
+}

@@ -490,3 +490,19 @@ test "a run is only stuck if going on would end no more jobs" (seed: u32) {
 }
 
 fn Run.results(self) -> List<Event> { @events.filter(event => event.what is :notice(:ended(_, _))) }
+
+// Events are kept until the end of a run, so one that holds more than it prints can fill memory.
+test "however wide the gangs, an event holds little more than its line says" (seed: u32) {
+  var rng = random.new(seed), text = "switch s machines=100\n"
+  for index in 0..12 {
+    size = if rng.chance(0.3) { rng.between(60, 100) } else { rng.between(1, 3) }
+    text.add("job j{index} size={size} limit={rng.between(1, 20)} at={index}\n")
+  }
+
+  plot = parse(text + "crash s.{rng.between(1, 100)} at={rng.below(20)} for=30")
+  run = play(plot, Settings { until: 60 })
+  for at, line in narrative.tell(plot, run).lines() {
+    // Allow for the names of fields, and for spelling out each range of up to 100 machines.
+    expect "{run.events[at]}".size <= line.size + 200 + 400 * line.count("-")
+  }
+}

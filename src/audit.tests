@@ -3,7 +3,7 @@
 import random
 import ./booking { Booking }
 import ./narrative
-import ./planner { Change, Reservation }
+import ./planner { Change, Reservation, Turn }
 import ./protocol { JobId, LaunchId, MachineId, Standing, Tick }
 import ./scenario { Scenario, parse }
 import ./scheduler { Notice, Outcome }
@@ -172,10 +172,11 @@ fn Reader.check_reason(self, plot: Scenario, change: Change) {
   }
 }
 
-fn Reader.read_launch(edit self, plot: Scenario, run: Run, id: LaunchId, ahead_of: Reservation?) {
+fn Reader.read_launch(edit self, plot: Scenario, run: Run, id: LaunchId, ahead_of: Turn?) {
   launch = run.launches[id]
-  if ahead_of is some(held) {
-    expect @reservation == held and held.job < launch.lease.job
+  if ahead_of is some(turn) {
+    held = @reservation else panic("there's no gap without a reservation")
+    expect turn == Turn { job: held.job, start: held.booking.start } and held.job < launch.lease.job
     expect launch.lease.deadline <= held.booking.start
       or launch.members.all(member => not held.booking.machines.has(member))
     expect launch.members.all(member => @can_spare(member, launch.lease.deadline, held.booking))
@@ -502,7 +503,10 @@ test "however wide the gangs, an event holds little more than its line says" (se
   plot = parse(text + "crash s.{rng.between(1, 100)} at={rng.below(20)} for=30")
   run = play(plot, Settings { until: 60 })
   for at, line in narrative.tell(plot, run).lines() {
+    // A reservation at risk is printed once, and held as both the old booking and the new.
+    ranges = line.count("-") * if line.contains("at risk") { 2 } else { 1 }
+
     // Allow for the names of fields, and for spelling out each range of up to 100 machines.
-    expect "{run.events[at]}".size <= line.size + 200 + 400 * line.count("-")
+    expect "{run.events[at]}".size <= line.size + 200 + 400 * ranges
   }
 }

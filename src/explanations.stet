@@ -31,7 +31,7 @@ spec fn begins_with(decision: Decision, known: Reservation?, now: Tick) -> Bool 
         and held.booking.machines == placed.machines
         and held.booking.start <= now
     }
-    :fill(_, ahead_of) => known == ahead_of
+    :fill(_, ahead_of) => known?.job == ahead_of.job and known?.booking.start == ahead_of.start
   }
 }
 

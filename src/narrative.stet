@@ -59,7 +59,7 @@ fn Narrator.notice(self, notice: Notice) -> Text {
       launch = @run.launches[id]
       text = "{@launch(id)} prepares on {@names(launch.members)}, deadline {launch.lease.deadline}"
       held = ahead_of else return text
-      side = if launch.lease.deadline <= held.booking.start { "before" } else { "beside" }
+      side = if launch.lease.deadline <= held.start { "before" } else { "beside" }
       "{text}, in a gap {side} {@job(held.job)}'s reservation"
     }
     :started(id) => "{@launch(id)} starts, as all its members have joined"

@@ -10,6 +10,9 @@ import ./topology { Switch }
 
 pub data Reservation { job: JobId, booking: Booking }
 
+// A reservation without its machines, which are too many to record with each gap filler.
+pub data Turn { job: JobId, start: Tick }
+
 pub type Reason =
   | oldest(busy: List<MachineId>)  // made, to wait for these machines
   | moved(lost: List<MachineId>, freed: List<MachineId>, returned: List<MachineId>)
@@ -20,7 +23,7 @@ pub type Reason =
 
 pub data Change { job: JobId, before: Booking?, after: Booking?, reason: Reason }
 
-pub type Decision = change(Change) | launch(Placement) | fill(Placement, ahead_of: Reservation)
+pub type Decision = change(Change) | launch(Placement) | fill(Placement, ahead_of: Turn)
 
 pub type Planner {
   pub readonly switches: List<Switch>,
@@ -191,7 +194,7 @@ pub fn Planner.plan(
         invariant @is_respected_by(decisions)
 
         _ = @passed_over.swap_remove(placed.job)
-        decisions.push(:fill(placed, Reservation { job: request.job, booking: next }))
+        decisions.push(:fill(placed, Turn { job: request.job, start: next.start }))
       }
 
       break

@@ -72,7 +72,7 @@ test "a younger job fills a gap, and the reservation stays as it is" {
   var planner = reserved()
   held = Reservation { job: 1, booking: first }
   expect planner.round(10, [wide, Request { job: 2, size: 1, ticks: 20 }], [10, 30, 30, 90, 90, 90])
-    == [:fill(Placement { job: 2, machines: [0], deadline: 30 }, held)]
+    == [:fill(Placement { job: 2, machines: [0], deadline: 30 }, Turn { job: 1, start: 30 })]
   expect planner.round(11, [wide], [30, 30, 30, 90, 90, 90]).is_empty()
   expect planner.reservation == held
 }

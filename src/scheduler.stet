@@ -6,7 +6,7 @@ import ./booking {
 import ./gaps { leaves_room }
 import ./ledger { Ledger, steps_chain }
 import ./planner {
-  Change, Decision, Planner, Reservation, is_best, is_next, launches, next_placement, placements,
+  Change, Decision, Planner, Turn, is_best, is_next, launches, next_placement, placements,
 }
 import ./protocol { JobId, LaunchId, Lease, MachineId, Order, Report, Tick }
 import ./topology { Switch }
@@ -22,7 +22,7 @@ pub type Trouble =
 pub type Notice =
   | submitted(JobId)
   | rebooked(Change)
-  | prepared(LaunchId, ahead_of: Reservation?)
+  | prepared(LaunchId, ahead_of: Turn?)
   | started(LaunchId)
   | failed(LaunchId, Trouble)
   | confirmed(LaunchId, List<MachineId>)  // released, having confirmed that they stopped
@@ -402,7 +402,7 @@ fn Scheduler.carry_out(edit self, decisions: [Decision], now: ProofOnly<Tick>) {
   }
 }
 
-fn Scheduler.prepare(edit self, placed: Placement, ahead_of: Reservation?) {
+fn Scheduler.prepare(edit self, placed: Placement, ahead_of: Turn?) {
   proved require @needs_plan and @planner.reservation?.job != placed.job
   proved require any request in @queue {
     request.job == placed.job and is_gang_in(placed.machines, request.size, @switches)

@@ -2,7 +2,7 @@
 // shares no code with the narrator, and panics at any line that it doesn't know.
 import ./booking { Booking }
 import ./ledger { Launch }
-import ./planner { Change, Reason, Reservation }
+import ./planner { Change, Reason, Turn }
 import ./protocol { JobId, LaunchId, MachineId }
 import ./scenario { Scenario }
 import ./scheduler { Notice, Trouble }
@@ -29,7 +29,7 @@ fn blanks(text: Str, form: Str) -> List<Text>? {
 
 fn number(text: Str) -> Int { text.to_int() else panic("{text} isn't a number") }
 
-data Transcript { plot: read Scenario, launches: [Launch], reservation: Reservation? = none }
+data Transcript { plot: read Scenario, launches: [Launch], reservation: Turn? = none }
 
 // What a line says of a job or a launch is checked against `plot` and `launches`.
 pub fn read_log(log: Str, plot: Scenario, launches: [Launch]) -> List<Event> {
@@ -81,7 +81,7 @@ fn Transcript.change(edit self, text: Str) -> Change {
   some([name, what, why]) = blanks(text, "_: _: _") else panic("{text} explains nothing")
   job = @job(name)
   (before, after) = @before_and_after(what)
-  if after is some(booking) { @reservation = Reservation { job, booking } }
+  if after is some(booking) { @reservation = Turn { job, start: booking.start } }
   Change { job, before, after, reason: @reason(why) }
 }
 
@@ -183,7 +183,7 @@ fn Transcript.about_launch(self, id: LaunchId, text: Str) -> Notice {
   if gap is none { return :prepared(id, none) }
 
   held = @reservation else panic("there's no gap without a reservation")
-  side = if number(deadline) > held.booking.start { "beside" } else { "before" }
+  side = if number(deadline) > held.start { "beside" } else { "before" }
   expect gap == "{side} {@plot.jobs[held.job].name}'s reservation"
   :prepared(id, held)
 }

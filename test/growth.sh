@@ -9,3 +9,23 @@ awk 'BEGIN {
 }' > in
 timeout 20 "$PROGRAM" in > out
 test "$(grep -c 'in a gap beside' out)" = 2500
+
+# 5,000 jobs launch on one tick under one switch, first in turn and then as gap fillers.
+for wide in 1 5000; do
+  awk -v wide=$wide 'BEGIN {
+    print "switch big machines=5000\njob first size=1 limit=9\njob wide size=" wide " limit=1"
+    for (i = 0; i < 4998; i++) print "job j" i " size=1 limit=1"
+  }' > in
+  timeout 20 "$PROGRAM" in > out
+  test "$(grep -c ': finished$' out)" = 5000
+done
+
+# One gang of 100,000 machines waits for another.
+printf 'switch a machines=100000\njob x size=100000 limit=5\njob y size=100000 limit=5\n' > in
+timeout 20 "$PROGRAM" in > out
+grep -qF 'y: finished' out
+
+# A long run is drawn with a column for each tick.
+printf 'switch a machines=1\njob x size=1 limit=3000000\n' > in
+timeout 20 "$PROGRAM" in --width 4000000 > out
+grep -qF '|2999990  |3000000' out

@@ -1,7 +1,7 @@
 // Slips younger jobs in around the oldest job's reservation and its protected starts.
 import ./booking {
-  Booking, Outlook, Placement, Request, accounts_for, are_oldest_first, free_by, is_gang,
-  is_gang_in, is_oldest_first, only_idle_taken, place,
+  Booking, Outlook, Placement, Request, accounts_for, are_oldest_first, free_by, is_gang_in,
+  is_oldest_first, only_idle_taken, place,
 }
 import ./protocol { MachineId, Tick }
 import ./topology { Switch }
@@ -25,16 +25,16 @@ fn first_starts(bookings: [Booking]) -> Map<MachineId, Tick> {
   starts
 }
 
-// Picks idle machines under this switch for a job that's launched out of turn.
-fn gap_under(
-  switch: Switch,
+// Picks idle machines for a job that's launched out of turn, under the first switch with enough.
+fn first_gap(
+  switches: [Switch],
   request: Request,
   reserved: Booking,
   protected_from: Map<MachineId, Tick>,
   outlooks: [Outlook],
   now: Tick,
 ) -> List<MachineId>? {
-  claim if result is some(gang) { is_gang(gang, request.size, switch) }
+  claim if result is some(gang) { is_gang_in(gang, request.size, switches) }
   claim if result is some(gang) { Booking { start: now, machines: gang }.is_sound(outlooks) }
   claim if result is some(gang) and now + request.ticks > reserved.start {
     every machine in gang { not reserved.machines.has(machine) }
@@ -49,15 +49,19 @@ fn gap_under(
   // This goes by the deadline, since a launch that fails may hold its machines until then.
   deadline = now + request.ticks
   promised = Set.of(reserved.machines)
-  usable = free_by(now, switch, outlooks).filter(machine => {
-    if protected_from.get(machine) is some(start) and start < deadline { return false }
-    deadline <= reserved.start or not promised.has(machine)
-  })
+  for switch in switches {
+    usable = free_by(now, switch, outlooks).filter(machine => {
+      if protected_from.get(machine) is some(start) and start < deadline { return false }
+      deadline <= reserved.start or not promised.has(machine)
+    })
 
-  if usable.size < request.size { return none }
+    if usable.size < request.size { continue }
 
-  // A short job takes reserved machines first, since only the others will do for a long one.
-  usable.sorted_by(machine => not promised.has(machine))[..request.size].sorted()
+    // A short job takes reserved machines first, since only the others will do for a long one.
+    return usable.sorted_by(machine => not promised.has(machine))[..request.size].sorted()
+  }
+
+  none
 }
 
 // A job either keeps off the booking's machines, or has to leave them by its start.
@@ -118,11 +122,7 @@ pub fn fill_gaps(
 
     shape = (Int(request.size), starts.count(start => start < now + request.ticks))
     if misfits.has(shape) { continue }
-    gangs = switches.filter_map(
-      switch => gap_under(switch, request, reserved, protected_from, outlooks, now)
-    )
-    if gangs.first() is some(gang) {
-      prove is_gang_in(gang, request.size, switches)
+    if first_gap(switches, request, reserved, protected_from, outlooks, now) is some(gang) {
       placements.push(place(request, gang, edit outlooks, now))
     } else {
       misfits.add(shape)

@@ -39,7 +39,9 @@ fn cell(track: [Span], from: Tick, until: Tick, run: Run) -> Char {
 fn axis(columns: Int, scale: Int) -> Text {
   var text = ""
   for column in 0..columns by columns_per_label {
-    if text.size <= column { text = "{text.pad_end(column)}|{column * scale}" }
+    if text.size <= column {
+      text.add("{" ".repeat(column - text.size)}|{column * scale}")
+    }
   }
 
   text

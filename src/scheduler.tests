@@ -44,6 +44,13 @@ test "a silent member is held until the deadline" {
   expect scheduler.hear(140, []) == [:expired(0, [1])]
 }
 
+test "a member that answers but hasn't said that it stopped isn't called confirmed" {
+  var scheduler = preparing()
+  _ = scheduler.hear(2, [(0, :joined), (1, :joined)])
+  expect scheduler.hear(139, [(0, :stopped), (1, :running)]) == [:failed(0, :dropped_out(0))]
+  expect scheduler.hear(140, []) == [:confirmed(0, [0]), :expired(0, [1]), :prepared(1, none)]
+}
+
 test "an old report doesn't revive a silent machine" {
   var scheduler = preparing()
   _ = scheduler.hear(20, [(0, :joined)])

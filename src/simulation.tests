@@ -55,6 +55,21 @@ test "a run with too few machines left waits for a result that will be sent agai
   expect run.ending == :complete and run.when(:ended(0, :finished)) == 239
 }
 
+test "a run doesn't wait for a result that's out of reach for good" {
+  run = play(parse(pair + "cut a at=10"))
+  expect run.ending == :stuck and run.last_tick == 140
+}
+
+test "a report that's on its way is lost to a cut, however many are in force" {
+  run = play(parse(pair + "cut a at=11 for=70\n".repeat(each(1, 2))))
+  expect run.when(:silent([0, 1])) == 28
+}
+
+test "a run's patience is counted from its last job or fault" {
+  late = each("job y size=1 limit=1 at=5000", "crash a at=0 for=5000")
+  expect play(parse(pair + late)).ending == :complete
+}
+
 test "a run gives up on a network that loses everything" {
   expect play(parse(pair + "network loss=100")).ending == :cut_short
 }

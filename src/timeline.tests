@@ -36,3 +36,8 @@ test "the table tells where each job had got to" {
 
     """
 }
+
+test "a job whose launch has failed is shown as waiting" {
+  plot = parse(sample)
+  expect job_table(plot, play(plot, Settings { until: 10 })).ends_with("-  waiting\n")
+}

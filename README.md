@@ -41,7 +41,8 @@ A scenario comes from a file or standard input. Times are in ticks, and `#` begi
 | `network loss=25 duplicate=10 late=5 delay=3 timeout=30` | The percent of messages that are lost, repeated and late (default 0). One takes up to `delay` ticks (default 1), or 50 times that if it's late. The scheduler waits `timeout` ticks for an answer (default 20, or 5 delays if that's more). |
 
 Numbers go up to a billion, and machines to a million. A run's time grows with machines × ticks:
-10,000 jobs on 2,048 machines, over 30,000 ticks, take about 10 seconds.
+10,000 jobs on 2,048 machines, over 30,000 ticks, take about 10 seconds. Each launch also looks at
+every machine and waiting job, so 20,000 jobs that launch together take a few seconds more.
 
 ## How a launch works
 The scheduler sends each member *prepare*, with a deadline: the job's limit plus two timeouts from
@@ -63,6 +64,7 @@ when the reservation is used or withdrawn, and a job that it held back can launc
 Protections have no lines in the log.
 
 Younger jobs can still delay the oldest if a failure outlasts its reserved start, or breaks its launch.
+They can also take its machines while an older job is back in line, however briefly (see NOTES.md).
 
 ## What's proved
 These hold of the code that the command runs, for any number of machines and jobs, any crashes, and any
@@ -117,6 +119,7 @@ and sums that the compiler can't prove safe. The proofs don't rule out a stop at
 - That an explanation names all the machines that a job waits for, or that came free or came back. That
   a job is told when it has no room, or its reservation is at risk.
 - That the notices reach the log, with none added, and that the printed words say what they do.
+- That a run is called stuck only when no more jobs can end, and the last line and exit code.
 - Reading scenarios, applying their faults, and drawing the timeline and the table of jobs.
 
 src/audit.tests checks the rules in NOTES.md at each tick of whole runs of random scenarios. It goes by

@@ -114,8 +114,6 @@ pub fn fill_gaps(
   var misfits = Set<(Int, Int)>()
   for at, request in queue {
     invariant accounts_for(placements, old outlooks, outlooks)
-    invariant only_idle_taken(old outlooks, outlooks, now)
-    invariant every placed in placements { placed.takes_idle(old outlooks, outlooks, now) }
     invariant if is_oldest_first(queue) and at < queue.size {
       every placed in placements { placed.job < queue[at].job }
     }

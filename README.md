@@ -119,7 +119,8 @@ and sums that the compiler can't prove safe. The proofs don't rule out a stop at
 - That an explanation names all the machines that a job waits for, or that came free or came back. That
   a job is told when it has no room, or its reservation is at risk.
 - That the notices reach the log, with none added, and that the printed words say what they do.
-- That a run is called stuck only when no more jobs can end, and the last line and exit code.
+- That a run is called stuck only when no more jobs can end. That the last line and the exit code tell
+  how the run ended.
 - Reading scenarios, applying their faults, and drawing the timeline and the table of jobs.
 
 src/audit.tests checks the rules in NOTES.md at each tick of whole runs of random scenarios. It goes by

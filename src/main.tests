@@ -5,6 +5,7 @@ const repair: Str = embed "../examples/repair.txt"
 const repair_output: Str = embed "../test/repair.out"
 const storm: Str = embed "../examples/storm.txt"
 const silences = embed "../test/silences/"
+const retries = embed "../test/retries/"
 
 fn with_tool(scene: fn()) {
   scenarios.run(main, autostart: false, files: [("repair", repair)], scene)
@@ -145,5 +146,27 @@ test "a start that a silence put off is kept from gap fillers" with scenarios {
   with_tool(() => {
     expect run_command("--width 60", input: silence_file("{name}.txt"))
       == CommandResult { stdout: silence_file("{name}.out") }
+  })
+}
+
+fn retry_file(name: Str) -> Text {
+  (_, bytes) = retries.first_where(file => file.0 == name) else panic("{name} is missing")
+  bytes.utf8_lossy()
+}
+
+test "a start that's withdrawn for an older job is kept from younger gap fillers" with scenarios {
+  name = each(
+    "brief",
+    "exact_fit",
+    "own_gap",
+    "start_comes",
+    "taken_in_turn",
+    "already_moved",
+    "two_jobs",
+    "taken_in_gap",
+  )
+  with_tool(() => {
+    expect run_command("--width 60", input: retry_file("{name}.txt"))
+      == CommandResult { stdout: retry_file("{name}.out") }
   })
 }

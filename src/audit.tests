@@ -1,7 +1,6 @@
 // Checks the rules in NOTES.md on whole runs of random scenarios. It reads only a run's record and
 // its printed log, and calls none of the code that makes the decisions.
 import random
-import ./booking { Booking }
 import ./narrative
 import ./planner { Change, Reservation, Turn }
 import ./protocol { JobId, LaunchId, MachineId, Standing, Tick }
@@ -77,7 +76,7 @@ fn audit_reuse(run: Run) {
 data Reader {
   now: Tick = 0,
   reservation: Reservation? = none,
-  protected: List<Booking> = [],
+  protected: List<Reservation> = [],
   waiting: Set<JobId> = Set(),
   ended: Set<JobId> = Set(),
   silent: Set<MachineId> = Set(),
@@ -115,19 +114,34 @@ fn Reader.earliest_start(self, plot: Scenario, job: JobId) -> Tick? {
   starts.min()
 }
 
-// Whether a gap filler may hold this machine until the deadline.
-fn Reader.can_spare(self, machine: MachineId, deadline: Tick, reserved: Booking) -> Bool {
-  (@protected + [reserved]).all(
-    booking => not (booking.machines.has(machine) and @now < booking.start < deadline)
-  )
+// Whether this job, as a gap filler, may hold the machine until the deadline.
+fn Reader.can_spare(self, job: JobId, machine: MachineId, deadline: Tick) -> Bool {
+  held = @reservation else panic("there's no gap without a reservation")
+  not (@protected + [held]).any(had => {
+    had.job < job and had.booking.machines.has(machine) and @now < had.booking.start < deadline
+  })
+}
+
+fn Reader.has_gap(self, plot: Scenario, job: JobId) -> Bool {
+  deadline = @now + plot.jobs[job].limit + 2 * plot.timeout
+  plot.switches.any(switch => {
+    var spare = 0
+    for machine in switch.first..switch.end {
+      is_idle = not @held_until.has(machine) and not @silent.has(machine)
+      if is_idle and @can_spare(job, machine, deadline) { spare += 1 }
+    }
+
+    spare >= plot.jobs[job].size
+  })
 }
 
 fn Reader.read_change(edit self, plot: Scenario, change: Change) {
   if change.before is some(before) {
     expect @reservation == Reservation { job: change.job, booking: before }
     @reservation = none
-    @protected.push(before)
-    @protected.retain(had => change.after is some(after) and had.start < after.start)
+    if not @ended.has(change.job) {
+      @protected.push(Reservation { job: change.job, booking: before })
+    }
   }
 
   if change.after is some(after) {
@@ -135,6 +149,7 @@ fn Reader.read_change(edit self, plot: Scenario, change: Change) {
     audit_gang(plot, change.job, after.machines)
     _ = @told_no_room.swap_remove(change.job)
     @reservation = Reservation { job: change.job, booking: after }
+    @protected.retain(had => had.job != change.job or had.booking.start < after.start)
   }
 
   @check_reason(plot, change)
@@ -179,15 +194,22 @@ fn Reader.read_launch(edit self, plot: Scenario, run: Run, id: LaunchId, ahead_o
     expect turn == Turn { job: held.job, start: held.booking.start } and held.job < launch.lease.job
     expect launch.lease.deadline <= held.booking.start
       or launch.members.all(member => not held.booking.machines.has(member))
-    expect launch.members.all(member => @can_spare(member, launch.lease.deadline, held.booking))
+    expect launch.members.all(member => @can_spare(launch.lease.job, member, launch.lease.deadline))
+    expect not @waiting.any(job => held.job < job < launch.lease.job and @has_gap(plot, job))
   } else {
     expect @is_next(plot, launch.lease.job)
     if @reservation.take() is some(held) {
       expect held.job == launch.lease.job
       expect held.booking.start == @now and held.booking.machines == launch.members
-      @protected.clear()
     }
   }
+
+  @protected.retain(had => {
+    is_held_back = ahead_of is not none and had.job < launch.lease.job
+    is_overrun = launch.lease.deadline > had.booking.start
+      and launch.members.any(member => had.booking.machines.has(member))
+    had.job != launch.lease.job and (is_held_back or not is_overrun)
+  })
 
   expect launch.lease.deadline == @now + plot.jobs[launch.lease.job].limit + 2 * plot.timeout
   for member in launch.members {
@@ -203,6 +225,7 @@ fn Reader.read_launch(edit self, plot: Scenario, run: Run, id: LaunchId, ahead_o
 fn Reader.read_end(edit self, plot: Scenario, run: Run, id: JobId, outcome: Outcome) {
   expect @ended.add(id)
   _ = @waiting.swap_remove(id)
+  @protected.retain(had => had.job != id)
   job = plot.jobs[id]
   if plot.switches.all(each => each.end - each.first < job.size) {
     expect outcome == :too_large
@@ -254,9 +277,7 @@ fn Reader.check_reservation(self, plot: Scenario) {
   }
 
   expect @is_next(plot, held.job) and @now < held.booking.start
-  for booking in @protected + [held.booking] {
-    expect booking.machines.all(id => @free_at(id) <= booking.start)
-  }
+  expect held.booking.machines.all(id => @free_at(id) <= held.booking.start)
 
   // Older jobs have been told why they were passed over, and this one of each machine it has lost.
   expect @waiting.all(job => job >= held.job or @told_no_room.has(job))
@@ -271,26 +292,19 @@ fn Reader.check_reservation(self, plot: Scenario) {
 // No job is left waiting at the end of a tick in which it should have launched.
 fn Reader.end_tick(edit self, plot: Scenario) {
   expect @held_until.all((_, deadline) => @now < deadline)
-  for booking in @protected {
-    if booking.start == @now { expect booking.machines.any(id => @silent.has(id)) }
-  }
-
-  @protected.retain(booking => booking.start > @now)
-  @check_reservation(plot)
-  held = @reservation else return
-  for id in @waiting {
-    if id <= held.job { continue }
-    deadline = @now + plot.jobs[id].limit + 2 * plot.timeout
-    for switch in plot.switches {
-      var spare = 0
-      for machine in switch.first..switch.end {
-        is_idle = not @held_until.has(machine) and not @silent.has(machine)
-        if is_idle and @can_spare(machine, deadline, held.booking) { spare += 1 }
-      }
-
-      expect spare < plot.jobs[id].size
+  for had in @protected {
+    if had.booking.start > @now {
+      expect had.booking.machines.all(id => @free_at(id) <= had.booking.start)
+    } else {
+      is_behind = @reservation is some(held) and held.job < had.job
+      expect is_behind or had.booking.machines.any(id => @silent.has(id))
     }
   }
+
+  @protected.retain(had => had.booking.start > @now)
+  @check_reservation(plot)
+  held = @reservation else return
+  expect not @waiting.any(job => job > held.job and @has_gap(plot, job))
 }
 
 // Ticks that have no line in the log are checked too.
@@ -434,6 +448,36 @@ fn crowded_scenario(seed: Int) -> Text {
 
 test "the rules hold when silences put off a wide job" (seed: u32, is_lossy: Bool) {
   plot = parse(crowded_scenario(seed) + if is_lossy { "network loss=20 delay=3" } else { "" })
+  run = play(plot, Settings { seed })
+  audit(plot, run)
+  expect run.ending == :complete
+}
+
+// Wide jobs wait for a large switch, with small ones behind them, while faults send the jobs that
+// are already running back into line. Times are round numbers, so that they often tie.
+fn retrying_scenario(seed: Int) -> Text {
+  var rng = random.new(seed), text = ""
+  sizes = [rng.between(4, 6), rng.between(2, 6), 2]
+  for index, size in sizes {
+    text.add("switch s{index} machines={size}\n")
+    text.add("job first{index} size={size - rng.below(2)} limit={rng.between(5, 30) * 10}\n")
+    for _ in 0..rng.between(1, 3) {
+      text.add(if rng.chance(0.5) { "crash s{index}" } else { "cut s{index}" })
+      if rng.chance(0.7) { text.add(".{rng.between(1, size)}") }
+      text.add(" at={rng.between(1, 20) * 10 + 2} for={rng.between(1, 20) * 10}\n")
+    }
+  }
+
+  for index in 0..rng.between(3, 10) {
+    size = if rng.chance(0.4) { rng.between(3, sizes[0]) } else { rng.between(1, 2) }
+    text.add("job j{index} size={size} limit={rng.between(1, 40) * 10} at={index / 3 * 30}\n")
+  }
+
+  text
+}
+
+test "the rules hold when older jobs come back into line" (seed: u32, is_lossy: Bool) {
+  plot = parse(retrying_scenario(seed) + if is_lossy { "network loss=20 delay=3" } else { "" })
   run = play(plot, Settings { seed })
   audit(plot, run)
   expect run.ending == :complete

@@ -1,32 +1,20 @@
 # Notes
 
 ## Open questions
-- **Should a start stay protected when an older job takes the reservation?** Today it doesn't, as a
-  protection ends when its reservation is withdrawn. So a brief silence elsewhere can still let a gap
-  filler cost a job its start:
-
-      switch a machines=4
-      switch b machines=2
-      job hold size=3 limit=200
-      job first size=2 limit=100
-      job big size=4 limit=100
-      job filler size=1 limit=4000
-      cut b.1 at=40 for=25
-
-  big is reserved for 240 on a.1-4, none of which fails. From 58 to 68, first is back in line and has
-  the reservation, and filler takes a.4. big launches at 4063, and without filler at 205. The other
-  choice is to keep gap fillers off a withdrawn start until it comes, which leaves more machines idle.
+None.
 
 ## Rules that must always hold
-1. A gap-filling job never pushes back the oldest job's reserved start, or a protected one.
+1. A gap-filling job never pushes back the reserved start, or a protected start of any job that's
+   older than it.
 2. No calculation advances until all its members have joined the same launch.
 3. Machines from a failed launch are reused only after they confirm stopping or their time limit
    passes, so no machine is ever given a job while it's still busy with another.
 4. A job gets exactly as many machines as it asked for, all under one switch.
 5. No reservation changes without a true explanation that accounts for the change.
 6. No job is lost: one whose launch fails keeps its place in the queue.
-7. If all the machines of a protected start are answering when it comes, and the job is still next
-   in line, it launches by then.
+7. If all the machines of a protected start are answering when it comes, and its job is next in
+   line, the job launches by then.
+8. No job is kept out of a gap by a protection that has ended, or that's its own or a younger job's.
 
 ## Other rules
 - The nodes share a clock, and reuse after a time limit depends on it.
@@ -37,8 +25,12 @@
 - A reserved start is when *prepare* is sent. Computing begins a few messages later.
 - A reservation moves earlier whenever it can. It moves later only when one of its machines goes
   silent, and it's withdrawn if an older job comes back into line.
-- A job of any length may fill a gap on machines that are neither reserved nor protected. If a
-  reserved machine then fails, the repair may have to wait for that job.
+- A job of any length may fill a gap on machines that are neither reserved nor protected for an
+  older job. If a reserved machine then fails, the repair may have to wait for that job.
+- An older job is back in line when its launch fails, and also when it has room again. Either way,
+  the start that it displaces is protected, unless that start has come.
+- A job whose reservation is at risk is still next in line. So until its start, a younger job can
+  launch only as a gap filler, even at a protected start of its own.
 - If no switch has enough working machines for the oldest job, its reservation is kept until its
   start, in case they come back. After that, younger jobs go ahead until they do. A job whose launch
   has just failed has used its reservation, so they go ahead at once.

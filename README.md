@@ -54,17 +54,27 @@ A machine's rules are in src/machine.stet. The scheduler's are in src/scheduler.
 src/ledger.stet for the exchange and src/planner.stet for reservations. src/world.stet joins them,
 and src/simulation.stet adds the network and the faults.
 
-## How the oldest job keeps its start
+## How a job keeps its start
 A gap-filling job may take a reserved machine only if its deadline is at or before the reserved start.
 
-A silent machine may come back. So each time that a reservation moves later, the start and machines
-that it had stay *protected* in the same way. A move to the same or an earlier tick leaves no
-protection. One ends when its start comes, when the reservation is back at that start or earlier, or
-when the reservation is used or withdrawn, and a job that it held back can launch on that very tick.
-Protections have no lines in the log.
+A job may get a lost start back, since a silent machine may answer again, and an older job may launch
+elsewhere. So when a reservation moves later, or is withdrawn because an older job is back in line, the
+start and machines that it had stay *protected* in the same way. A move to the same or an earlier tick
+leaves no protection. Several jobs can have protections at once, and they have no lines in the log.
 
-Younger jobs can still delay the oldest if a failure outlasts its reserved start, or breaks its launch.
-They can also take its machines while an older job is back in line, however briefly (see NOTES.md).
+A protection holds back only gap fillers that are younger than its job. It ends at the first of these,
+and a job that it held back can launch on that very tick:
+1. Its start comes.
+2. Its job is reserved for that start or an earlier one.
+3. Its job launches or ends.
+4. A job that it doesn't hold back *overruns* it, by launching on one of its machines with a deadline
+   after its start.
+
+So a job can still lose its start:
+- An older job that's back in line may itself take a protected machine, in turn or in a gap. So may a
+  younger job that's next in line because the protected job has no room.
+- If an older job has the reservation when the start comes, the job can launch only in a gap.
+- A failure may outlast the start, or break the job's launch.
 
 ## What's proved
 These hold of the code that the command runs, for any number of machines and jobs, any crashes, and any
@@ -86,10 +96,12 @@ believes so, and a job has *room* if some switch has enough machines that answer
 - If any gang of answering machines could be reserved for that job, it has one, and none could start
   sooner, going by the deadlines of the launches that hold them.
 - No launch holds a machine past a reserved or protected start that needs it.
-- While a job stays next in line, its reservation is no later than any of its reserved or protected
-  starts whose machines all answer. So once such a start has come, the job is no longer waiting.
-- A start that it loses to a silence is protected until it comes, or the reservation gets back to it, or
-  the job is no longer next in line. A planning round protects nothing else.
+- While a job stays next in line, it keeps the reservation, unless a machine is silent at its start.
+- A waiting job is reserved no later than any of its reserved or protected starts whose machines all
+  answer, unless an older job has the reservation or has just overrun that start. Apart from those
+  cases, once such a start has come, the job is no longer waiting.
+- A start that a job loses is protected until one of the four endings above, so no younger gap filler
+  overruns it before then. A planning round leaves nothing else protected.
 
 **Explanations (5),** for each round of src/planner.stet, in the terms of src/explanations.stet.
 - Reading the round's decisions in order leads from the old reservation to the new one, with no step
@@ -113,6 +125,7 @@ and sums that the compiler can't prove safe. The proofs don't rule out a stop at
 ## What's only tested
 - That work gets done: orders go out, launches start or time out, machines are released by their
   deadlines, the gaps are found, and every job gets its result once the faults are over.
+- That no job is kept out of a gap by a protection that doesn't hold it back (8).
 - That a younger job goes ahead of one with room only as a gap filler.
 - That the scheduler is right about which machines answer, and that a deadline is the job's limit plus
   two timeouts.

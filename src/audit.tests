@@ -1,8 +1,9 @@
 // Checks the rules in NOTES.md on whole runs of random scenarios. It reads only a run's record and
 // its printed log, and calls none of the code that makes the decisions.
 import random
+import ./booking { Reservation }
 import ./narrative
-import ./planner { Change, Reservation, Turn }
+import ./planner { Change, Turn }
 import ./protocol { JobId, LaunchId, MachineId, Standing, Tick }
 import ./scenario { Scenario, parse }
 import ./scheduler { Notice, Outcome }

@@ -13,6 +13,9 @@ pub data Request { job: JobId, size: GangSize, ticks: Int } where ticks >= 1
 
 pub data Booking { start: Tick, machines: List<MachineId> }
 
+// A start that a job has, or one that it had and that's still protected.
+pub data Reservation { job: JobId, booking: Booking }
+
 // A job to launch now.
 pub data Placement { job: JobId, machines: List<MachineId>, deadline: Tick }
 
@@ -108,6 +111,13 @@ pub fn Booking.is_sound(self, outlooks: [Outlook]) -> Bool {
   @machines.all(machine => {
     machine < outlooks.size and outlooks[machine].is_live and outlooks[machine].free_at <= @start
   })
+}
+
+// Whether some launch may hold one of its machines past its start.
+pub fn Booking.is_overrun(self, outlooks: [Outlook]) -> Bool {
+  claim result == not @will_be_free(outlooks)
+
+  @machines.any(machine => outlooks[machine].free_at > @start)
 }
 
 // The live machines of a switch that will be free at this tick.
@@ -265,11 +275,7 @@ proof fn first_free_are_no_later(
   claim ticks.get(gang.machines.size - 1) is some(tick) and tick <= gang.start
 
   in_time = live.filter(machine => outlooks[machine].free_at <= gang.start)
-  prove every i in 0..gang.machines.size {
-    every j in 0..i { gang.machines[i] != gang.machines[j] }
-  }
-
-  pigeonhole(gang.machines, machine => machine, in_time)
+  fits_among(gang.machines, in_time)
   early_ticks_sort_first(
     live.map(machine => outlooks[machine].free_at),
     ticks,
@@ -284,4 +290,45 @@ proof fn early_ticks_sort_first(ticks: [Tick], sorted: [Tick], at: Int, limit: T
   claim at < sorted.size and sorted[at] <= limit
 
   prove sorted[..at] + sorted[at..] == sorted
+}
+
+// No gang of live machines is larger than the number that its switch has.
+pub proof fn gangs_fit(switch: Switch, outlooks: [Outlook]) {
+  claim switch.end > outlooks.size or every gang: Booking {
+    if gang.is_sound(outlooks) and is_gang(gang.machines, gang.machines.size, switch) {
+      gang.machines.size <= live_under(switch, liveness(outlooks))
+    }
+  }
+
+  if switch.end > outlooks.size { return }
+  prove every gang: Booking {
+    if gang.is_sound(outlooks) and is_gang(gang.machines, gang.machines.size, switch) {
+      gang.machines.size <= live_under(switch, liveness(outlooks))
+    }
+  } by {
+    fits_among(gang.machines, live_ids(switch.first, switch.end, liveness(outlooks)))
+  }
+}
+
+spec fn live_ids(first: MachineId, end: MachineId, live: [Bool]) -> List<MachineId> {
+  claim if first <= end <= live.size {
+    result.size == live[first..end].count(is_live => is_live)
+      and every id in first..end { result.has(id) or not live[id] }
+  }
+
+  if end <= first or end > live.size { return [] }
+  earlier = live_ids(first, end - 1, live)
+  if live[end - 1] { earlier + [end - 1] } else { earlier }
+}
+
+pub proof fn fits_among(gang: [MachineId], machines: [MachineId]) {
+  require every machine in gang { machines.has(machine) and gang.count_of(machine) == 1 }
+
+  claim gang.size <= machines.size
+
+  prove every i in 0..gang.size {
+    every j in 0..i { gang[i] != gang[j] }
+  }
+
+  pigeonhole(gang, machine => machine, machines)
 }

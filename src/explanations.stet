@@ -1,6 +1,6 @@
 // What it means for a round's decisions to explain the reservation. Only claims use this module.
-import ./booking { Booking, Outlook, Request, has_room, liveness }
-import ./planner { Change, Decision, Reservation }
+import ./booking { Booking, Outlook, Request, Reservation, has_room, liveness }
+import ./planner { Change, Decision }
 import ./protocol { JobId, MachineId, Tick }
 import ./topology { Switch }
 

@@ -1,28 +1,23 @@
-// Slips younger jobs in around the oldest job's reservation and its protected starts.
+// Slips younger jobs in around the reservation, and the protected starts of older jobs.
 import ./booking {
-  Booking, Outlook, Placement, Request, accounts_for, are_oldest_first, free_by, is_gang_in,
-  is_oldest_first, only_idle_taken, place,
+  Booking, Outlook, Placement, Request, Reservation, accounts_for, are_oldest_first, free_by,
+  is_gang_in, is_oldest_first, only_idle_taken, place,
 }
 import ./protocol { MachineId, Tick }
 import ./topology { Switch }
 
-// For each machine of these bookings, the first start that needs it.
-fn first_starts(bookings: [Booking]) -> Map<MachineId, Tick> {
-  claim every booking in bookings {
-    every machine in booking.machines {
-      result.get(machine) is some(start) and start <= booking.start
-    }
+// Keeps, for each machine, the first start that needs it.
+fn note_start(edit starts: Map<MachineId, Tick>, booking: Booking) {
+  claim every machine: MachineId {
+    before = (old starts).get(machine)
+    first = min(before else booking.start, booking.start)
+    starts.get(machine) == if booking.machines.has(machine) { first } else { before }
   }
 
-  var starts = Map<MachineId, Tick>()
-  for booking in bookings {
-    for machine in booking.machines {
-      edit start = starts.get_or_insert(machine, booking.start)
-      start = min(start, booking.start)
-    }
+  for machine in booking.machines {
+    edit start = starts.get_or_insert(machine, booking.start)
+    start = min(start, booking.start)
   }
-
-  starts
 }
 
 // Picks idle machines for a job that's launched out of turn, under the first switch with enough.
@@ -64,25 +59,49 @@ fn first_gap(
   none
 }
 
+// The last start that keeps a job with this deadline off an idle machine, or else the present tick.
+fn last_obstacle(
+  deadline: Tick,
+  reserved: Booking,
+  protected_from: Map<MachineId, Tick>,
+  outlooks: [Outlook],
+  now: Tick,
+) -> Tick {
+  var last = if now < reserved.start < deadline { reserved.start } else { now }
+  for machine, start in protected_from {
+    is_idle = outlooks[machine].is_live and outlooks[machine].free_at <= now
+    if is_idle and last < start < deadline { last = start }
+  }
+
+  last
+}
+
 // A job either keeps off the booking's machines, or has to leave them by its start.
 pub spec fn leaves_room(placed: Placement, booking: Booking) -> Bool {
   placed.deadline <= booking.start
     or every machine in placed.machines { not booking.machines.has(machine) }
 }
 
-// Places each of these jobs that fits, oldest first.
+// Whether its own job is among those launched, or an older one has overrun it.
+pub spec fn is_ended_by(had: Reservation, launched: [Placement]) -> Bool {
+  any placed in launched {
+    placed.job == had.job or (placed.job < had.job and not leaves_room(placed, had.booking))
+  }
+}
+
+// Places each of these jobs that fits, oldest first. A protection no longer counts once its job is
+// placed or it's overrun, but it's for the caller to remove it.
 pub fn fill_gaps(
   queue: [Request],
   reserved: Booking,
-  protected: [Booking],
+  protected: [Reservation],
   switches: [Switch],
   edit outlooks: [Outlook],
   now: Tick,
 ) -> List<Placement> {
+  proved require is_oldest_first(queue)
+
   claim every placed in result { leaves_room(placed, reserved) }
-  claim every placed in result {
-    every booking in protected { leaves_room(placed, booking) }
-  }
 
   // If the oldest job could start on time before, it still can.
   claim if reserved.is_sound(old outlooks) { reserved.is_sound(outlooks) }
@@ -90,11 +109,9 @@ pub fn fill_gaps(
   // A reserved or protected machine that would have been free in time still will be, even if it's
   // silent now.
   claim if reserved.will_be_free(old outlooks) { reserved.will_be_free(outlooks) }
-  claim every booking in protected {
-    every machine in booking.machines {
-      if (old outlooks).get(machine) is some(before) and before.free_at <= booking.start {
-        outlooks[machine].free_at <= booking.start
-      }
+  claim every had in protected {
+    if had.booking.will_be_free(old outlooks) and not is_ended_by(had, result) {
+      had.booking.will_be_free(outlooks)
     }
   }
 
@@ -103,29 +120,77 @@ pub fn fill_gaps(
   claim every placed in result { placed.takes_idle(old outlooks, outlooks, now) }
   claim only_idle_taken(old outlooks, outlooks, now)
   claim accounts_for(result, old outlooks, outlooks)
-  claim if is_oldest_first(queue) { are_oldest_first(result) }
+  claim are_oldest_first(result)
 
-  protected_from = first_starts(protected)
-  starts = protected.map(booking => booking.start) + [reserved.start]
-  var placements = List<Placement>()
+  var placements = List<Placement>(), protected_from = Map<MachineId, Tick>()
+  by_age = protected.sorted_by(had => had.job)
+  var older: Size = 0  // how many of those belong to jobs that have had their turn
 
-  // Gaps only shrink, so there's no need to search again for a shape that didn't fit. A job's
-  // shape is its size, and the number of starts that it would overrun.
-  var misfits = Set<(Int, Int)>()
+  // For each size that didn't fit, a tick that no gap outlasts. Gaps only shrink, so it stays true.
+  var gaps_end = Map<Int, Tick>()
   for at, request in queue {
     invariant accounts_for(placements, old outlooks, outlooks)
-    invariant if is_oldest_first(queue) and at < queue.size {
+    invariant if at < queue.size {
       every placed in placements { placed.job < queue[at].job }
     }
 
-    shape = (Int(request.size), starts.count(start => start < now + request.ticks))
-    if misfits.has(shape) { continue }
+    invariant every had in protected {
+      if had.booking.will_be_free(old outlooks) and not is_ended_by(had, placements) {
+        had.booking.will_be_free(outlooks)
+      }
+    }
+
+    invariant older <= by_age.size and every had in by_age[..older] {
+      if had.booking.will_be_free(old outlooks) and not is_ended_by(had, placements) {
+        covers(protected_from, had.booking)
+      }
+    }
+
+    // Each job that could end these protections has had its turn, so they hold for all the rest.
+    while by_age.get(older) is some(had) and had.job < request.job {
+      invariant older <= by_age.size and every seen in by_age[..older] {
+        if seen.booking.will_be_free(old outlooks) and not is_ended_by(seen, placements) {
+          covers(protected_from, seen.booking)
+        }
+      }
+
+      has_ended =
+        placements.any(placed => placed.job == had.job) or had.booking.is_overrun(outlooks)
+      if not has_ended { note_start(edit protected_from, had.booking) }
+      older += 1
+    }
+
+    deadline = now + request.ticks
+    if gaps_end.get(request.size) is some(end) and end < deadline { continue }
     if first_gap(switches, request, reserved, protected_from, outlooks, now) is some(gang) {
       placements.push(place(request, gang, edit outlooks, now))
     } else {
-      misfits.add(shape)
+      gaps_end[request.size] = last_obstacle(deadline, reserved, protected_from, outlooks, now)
     }
   }
 
   placements
+}
+
+spec fn covers(starts: Map<MachineId, Tick>, booking: Booking) -> Bool {
+  every machine in booking.machines {
+    starts.get(machine) is some(start) and start <= booking.start
+  }
+}
+
+// A booking is overrun just when one of a round's launches leaves it no room.
+pub proof fn overrun_by_launches(
+  launched: [Placement],
+  before: [Outlook],
+  after: [Outlook],
+  now: Tick,
+) {
+  require only_idle_taken(before, after, now), accounts_for(launched, before, after)
+  require every placed in launched { placed.takes_idle(before, after, now) }
+
+  claim every booking: Booking {
+    if booking.will_be_free(before) {
+      booking.will_be_free(after) == every placed in launched { leaves_room(placed, booking) }
+    }
+  }
 }

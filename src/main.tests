@@ -136,22 +136,17 @@ test "a gap filler that fails is told again that it has no room" with scenarios 
   })
 }
 
-fn silence_file(name: Str) -> Text {
-  (_, bytes) = silences.first_where(file => file.0 == name) else panic("{name} is missing")
+fn text_of(name: Str, files: [(Str, [u8])]) -> Text {
+  (_, bytes) = files.first_where(file => file.0 == name) else panic("{name} is missing")
   bytes.utf8_lossy()
 }
 
 test "a start that a silence put off is kept from gap fillers" with scenarios {
   name = each("brief", "for_good", "exact_fit", "other_switch", "moved_twice", "back_earlier")
   with_tool(() => {
-    expect run_command("--width 60", input: silence_file("{name}.txt"))
-      == CommandResult { stdout: silence_file("{name}.out") }
+    expect run_command("--width 60", input: text_of("{name}.txt", silences))
+      == CommandResult { stdout: text_of("{name}.out", silences) }
   })
-}
-
-fn retry_file(name: Str) -> Text {
-  (_, bytes) = retries.first_where(file => file.0 == name) else panic("{name} is missing")
-  bytes.utf8_lossy()
 }
 
 test "a start that's withdrawn for an older job is kept from younger gap fillers" with scenarios {
@@ -166,7 +161,7 @@ test "a start that's withdrawn for an older job is kept from younger gap fillers
     "taken_in_gap",
   )
   with_tool(() => {
-    expect run_command("--width 60", input: retry_file("{name}.txt"))
-      == CommandResult { stdout: retry_file("{name}.out") }
+    expect run_command("--width 60", input: text_of("{name}.txt", retries))
+      == CommandResult { stdout: text_of("{name}.out", retries) }
   })
 }

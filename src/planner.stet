@@ -1,14 +1,13 @@
 // Decides which jobs to launch, keeps the oldest job's reservation, and says why it changes.
 import ./booking {
-  Booking, Outlook, Placement, Request, accounts_for, are_oldest_first, earliest, has_room,
-  is_gang_in, is_oldest_first, liveness, only_idle_taken, place, revise,
+  Booking, Outlook, Placement, Request, Reservation, accounts_for, are_oldest_first, earliest,
+  has_room, gangs_fit, is_gang, is_gang_in, is_oldest_first, live_under, liveness, only_idle_taken,
+  place, revise,
 }
 import ./explanations { Facts, as_told, is_unbroken }
-import ./gaps { fill_gaps, leaves_room }
+import ./gaps { fill_gaps, is_ended_by, leaves_room, overrun_by_launches }
 import ./protocol { JobId, MachineId, Tick }
 import ./topology { Switch }
-
-pub data Reservation { job: JobId, booking: Booking }
 
 // A reservation without its machines, which are too many to record with each gap filler.
 pub data Turn { job: JobId, start: Tick }
@@ -28,13 +27,13 @@ pub type Decision = change(Change) | launch(Placement) | fill(Placement, ahead_o
 pub type Planner {
   pub readonly switches: List<Switch>,
   pub readonly reservation: Reservation? = none,
-  pub readonly protected: List<Booking> = [],  // earlier starts that it may yet get back
-  pub readonly previous: List<Outlook> = [],   // how the last round left the machines
-  passed_over: Set<JobId> = Set(),             // jobs that have been told that there's no room
+  pub readonly protected: List<Reservation> = [],  // lost starts that jobs may yet get back
+  pub readonly previous: List<Outlook> = [],       // how the last round left the machines
+  passed_over: Set<JobId> = Set(),                 // jobs that have been told that there's no room
 }
-  // A protection never outlives the reservation, or stands once that's back at its start.
-  claim every booking in @protected {
-    @reservation is some(held) and booking.start < held.booking.start
+  // A protection never stands once its job is reserved for that start or an earlier one.
+  claim every had in @protected {
+    if @reservation is some(held) and held.job == had.job { had.booking.start < held.booking.start }
   }
 
   // So the loss of a reservation for want of room is never kept quiet as old news.
@@ -44,7 +43,7 @@ pub fn Planner.new(switches: [Switch]) -> Planner { Planner { switches } }
 
 // Whether a reserved or a protected start has come.
 pub fn Planner.is_due(self, now: Tick) -> Bool {
-  @reservation?.booking.start == now or @protected.any(booking => booking.start == now)
+  @reservation?.booking.start == now or @protected.any(had => had.booking.start == now)
 }
 
 // Plans one round, for a queue that has the oldest job first. Call it whenever the queue or a
@@ -64,41 +63,44 @@ pub fn Planner.plan(
 
   proved require is_oldest_first(queue)
   proved require every request in queue { @suits(request) }
-  proved require every booking in @promised() {
-    now <= booking.start and booking.will_be_free(outlooks)
+  proved require every had in @promised() {
+    now <= had.booking.start and had.booking.will_be_free(outlooks)
   }
 
   proved require if @reservation is some(held) { is_best(held.booking, @switches, @previous) }
 
   // Each promised start is still to come, and its machines will be free for it.
   claim @is_respected_by(result)
-  claim every booking in @promised() { now < booking.start and booking.will_be_free(outlooks) }
+  claim every had in @promised() {
+    now < had.booking.start and had.booking.will_be_free(outlooks)
+  }
 
-  // While a job is next in line, it keeps or regains each promised start whose machines all answer.
-  // No reservation is left for the present tick, so if that start has come, the job launches.
-  claim if old @reservation is some(held)
-      and is_next(held.job, queue, @switches, liveness(old outlooks)) {
-    every had in (old self).promised() {
-      if had.is_sound(old outlooks) {
-        launches(result, held.job) or @reserves_by(held.job, had.start)
-      }
+  // A waiting job keeps or regains each promised start whose machines all answer, unless an older
+  // job overruns it or has the reservation. No reservation is left for the present tick, so if that
+  // start has come, the job launches.
+  claim every had in (old self).promised() {
+    if is_waiting(had.job, queue) and had.booking.is_sound(old outlooks) {
+      is_ended_by(had, placements(result))
+        or @reserves_by(had.job, had.booking.start)
+        or @is_behind(had.job)
     }
   }
 
-  // Any other promised start is protected until it comes.
+  // While a job is next in line, it has the reservation until it launches or misses its start.
   claim if old @reservation is some(held)
       and is_next(held.job, queue, @switches, liveness(old outlooks)) {
-    every had in (old self).promised() {
-      had.start == now
-        or launches(result, held.job)
-        or @reserves_by(held.job, had.start)
-        or @protects(held.job, had)
-    }
+    launches(result, held.job)
+      or @reservation?.job == held.job
+      or (held.booking.start == now and not held.booking.is_sound(old outlooks))
   }
 
-  // Nothing else is protected.
-  claim every booking in @protected {
-    (old self).promised().has(booking) and @reservation?.job == (old @reservation)?.job
+  // A promised start is protected until it ends in one of four ways, and nothing else is.
+  claim every had in (old self).promised() {
+    @protected.has(had) or @has_ended(had, queue, placements(result), now)
+  }
+
+  claim every had in @protected {
+    (old self).promised().has(had) and not @has_ended(had, queue, placements(result), now)
   }
 
   // Each job that's placed gets a whole gang of idle machines, and just one.
@@ -130,10 +132,13 @@ pub fn Planner.plan(
   claim facts.bear_out_all(result, outlooks)
   claim @previous == outlooks
 
-  @protected.retain(booking => booking.start > now)
-  spec unexpired = @protected
+  @protected.retain(had => had.booking.start > now and is_queued(had.job, queue))
+  prove every had in old @protected {
+    if now < had.booking.start and is_waiting(had.job, queue) { @protected.has(had) }
+  }
+
   var decisions = List<Decision>()
-  if @reservation is some(held) and not queue.any(request => request.job == held.job) {
+  if @reservation is some(held) and not is_queued(held.job, queue) {
     decisions.push(@rebook(held.job, none, :ended))
   }
 
@@ -160,7 +165,7 @@ pub fn Planner.plan(
 
     invariant every waiting in queue { @suits(waiting) }
     invariant if @reservation is not none {
-      @reservation == old @reservation and @protected == unexpired and outlooks == old outlooks
+      @reservation == old @reservation and outlooks == old outlooks
     }
 
     invariant if @reservation is none
@@ -179,39 +184,129 @@ pub fn Planner.plan(
       any waiting in queue[place_in_line..] { waiting.job == held.job }
     }
 
+    invariant every had in @protected {
+      (old self).promised().has(had)
+        and now < had.booking.start
+        and is_waiting(had.job, queue)
+        and not launches(decisions, had.job)
+    }
+
+    invariant every had in (old self).promised() {
+      if now < had.booking.start and is_waiting(had.job, queue) {
+        @protected.has(had) or @reservation == had or launches(decisions, had.job)
+      }
+    }
+
+    invariant every had in (old self).promised() {
+      if is_waiting(had.job, queue[..place_in_line]) and had.booking.is_sound(old outlooks) {
+        is_ended_by(had, placements(decisions))
+      }
+    }
+
+    prove every had in (old self).promised() {
+      if had.job == request.job and had.booking.is_sound(old outlooks) {
+        is_gang_in(had.booking.machines, request.size, @switches)
+          and (had.booking.is_sound(outlooks) or is_ended_by(had, placements(decisions)))
+      }
+    } by {
+      overrun_by_launches(placements(decisions), old outlooks, outlooks, now)
+    }
+
     if @passed_over.has(request.job) and request.size > room { continue }
     next = @book(request, outlooks, now, edit decisions) else continue
     if next.start > now {
       younger = queue[place_in_line + 1..]
+      proof overrun_by_launches(placements(decisions), old outlooks, outlooks, now)
+      prove every had in @protected {
+        had.booking.will_be_free(outlooks) or @has_ended(had, queue, placements(decisions), now)
+      }
+
+      prove every had in (old self).promised() {
+        @protected.has(had) or @has_ended(had, queue, placements(decisions), now)
+      }
+
       fillers = fill_gaps(younger, next, @protected, @switches, edit outlooks, now)
-      prove every booking in @protected { booking.will_be_free(outlooks) }
       prove facts.bear_out_all(decisions, outlooks)
       spec in_turn = placements(decisions)
       for done, placed in fillers {
         invariant placements(decisions) == in_turn + fillers[..done]
         invariant is_unbroken(old @reservation, decisions, now)
         invariant as_told(old @reservation, decisions) == @reservation
-        invariant @is_respected_by(decisions)
+        invariant every decision in decisions {
+          if decision is :fill(filler, _) { fillers.has(filler) }
+        }
 
         _ = @passed_over.swap_remove(placed.job)
         decisions.push(:fill(placed, Turn { job: request.job, start: next.start }))
       }
 
+      proof endings_add_up(self, queue, in_turn, fillers, placements(decisions), now)
+      prove every had in @protected {
+        had.booking.will_be_free(outlooks) or @has_ended(had, queue, placements(decisions), now)
+      }
+
+      prove every had in (old self).promised() {
+        @protected.has(had) or @has_ended(had, queue, placements(decisions), now)
+      }
+
+      @protected.retain(had => not fillers.any(placed => placed.job == had.job))
       break
     }
 
-    @end_reservation()
+    @reservation = none
+    @protected.retain(had => had.job != request.job)
     decisions.push(:launch(place(request, next.machines, edit outlooks, now)))
   }
 
+  proof overrun_by_launches(placements(decisions), old outlooks, outlooks, now)
+  prove every had in @protected {
+    had.booking.will_be_free(outlooks) or @has_ended(had, queue, placements(decisions), now)
+  }
+
+  prove every had in @protected {
+    (old self).promised().has(had)
+      and now < had.booking.start
+      and is_waiting(had.job, queue)
+      and not launches(decisions, had.job)
+  }
+
+  prove every had in (old self).promised() {
+    @protected.has(had) or @has_ended(had, queue, placements(decisions), now)
+  }
+
+  @protected.retain(had => not had.booking.is_overrun(outlooks))
   @previous = outlooks
   decisions
+}
+
+fn is_queued(job: JobId, queue: [Request]) -> Bool {
+  proved require is_oldest_first(queue)
+
+  claim result == is_waiting(job, queue)
+
+  queue.get(queue.partition_point(request => request.job < job))?.job == job
 }
 
 // The size of the largest gang that could be made of live machines.
 fn most_live(switches: [Switch], outlooks: [Outlook]) -> Int {
   claim every size: Int {
     if size > result { not has_room(size, switches, liveness(outlooks)) }
+  }
+
+  claim every other: Booking {
+    if other.is_sound(outlooks) and is_gang_in(other.machines, other.machines.size, switches) {
+      other.machines.size <= result
+    }
+  }
+
+  prove every switch in switches {
+    switch.end > outlooks.size or every other: Booking {
+      if other.is_sound(outlooks) and is_gang(other.machines, other.machines.size, switch) {
+        other.machines.size <= live_under(switch, liveness(outlooks))
+      }
+    }
+  } by {
+    gangs_fit(switch, outlooks)
   }
 
   switches.map(switch => outlooks[switch.first..switch.end].count(each => each.is_live)).max()
@@ -231,8 +326,8 @@ fn Planner.book(
     request.job <= held.job and is_best(held.booking, @switches, @previous)
   }
 
-  proved require every booking in @promised() {
-    now <= booking.start and booking.will_be_free(outlooks)
+  proved require if @reservation is some(held) {
+    now <= held.booking.start and held.booking.will_be_free(outlooks)
   }
 
   claim if result is some(next) and next.start > now { @reservation?.booking == next }
@@ -262,20 +357,21 @@ fn Planner.book(
     is_best(next, @switches, outlooks) and next.will_be_free(outlooks)
   }
 
-  // The only start that it may newly protect is the one that the same job had.
-  claim every booking in @protected {
-    @reservation?.job == (old @reservation)?.job
-      and ((old @protected).has(booking)
-        or (now < booking.start and (old @reservation)?.booking == booking))
+  // The only start that it may newly protect is the one that was reserved.
+  claim every had in @protected {
+    (old @protected).has(had) or (now < had.booking.start and old @reservation == had)
+  }
+
+  claim every had in (old self).promised() {
+    had.booking.start <= now
+      or @protected.has(had)
+      or @reservation == had
+      or (had.job == request.job and result is some(next) and next.start <= had.booking.start)
   }
 
   // A reservation is lost only if it can't be kept when it comes, or to an older job with room.
   claim if old @reservation is some(held) and held.job == request.job {
-    if result is some(next) {
-      every had in (old self).promised() {
-        if now < had.start < next.start { @protected.has(had) }
-      }
-    } else {
+    if result is none {
       held.booking.start == now and not held.booking.is_sound(outlooks)
     }
   } else if result is none {
@@ -286,6 +382,12 @@ fn Planner.book(
 
   claim if result is none {
     @reservation?.job != request.job and not has_room(request.size, @switches, liveness(outlooks))
+  }
+
+  claim every other: Booking {
+    if other.is_sound(outlooks) and is_gang_in(other.machines, request.size, @switches) {
+      result is some(next) and next.start <= other.start
+    }
   }
 
   claim if result is some(next) { is_gang_in(next.machines, request.size, @switches) }
@@ -321,8 +423,11 @@ fn Planner.book_first(
 ) -> Booking? {
   found = try earliest(@switches, outlooks, request.size)
   _ = @passed_over.swap_remove(request.job)
-  if @reservation is some(younger) {
+  if copy @reservation is some(younger) {
     decisions.push(@rebook(younger.job, none, :displaced(request.job)))
+
+    // The older job may be out of the way again in time for this start.
+    if now < younger.booking.start { @protected.push(younger) }
   }
 
   if found.start > now {
@@ -351,8 +456,10 @@ fn Planner.review(
 
   // A move protects the start that it leaves, and ends only the protections that it gets back to.
   claim if result is some(next) {
-    every had in old @protected + [current] {
-      if now < had.start < next.start { @protected.has(had) }
+    every had in (old self).promised() {
+      if now < had.booking.start and (had.job != request.job or had.booking.start < next.start) {
+        @protected.has(had)
+      }
     }
   }
 
@@ -377,7 +484,9 @@ fn Planner.review(
     decisions.push(@rebook(request.job, next, :moved(lost, freed, returned)))
 
     // The silent machines may yet answer in time for the start that it had.
-    if now < current.start < next.start { @protected.push(current) }
+    if now < current.start < next.start {
+      @protected.push(Reservation { job: request.job, booking: current })
+    }
   }
 
   next
@@ -412,20 +521,15 @@ fn Planner.rebook(edit self, job: JobId, after: Booking?, reason: Reason) -> Dec
   before = @booking_of(job)
   if after is some(next) {
     @reservation = Reservation { job, booking: next }
-    @protected.retain(booking => booking.start < next.start)
+    @protected.retain(had => had.job != job or had.booking.start < next.start)
   } else if before is not none {
-    @end_reservation()
+    @reservation = none
   }
 
   :change(Change { job, before, after, reason })
 }
 
-fn Planner.end_reservation(edit self) {
-  @reservation = none
-  @protected.clear()
-}
-
-// The rest of this file is the terms that claims use, and a lemma.
+// The rest of this file is the terms that claims use, and lemmas.
 
 // No gap filler holds a machine past a reserved or a protected start that needs it.
 spec fn Planner.is_respected_by(self, decisions: [Decision]) -> Bool {
@@ -433,7 +537,7 @@ spec fn Planner.is_respected_by(self, decisions: [Decision]) -> Bool {
     if decision is :fill(placed, _) {
       @reservation is some(held)
         and leaves_room(placed, held.booking)
-        and every booking in @protected { leaves_room(placed, booking) }
+        and every had in @protected { leaves_room(placed, had.booking) }
     }
   }
 }
@@ -463,29 +567,56 @@ pub spec fn is_best(booking: Booking, switches: [Switch], outlooks: [Outlook]) -
 }
 
 // The reserved start and the protected ones.
-pub spec fn Planner.promised(self) -> List<Booking> {
-  if @reservation is some(held) { @protected + [held.booking] } else { [] }
+pub spec fn Planner.promised(self) -> List<Reservation> {
+  if @reservation is some(held) { @protected + [held] } else { @protected }
 }
 
 pub spec fn Planner.reserves_by(self, job: JobId, start: Tick) -> Bool {
   @reservation is some(held) and held.job == job and held.booking.start <= start
 }
 
-pub spec fn Planner.protects(self, job: JobId, booking: Booking) -> Bool {
-  @reservation?.job == job and @protected.has(booking)
+// An older job has the reservation, so this one can launch only as a gap filler.
+pub spec fn Planner.is_behind(self, job: JobId) -> Bool {
+  @reservation is some(held) and held.job < job
+}
+
+// A protection holds back only gap fillers that are younger than its job.
+pub spec fn Planner.holds_back(self, had: Reservation, job: JobId) -> Bool {
+  had.job < job and @is_behind(job)
+}
+
+// The ways that a protection ends, in a round that `launched` these jobs.
+spec fn Planner.has_ended(
+  self,
+  had: Reservation,
+  queue: [Request],
+  launched: [Placement],
+  now: Tick,
+) -> Bool {
+  had.booking.start <= now
+    or @reserves_by(had.job, had.booking.start)
+    or not is_waiting(had.job, queue)
+    or any placed in launched {
+      placed.job == had.job
+        or not (@holds_back(had, placed.job) or leaves_room(placed, had.booking))
+    }
+}
+
+pub spec fn is_waiting(job: JobId, queue: [Request]) -> Bool {
+  any request in queue { request.job == job }
 }
 
 // It's waiting, and there's no room for any older job that is.
 pub spec fn is_next(job: JobId, queue: [Request], switches: [Switch], live: [Bool]) -> Bool {
-  (any request in queue { request.job == job }) and every request in queue {
+  is_waiting(job, queue) and every request in queue {
     request.job >= job or not has_room(request.size, switches, live)
   }
 }
 
-// If the reservation is this job's, all that it's promised are gangs of the right size.
+// All that this job is promised are gangs of the right size.
 pub spec fn Planner.suits(self, request: Request) -> Bool {
-  if @reservation is some(held) and held.job == request.job {
-    every booking in @promised() { is_gang_in(booking.machines, request.size, @switches) }
+  every had in @promised() {
+    if had.job == request.job { is_gang_in(had.booking.machines, request.size, @switches) }
   }
 }
 
@@ -501,4 +632,21 @@ pub proof fn next_placement(decisions: [Decision], at: Int) {
     == if decisions[at] is :change(_) { count } else { count + 1 }
 
   if at < decisions.size - 1 { next_placement(decisions[..decisions.size - 1], at) }
+}
+
+proof fn endings_add_up(
+  planner: Planner,
+  queue: [Request],
+  in_turn: [Placement],
+  fillers: [Placement],
+  both: [Placement],
+  now: Tick,
+) {
+  require both == in_turn + fillers
+
+  claim every had: Reservation {
+    if planner.has_ended(had, queue, in_turn, now) or is_ended_by(had, fillers) {
+      planner.has_ended(had, queue, both, now)
+    }
+  }
 }

@@ -103,10 +103,51 @@ test "a move leaves no protection if it's to the same tick, or the start has com
   expect same.protected.is_empty() and due.protected.is_empty()
 }
 
-test "a protection ends when an older job takes the reservation" {
+fn Planner.protected_starts(self) -> List<Tick> { @protected.map(had => had.booking.start) }
+
+test "a job keeps its protections, and gains one, when an older job takes the reservation" {
   var planner = put_off()
   older = Request { ..wide, job: 0 }
-  expect fills(planner.round(20, [older, wide, long], [20, silent, 30, 90, 90, 90]))
+  expect not fills(planner.round(20, [older, wide, long], [20, silent, 30, 90, 90, 90]))
+  expect planner.protected_starts() == [30, 90]
+}
+
+test "a job keeps its protections when the older job launches at once" {
+  var planner = put_off()
+  older = Request { job: 0, size: 2, ticks: 100 }
+  expect not fills(planner.round(20, [older, wide, long], [20, silent, 30, 90, 20, 20]))
+  expect planner.protected_starts() == [30]
+}
+
+test "a reservation that's withdrawn on the tick of its start leaves no protection" {
+  var planner = reserved()
+  older = Request { job: 0, size: 4, ticks: 100 }
+  expect fills(planner.round(30, [older, wide, long], [30, 30, 30, 90, 90, 90]))
+  expect planner.protected.is_empty()
+}
+
+test "a job's protections end with it, though another job has the reservation" {
+  var planner = put_off()
+  older = Request { ..wide, job: 0 }
+  _ = planner.round(20, [older, wide, long], [20, silent, 30, 90, 90, 90])
+  expect fills(planner.round(21, [older, long], [21, silent, 30, 90, 90, 90]))
+  expect planner.protected.is_empty()
+}
+
+test "a start that was at risk is protected too, but not from the job that's next in line" {
+  var planner = reserved()
+  older = Request { job: 0, size: 2, ticks: 100 }
+  _ = planner.round(10, [wide], [10, silent, 30, silent, 90, 90])
+  _ = planner.round(11, [older, wide], [11, silent, 30, silent, 11, 11])
+  expect planner.reservation is none and planner.protected_starts() == [30]
+
+  // Reserving its machines doesn't end it, but launching on them does.
+  pair = Request { job: 2, size: 2, ticks: 50 }
+  _ = planner.round(12, [wide, pair], [12, silent, 30, silent, 111, 111])
+  expect planner.reservation?.job == 2 and planner.protected_starts() == [30]
+  expect planner.round(13, [wide, pair], [13, silent, 13, silent, 111, 111]).last()
+    == :launch(Placement { job: 2, machines: [0, 2], deadline: 63 })
+  expect planner.protected.is_empty()
 }
 
 test "a protection isn't handed on to the next job in line" {
@@ -120,5 +161,5 @@ test "a protection outlasts an older job that has no room, and a reservation at 
   queue = [Request { job: 0, size: 4, ticks: 100 }, wide, long]
   expect not fills(planner.round(20, queue, [20, silent, 30, 90, 90, 90]))
   expect not fills(planner.round(21, queue, [21, silent, 30, silent, 90, 90]))
-  expect planner.protected == [first]
+  expect planner.protected == [Reservation { job: 1, booking: first }]
 }

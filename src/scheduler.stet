@@ -1,12 +1,13 @@
 // The rules that the scheduler follows. It knows of the machines only what their reports tell it.
 import ./booking {
-  Booking, GangSize, Outlook, Placement, Request, are_oldest_first, has_room, is_gang_in,
-  is_oldest_first, liveness,
+  Booking, GangSize, Outlook, Placement, Request, Reservation, are_oldest_first, has_room,
+  is_gang_in, is_oldest_first, liveness,
 }
 import ./gaps { leaves_room }
 import ./ledger { Ledger, steps_chain }
 import ./planner {
-  Change, Decision, Planner, Turn, is_best, is_next, launches, next_placement, placements,
+  Change, Decision, Planner, Turn, is_best, is_next, is_waiting, launches, next_placement,
+  placements,
 }
 import ./protocol { JobId, LaunchId, Lease, MachineId, Order, Report, Tick }
 import ./topology { Switch }
@@ -103,12 +104,14 @@ pub type Scheduler {
   }
 
   // No launch holds a machine past a reserved or a protected start that needs it.
-  claim every booking in @planner.promised() {
-    every machine in booking.machines { @ledger.is_free_by(machine, booking.start) }
+  claim every had in @planner.promised() {
+    every machine in had.booking.machines { @ledger.is_free_by(machine, had.booking.start) }
   }
 
   // A tick only skips planning if the last plan still stands.
   claim @needs_plan or @has_best_reservation()
+  claim @needs_plan
+    or every had in @planner.protected { @has_silent(had.booking) or @planner.is_behind(had.job) }
 
   // The reservation changes only in a tick, where that's explained.
   claim every pub method except [tick] { identical(@planner, old @planner) }
@@ -124,8 +127,9 @@ pub type Scheduler {
   claim if @planner.reservation is some(held) {
     is_best(held.booking, @switches, @planner.previous)
   }
-  claim if @planner.reservation is some(held) {
-    held.job < @jobs.size and @planner.suits(@jobs[held.job].request)
+  claim every had in @planner.promised() {
+    had.job < @jobs.size
+      and is_gang_in(had.booking.machines, @jobs[had.job].request.size, @switches)
   }
 
 pub fn Scheduler.new(switches: [Switch], timeout: Int) -> Scheduler {
@@ -191,13 +195,20 @@ pub fn Scheduler.receive(edit self, report: Report) {
 // Call this once each tick, after that tick's jobs and reports. Returns the orders to send, and
 // what has happened since the last call.
 pub fn Scheduler.tick(edit self, now: Tick) -> (List<Order>, List<Notice>) {
-  proved require every booking in @planner.promised() { now <= booking.start }
+  proved require every had in @planner.promised() { now <= had.booking.start }
 
   // Together these say that once a promised start has come, with all its machines answering, a job
   // that's next in line isn't left waiting.
-  claim every booking in @planner.promised() { now < booking.start }
+  claim every had in @planner.promised() { now < had.booking.start }
+  claim every had in (old @planner).promised() { @honors(had, old @ledger) }
+
+  // No gap filler pushes back an older job's start, whoever has the reservation meanwhile.
+  claim every had in (old @planner).promised() { @protects(had, old @ledger, now) }
+
+  // A job that stays next in line keeps the reservation, unless a machine is silent at its start.
   claim if old @planner.reservation is some(held) and @is_still_next(held.job, old @ledger) {
-    every had in (old @planner).promised() { @honors(held.job, had, now) }
+    @planner.reservation?.job == held.job
+      or (held.booking.start == now and @has_silent(held.booking))
   }
 
   // Each change that the planner makes is passed on.
@@ -325,13 +336,16 @@ fn Scheduler.outlook(self, machine: MachineId, now: Tick) -> Outlook {
 
 fn Scheduler.plan(edit self, now: Tick) {
   proved require @needs_plan
-  proved require every booking in @planner.promised() { now <= booking.start }
+  proved require every had in @planner.promised() { now <= had.booking.start }
 
   claim every Planner.plan(_, _, _, _) returned made { tell_of(@notices, made) }
-  claim every booking in @planner.promised() { now < booking.start }
+  claim every had in @planner.promised() { now < had.booking.start }
   claim @ledger.may_follow(old @ledger, now)
+  claim every had in (old @planner).promised() { @honors(had, old @ledger) }
+  claim every had in (old @planner).promised() { @protects(had, old @ledger, now) }
   claim if old @planner.reservation is some(held) and @is_still_next(held.job, old @ledger) {
-    every had in (old @planner).promised() { @honors(held.job, had, now) }
+    @planner.reservation?.job == held.job
+      or (held.booking.start == now and @has_silent(held.booking))
   }
 
   var outlooks = List.filled_by(@is_live.size, machine => @outlook(machine, now))
@@ -353,13 +367,14 @@ fn Scheduler.carry_out(edit self, decisions: [Decision], now: ProofOnly<Tick>) {
   proved require every placed in placements(decisions) { @planner.reservation?.job != placed.job }
   proved require every placed in placements(decisions) { placed.serves(@queue, @switches, now) }
   proved require every placed in placements(decisions) {
-    every booking in @planner.promised() { leaves_room(placed, booking) }
+    every had in @planner.promised() { leaves_room(placed, had.booking) }
   }
 
   claim @ledger.may_follow(old @ledger, now)
 
   claim tell_of(@notices, decisions)
   claim is_recorded(placements(decisions), old @ledger, @ledger)
+  claim every placed in placements(decisions) { @has_launched(placed, old @ledger) }
 
   // Just the jobs that were placed leave the queue, each for a new launch.
   claim every request in @queue {
@@ -374,6 +389,7 @@ fn Scheduler.carry_out(edit self, decisions: [Decision], now: ProofOnly<Tick>) {
 
   for done, decision in decisions {
     invariant tell_of(@notices, decisions[..done])
+    invariant every placed in placements(decisions[..done]) { @has_launched(placed, old @ledger) }
     invariant is_recorded(placements(decisions[..done]), old @ledger, @ledger)
     invariant every request in @queue {
       (old @queue).has(request) and not launches(decisions[..done], request.job)
@@ -408,7 +424,7 @@ fn Scheduler.prepare(edit self, placed: Placement, ahead_of: Turn?) {
     request.job == placed.job and is_gang_in(placed.machines, request.size, @switches)
   }
 
-  proved require every booking in @planner.promised() { leaves_room(placed, booking) }
+  proved require every had in @planner.promised() { leaves_room(placed, had.booking) }
 
   claim is_recorded([placed], old @ledger, @ledger)
   claim every now: Tick { @ledger.may_follow(old @ledger, now) }
@@ -469,12 +485,44 @@ pub spec fn Scheduler.is_still_next(self, job: JobId, earlier: Ledger) -> Bool {
     }
 }
 
-// Only a silent machine keeps a job from a start that it was promised, which is then protected
-// until it comes.
-pub spec fn Scheduler.honors(self, job: JobId, promise: Booking, now: Tick) -> Bool {
-  @planner.reserves_by(job, promise.start)
-    or ((any machine in promise.machines { @is_live.get(machine) == false })
-      and (promise.start == now or @planner.protects(job, promise)))
+// A waiting job is kept from a start that it was promised only by a silent machine, or by an older
+// job that has the reservation or has just overrun that start.
+pub spec fn Scheduler.honors(self, had: Reservation, earlier: Ledger) -> Bool {
+  not is_waiting(had.job, @queue)
+    or @planner.reserves_by(had.job, had.booking.start)
+    or @has_silent(had.booking)
+    or @planner.is_behind(had.job)
+    or any placed: Placement {
+      @has_launched(placed, earlier)
+        and placed.job < had.job
+        and not leaves_room(placed, had.booking)
+    }
+}
+
+// A start that a waiting job has lost is protected until it comes, or a job that it doesn't hold
+// back overruns it.
+pub spec fn Scheduler.protects(self, had: Reservation, earlier: Ledger, now: Tick) -> Bool {
+  not is_waiting(had.job, @queue)
+    or @planner.reserves_by(had.job, had.booking.start)
+    or @planner.protected.has(had)
+    or had.booking.start == now
+    or any placed: Placement {
+      @has_launched(placed, earlier)
+        and not (@planner.holds_back(had, placed.job) or leaves_room(placed, had.booking))
+    }
+}
+
+pub spec fn Scheduler.has_silent(self, booking: Booking) -> Bool {
+  any machine in booking.machines { @is_live.get(machine) == false }
+}
+
+spec fn Scheduler.has_launched(self, placed: Placement, earlier: Ledger) -> Bool {
+  any id in earlier.launches.size..@ledger.launches.size {
+    launch = @ledger.launches[id]
+    launch.lease.job == placed.job
+      and launch.members == placed.machines
+      and launch.lease.deadline == placed.deadline
+  }
 }
 
 pub spec fn tell_of(notices: [Notice], decisions: [Decision]) -> Bool {

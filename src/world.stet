@@ -38,7 +38,7 @@ pub type World {
   }
 
   // No reserved or protected start goes by without the scheduler acting on it.
-  claim every booking in @scheduler.planner.promised() { @now <= booking.start }
+  claim every had in @scheduler.planner.promised() { @now <= had.booking.start }
 
   // Only `compute` advances a calculation.
   claim every method except [compute] {
@@ -103,7 +103,7 @@ pub fn World.new(switches: [Switch], timeout: Int) -> World {
 }
 
 pub spec fn World.has_nothing_due(self) -> Bool {
-  every booking in @scheduler.planner.promised() { @now < booking.start }
+  every had in @scheduler.planner.promised() { @now < had.booking.start }
 }
 
 pub fn World.pass_time(edit self) {

@@ -103,6 +103,10 @@ believes so, and a job has *room* if some switch has enough machines that answer
 - A start that a job loses is protected until one of the four endings above, so no younger gap filler
   overruns it before then. A planning round leaves nothing else protected.
 
+**Gaps (8),** for each round of src/planner.stet. A waiting job that's younger than the reserved one
+launches if any gang of idle, answering machines is open to it. Only the reservation, an older job's
+launch, or an older job's protection that hasn't ended can close one.
+
 **Explanations (5),** for each round of src/planner.stet, in the terms of src/explanations.stet.
 - Reading the round's decisions in order leads from the old reservation to the new one, with no step
   missing. The scheduler passes on each change as a notice, and changes the reservation only in a tick.
@@ -124,8 +128,8 @@ and sums that the compiler can't prove safe. The proofs don't rule out a stop at
 
 ## What's only tested
 - That work gets done: orders go out, launches start or time out, machines are released by their
-  deadlines, the gaps are found, and every job gets its result once the faults are over.
-- That no job is kept out of a gap by a protection that doesn't hold it back (8).
+  deadlines, and every job gets its result once the faults are over.
+- That the planner has a round on every tick when a gap opens, and which machines a gap filler prefers.
 - That a younger job goes ahead of one with room only as a gap filler.
 - That the scheduler is right about which machines answer, and that a deadline is the job's limit plus
   two timeouts.

@@ -1,9 +1,9 @@
 // Slips younger jobs in around the reservation, and the protected starts of older jobs.
 import ./booking {
-  Booking, Outlook, Placement, Request, Reservation, accounts_for, are_oldest_first, free_by,
-  is_gang_in, is_oldest_first, only_idle_taken, place,
+  Booking, Outlook, Placement, Request, Reservation, accounts_for, are_oldest_first, fits_among,
+  free_by, is_gang, is_gang_in, is_oldest_first, only_idle_taken, place,
 }
-import ./protocol { MachineId, Tick }
+import ./protocol { JobId, MachineId, Tick }
 import ./topology { Switch }
 
 // Keeps, for each machine, the first start that needs it.
@@ -41,14 +41,38 @@ fn first_gap(
     }
   }
 
+  claim result is not none or every other: Placement {
+    if is_gang_in(other.machines, request.size, switches)
+        and fits(other, reserved, protected_from, outlooks, now) {
+      other.deadline < now + request.ticks
+    }
+  }
+
   // This goes by the deadline, since a launch that fails may hold its machines until then.
   deadline = now + request.ticks
   promised = Set.of(reserved.machines)
-  for switch in switches {
+  for at, switch in switches {
+    invariant every other: Placement {
+      if (any tried in switches[..at] { is_gang(other.machines, request.size, tried) })
+          and fits(other, reserved, protected_from, outlooks, now) {
+        other.deadline < deadline
+      }
+    }
+
     usable = free_by(now, switch, outlooks).filter(machine => {
       if protected_from.get(machine) is some(start) and start < deadline { return false }
       deadline <= reserved.start or not promised.has(machine)
     })
+
+    prove every other: Placement {
+      if is_gang(other.machines, request.size, switch)
+          and fits(other, reserved, protected_from, outlooks, now)
+          and other.deadline >= deadline {
+        request.size <= usable.size
+      }
+    } by {
+      fits_among(other.machines, usable)
+    }
 
     if usable.size < request.size { continue }
 
@@ -67,8 +91,24 @@ fn last_obstacle(
   outlooks: [Outlook],
   now: Tick,
 ) -> Tick {
+  // A gap that outlasts it is long enough for this deadline.
+  claim every other: Placement {
+    if fits(other, reserved, protected_from, outlooks, now) and result < other.deadline {
+      fits(Placement { ..other, deadline }, reserved, protected_from, outlooks, now)
+    }
+  }
+
   var last = if now < reserved.start < deadline { reserved.start } else { now }
   for machine, start in protected_from {
+    invariant now <= last and not (last < reserved.start < deadline)
+    invariant every id, tick in protected_from {
+      _rest.has(id)
+        or not (last < tick < deadline
+          and outlooks.get(id) is some(outlook)
+          and outlook.is_live
+          and outlook.free_at <= now)
+    }
+
     is_idle = outlooks[machine].is_live and outlooks[machine].free_at <= now
     if is_idle and last < start < deadline { last = start }
   }
@@ -86,6 +126,35 @@ pub spec fn leaves_room(placed: Placement, booking: Booking) -> Bool {
 pub spec fn is_ended_by(had: Reservation, launched: [Placement]) -> Bool {
   any placed in launched {
     placed.job == had.job or (placed.job < had.job and not leaves_room(placed, had.booking))
+  }
+}
+
+// It wasn't overrun before these launches, and they haven't ended it.
+pub spec fn stands(had: Reservation, launched: [Placement], before: [Outlook]) -> Bool {
+  had.booking.will_be_free(before) and not is_ended_by(had, launched)
+}
+
+// Its machines were live and idle, and no older job has been launched on any of them.
+pub spec fn was_on_offer(
+  gap: Placement,
+  launched: [Placement],
+  before: [Outlook],
+  now: Tick,
+) -> Bool {
+  Booking { start: now, machines: gap.machines }.is_sound(before) and every placed in launched {
+    placed.job >= gap.job or every machine in placed.machines { not gap.machines.has(machine) }
+  }
+}
+
+// It leaves room for each older job's protection that hasn't ended.
+pub spec fn spares(
+  gap: Placement,
+  protected: [Reservation],
+  launched: [Placement],
+  before: [Outlook],
+) -> Bool {
+  every had in protected {
+    if had.job < gap.job and stands(had, launched, before) { leaves_room(gap, had.booking) }
   }
 }
 
@@ -110,8 +179,16 @@ pub fn fill_gaps(
   // silent now.
   claim if reserved.will_be_free(old outlooks) { reserved.will_be_free(outlooks) }
   claim every had in protected {
-    if had.booking.will_be_free(old outlooks) and not is_ended_by(had, result) {
-      had.booking.will_be_free(outlooks)
+    if stands(had, result, old outlooks) { had.booking.will_be_free(outlooks) }
+  }
+
+  // Nothing else keeps a job out of a gap.
+  claim every gap: Placement {
+    if gap.serves(queue, switches, now)
+        and was_on_offer(gap, result, old outlooks, now)
+        and leaves_room(gap, reserved)
+        and spares(gap, protected, result, old outlooks) {
+      any placed in result { placed.job == gap.job }
     }
   }
 
@@ -135,29 +212,63 @@ pub fn fill_gaps(
     }
 
     invariant every had in protected {
-      if had.booking.will_be_free(old outlooks) and not is_ended_by(had, placements) {
-        had.booking.will_be_free(outlooks)
-      }
+      if stands(had, placements, old outlooks) { had.booking.will_be_free(outlooks) }
     }
 
     invariant older <= by_age.size and every had in by_age[..older] {
-      if had.booking.will_be_free(old outlooks) and not is_ended_by(had, placements) {
-        covers(protected_from, had.booking)
+      if stands(had, placements, old outlooks) { covers(protected_from, had.booking) }
+    }
+
+    invariant if at < queue.size {
+      come_from(protected_from, queue[at].job, protected, placements, old outlooks)
+    }
+
+    invariant every gap: Placement {
+      if gaps_end.get(gap.machines.size) is some(end)
+          and is_gang_in(gap.machines, gap.machines.size, switches)
+          and fits(gap, reserved, protected_from, outlooks, now) {
+        gap.deadline <= end
+      }
+    }
+
+    invariant every gap: Placement {
+      if gap.serves(queue[..at], switches, now)
+          and was_on_offer(gap, placements, old outlooks, now)
+          and leaves_room(gap, reserved)
+          and spares(gap, protected, placements, old outlooks) {
+        any placed in placements { placed.job == gap.job }
       }
     }
 
     // Each job that could end these protections has had its turn, so they hold for all the rest.
     while by_age.get(older) is some(had) and had.job < request.job {
       invariant older <= by_age.size and every seen in by_age[..older] {
-        if seen.booking.will_be_free(old outlooks) and not is_ended_by(seen, placements) {
-          covers(protected_from, seen.booking)
+        if stands(seen, placements, old outlooks) { covers(protected_from, seen.booking) }
+      }
+
+      invariant come_from(protected_from, request.job, protected, placements, old outlooks)
+      invariant every gap: Placement {
+        if gaps_end.get(gap.machines.size) is some(end)
+            and is_gang_in(gap.machines, gap.machines.size, switches)
+            and fits(gap, reserved, protected_from, outlooks, now) {
+          gap.deadline <= end
         }
       }
 
       has_ended =
         placements.any(placed => placed.job == had.job) or had.booking.is_overrun(outlooks)
+      prove protected.has(had) and has_ended == not stands(had, placements, old outlooks)
       if not has_ended { note_start(edit protected_from, had.booking) }
       older += 1
+    }
+
+    prove every gap: Placement {
+      if gap.job == request.job
+          and was_on_offer(gap, placements, old outlooks, now)
+          and leaves_room(gap, reserved)
+          and spares(gap, protected, placements, old outlooks) {
+        fits(gap, reserved, protected_from, outlooks, now)
+      }
     }
 
     deadline = now + request.ticks
@@ -170,6 +281,41 @@ pub fn fill_gaps(
   }
 
   placements
+}
+
+// The rest of this file is terms that only the proofs use, and a lemma.
+
+// Its machines are idle, and it would leave each before any of these starts needs it.
+spec fn fits(
+  gap: Placement,
+  reserved: Booking,
+  starts: Map<MachineId, Tick>,
+  outlooks: [Outlook],
+  now: Tick,
+) -> Bool {
+  Booking { start: now, machines: gap.machines }.is_sound(outlooks)
+    and leaves_room(gap, reserved)
+    and every machine in gap.machines {
+      if starts.get(machine) is some(start) { gap.deadline <= start }
+    }
+}
+
+// Each of these starts is that of a protection that stands, and is older than this job.
+spec fn come_from(
+  starts: Map<MachineId, Tick>,
+  job: JobId,
+  protected: [Reservation],
+  launched: [Placement],
+  before: [Outlook],
+) -> Bool {
+  every machine, start in starts {
+    any had in protected {
+      had.job < job
+        and stands(had, launched, before)
+        and had.booking.start == start
+        and had.booking.machines.has(machine)
+    }
+  }
 }
 
 spec fn covers(starts: Map<MachineId, Tick>, booking: Booking) -> Bool {

@@ -5,7 +5,9 @@ import ./booking {
   place, revise,
 }
 import ./explanations { Facts, as_told, is_unbroken }
-import ./gaps { fill_gaps, is_ended_by, leaves_room, overrun_by_launches }
+import ./gaps {
+  fill_gaps, is_ended_by, leaves_room, overrun_by_launches, spares, stands, was_on_offer,
+}
 import ./protocol { JobId, MachineId, Tick }
 import ./topology { Switch }
 
@@ -101,6 +103,15 @@ pub fn Planner.plan(
 
   claim every had in @protected {
     (old self).promised().has(had) and not @has_ended(had, queue, placements(result), now)
+  }
+
+  // Only the reservation, and the protections that older jobs still have, keep a job out of a gap.
+  claim every gap: Placement {
+    if gap.serves(queue, @switches, now)
+        and was_on_offer(gap, placements(result), old outlooks, now)
+        and @allows(gap) {
+      launches(result, gap.job)
+    }
   }
 
   // Each job that's placed gets a whole gang of idle machines, and just one.
@@ -225,6 +236,7 @@ pub fn Planner.plan(
         @protected.has(had) or @has_ended(had, queue, placements(decisions), now)
       }
 
+      spec unfilled = outlooks
       fillers = fill_gaps(younger, next, @protected, @switches, edit outlooks, now)
       prove facts.bear_out_all(decisions, outlooks)
       spec in_turn = placements(decisions)
@@ -240,16 +252,34 @@ pub fn Planner.plan(
         decisions.push(:fill(placed, Turn { job: request.job, start: next.start }))
       }
 
-      proof endings_add_up(self, queue, in_turn, fillers, placements(decisions), now)
-      prove every had in @protected {
-        had.booking.will_be_free(outlooks) or @has_ended(had, queue, placements(decisions), now)
-      }
-
+      proof endings_add_up(
+        self,
+        queue,
+        in_turn,
+        fillers,
+        placements(decisions),
+        unfilled,
+        outlooks,
+        now,
+      )
       prove every had in (old self).promised() {
         @protected.has(had) or @has_ended(had, queue, placements(decisions), now)
       }
 
       @protected.retain(had => not fillers.any(placed => placed.job == had.job))
+      prove every gap: Placement {
+        if gap.serves(queue, @switches, now) and request.job < gap.job {
+          gap.serves(younger, @switches, now)
+        }
+      }
+
+      prove every gap: Placement {
+        if request.job < gap.job and was_on_offer(gap, placements(decisions), old outlooks, now) {
+          was_on_offer(gap, fillers, unfilled, now)
+        }
+      }
+
+      prove every placed in fillers { launches(decisions, placed.job) }
       break
     }
 
@@ -274,9 +304,21 @@ pub fn Planner.plan(
     @protected.has(had) or @has_ended(had, queue, placements(decisions), now)
   }
 
-  @protected.retain(had => not had.booking.is_overrun(outlooks))
+  @end_overrun_protections(outlooks)
   @previous = outlooks
   decisions
+}
+
+fn Planner.end_overrun_protections(edit self, outlooks: [Outlook]) {
+  claim every had in @protected {
+    (old @protected).has(had) and had.booking.will_be_free(outlooks)
+  }
+
+  claim every had in old @protected {
+    @protected.has(had) or not had.booking.will_be_free(outlooks)
+  }
+
+  @protected.retain(had => not had.booking.is_overrun(outlooks))
 }
 
 fn is_queued(job: JobId, queue: [Request]) -> Bool {
@@ -585,6 +627,12 @@ pub spec fn Planner.holds_back(self, had: Reservation, job: JobId) -> Bool {
   had.job < job and @is_behind(job)
 }
 
+// It's for a gap filler, and leaves room for all that older jobs are promised.
+spec fn Planner.allows(self, gap: Placement) -> Bool {
+  @is_behind(gap.job)
+    and every had in @promised() { had.job >= gap.job or leaves_room(gap, had.booking) }
+}
+
 // The ways that a protection ends, in a round that `launched` these jobs.
 spec fn Planner.has_ended(
   self,
@@ -640,9 +688,22 @@ proof fn endings_add_up(
   in_turn: [Placement],
   fillers: [Placement],
   both: [Placement],
+  unfilled: [Outlook],
+  filled: [Outlook],
   now: Tick,
 ) {
   require both == in_turn + fillers
+  require every had in planner.protected {
+    had.booking.will_be_free(unfilled) or planner.has_ended(had, queue, in_turn, now)
+  }
+
+  require every had in planner.protected {
+    if stands(had, fillers, unfilled) { had.booking.will_be_free(filled) }
+  }
+
+  claim every had in planner.protected {
+    had.booking.will_be_free(filled) or planner.has_ended(had, queue, both, now)
+  }
 
   claim every had: Reservation {
     if planner.has_ended(had, queue, in_turn, now) or is_ended_by(had, fillers) {

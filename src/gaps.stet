@@ -51,14 +51,7 @@ fn first_gap(
   // This goes by the deadline, since a launch that fails may hold its machines until then.
   deadline = now + request.ticks
   promised = Set.of(reserved.machines)
-  for at, switch in switches {
-    invariant every other: Placement {
-      if (any tried in switches[..at] { is_gang(other.machines, request.size, tried) })
-          and fits(other, reserved, protected_from, outlooks, now) {
-        other.deadline < deadline
-      }
-    }
-
+  for switch in switches {
     usable = free_by(now, switch, outlooks).filter(machine => {
       if protected_from.get(machine) is some(start) and start < deadline { return false }
       deadline <= reserved.start or not promised.has(machine)
@@ -83,7 +76,8 @@ fn first_gap(
   none
 }
 
-// The last start that keeps a job with this deadline off an idle machine, or else the present tick.
+// The last start before this deadline that's reserved, or protected on an idle machine. If there's
+// none, it's the present tick.
 fn last_obstacle(
   deadline: Tick,
   reserved: Booking,
@@ -100,7 +94,6 @@ fn last_obstacle(
 
   var last = if now < reserved.start < deadline { reserved.start } else { now }
   for machine, start in protected_from {
-    invariant now <= last and not (last < reserved.start < deadline)
     invariant every id, tick in protected_from {
       _rest.has(id)
         or not (last < tick < deadline

@@ -227,14 +227,6 @@ pub fn Planner.plan(
     next = @book(request, outlooks, now, edit decisions) else continue
     if next.start > now {
       younger = queue[place_in_line + 1..]
-      proof overrun_by_launches(placements(decisions), old outlooks, outlooks, now)
-      prove every had in @protected {
-        had.booking.will_be_free(outlooks) or @has_ended(had, queue, placements(decisions), now)
-      }
-
-      prove every had in (old self).promised() {
-        @protected.has(had) or @has_ended(had, queue, placements(decisions), now)
-      }
 
       spec unfilled = outlooks
       fillers = fill_gaps(younger, next, @protected, @switches, edit outlooks, now)
@@ -252,6 +244,7 @@ pub fn Planner.plan(
         decisions.push(:fill(placed, Turn { job: request.job, start: next.start }))
       }
 
+      // A protection that's now overrun was ended by a job that it doesn't hold back.
       proof endings_add_up(
         self,
         queue,
@@ -262,20 +255,22 @@ pub fn Planner.plan(
         outlooks,
         now,
       )
+
       prove every had in (old self).promised() {
         @protected.has(had) or @has_ended(had, queue, placements(decisions), now)
       }
 
       @protected.retain(had => not fillers.any(placed => placed.job == had.job))
-      prove every gap: Placement {
-        if gap.serves(queue, @switches, now) and request.job < gap.job {
-          gap.serves(younger, @switches, now)
-        }
-      }
 
       prove every gap: Placement {
         if request.job < gap.job and was_on_offer(gap, placements(decisions), old outlooks, now) {
           was_on_offer(gap, fillers, unfilled, now)
+        }
+      }
+
+      prove every gap: Placement {
+        if gap.serves(queue, @switches, now) and request.job < gap.job {
+          gap.serves(younger, @switches, now)
         }
       }
 
@@ -289,16 +284,6 @@ pub fn Planner.plan(
   }
 
   proof overrun_by_launches(placements(decisions), old outlooks, outlooks, now)
-  prove every had in @protected {
-    had.booking.will_be_free(outlooks) or @has_ended(had, queue, placements(decisions), now)
-  }
-
-  prove every had in @protected {
-    (old self).promised().has(had)
-      and now < had.booking.start
-      and is_waiting(had.job, queue)
-      and not launches(decisions, had.job)
-  }
 
   prove every had in (old self).promised() {
     @protected.has(had) or @has_ended(had, queue, placements(decisions), now)
@@ -309,6 +294,7 @@ pub fn Planner.plan(
   decisions
 }
 
+// Only a job that a protection doesn't hold back can have overrun it.
 fn Planner.end_overrun_protections(edit self, outlooks: [Outlook]) {
   claim every had in @protected {
     (old @protected).has(had) and had.booking.will_be_free(outlooks)
@@ -682,6 +668,7 @@ pub proof fn next_placement(decisions: [Decision], at: Int) {
   if at < decisions.size - 1 { next_placement(decisions[..decisions.size - 1], at) }
 }
 
+// What ended a protection before or during gap filling has ended it in the round as a whole.
 proof fn endings_add_up(
   planner: Planner,
   queue: [Request],

@@ -20,6 +20,16 @@ for wide in 1 5000; do
   test "$(grep -c ': finished$' out)" = 5000
 done
 
+# 1,000 jobs fail, youngest first, so that each has a protection, while 2,000 more look for gaps.
+awk 'BEGIN {
+  print "switch a machines=2000"
+  for (i = 0; i < 2000; i++) print "job j" i " size=1 limit=" 20000 - 3 * i " work=2200"
+  for (i = 0; i < 2000; i++) print "job k" i " size=2 limit=" 20000 - 3 * i " work=1"
+  for (i = 0; i < 1000; i++) print "crash a." 2000 - i " at=" 10 + 2 * i " for=4000"
+}' > in
+timeout 20 "$PROGRAM" in > out
+test "$(grep -c 'is back in line$' out)" = 1000
+
 # One gang of 100,000 machines waits for another.
 printf 'switch a machines=100000\njob x size=100000 limit=5\njob y size=100000 limit=5\n' > in
 timeout 20 "$PROGRAM" in > out

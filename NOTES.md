@@ -15,6 +15,12 @@ None.
 7. If all the machines of a protected start are answering when it comes, and its job is next in
    line, the job launches by then.
 8. No job is kept out of a gap by a protection that has ended, or that's its own or a younger job's.
+9. A launch resumes only from a checkpoint that all the members of one earlier launch of that job
+   really finished saving, whatever happens to messages and machines.
+10. A job's checkpoint never goes down, and no launch begins from less than its job has when it
+    prepares.
+11. Checkpoints never change a result: no job finishes before all its work has been computed, and no
+    launch's progress passes the limit.
 
 ## Other rules
 - The nodes share a clock, and reuse after a time limit depends on it.
@@ -40,16 +46,21 @@ None.
 - A gap filler goes under the first switch with enough machines that it may take, and takes the
   reserved ones first. That preference, and "before" or "beside" in the log, go by the current
   reservation alone.
-- A calculation stalls unless all its members are running. A retry begins it again from nothing.
+- A calculation stalls unless all its members are running and none is saving. A retry begins from its
+  job's checkpoint, or from nothing if it has none.
+- A machine reports only on the newest launch that it has heard of. So a save never counts if all its
+  reports are lost before the machine hears of another launch.
+- Deadlines, the time after which a run gives up, and the bound of a billion ticks allow for every save
+  below the job's limit, even if its work is less.
 - A failed launch is retried without limit. A job that uses up its own time limit isn't retried.
 - A retry may run while a cut-off gang is still computing the same job. The first result to arrive
   counts, and the other launch is stopped.
 - A launch's machines that still answer are released together, once all have confirmed stopping.
 - A timeout that's too short for the network is accepted, though no launch may ever start.
 - A job that's larger than every switch is refused when it's submitted, and the run goes on.
-- A run stops once the waiting jobs can never fit, and no result for one can still arrive. Without
-  `--until`, it also gives up when, after the last job or fault, there has been time to try every job
-  20 times, one after another.
+- A run stops once the waiting jobs can never fit, and no result for one can still arrive. It
+  doesn't wait for news of a checkpoint. Without `--until`, it also gives up when, after the last job or
+  fault, there has been time to try every job 20 times from nothing, with its saves, one after another.
 - A timeline column shows what took most of its ticks, and job letters repeat after Z. A machine that
-  computes while it's cut off is shown as computing.
+  computes while it's cut off is shown as computing, and one that saves is shown as cut off.
 - A log line in parentheses is a real fault or recovery, which the scheduler can't see.

@@ -2,6 +2,7 @@
 import ./booking { GangSize }
 import ./network { Quality }
 import ./protocol { MachineId, Tick }
+import ./saves { SavePlan, running_time }
 import ./topology { Switch, machines_named }
 
 // These keep sums of times far from overflow, and a slip of the keyboard from using all memory.
@@ -9,7 +10,14 @@ const max_number = 1_000_000_000
 const max_machines = 1_000_000
 
 // `work` is how long the calculation really takes, which the scheduler isn't told.
-pub data Job { name: Text, size: GangSize, limit: Int, work: Int, at: Tick }
+pub data Job {
+  name: Text,
+  size: GangSize,
+  limit: Int,
+  work: Int,
+  at: Tick,
+  save_plan: SavePlan? = none,
+}
 
 // A crash stops a machine. A cut leaves it computing, but out of the scheduler's reach.
 pub type FaultKind = crash | cut
@@ -134,8 +142,18 @@ fn Scenario.add_job(edit self, name: Str, take fields: Fields) {
   size = fields.required("size", 1)
   limit = fields.required("limit", 1)
   work = fields.optional("work", 1) else limit
-  @jobs.push(Job { name, size, limit, work, at: fields.optional("at", 0) else 0 })
+  at = fields.optional("at", 0) else 0
+  interval = fields.optional("checkpoint", 1)
+  duration = fields.optional("save", 1)
   fields.finish()
+  if interval is none and duration is not none { fail Invalid { message: "save needs checkpoint" } }
+
+  save_plan = interval.map(ticks => SavePlan { interval: ticks, duration: duration else 1 })
+  if running_time(0, limit, save_plan) > max_number {
+    fail Invalid { message: "limit and saves come to over a billion ticks" }
+  }
+
+  @jobs.push(Job { name, size, limit, work, at, save_plan })
 }
 
 fn Scenario.add_fault(edit self, kind: FaultKind, name: Str, take fields: Fields) {

@@ -7,6 +7,7 @@ const sample = """
   job late size=1 limit=9 at=7
   job first size=2 limit=50 work=40  # ties go in the order that they're written
   job second size=1 limit=5
+  job saver size=1 limit=9 at=8 checkpoint=4 save=2
   crash b.2 at=3
   cut a at=4 for=6
   """
@@ -18,6 +19,14 @@ test "reads each kind of line" {
       Job { name: "first", size: 2, limit: 50, work: 40, at: 0 },
       Job { name: "second", size: 1, limit: 5, work: 5, at: 0 },
       Job { name: "late", size: 1, limit: 9, work: 9, at: 7 },
+      Job {
+        name: "saver",
+        size: 1,
+        limit: 9,
+        work: 9,
+        at: 8,
+        save_plan: SavePlan { interval: 4, duration: 2 },
+      },
     ],
     faults: [
       Fault { kind: :crash, machines: [3], at: 3, until: none },
@@ -37,6 +46,16 @@ test "says what's wrong with a line" {
     ("job x size=0 limit=1", "size must be a whole number from 1 to 1,000,000,000"),
     ("job x size=1 size=2", "size is given twice"),
     ("job x size=1 limit=1 speed=2", "unknown key speed"),
+    ("job x size=1 limit=9 save=5", "save needs checkpoint"),
+    ("job x size=1 limit=9 checkpoints=3 save=5", "unknown key checkpoints"),
+    (
+      "job x size=1 limit=9 checkpoint=0",
+      "checkpoint must be a whole number from 1 to 1,000,000,000",
+    ),
+    (
+      "job x size=1 limit=9 checkpoint=1 save=0",
+      "save must be a whole number from 1 to 1,000,000,000",
+    ),
     ("job x 4", "expected key=number, not 4"),
     ("job x\u{1b} size=1 limit=1", "a name can't have control characters"),
     ("switch a machines=1", "switch a is declared twice"),
@@ -48,6 +67,25 @@ test "says what's wrong with a line" {
 
   expect parse("switch a machines=2\n{line}") fails problem
     and problem.message == "line 2: {message}"
+}
+
+fn save_plan_of(fields: Str) -> SavePlan? {
+  parse("switch a machines=1\njob x size=1 {fields}").jobs[0].save_plan
+}
+
+expect save_plan_of("limit=9 checkpoint=4") == SavePlan { interval: 4, duration: 1 }
+
+test "a limit and its saves may come to a billion ticks, and no more" {
+  expect save_plan_of("limit=10 checkpoint=5 save=999999990") is not none
+  expect save_plan_of("limit=1000000000 checkpoint=1000000000 save=1000000000") is not none
+
+  too_long = each(
+    "limit=10 checkpoint=5 save=999999991",
+    "limit=10 work=1 checkpoint=5 save=999999991",
+    "limit=1000000000 checkpoint=1 save=1000000000",
+  )
+  expect save_plan_of(too_long) fails problem
+    and problem.message == "line 2: limit and saves come to over a billion ticks"
 }
 
 expect parse("") fails Invalid { message: "the scenario has no switch" }

@@ -4,7 +4,7 @@ import random
 import ./booking { Reservation }
 import ./narrative
 import ./planner { Change, Turn }
-import ./protocol { JobId, LaunchId, MachineId, Standing, Tick }
+import ./protocol { JobId, LaunchId, MachineId, Tick }
 import ./scenario { Scenario, parse }
 import ./scheduler { Notice, Outcome }
 import ./simulation { Event, Run, Settings, Status, play }
@@ -34,14 +34,14 @@ fn audit_launches(plot: Scenario, run: Run) {
   }
 }
 
-// A machine computes on just those ticks when all of its launch's members are running that launch.
+// A machine computes on just those ticks when all of its launch's members are running that launch,
+// and none is saving.
 fn audit_computing(run: Run) {
   for id, launch in run.launches {
-    running = Standing { launch: id, phase: :running }
     for member in launch.members {
       for span in run.tracks[member] {
         statuses = launch.members.map(other => run.status(other, span.from))
-        is_whole = statuses.all(status => status.busy_with == running)
+        is_whole = statuses.all(status => is_running(status, id) and not status.is_saving)
         expect statuses.all(status => (status.is_computing and status.held_by == id) == is_whole)
       }
     }
@@ -49,14 +49,66 @@ fn audit_computing(run: Run) {
 
   for track in run.tracks {
     for span in track {
-      if span.status.is_computing { expect span.status.busy_with is not none }
+      if span.status.is_computing or span.status.is_saving {
+        expect span.status.busy_with?.phase == :running
+      }
+
       if span.status.condition == :down { expect span.status.busy_with is none }
     }
   }
 }
 
+fn is_running(status: Status, launch: LaunchId) -> Bool {
+  status.busy_with is some(busy) and busy.launch == launch and busy.phase == :running
+}
+
 fn Run.status(self, machine: MachineId, at: Tick) -> Status {
-  @tracks[machine].first_where(span => at < span.until)?.status else panic("a track ends early")
+  track = @tracks[machine]
+  track[track.partition_point(span => span.until <= at)].status
+}
+
+// What one member has done in one launch.
+data Effort {
+  progress: Int = 0,
+  saved_at: Map<Int, Tick> = Map(),  // the last tick of each save that it finished
+}
+
+// Follows a member a tick at a time, and checks that it saves just when it should.
+fn audit_member(plot: Scenario, run: Run, launch: LaunchId, member: MachineId) -> Effort {
+  job = plot.jobs[run.launches[launch].lease.job]
+  var effort = Effort {}, owed = 0, saved = 0
+  for span in run.tracks[member] {
+    if not is_running(span.status, launch) { continue }
+    for now in span.from..span.until {
+      expect span.status.is_saving == (owed > 0) and span.status.busy_with?.saved == saved
+      if span.status.is_saving {
+        owed -= 1
+        if owed > 0 { continue }
+        saved = effort.progress
+        effort.saved_at[saved] = now
+      } else if span.status.is_computing {
+        effort.progress += 1
+        plan = job.save_plan else continue
+        if effort.progress % plan.interval == 0 and effort.progress < min(job.work, job.limit) {
+          owed = plan.duration
+        }
+      }
+    }
+  }
+
+  expect effort.progress <= min(job.work, job.limit)
+  effort
+}
+
+// The longest that a launch of this job may hold its machines.
+fn ticks_allowed(plot: Scenario, id: JobId) -> Int {
+  job = plot.jobs[id]
+  var ticks = job.limit + 2 * plot.timeout
+  if job.save_plan is some(plan) {
+    for _ in plan.interval..job.limit by plan.interval { ticks += plan.duration }
+  }
+
+  ticks
 }
 
 // A machine that's released early must have been in reach since it stopped, so as to confirm it.
@@ -75,6 +127,7 @@ fn audit_reuse(run: Run) {
 
 // What a reader of the log would believe so far.
 data Reader {
+  efforts: List<List<Effort>>,  // what each launch's members really did, to judge the log by
   now: Tick = 0,
   reservation: Reservation? = none,
   protected: List<Reservation> = [],
@@ -124,7 +177,7 @@ fn Reader.can_spare(self, job: JobId, machine: MachineId, deadline: Tick) -> Boo
 }
 
 fn Reader.has_gap(self, plot: Scenario, job: JobId) -> Bool {
-  deadline = @now + plot.jobs[job].limit + 2 * plot.timeout
+  deadline = @now + ticks_allowed(plot, job)
   plot.switches.any(switch => {
     var spare = 0
     for machine in switch.first..switch.end {
@@ -212,7 +265,7 @@ fn Reader.read_launch(edit self, plot: Scenario, run: Run, id: LaunchId, ahead_o
     had.job != launch.lease.job and (is_held_back or not is_overrun)
   })
 
-  expect launch.lease.deadline == @now + plot.jobs[launch.lease.job].limit + 2 * plot.timeout
+  expect launch.lease.deadline == @now + ticks_allowed(plot, launch.lease.job)
   for member in launch.members {
     expect not @held_until.has(member) and not @silent.has(member)
     @held_until[member] = launch.lease.deadline
@@ -236,12 +289,7 @@ fn Reader.read_end(edit self, plot: Scenario, run: Run, id: JobId, outcome: Outc
   expect outcome == if job.work <= job.limit { :finished } else { :out_of_time }
   for number, launch in run.launches {
     if launch.lease.job != id { continue }
-    steps = launch.members.map(
-      member => run.tracks[member]
-        .filter(span => span.status.is_computing and span.status.held_by == number)
-        .sum(span => span.until - span.from)
-    )
-    if steps.all(count => count == min(job.work, job.limit)) { return }
+    if @efforts[number].all(effort => effort.progress == min(job.work, job.limit)) { return }
   }
 
   panic("{job.name} has a result that no launch computed")
@@ -326,7 +374,11 @@ fn audit(plot: Scenario, run: Run) {
   printed = read_log(narrative.tell(plot, run), plot, run.launches)
   expect printed == run.events
 
-  var reader = Reader {}
+  efforts = List.filled_by(run.launches.size, id => {
+    run.launches[id].members.map(member => audit_member(plot, run, id, member))
+  })
+
+  var reader = Reader { efforts }
   for event in printed {
     reader.advance(plot, event.at)
     if reader.reservation is some(held) { expect event.at <= held.booking.start }
@@ -363,9 +415,27 @@ fn random_scenario(seed: Int, faults_end: Bool) -> Text {
   text
 }
 
+// Has the test run twice: on the scenario as it is, and with checkpoints for most of its jobs.
+fn with_and_without_saves(text: Str, seed: Int) -> Text {
+  if each(true, false) { return text }
+
+  var rng = random.stream(seed, 2), changed = ""
+  for line in text.lines() {
+    changed.add(line)
+    if line.starts_with("job ") and rng.chance(0.8) {
+      changed.add(" checkpoint={rng.between(1, 6) * if rng.chance(0.2) { 1 } else { 10 }}")
+      if rng.chance(0.5) { changed.add(" save={rng.between(2, 5)}") }
+    }
+
+    changed.add("\n")
+  }
+
+  changed
+}
+
 test "once the faults are over, every job gets its result" (seed: u32) {
   text = random_scenario(seed, true) + "network loss=20 duplicate=20 late=10 delay=3"
-  plot = parse(text)
+  plot = parse(with_and_without_saves(text, seed))
   run = play(plot, Settings { seed })
   audit(plot, run)
   expect run.ending == :complete
@@ -417,7 +487,7 @@ test "the rules hold on any network" (
 ) {
   network =
     "network loss={loss} duplicate={duplicate} late={late} delay={1 + seed % 4} timeout={timeout}"
-  plot = parse(random_scenario(seed, false) + network)
+  plot = parse(with_and_without_saves(random_scenario(seed, false) + network, seed))
   audit(plot, play(plot, Settings { seed, until: 1000 }))
 }
 
@@ -448,7 +518,8 @@ fn crowded_scenario(seed: Int) -> Text {
 }
 
 test "the rules hold when silences put off a wide job" (seed: u32, is_lossy: Bool) {
-  plot = parse(crowded_scenario(seed) + if is_lossy { "network loss=20 delay=3" } else { "" })
+  text = crowded_scenario(seed) + if is_lossy { "network loss=20 delay=3" } else { "" }
+  plot = parse(with_and_without_saves(text, seed))
   run = play(plot, Settings { seed })
   audit(plot, run)
   expect run.ending == :complete
@@ -478,7 +549,8 @@ fn retrying_scenario(seed: Int) -> Text {
 }
 
 test "the rules hold when older jobs come back into line" (seed: u32, is_lossy: Bool) {
-  plot = parse(retrying_scenario(seed) + if is_lossy { "network loss=20 delay=3" } else { "" })
+  text = retrying_scenario(seed) + if is_lossy { "network loss=20 delay=3" } else { "" }
+  plot = parse(with_and_without_saves(text, seed))
   run = play(plot, Settings { seed })
   audit(plot, run)
   expect run.ending == :complete

@@ -8,6 +8,8 @@ pub type Machine {
   pub readonly phase: Phase = :stopped,
   pub readonly lease: Lease = Lease { job: 0, limit: 0, deadline: 0 },
   pub readonly steps: Int = 0,
+  pub readonly saving_for: Int = 0,  // the ticks left of the save that it last began
+  pub readonly saved: Int = 0,       // its highest checkpoint in this launch, which is on disk too
 }
   claim if @phase.is_active { @launch is not none }
 
@@ -15,14 +17,21 @@ pub fn Machine.new() -> Machine { Machine {} }
 
 pub fn Machine.is_busy(self, now: Tick) -> Bool { @phase.is_active and now < @lease.deadline }
 
-pub fn Machine.is_running(self, now: Tick) -> Bool { @phase == :running and now < @lease.deadline }
+fn Machine.is_running(self, now: Tick) -> Bool { @phase == :running and now < @lease.deadline }
+
+pub fn Machine.is_saving(self, now: Tick) -> Bool { @is_running(now) and @saving_for > 0 }
+
+// Whether it could compute, if the rest of its gang could.
+pub fn Machine.is_ready(self, now: Tick) -> Bool { @is_running(now) and not @is_saving(now) }
 
 // Whether it has heard of this launch or a later one.
 pub fn Machine.has_reached(self, launch: LaunchId) -> Bool {
   @launch is some(newest) and newest >= launch
 }
 
-pub fn Machine.standing(self) -> Standing? { Standing { launch: try @launch, phase: @phase } }
+pub fn Machine.standing(self) -> Standing? {
+  Standing { launch: try @launch, phase: @phase, saved: @saved }
+}
 
 pub fn Machine.obey(edit self, order: Order, now: Tick) {
   // It only begins to run when it's told to start the very launch that it has joined.
@@ -43,26 +52,39 @@ pub fn Machine.obey(edit self, order: Order, now: Tick) {
     }
     :start => if is_current { @phase = :running }
     // A stop may overtake its prepare, which must then be refused when it comes.
-    :stop => if is_new or is_current {
-      @launch = order.launch
-      @phase = :stopped
-    }
+    :stop if is_new => self = Machine { launch: order.launch, phase: :stopped }
+    :stop => if is_current { @phase = :stopped }
   }
 }
 
 // Computes one step of a calculation that takes `work` steps in all.
 pub fn Machine.compute(edit self, work: Int, now: Tick) {
-  require @is_running(now)
+  require @is_ready(now)
 
   @steps += 1
-  if @steps >= work { @phase = :finished } else if @steps >= @lease.limit { @phase = :out_of_time }
+  if @steps >= work {
+    @phase = :finished
+  } else if @steps >= @lease.limit {
+    @phase = :out_of_time
+  } else if @lease.save_plan is some(plan) and @steps % plan.interval == 0 {
+    @saving_for = plan.duration
+  }
+}
+
+// Spends one tick on the save that's under way.
+pub fn Machine.save(edit self, now: Tick) {
+  require @is_saving(now)
+
+  @saving_for -= 1
+  if @saving_for == 0 { @saved = @steps }
 }
 
 pub fn Machine.watch_deadline(edit self, now: Tick) {
   if now >= @lease.deadline { @halt() }
 }
 
-// Drops the calculation, as a crash does. A result that it already has is kept.
+// Drops the calculation and any unfinished save, as a crash does. A result or a checkpoint that it
+// already has is kept.
 pub fn Machine.halt(edit self) {
   if @phase.is_active { @phase = :stopped }
 }

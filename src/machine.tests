@@ -1,4 +1,5 @@
 import ./protocol { Command }
+import ./saves { SavePlan }
 
 const prepare: Command = :prepare(Lease { job: 0, limit: 3, deadline: 50 })
 
@@ -46,4 +47,57 @@ test "a job may use all of its limit, and no more" {
   var machine = after([(1, prepare), (1, :start)])
   for now in 0..3 { machine.compute(work, now) }
   expect machine.phase == if work == 3 { :finished } else { :out_of_time }
+}
+
+const saving_lease = Lease {
+  job: 0,
+  limit: 6,
+  deadline: 50,
+  save_plan: SavePlan { interval: 2, duration: 3 },
+}
+
+// A machine that has been running by itself for this many ticks.
+fn after_running(ticks: Int, work: Int = 6, lease: Lease = saving_lease) -> Machine {
+  var machine = after([(1, :prepare(lease)), (1, :start)])
+  for now in 0..ticks {
+    if machine.is_saving(now) { machine.save(now) } else { machine.compute(work, now) }
+  }
+
+  machine
+}
+
+test "a machine reports a checkpoint once it has finished saving it" {
+  saved = List.filled_by(13, ticks => after_running(ticks).standing()?.saved)
+  expect saved == [0, 0, 0, 0, 0, 2, 2, 2, 2, 2, 4, 4, 4]
+}
+
+test "nothing is saved at the end of the work, or at the limit" {
+  expect after_running(7, work: 4).standing() == Standing { launch: 1, phase: :finished, saved: 2 }
+  expect after_running(12, work: 7).standing()
+    == Standing { launch: 1, phase: :out_of_time, saved: 4 }
+}
+
+test "a crash, a stop or the deadline loses the save under way, and keeps the one before" {
+  var machine = after_running(9)
+  match each("crash", "stop", "deadline") {
+    "crash" => machine.halt()
+    "stop" => machine.obey(Order { machine: 0, launch: 1, command: :stop }, 9)
+    else => machine.watch_deadline(50)
+  }
+
+  expect not machine.is_saving(9)
+  expect machine.standing() == Standing { launch: 1, phase: :stopped, saved: 2 }
+}
+
+test "a repeated order doesn't disturb a save" {
+  var machine = after_running(9)
+  machine.obey(Order { machine: 0, launch: 1, command: each(:prepare(saving_lease), :start) }, 9)
+  expect machine == after_running(9)
+}
+
+test "one launch's checkpoint isn't reported as the next one's" {
+  var machine = after_running(5)
+  machine.halt()
+  machine.obey(Order { machine: 0, launch: 2, command: each(prepare, :stop) }, 5)
+  expect machine.standing() is some(Standing { launch: 2, saved: 0, .. })
 }

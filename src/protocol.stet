@@ -1,5 +1,6 @@
 // What the scheduler and the machines say to each other. Any message may be lost, repeated or
 // overtaken, so each names its launch and is safe to receive at any later time.
+import ./saves { SavePlan }
 
 pub type Tick = Int
 pub type MachineId = Size
@@ -15,6 +16,7 @@ pub data Lease {
   job: JobId,
   limit: Int,      // the most ticks that the job may compute for
   deadline: Tick,  // when the machine stops by itself, whatever it has or hasn't heard
+  save_plan: SavePlan? = none,
 }
 
 pub type Command = prepare(Lease) | start | stop
@@ -31,7 +33,8 @@ pub table Phase | is_active: Bool {
   stopped       | false
 }
 
-pub data Standing { launch: LaunchId, phase: Phase }
+// `saved` is the highest checkpoint that the machine has saved in this launch, or 0.
+pub data Standing { launch: LaunchId, phase: Phase, saved: Int = 0 }
 
 // From a machine to the scheduler, as an answer and as a heartbeat. A machine that has heard of no
 // launch yet has no standing.

@@ -10,6 +10,7 @@ import ./planner {
   placements,
 }
 import ./protocol { JobId, LaunchId, Lease, MachineId, Order, Report, Tick }
+import ./saves { SavePlan, running_time }
 import ./topology { Switch }
 
 pub type Outcome = finished | out_of_time | too_large
@@ -35,7 +36,7 @@ pub type Notice =
 // How often a machine reports, and an order that isn't confirmed is sent again.
 pub fn repeat_interval(timeout: Int) -> Int { timeout.ceil_div(10) }
 
-pub data Entry { request: Request, limit: Int, has_ended: Bool }
+pub data Entry { request: Request, limit: Int, save_plan: SavePlan?, has_ended: Bool }
 
 pub type Scheduler {
   pub readonly switches: List<Switch>,
@@ -145,19 +146,25 @@ pub fn Scheduler.new(switches: [Switch], timeout: Int) -> Scheduler {
 }
 
 // Jobs are numbered in the order of these calls.
-pub fn Scheduler.submit(edit self, size: GangSize, limit: Int) {
+pub fn Scheduler.submit(edit self, size: GangSize, limit: Int, save_plan: SavePlan? = none) {
   claim @jobs.size == old @jobs.size + 1 and (old @jobs).is_prefix_of(@jobs)
 
   // A job is only refused if it's larger than every switch.
   claim @jobs.last() is some(job)
     and job.request.size == size
     and job.limit == limit
+    and job.save_plan == save_plan
     and job.has_ended == every switch in @switches { switch.end - switch.first < size }
 
   // A launch gets one timeout to prepare and one to start, so neither uses up the job's own time.
-  request = Request { job: @jobs.size, size, ticks: limit + 2 * @timeout }
+  request = Request {
+    job: @jobs.size,
+    size,
+    ticks: running_time(0, limit, save_plan) + 2 * @timeout,
+  }
+
   is_too_large = @switches.all(switch => switch.size() < size)
-  @jobs.push(Entry { request, limit, has_ended: is_too_large })
+  @jobs.push(Entry { request, limit, save_plan, has_ended: is_too_large })
   @notices.push(:submitted(request.job))
   if is_too_large {
     @notices.push(:ended(request.job, :too_large))
@@ -295,7 +302,8 @@ fn Scheduler.trouble(self, id: LaunchId, now: Tick) -> Trouble? {
   if not silent.is_empty() { return :silent(silent) }
   if now >= launch.lease.deadline { return :overdue }
 
-  join_by = launch.lease.deadline - launch.lease.limit - @timeout
+  lease = launch.lease
+  join_by = lease.deadline - running_time(0, lease.limit, lease.save_plan) - @timeout
   if launch.stage != :preparing or now < join_by { return none }
   missing = launch.members.filter(member => @ledger.answer(id, member) == :awaited)
   if missing.is_empty() { none } else { :not_joined(missing) }
@@ -430,7 +438,14 @@ fn Scheduler.prepare(edit self, placed: Placement, ahead_of: Turn?) {
   claim every now: Tick { @ledger.may_follow(old @ledger, now) }
   claim every request in old @queue { request.job == placed.job or @queue.has(request) }
 
-  lease = Lease { job: placed.job, limit: @jobs[placed.job].limit, deadline: placed.deadline }
+  job = @jobs[placed.job]
+  lease = Lease {
+    job: placed.job,
+    limit: job.limit,
+    deadline: placed.deadline,
+    save_plan: job.save_plan,
+  }
+
   launch = @ledger.open(placed.machines, lease)
   @queue.retain(request => request.job != placed.job)
   @open.push(launch)

@@ -6,6 +6,7 @@ import ./ledger { Launch }
 import ./machine { Machine }
 import ./network { Network }
 import ./protocol { LaunchId, MachineId, Order, Report, Standing, Tick }
+import ./saves { running_time }
 import ./scenario { Fault, Scenario }
 import ./scheduler { Notice, repeat_interval }
 import ./world { World }
@@ -21,6 +22,7 @@ pub data Status {
   held_by: LaunchId?,    // according to the scheduler
   busy_with: Standing?,  // according to the machine
   is_computing: Bool,
+  is_saving: Bool,
 }
 
 pub data Span { from: Tick, until: Tick, status: Status }
@@ -64,6 +66,7 @@ type Simulation {
     @scenario.jobs.get(id) is some(job)
       and entry.request.size == job.size
       and entry.limit == job.limit
+      and entry.save_plan == job.save_plan
   }
 
   // The network carries only what the nodes have really sent.
@@ -119,7 +122,8 @@ fn Simulation.run(edit self, until: Tick?) -> Ending {
   script =
     @scenario.jobs.map(job => job.at) + @scenario.faults.map(fault => fault.until else fault.at)
   script_end = script.max() else 0
-  serial_time = @scenario.jobs.sum(job => job.limit + 2 * @scenario.timeout)
+  serial_time =
+    @scenario.jobs.sum(job => running_time(0, job.limit, job.save_plan) + 2 * @scenario.timeout)
   last_tick = until else (script_end + patience * serial_time)
   loop {
     @step()
@@ -164,7 +168,7 @@ fn Simulation.is_result_coming(self) -> Bool {
 
 fn Simulation.would_end_a_job(self, standing: Standing?) -> Bool {
   scheduler = @world.scheduler
-  standing is some(Standing { launch, phase: :finished | :out_of_time })
+  standing is some(Standing { launch, phase: :finished | :out_of_time, .. })
     and not scheduler.jobs[scheduler.ledger.launches[launch].lease.job].has_ended
 }
 
@@ -232,7 +236,7 @@ fn Simulation.run_scheduler(edit self) {
   claim @world.has_nothing_due()
 
   while @scenario.jobs.get(@submitted) is some(job) and job.at == @world.now {
-    @world.submit(job.size, job.limit)
+    @world.submit(job.size, job.limit, job.save_plan)
     @submitted += 1
   }
 
@@ -258,7 +262,8 @@ fn Simulation.calculate(edit self) {
 
 fn Host.note(edit self, node: Machine, now: Tick, held_by: LaunchId?, is_computing: Bool) {
   busy_with = if node.phase.is_active { node.standing() } else { none }
-  status = Status { condition: @condition(), held_by, busy_with, is_computing }
+  is_saving = node.is_saving(now)
+  status = Status { condition: @condition(), held_by, busy_with, is_computing, is_saving }
   if @track.last()?.status == status {
     @track[@track.size - 1].until = now + 1
   } else {

@@ -74,6 +74,23 @@ test "a run gives up on a network that loses everything" {
   expect play(parse(pair + "network loss=100")).ending == :cut_short
 }
 
+test "a run's patience allows for each job's saves" {
+  run = play(
+    parse("switch a machines=1\njob x size=1 limit=30 checkpoint=10 save=7\nnetwork loss=100")
+  )
+  expect run.ending == :cut_short and run.last_tick == 20 * (30 + 2 * 7 + 2 * 20)
+}
+
+test "a member finishes its save, though it's cut off and the other has crashed" {
+  text =
+    "switch a machines=2\njob x size=2 limit=30 checkpoint=10 save=7\ncut a.1 at=5\ncrash a.2 at=14"
+  saving = play(parse(text)).tracks.map(track => {
+    track.filter(span => span.status.is_saving).map(span => (span.from, span.until))
+  })
+
+  expect saving == [[(13, 20)], [(13, 14)]]
+}
+
 test "a seed repeats its run" {
   scenario = parse(pair + "network loss=30 delay=3")
   expect play(scenario) == play(scenario)

@@ -5,6 +5,7 @@ import ./booking { GangSize }
 import ./ledger { Ledger }
 import ./machine { Machine }
 import ./protocol { LaunchId, Lease, MachineId, Order, Report, Tick }
+import ./saves { SavePlan }
 import ./scenario { Job }
 import ./scheduler { Notice, Scheduler }
 import ./topology { Switch }
@@ -114,7 +115,9 @@ pub fn World.pass_time(edit self) {
 
 // What can happen at the scheduler.
 
-pub fn World.submit(edit self, size: GangSize, limit: Int) { @scheduler.submit(size, limit) }
+pub fn World.submit(edit self, size: GangSize, limit: Int, save_plan: SavePlan?) {
+  @scheduler.submit(size, limit, save_plan)
+}
 
 pub fn World.deliver_report(edit self, report: Report) {
   proved require @reports.has(report)
@@ -153,24 +156,26 @@ pub fn World.deliver_order(edit self, order: Order) {
   }
 }
 
-// Whether this machine is running a launch, and so is each of that launch's members.
+// Whether this machine is ready to compute for a launch, and so is each of that launch's members.
 pub spec fn World.is_in_whole_gang(self, id: Int) -> Bool {
-  @machines.get(id)?.launch is some(launch) and @is_running(id, launch) and @is_whole(launch)
+  @machines.get(id)?.launch is some(launch) and @is_ready(id, launch) and @is_whole(launch)
 }
 
 spec fn World.is_whole(self, launch: LaunchId) -> Bool {
   launch < @scheduler.ledger.launches.size
-    and every member in @scheduler.ledger.launches[launch].members { @is_running(member, launch) }
+    and every member in @scheduler.ledger.launches[launch].members { @is_ready(member, launch) }
 }
 
-spec fn World.is_running(self, id: Int, launch: LaunchId) -> Bool {
+spec fn World.is_ready(self, id: Int, launch: LaunchId) -> Bool {
   @machines.get(id) is some(node)
     and node.launch == launch
     and node.phase == :running
     and @now < node.lease.deadline
+    and node.saving_for <= 0
 }
 
-// The members of a gang exchange data at each step, so it stalls unless all of them are running.
+// The members of a gang exchange data at each step, so it stalls unless all of them are running
+// and none is saving.
 pub fn World.who_can_compute(self) -> List<Bool> {
   claim result.size == @machines.size
   claim every id, can_compute in result { can_compute == @is_in_whole_gang(id) }
@@ -179,22 +184,23 @@ pub fn World.who_can_compute(self) -> List<Bool> {
   for id, node in @machines {
     invariant every launch, known in is_whole { known == @is_whole(launch) }
 
-    if not node.is_running(@now) { continue }
+    if not node.is_ready(@now) { continue }
     launch = node.launch else continue
-    answers[id] = is_whole.get_or_insert_by(launch, () => @all_running(launch))
+    answers[id] = is_whole.get_or_insert_by(launch, () => @all_ready(launch))
   }
 
   answers
 }
 
-fn World.all_running(self, launch: LaunchId) -> Bool {
+fn World.all_ready(self, launch: LaunchId) -> Bool {
   claim result == @is_whole(launch)
 
   @scheduler.ledger.launches[launch].members.all(
-    member => @machines[member].launch == launch and @machines[member].is_running(@now)
+    member => @machines[member].launch == launch and @machines[member].is_ready(@now)
   )
 }
 
+// Spends a tick on each machine that can compute or is saving.
 pub fn World.compute(edit self, can_compute: [Bool], jobs: [Job]) {
   proved require can_compute.size == @machines.size
   proved require every id, answer in can_compute { answer == @is_in_whole_gang(id) }
@@ -206,6 +212,10 @@ pub fn World.compute(edit self, can_compute: [Bool], jobs: [Job]) {
 
   for id, answer in can_compute {
     edit node = @machines[id]
-    if answer { node.compute(jobs[node.lease.job].work, @now) }
+    if answer {
+      node.compute(jobs[node.lease.job].work, @now)
+    } else if node.is_saving(@now) {
+      node.save(@now)
+    }
   }
 }

@@ -133,6 +133,7 @@ data Reader {
   protected: List<Reservation> = [],
   waiting: Set<JobId> = Set(),
   ended: Set<JobId> = Set(),
+  checkpoints: Map<JobId, Int> = Map(),
   silent: Set<MachineId> = Set(),
   held_until: Map<MachineId, Tick> = Map(),
   just_freed: Map<MachineId, Tick> = Map(),  // on this tick, each with the deadline that it had
@@ -150,6 +151,8 @@ fn Reader.fits(self, plot: Scenario, job: JobId) -> Bool {
 fn Reader.is_next(self, plot: Scenario, job: JobId) -> Bool {
   @waiting.has(job) and @waiting.all(other => other >= job or not @fits(plot, other))
 }
+
+fn Reader.checkpoint(self, job: JobId) -> Int { @checkpoints.get(job) else 0 }
 
 fn Reader.free_at(self, machine: MachineId) -> Tick { @held_until.get(machine) else @now }
 
@@ -276,6 +279,14 @@ fn Reader.read_launch(edit self, plot: Scenario, run: Run, id: LaunchId, ahead_o
   expect @waiting.swap_remove(launch.lease.job)
 }
 
+// A checkpoint only rises, and only to one that each member had really finished saving.
+fn Reader.read_save(edit self, run: Run, launch: LaunchId, checkpoint: Int) {
+  job = run.launches[launch].lease.job
+  expect not @ended.has(job) and checkpoint > @checkpoint(job)
+  expect @efforts[launch].all(effort => effort.saved_at.get(checkpoint) is some(at) and at < @now)
+  @checkpoints[job] = checkpoint
+}
+
 fn Reader.read_end(edit self, plot: Scenario, run: Run, id: JobId, outcome: Outcome) {
   expect @ended.add(id)
   _ = @waiting.swap_remove(id)
@@ -301,6 +312,7 @@ fn Reader.read(edit self, plot: Scenario, run: Run, notice: Notice) {
     :failed(launch, _) => expect @waiting.add(run.launches[launch].lease.job)
     :rebooked(change) => @read_change(plot, change)
     :prepared(launch, ahead_of) => @read_launch(plot, run, launch, ahead_of)
+    :saved(launch, checkpoint) => @read_save(run, launch, checkpoint)
     :ended(job, outcome) => @read_end(plot, run, job, outcome)
     :confirmed(_, machines) => for id in machines {
       @just_freed[id] = @held_until.swap_remove(id) else panic("machine {id} wasn't held")

@@ -63,6 +63,7 @@ fn Narrator.notice(self, notice: Notice) -> Text {
       "{text}, in a gap {side} {@job(held.job)}'s reservation"
     }
     :started(id) => "{@launch(id)} starts, as all its members have joined"
+    :saved(id, checkpoint) => "{@launch(id)} saved checkpoint {checkpoint}"
     :failed(id, trouble) => "{@launch(id)} failed, as {@trouble(trouble)}; back in the queue"
     :confirmed(id, machines) => "{@launch(id)} releases {@names(machines)}: stop confirmed"
     :expired(id, machines) => "{@launch(id)} releases {@names(machines)}: deadline passed"

@@ -9,8 +9,9 @@ import ./planner {
   Change, Decision, Planner, Turn, is_best, is_next, is_waiting, launches, next_placement,
   placements,
 }
-import ./protocol { JobId, LaunchId, Lease, MachineId, Order, Report, Tick }
+import ./protocol { JobId, LaunchId, Lease, MachineId, Order, Report, Standing, Tick }
 import ./saves { SavePlan, running_time }
+import ./tally { Tally }
 import ./topology { Switch }
 
 pub type Outcome = finished | out_of_time | too_large
@@ -26,6 +27,7 @@ pub type Notice =
   | rebooked(Change)
   | prepared(LaunchId, ahead_of: Turn?)
   | started(LaunchId)
+  | saved(LaunchId, checkpoint: Int)
   | failed(LaunchId, Trouble)
   | confirmed(LaunchId, List<MachineId>)  // released, having confirmed that they stopped
   | expired(LaunchId, List<MachineId>)    // released at the deadline
@@ -36,7 +38,13 @@ pub type Notice =
 // How often a machine reports, and an order that isn't confirmed is sent again.
 pub fn repeat_interval(timeout: Int) -> Int { timeout.ceil_div(10) }
 
-pub data Entry { request: Request, limit: Int, save_plan: SavePlan?, has_ended: Bool }
+pub data Entry {
+  request: Request,
+  limit: Int,
+  save_plan: SavePlan?,
+  checkpoint: Int = 0,  // the highest that all the members of one launch have reported
+  has_ended: Bool,
+}
 
 pub type Scheduler {
   pub readonly switches: List<Switch>,
@@ -48,6 +56,7 @@ pub type Scheduler {
   pub readonly jobs: List<Entry> = [],
   pub readonly queue: List<Request> = [],  // oldest first
   pub readonly open: List<LaunchId> = [],  // the launches that still hold a machine
+  tallies: Map<LaunchId, Tally> = Map(),
   needs_plan: Bool = false,
   advanced: List<LaunchId> = [],  // the launches whose new stage hasn't been sent yet
   notices: List<Notice> = [],
@@ -191,6 +200,7 @@ pub fn Scheduler.receive(edit self, report: Report) {
   @ledger.record(report)
   standing = report.standing else return
   job = @ledger.launches[standing.launch].lease.job
+  @count_save(report.machine, standing)
   match standing.phase {
     :joined | :running => {}
     :finished => @conclude(job, :finished)
@@ -247,6 +257,21 @@ fn enqueue(edit queue: List<Request>, request: Request) {
   claim every other in old queue { queue.has(other) }
 
   queue.insert(queue.partition_point(other => other.job < request.job), request)
+}
+
+// A save counts however late it's reported, even if its launch no longer holds the machine.
+fn Scheduler.count_save(edit self, machine: MachineId, standing: Standing) {
+  job = @ledger.launches[standing.launch].lease.job
+  if standing.saved <= @jobs[job].checkpoint or @jobs[job].has_ended { return }
+
+  members = @ledger.launches[standing.launch].members
+  edit tally = @tallies.get_or_insert_by(standing.launch, () => Tally(members))
+  tally.record(machine, standing.saved)
+  checkpoint = tally.saved_by_all
+  if checkpoint <= @jobs[job].checkpoint { return }
+
+  @jobs[job].checkpoint = checkpoint
+  @notices.push(:saved(standing.launch, checkpoint))
 }
 
 // A result counts even if its launch was given up on, and then any retry is called off.

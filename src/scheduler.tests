@@ -8,9 +8,14 @@ fn preparing() -> Scheduler {
   scheduler
 }
 
-fn Scheduler.hear(edit self, now: Tick, phases: [(MachineId, Phase)]) -> List<Notice> {
+fn Scheduler.hear(
+  edit self,
+  now: Tick,
+  phases: [(MachineId, Phase)],
+  saved: Int = 0,
+) -> List<Notice> {
   for (machine, phase) in phases {
-    @receive(Report { machine, standing: Standing { launch: 0, phase }, sent_at: now })
+    @receive(Report { machine, standing: Standing { launch: 0, phase, saved }, sent_at: now })
   }
 
   @tick(now).1.filter(notice => notice is not :rebooked(_))
@@ -62,4 +67,43 @@ test "a job that no switch could ever hold is refused" {
   var scheduler = preparing()
   scheduler.submit(3, 5)
   expect scheduler.hear(1, []) == [:submitted(1), :ended(1, :too_large)]
+}
+
+// As `preparing`, but the job saves for 5 ticks after each 30, so its deadline is 155.
+fn preparing_to_save() -> Scheduler {
+  var scheduler = Scheduler([Switch { name: "a", first: 0, end: 2 }], 20)
+  scheduler.submit(2, 100, SavePlan { interval: 30, duration: 5 })
+  _ = scheduler.tick(0)
+  scheduler
+}
+
+test "a checkpoint is logged once, when the last member reports it" {
+  var scheduler = preparing_to_save()
+  expect scheduler.hear(1, [(0, :running), (0, :running)], saved: 60).is_empty()
+  expect scheduler.hear(2, [(1, :running), (1, :running)], saved: 30) == [:saved(0, 30)]
+  expect scheduler.hear(3, [(0, :running)], saved: 30).is_empty()
+  expect scheduler.hear(4, [(1, :running)], saved: 90) == [:saved(0, 60)]
+}
+
+test "a checkpoint is logged before anything else that its report causes" {
+  var scheduler = preparing_to_save()
+  _ = scheduler.hear(1, [(0, :running)], saved: 30)
+  if each(true, false) {
+    expect scheduler.hear(2, [(1, :finished)], saved: 30) == [:saved(0, 30), :ended(0, :finished)]
+  } else {
+    expect scheduler.hear(2, [(1, :stopped)], saved: 30)
+      == [:saved(0, 30), :failed(0, :dropped_out(1))]
+  }
+}
+
+test "no checkpoint is logged for a job that has ended" {
+  var scheduler = preparing_to_save()
+  expect scheduler.hear(1, [(0, :finished), (1, :running)], saved: 90) == [:ended(0, :finished)]
+}
+
+test "a save counts even after its launch has released the machines" {
+  var scheduler = preparing_to_save()
+  _ = scheduler.hear(40, [(0, :stopped)], saved: 30)
+  expect scheduler.hear(155, []) == [:silent([0]), :expired(0, [1])]
+  expect scheduler.hear(900, [(1, :stopped)], saved: 30) == [:saved(0, 30), :back([1])]
 }

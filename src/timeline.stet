@@ -85,7 +85,7 @@ fn progress(jobs: Size, run: Run) -> List<Progress> {
         all[job].ended = event.at
         all[job].state = outcome_text(outcome)
       }
-      :rebooked(_) | :confirmed(_, _) | :expired(_, _) | :silent(_) | :back(_) => {}
+      :rebooked(_) | :saved(_, _) | :confirmed(_, _) | :expired(_, _) | :silent(_) | :back(_) => {}
     }
   }
 

@@ -169,6 +169,7 @@ fn Transcript.about_job(self, id: JobId, text: Str) -> Notice {
 
 fn Transcript.about_launch(self, id: LaunchId, text: Str) -> Notice {
   if text == "starts, as all its members have joined" { return :started(id) }
+  if blanks(text, "saved checkpoint _") is some([saved]) { return :saved(id, number(saved)) }
   if @named_in(text, "releases _: stop confirmed") is some(ids) { return :confirmed(id, ids) }
   if @named_in(text, "releases _: deadline passed") is some(ids) { return :expired(id, ids) }
   if blanks(text, "failed, as _; back in the queue") is some([why]) {

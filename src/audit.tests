@@ -69,14 +69,15 @@ fn Run.status(self, machine: MachineId, at: Tick) -> Status {
 
 // What one member has done in one launch.
 data Effort {
-  progress: Int = 0,
+  progress: Int,
   saved_at: Map<Int, Tick> = Map(),  // the last tick of each save that it finished
 }
 
 // Follows a member a tick at a time, and checks that it saves just when it should.
 fn audit_member(plot: Scenario, run: Run, launch: LaunchId, member: MachineId) -> Effort {
-  job = plot.jobs[run.launches[launch].lease.job]
-  var effort = Effort {}, owed = 0, saved = 0
+  lease = run.launches[launch].lease
+  job = plot.jobs[lease.job]
+  var effort = Effort { progress: lease.resumes_from }, owed = 0, saved = 0
   for span in run.tracks[member] {
     if not is_running(span.status, launch) { continue }
     for now in span.from..span.until {
@@ -98,17 +99,6 @@ fn audit_member(plot: Scenario, run: Run, launch: LaunchId, member: MachineId) -
 
   expect effort.progress <= min(job.work, job.limit)
   effort
-}
-
-// The longest that a launch of this job may hold its machines.
-fn ticks_allowed(plot: Scenario, id: JobId) -> Int {
-  job = plot.jobs[id]
-  var ticks = job.limit + 2 * plot.timeout
-  if job.save_plan is some(plan) {
-    for _ in plan.interval..job.limit by plan.interval { ticks += plan.duration }
-  }
-
-  ticks
 }
 
 // A machine that's released early must have been in reach since it stopped, so as to confirm it.
@@ -154,6 +144,18 @@ fn Reader.is_next(self, plot: Scenario, job: JobId) -> Bool {
 
 fn Reader.checkpoint(self, job: JobId) -> Int { @checkpoints.get(job) else 0 }
 
+// The deadline that this job would have if it launched now.
+fn Reader.deadline(self, plot: Scenario, id: JobId) -> Tick {
+  job = plot.jobs[id]
+  var deadline = @now + job.limit - @checkpoint(id) + 2 * plot.timeout
+  if job.save_plan is some(plan) {
+    first = @checkpoint(id) + plan.interval
+    for _ in first..job.limit by plan.interval { deadline += plan.duration }
+  }
+
+  deadline
+}
+
 fn Reader.free_at(self, machine: MachineId) -> Tick { @held_until.get(machine) else @now }
 
 // The first tick at which some switch is sure to have enough free machines that answer.
@@ -180,7 +182,7 @@ fn Reader.can_spare(self, job: JobId, machine: MachineId, deadline: Tick) -> Boo
 }
 
 fn Reader.has_gap(self, plot: Scenario, job: JobId) -> Bool {
-  deadline = @now + ticks_allowed(plot, job)
+  deadline = @deadline(plot, job)
   plot.switches.any(switch => {
     var spare = 0
     for machine in switch.first..switch.end {
@@ -268,7 +270,8 @@ fn Reader.read_launch(edit self, plot: Scenario, run: Run, id: LaunchId, ahead_o
     had.job != launch.lease.job and (is_held_back or not is_overrun)
   })
 
-  expect launch.lease.deadline == @now + ticks_allowed(plot, launch.lease.job)
+  expect launch.lease.resumes_from == @checkpoint(launch.lease.job)
+  expect launch.lease.deadline == @deadline(plot, launch.lease.job)
   for member in launch.members {
     expect not @held_until.has(member) and not @silent.has(member)
     @held_until[member] = launch.lease.deadline
@@ -563,6 +566,34 @@ fn retrying_scenario(seed: Int) -> Text {
 test "the rules hold when older jobs come back into line" (seed: u32, is_lossy: Bool) {
   text = retrying_scenario(seed) + if is_lossy { "network loss=20 delay=3" } else { "" }
   plot = parse(with_and_without_saves(text, seed))
+  run = play(plot, Settings { seed })
+  audit(plot, run)
+  expect run.ending == :complete
+}
+
+// Jobs go on saving while they're cut off and back in the queue, and then bring news that may fit
+// them into a gap before a wide job. Members come back at different times.
+fn stranded_scenario(seed: Int) -> Text {
+  var rng = random.new(seed), text = "switch a machines=4\nswitch b machines=8\n"
+  text.add("job hold size=5 limit={rng.between(40, 70) * 10}\njob wide size=8 limit=20\n")
+  for index in 0..3 {
+    text.add("job j{index} size={rng.between(1, 2)} limit={rng.between(25, 35) * 10} ")
+    text.add("checkpoint={rng.between(10, 60)} save={rng.between(1, 4)}\n")
+  }
+
+  for number in 1..=4 {
+    text.add("cut a.{number} at={rng.between(60, 200)} for={rng.between(50, 200)}\n")
+    if rng.chance(0.3) {
+      text.add("crash a.{number} at={rng.between(100, 300)} for=10\n")
+    }
+  }
+
+  text
+}
+
+test "the rules hold when news of a checkpoint comes late" (seed: u32, is_lossy: Bool) {
+  network = if is_lossy { "network loss=20 duplicate=20 late=30 delay=3" } else { "" }
+  plot = parse(stranded_scenario(seed) + network)
   run = play(plot, Settings { seed })
   audit(plot, run)
   expect run.ending == :complete

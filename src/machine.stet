@@ -7,13 +7,15 @@ pub type Machine {
   pub readonly launch: LaunchId? = none,
   pub readonly phase: Phase = :stopped,
   pub readonly lease: Lease = Lease { job: 0, limit: 0, deadline: 0 },
-  pub readonly steps: Int = 0,
+  pub readonly steps: Int = 0,       // computed in this launch
   pub readonly saving_for: Int = 0,  // the ticks left of the save that it last began
   pub readonly saved: Int = 0,       // its highest checkpoint in this launch, which is on disk too
 }
   claim if @phase.is_active { @launch is not none }
 
 pub fn Machine.new() -> Machine { Machine {} }
+
+pub fn Machine.progress(self) -> Int { @lease.resumes_from + @steps }
 
 pub fn Machine.is_busy(self, now: Tick) -> Bool { @phase.is_active and now < @lease.deadline }
 
@@ -62,11 +64,11 @@ pub fn Machine.compute(edit self, work: Int, now: Tick) {
   require @is_ready(now)
 
   @steps += 1
-  if @steps >= work {
+  if @progress() >= work {
     @phase = :finished
-  } else if @steps >= @lease.limit {
+  } else if @progress() >= @lease.limit {
     @phase = :out_of_time
-  } else if @lease.save_plan is some(plan) and @steps % plan.interval == 0 {
+  } else if @lease.save_plan is some(plan) and @progress() % plan.interval == 0 {
     @saving_for = plan.duration
   }
 }
@@ -76,7 +78,7 @@ pub fn Machine.save(edit self, now: Tick) {
   require @is_saving(now)
 
   @saving_for -= 1
-  if @saving_for == 0 { @saved = @steps }
+  if @saving_for == 0 { @saved = @progress() }
 }
 
 pub fn Machine.watch_deadline(edit self, now: Tick) {

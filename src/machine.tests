@@ -101,3 +101,11 @@ test "one launch's checkpoint isn't reported as the next one's" {
   machine.obey(Order { machine: 0, launch: 2, command: each(prepare, :stop) }, 5)
   expect machine.standing() is some(Standing { launch: 2, saved: 0, .. })
 }
+
+test "the work, the limit and the saves all go by progress, and not by steps in this launch" {
+  lease = Lease { ..saving_lease, resumes_from: 2 }
+  expect after_running(0, lease: lease).saved == 0
+  expect after_running(1, 3, lease).standing() == Standing { launch: 1, phase: :finished }
+  expect after_running(7, 9, lease).standing()
+    == Standing { launch: 1, phase: :out_of_time, saved: 4 }
+}

@@ -57,7 +57,9 @@ fn Narrator.notice(self, notice: Notice) -> Text {
     :rebooked(change) => "{@job(change.job)}: {@change(change)}: {@reason(change.reason)}"
     :prepared(id, ahead_of) => {
       launch = @run.launches[id]
-      text = "{@launch(id)} prepares on {@names(launch.members)}, deadline {launch.lease.deadline}"
+      var text = "{@launch(id)} prepares on {@names(launch.members)}"
+      if launch.lease.resumes_from > 0 { text.add(" from checkpoint {launch.lease.resumes_from}") }
+      text.add(", deadline {launch.lease.deadline}")
       held = ahead_of else return text
       side = if launch.lease.deadline <= held.start { "before" } else { "beside" }
       "{text}, in a gap {side} {@job(held.job)}'s reservation"

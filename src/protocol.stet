@@ -14,9 +14,10 @@ pub type LaunchId = Size
 // What a machine agrees to when it joins a launch.
 pub data Lease {
   job: JobId,
-  limit: Int,      // the most ticks that the job may compute for
+  limit: Int,      // the furthest that the job's progress may go
   deadline: Tick,  // when the machine stops by itself, whatever it has or hasn't heard
   save_plan: SavePlan? = none,
+  resumes_from: Int = 0,  // a checkpoint, or 0
 }
 
 pub type Command = prepare(Lease) | start | stop

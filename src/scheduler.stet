@@ -38,6 +38,11 @@ pub type Notice =
 // How often a machine reports, and an order that isn't confirmed is sent again.
 pub fn repeat_interval(timeout: Int) -> Int { timeout.ceil_div(10) }
 
+// A launch gets one timeout to prepare and one to start, so neither uses up the job's own time.
+fn lease_time(checkpoint: Int, limit: Int, save_plan: SavePlan?, timeout: Int) -> Int {
+  running_time(checkpoint, limit, save_plan) + 2 * timeout
+}
+
 pub data Entry {
   request: Request,
   limit: Int,
@@ -68,7 +73,7 @@ pub type Scheduler {
       or any launch in @ledger.launches { launch.lease.job == id and launch.stage != :stopping }
   }
 
-  // A job waits in the place that its age gives it, for what it first asked for.
+  // A job waits in the place that its age gives it, for what it now needs.
   claim is_oldest_first(@queue)
   claim every id, job in @jobs { job.request.job == id }
   claim every request in @queue {
@@ -165,13 +170,7 @@ pub fn Scheduler.submit(edit self, size: GangSize, limit: Int, save_plan: SavePl
     and job.save_plan == save_plan
     and job.has_ended == every switch in @switches { switch.end - switch.first < size }
 
-  // A launch gets one timeout to prepare and one to start, so neither uses up the job's own time.
-  request = Request {
-    job: @jobs.size,
-    size,
-    ticks: running_time(0, limit, save_plan) + 2 * @timeout,
-  }
-
+  request = Request { job: @jobs.size, size, ticks: lease_time(0, limit, save_plan, @timeout) }
   is_too_large = @switches.all(switch => switch.size() < size)
   @jobs.push(Entry { request, limit, save_plan, has_ended: is_too_large })
   @notices.push(:submitted(request.job))
@@ -270,8 +269,24 @@ fn Scheduler.count_save(edit self, machine: MachineId, standing: Standing) {
   checkpoint = tally.saved_by_all
   if checkpoint <= @jobs[job].checkpoint { return }
 
-  @jobs[job].checkpoint = checkpoint
+  @raise_checkpoint(job, checkpoint)
   @notices.push(:saved(standing.launch, checkpoint))
+}
+
+// The job's next launch needs less time, so if it's waiting, it may now fit in a gap.
+fn Scheduler.raise_checkpoint(edit self, id: JobId, checkpoint: Int) {
+  edit job = @jobs[id]
+  job.checkpoint = checkpoint
+  job.request = Request {
+    ..job.request,
+    ticks: lease_time(checkpoint, job.limit, job.save_plan, @timeout),
+  }
+
+  place = @queue.partition_point(request => request.job < id)
+  if @queue.get(place)?.job == id {
+    @queue[place] = job.request
+    @needs_plan = true
+  }
 }
 
 // A result counts even if its launch was given up on, and then any retry is called off.
@@ -328,7 +343,8 @@ fn Scheduler.trouble(self, id: LaunchId, now: Tick) -> Trouble? {
   if now >= launch.lease.deadline { return :overdue }
 
   lease = launch.lease
-  join_by = lease.deadline - running_time(0, lease.limit, lease.save_plan) - @timeout
+  join_by =
+    lease.deadline - running_time(lease.resumes_from, lease.limit, lease.save_plan) - @timeout
   if launch.stage != :preparing or now < join_by { return none }
   missing = launch.members.filter(member => @ledger.answer(id, member) == :awaited)
   if missing.is_empty() { none } else { :not_joined(missing) }
@@ -469,6 +485,7 @@ fn Scheduler.prepare(edit self, placed: Placement, ahead_of: Turn?) {
     limit: job.limit,
     deadline: placed.deadline,
     save_plan: job.save_plan,
+    resumes_from: job.checkpoint,
   }
 
   launch = @ledger.open(placed.machines, lease)

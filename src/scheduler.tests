@@ -107,3 +107,32 @@ test "a save counts even after its launch has released the machines" {
   expect scheduler.hear(155, []) == [:silent([0]), :expired(0, [1])]
   expect scheduler.hear(900, [(1, :stopped)], saved: 30) == [:saved(0, 30), :back([1])]
 }
+
+test "a retry resumes from the checkpoint, and its members have one timeout to join" {
+  var scheduler = preparing_to_save()
+  expect scheduler.hear(10, [(0, :stopped), (1, :stopped)], saved: 30).has(:prepared(1, none))
+  lease = scheduler.ledger.launches[1].lease
+  expect lease.resumes_from == 30 and lease.deadline == 10 + 70 + 2 * 5 + 2 * 20
+
+  // A higher checkpoint changes nothing about the launch that's under way.
+  expect scheduler.hear(29, [(0, :stopped), (1, :stopped)], saved: 60) == [:saved(0, 60)]
+  expect scheduler.ledger.launches[1].lease == lease
+  expect scheduler.hear(30, []) == [:failed(1, :not_joined([0, 1]))]
+}
+
+test "a waiting job takes a gap on the tick that its checkpoint rises" {
+  var scheduler =
+    Scheduler([Switch { name: "a", first: 0, end: 1 }, Switch { name: "b", first: 1, end: 4 }], 20)
+  scheduler.submit(2, 110)
+  scheduler.submit(3, 10)
+  scheduler.submit(1, 100, SavePlan { interval: 50, duration: 1 })
+  _ = scheduler.tick(0)
+  scheduler.receive(Report { machine: 3, standing: none, sent_at: 39 })
+  expect scheduler.hear(40, [(1, :joined), (2, :joined)])
+    == [:silent([0]), :started(0), :failed(1, :silent([0]))]
+
+  // The report is too old to revive its machine, so the checkpoint is the only news.
+  standing = Standing { launch: 1, phase: :running, saved: 50 }
+  scheduler.receive(Report { machine: 0, standing, sent_at: 10 })
+  expect scheduler.hear(41, []) == [:saved(1, 50), :prepared(2, Turn { job: 1, start: 150 })]
+}

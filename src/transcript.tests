@@ -177,8 +177,10 @@ fn Transcript.about_launch(self, id: LaunchId, text: Str) -> Notice {
   }
 
   (launch, gap) = text.cut_text(", in a gap ")
-  some([names, deadline]) =
+  some([start, deadline]) =
     blanks(launch, "prepares on _, deadline _") else panic("{text} isn't about a launch")
+  (names, checkpoint) = start.cut_text(" from checkpoint ")
+  expect checkpoint != "0" and number(checkpoint else "0") == @launches[id].lease.resumes_from
   expect @machines(names) == @launches[id].members
   expect number(deadline) == @launches[id].lease.deadline
   if gap is none { return :prepared(id, none) }

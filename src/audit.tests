@@ -8,6 +8,7 @@ import ./protocol { JobId, LaunchId, MachineId, Tick }
 import ./scenario { Scenario, parse }
 import ./scheduler { Notice, Outcome }
 import ./simulation { Event, Run, Settings, Status, play }
+import ./totals { Totals }
 import ./transcript { read_log }
 
 fn audit_gang(plot: Scenario, job: JobId, machines: [MachineId]) {
@@ -70,6 +71,7 @@ fn Run.status(self, machine: MachineId, at: Tick) -> Status {
 // What one member has done in one launch.
 data Effort {
   progress: Int,
+  saving: Int = 0,
   saved_at: Map<Int, Tick> = Map(),  // the last tick of each save that it finished
 }
 
@@ -83,6 +85,7 @@ fn audit_member(plot: Scenario, run: Run, launch: LaunchId, member: MachineId) -
     for now in span.from..span.until {
       expect span.status.is_saving == (owed > 0) and span.status.busy_with?.saved == saved
       if span.status.is_saving {
+        effort.saving += 1
         owed -= 1
         if owed > 0 { continue }
         saved = effort.progress
@@ -99,6 +102,22 @@ fn audit_member(plot: Scenario, run: Run, launch: LaunchId, member: MachineId) -
 
   expect effort.progress <= min(job.work, job.limit)
   effort
+}
+
+fn audit_totals(plot: Scenario, run: Run, efforts: [List<Effort>]) {
+  var computing = 0, saving = 0, needed = List.filled(plot.jobs.size, 0)
+  for id, launch in run.launches {
+    job = launch.lease.job
+    for effort in efforts[id] {
+      computing += effort.progress - launch.lease.resumes_from
+      saving += effort.saving
+      needed[job] = max(needed[job], plot.jobs[job].size * effort.progress)
+    }
+  }
+
+  expect Totals(plot.jobs.size, run)
+    == Totals { computing, repeated: computing - needed.sum(), saving }
+  expect needed.sum() <= computing
 }
 
 // A machine that's released early must have been in reach since it stopped, so as to confirm it.
@@ -392,6 +411,8 @@ fn audit(plot: Scenario, run: Run) {
   efforts = List.filled_by(run.launches.size, id => {
     run.launches[id].members.map(member => audit_member(plot, run, id, member))
   })
+
+  audit_totals(plot, run, efforts)
 
   var reader = Reader { efforts }
   for event in printed {

@@ -6,6 +6,7 @@ import ./narrative
 import ./scenario { Scenario }
 import ./simulation { Run, Settings }
 import ./timeline { Width }
+import ./totals { Totals }
 
 // Simulates a gang scheduler on a faulty network. It reads the scenario from FILE, or else from
 // standard input.
@@ -14,6 +15,7 @@ data Options {
   seed: Int = 1,      // decides which messages are lost, repeated and delayed
   until: Size?,       // stop after tick N at the latest
   width: Width = 90,  // draw the timeline in at most N columns
+  totals: Bool,       // say how many machine-ticks were spent computing, repeating and saving
 }
 
 Options is cli.Cli { file as "FILE" }
@@ -28,12 +30,13 @@ fn conclusion(run: Run) -> Text {
   }
 }
 
-fn report(plot: Scenario, run: Run, width: Width) -> Text {
+fn report(plot: Scenario, run: Run, options: Options) -> Text {
+  totals_line = if options.totals { "{Totals(plot.jobs.size, run).sentence()}\n" } else { "" }
   sections = [
-    timeline.draw(plot, run, width),
+    timeline.draw(plot, run, options.width),
     timeline.job_table(plot, run),
     "Events (* explains a reservation)\n{narrative.tell(plot, run)}",
-    "{conclusion(run)}\n",
+    "{totals_line}{conclusion(run)}\n",
   ]
   sections.join("\n")
 }
@@ -48,7 +51,7 @@ fn main() -> u8 {
   text = input.utf8() else return complain(2, "the scenario isn't UTF-8")
   plot = scenario.parse(text) catch problem { return complain(2, problem.message) }
   run = simulation.play(plot, Settings { seed: options.seed, until: options.until })
-  io.with_stdout(add => add(report(plot, run, options.width))) catch e {
+  io.with_stdout(add => add(report(plot, run, options))) catch e {
     return complain(3, "the output is incomplete: {e}")
   }
 

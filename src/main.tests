@@ -6,6 +6,7 @@ const repair_output: Str = embed "../test/repair.out"
 const storm: Str = embed "../examples/storm.txt"
 const silences = embed "../test/silences/"
 const retries = embed "../test/retries/"
+const checkpoints = embed "../test/checkpoints/"
 
 fn with_tool(scene: fn()) {
   scenarios.run(main, autostart: false, files: [("repair", repair)], scene)
@@ -163,5 +164,50 @@ test "a start that's withdrawn for an older job is kept from younger gap fillers
   with_tool(() => {
     expect run_command("--width 60", input: text_of("{name}.txt", retries))
       == CommandResult { stdout: text_of("{name}.out", retries) }
+  })
+}
+
+test "a failed job resumes from its checkpoint, and the totals say what that cost" with scenarios {
+  (name, options) = each(
+    ("resumed", "--width 60 --totals"),
+    ("torn_save", "--width 60 --totals"),
+    ("late_gap", "--width 60 --totals"),
+    ("higher_meanwhile", "--width 60 --totals"),
+    ("limits", "--width 60"),
+  )
+  with_tool(() => {
+    expect run_command(options, input: text_of("{name}.txt", checkpoints))
+      == CommandResult { stdout: text_of("{name}.out", checkpoints) }
+  })
+}
+
+test "the totals run through the last tick, with a save that's unfinished" with scenarios {
+  input = text_of("cut_short.txt", checkpoints)
+  with_tool(() => {
+    expect run_command("--width 60 --totals --until 116", input: input)
+      == CommandResult { exit_code: 1, stdout: text_of("cut_short.out", checkpoints) }
+  })
+}
+
+test "the totals add just one line to a run without checkpoints" with scenarios {
+  input = "switch a machines=2\njob x size=2 limit=1000\ncrash a.2 at=603 for=1"
+  line = "Machine-ticks: 3200 computing, of which 1200 repeated, and 0 saving."
+  with_tool(() => {
+    expect run_command("--totals", input: input).stdout
+      == run_command("", input: input).stdout.replace("Every job", "{line}\nEvery job")
+  })
+}
+
+test "a save with no checkpoint, or too much saving, is bad input" with scenarios {
+  (fields, message) = each(
+    ("limit=100 save=5", "save needs checkpoint"),
+    (
+      "limit=1000000000 checkpoint=1 save=1000000000",
+      "limit and saves come to over a billion ticks",
+    ),
+  )
+  with_tool(() => {
+    expect run_command("", input: "switch a machines=2\njob fold size=2 {fields}\n")
+      == CommandResult { exit_code: 2, stderr: "gangs: line 2: {message}\n" }
   })
 }

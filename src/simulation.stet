@@ -3,7 +3,6 @@
 import random
 import ./booking { is_gang_in }
 import ./ledger { Launch }
-import ./machine { Machine }
 import ./network { Network }
 import ./protocol { LaunchId, MachineId, Order, Report, Standing, Tick }
 import ./saves { running_time }
@@ -44,16 +43,45 @@ pub data Run {
 pub data Settings { seed: Int = 1, until: Tick? = none }
 
 // Faults may overlap, so this counts those that are in force.
-data Host { crashes: Int = 0, cuts: Int = 0, track: List<Span> = [] }
+data Host { crashes: Int = 0, cuts: Int = 0 }
 
 fn Host.condition(self) -> Condition {
   if @crashes > 0 { :down } else if @cuts > 0 { :cut_off } else { :up }
+}
+
+// One machine's spans so far. The latest is read on every tick, which is quicker outside the list.
+data Track { earlier: List<Span> = [], latest: Span? = none }
+
+fn Track.note(edit self, status: Status, now: Tick) {
+  if edit @latest is some(span) {
+    if span.status == status {
+      span.until = now + 1
+      return
+    }
+
+    @earlier.push(span)
+  }
+
+  @latest = Span { from: now, until: now + 1, status }
+}
+
+// Frequent saves make these long, so they're moved and not copied.
+fn spans_of(take tracks: List<Track>) -> List<List<Span>> {
+  var all = List<List<Span>>()
+  for track in take tracks {
+    var spans = take track.earlier
+    if track.latest is some(span) { spans.push(span) }
+    all.push(spans)
+  }
+
+  all
 }
 
 type Simulation {
   scenario: Scenario,
   world: World,
   hosts: List<Host>,
+  tracks: List<Track>,
   orders: Network<Order>,
   reports: Network<Report>,
   submitted: Size = 0,
@@ -84,10 +112,12 @@ pub fn play(scenario: Scenario, settings: Settings = Settings {}) -> Run {
       and is_gang_in(launch.members, job.size, scenario.switches)
   }
 
+  machines = scenario.switches.sum(switch => switch.size())
   var simulation = Simulation {
     scenario,
     world: World(scenario.switches, scenario.timeout),
-    hosts: List.filled(scenario.switches.sum(switch => switch.size()), Host {}),
+    hosts: List.filled(machines, Host {}),
+    tracks: List.filled(machines, Track {}),
     orders: Network<Order>(scenario.quality, random.stream(settings.seed, 0)),
     reports: Network<Report>(scenario.quality, random.stream(settings.seed, 1)),
   }
@@ -98,7 +128,7 @@ pub fn play(scenario: Scenario, settings: Settings = Settings {}) -> Run {
     last_tick: simulation.world.now,
     events: simulation.events,
     launches: simulation.world.scheduler.ledger.launches,
-    tracks: simulation.hosts.map(host => host.track),
+    tracks: spans_of(take simulation.tracks),
   }
 }
 
@@ -254,19 +284,16 @@ fn Simulation.run_scheduler(edit self) {
 fn Simulation.calculate(edit self) {
   can_compute = @world.who_can_compute()
   for id, node in @world.machines {
-    @hosts[id].note(node, @world.now, @world.scheduler.ledger.holds[id]?.launch, can_compute[id])
+    status = Status {
+      condition: @hosts[id].condition(),
+      held_by: @world.scheduler.ledger.holds[id]?.launch,
+      busy_with: if node.phase.is_active { node.standing() } else { none },
+      is_computing: can_compute[id],
+      is_saving: node.is_saving(@world.now),
+    }
+
+    @tracks[id].note(status, @world.now)
   }
 
   @world.compute(can_compute, @scenario.jobs)
-}
-
-fn Host.note(edit self, node: Machine, now: Tick, held_by: LaunchId?, is_computing: Bool) {
-  busy_with = if node.phase.is_active { node.standing() } else { none }
-  is_saving = node.is_saving(now)
-  status = Status { condition: @condition(), held_by, busy_with, is_computing, is_saving }
-  if @track.last()?.status == status {
-    @track[@track.size - 1].until = now + 1
-  } else {
-    @track.push(Span { from: now, until: now + 1, status })
-  }
 }

@@ -4,7 +4,7 @@ import ./booking {
   is_gang_in, is_oldest_first, liveness,
 }
 import ./gaps { leaves_room }
-import ./ledger { Ledger, steps_chain }
+import ./ledger { Launch, Ledger, steps_chain }
 import ./planner {
   Change, Decision, Planner, Turn, is_best, is_next, is_waiting, launches, next_placement,
   placements,
@@ -80,6 +80,31 @@ pub type Scheduler {
     request.job < @jobs.size
       and @jobs[request.job].request == request
       and not @jobs[request.job].has_ended
+  }
+
+  // The time that it waits for allows for just the computing and saving after its checkpoint.
+  claim every job in @jobs {
+    job.request.ticks == lease_time(job.checkpoint, job.limit, job.save_plan, @timeout)
+  }
+
+  // No checkpoint that all of a launch's members are known to have saved is above its job's.
+  claim every id, tally in @tallies {
+    @ledger.launches.get(id) is some(launch)
+      and tally.members == launch.members
+      and @jobs.get(launch.lease.job) is some(job)
+      and tally.saved_by_all <= job.checkpoint
+  }
+
+  // A job's checkpoint never goes down, and each launch begins from the one that its job has then.
+  claim every method {
+    old @jobs.size <= @jobs.size
+      and every id, job in old @jobs { job.checkpoint <= @jobs[id].checkpoint }
+  }
+  claim every method {
+    every id in old @ledger.launches.size..@ledger.launches.size {
+      lease = @ledger.launches[id].lease
+      @jobs.get(lease.job)?.checkpoint == lease.resumes_from
+    }
   }
 
   // Every launch has as many machines as its job asked for, all under one switch.
@@ -191,8 +216,11 @@ pub fn Scheduler.receive(edit self, report: Report) {
     is_result = report.standing is some(standing)
       and standing.phase is :finished | :out_of_time
       and @ledger.launches.get(standing.launch)?.lease.job == id
-    @jobs[id] == Entry { ..job, has_ended: job.has_ended or is_result }
+    @jobs[id].has_ended == (job.has_ended or is_result) and @jobs[id].asks_the_same_as(job)
   }
+
+  claim @counts_only(old self, report.machine, report.standing)
+  claim if report.standing is some(standing) { @has_counted(report.machine, standing) }
 
   // A report that was long on its way doesn't show that its machine is still alive.
   @last_heard[report.machine] = max(@last_heard[report.machine], report.sent_at)
@@ -258,35 +286,41 @@ fn enqueue(edit queue: List<Request>, request: Request) {
   queue.insert(queue.partition_point(other => other.job < request.job), request)
 }
 
-// A save counts however late it's reported, even if its launch no longer holds the machine.
-fn Scheduler.count_save(edit self, machine: MachineId, standing: Standing) {
-  job = @ledger.launches[standing.launch].lease.job
-  if standing.saved <= @jobs[job].checkpoint or @jobs[job].has_ended { return }
+// Replaces a job's request, if it's waiting. Returns whether it is.
+fn renew(edit queue: List<Request>, request: Request) -> Bool {
+  proved require is_oldest_first(queue)
 
-  members = @ledger.launches[standing.launch].members
-  edit tally = @tallies.get_or_insert_by(standing.launch, () => Tally(members))
-  tally.record(machine, standing.saved)
-  checkpoint = tally.saved_by_all
-  if checkpoint <= @jobs[job].checkpoint { return }
+  claim result == is_waiting(request.job, old queue)
+  claim if result { queue.has(request) } else { queue == old queue }
+  claim queue.size == old queue.size and every at, other in old queue {
+    queue[at] == if other.job == request.job { request } else { other }
+  }
 
-  @raise_checkpoint(job, checkpoint)
-  @notices.push(:saved(standing.launch, checkpoint))
+  place = queue.partition_point(other => other.job < request.job)
+  if queue.get(place)?.job != request.job { return false }
+  queue[place] = request
+  true
 }
 
-// The job's next launch needs less time, so if it's waiting, it may now fit in a gap.
-fn Scheduler.raise_checkpoint(edit self, id: JobId, checkpoint: Int) {
-  edit job = @jobs[id]
-  job.checkpoint = checkpoint
-  job.request = Request {
-    ..job.request,
-    ticks: lease_time(checkpoint, job.limit, job.save_plan, @timeout),
-  }
+// A save counts however late it's reported, even if its launch no longer holds the machine.
+fn Scheduler.count_save(edit self, machine: MachineId, standing: Standing) {
+  claim @counts_only(old self, machine, standing) and @has_counted(machine, standing)
+  claim @ledger == old @ledger
 
-  place = @queue.partition_point(request => request.job < id)
-  if @queue.get(place)?.job == id {
-    @queue[place] = job.request
-    @needs_plan = true
-  }
+  launch = @ledger.launches[standing.launch]
+  edit job = @jobs[launch.lease.job]
+  if standing.saved <= job.checkpoint or job.has_ended { return }
+
+  edit tally = @tallies.get_or_insert_by(standing.launch, () => Tally(launch.members))
+  tally.record(machine, standing.saved)
+  if tally.saved_by_all <= job.checkpoint { return }
+
+  job.checkpoint = tally.saved_by_all
+  @notices.push(:saved(standing.launch, job.checkpoint))
+
+  // Its next launch needs less time, so if it's waiting, it may now fit in a gap.
+  job.request.ticks = lease_time(job.checkpoint, job.limit, job.save_plan, @timeout)
+  if renew(edit @queue, job.request) { @needs_plan = true }
 }
 
 // A result counts even if its launch was given up on, and then any retry is called off.
@@ -302,6 +336,11 @@ fn Scheduler.conclude(edit self, job: JobId, outcome: Outcome) {
 }
 
 fn Scheduler.abandon(edit self, launch: LaunchId, trouble: Trouble) {
+  claim @ledger.holds == old @ledger.holds and @ledger.launches.size == old @ledger.launches.size
+  claim every id, was in old @ledger.launches {
+    @ledger.launches[id] == if id == launch { Launch { ..was, stage: :stopping } } else { was }
+  }
+
   if @ledger.launches[launch].stage == :stopping { return }
   @ledger.stop(launch)
   @advanced.push(launch)
@@ -504,6 +543,57 @@ fn Scheduler.due_orders(edit self, now: Tick) -> List<Order> {
 }
 
 // The rest of this file is the terms that claims use, and a lemma.
+
+// The highest checkpoint that this machine is known to have saved in this launch, or 0.
+pub spec fn Scheduler.known_save(self, launch: LaunchId, machine: MachineId) -> Int {
+  if @tallies.get(launch) is some(tally) { tally.saved_by(machine) } else { 0 }
+}
+
+// A reported save is remembered, unless it could no longer raise its job's checkpoint.
+pub spec fn Scheduler.has_counted(self, machine: MachineId, said: Standing) -> Bool {
+  @ledger.launches.get(said.launch) is some(launch)
+    and @jobs.get(launch.lease.job) is some(job)
+    and (job.has_ended or said.saved <= max(job.checkpoint, @known_save(said.launch, machine)))
+}
+
+// A report raises only what's known of its sender in the launch that it names. It can raise only
+// that job's checkpoint, and only to the lowest that's known of that launch's members.
+pub spec fn Scheduler.counts_only(
+  self,
+  earlier: Scheduler,
+  sender: MachineId,
+  said: Standing?,
+) -> Bool {
+  (every launch: LaunchId {
+    every machine: MachineId {
+      known = @known_save(launch, machine)
+      before = earlier.known_save(launch, machine)
+      known == before
+        or (known > before
+          and machine == sender
+          and said is some(news)
+          and news.launch == launch
+          and news.saved == known)
+    }
+  })
+    and @jobs.size == earlier.jobs.size
+    and every id, job in @jobs {
+      job.checkpoint == earlier.jobs[id].checkpoint
+        or (said is some(news)
+          and @is_lowest_known(news.launch, job.checkpoint)
+          and @ledger.launches[news.launch].lease.job == id)
+    }
+}
+
+pub spec fn Scheduler.is_lowest_known(self, id: LaunchId, checkpoint: Int) -> Bool {
+  @ledger.launches.get(id) is some(launch)
+    and (every member in launch.members { checkpoint <= @known_save(id, member) })
+    and any member in launch.members { checkpoint == @known_save(id, member) }
+}
+
+pub spec fn Entry.asks_the_same_as(self, other: Entry) -> Bool {
+  @request.size == other.request.size and @limit == other.limit and @save_plan == other.save_plan
+}
 
 // If there's room for a waiting job, then it or an older one has the reservation. If any gang of
 // answering machines could be booked for that job, it has one, and none could start sooner.

@@ -12,6 +12,16 @@ pub type Machine {
   pub readonly saved: Int = 0,       // its highest checkpoint in this launch, which is on disk too
 }
   claim if @phase.is_active { @launch is not none }
+  claim @steps >= 0
+
+  // It saves at each of its lease's checkpoints in turn, and nowhere else.
+  claim @saved == 0 or (@lease.saves_at(@saved) and @saved <= @lease.resumes_from + @steps)
+  claim if @saving_for > 0 { @lease.saves_at(@lease.resumes_from + @steps) }
+  claim if @phase.is_active {
+    every point in @saved + 1..=@lease.resumes_from + @steps {
+      if @lease.saves_at(point) { point == @lease.resumes_from + @steps and @saving_for > 0 }
+    }
+  }
 
 pub fn Machine.new() -> Machine { Machine {} }
 
@@ -63,12 +73,13 @@ pub fn Machine.obey(edit self, order: Order, now: Tick) {
 pub fn Machine.compute(edit self, work: Int, now: Tick) {
   require @is_ready(now)
 
+  progress = @progress() + 1
   @steps += 1
-  if @progress() >= work {
+  if progress >= work {
     @phase = :finished
-  } else if @progress() >= @lease.limit {
+  } else if progress >= @lease.limit {
     @phase = :out_of_time
-  } else if @lease.save_plan is some(plan) and @progress() % plan.interval == 0 {
+  } else if @lease.save_plan is some(plan) and progress % plan.interval == 0 {
     @saving_for = plan.duration
   }
 }
@@ -77,8 +88,8 @@ pub fn Machine.compute(edit self, work: Int, now: Tick) {
 pub fn Machine.save(edit self, now: Tick) {
   require @is_saving(now)
 
+  if @saving_for == 1 { @saved = @progress() }
   @saving_for -= 1
-  if @saving_for == 0 { @saved = @progress() }
 }
 
 pub fn Machine.watch_deadline(edit self, now: Tick) {

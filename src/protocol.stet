@@ -17,7 +17,12 @@ pub data Lease {
   limit: Int,      // the furthest that the job's progress may go
   deadline: Tick,  // when the machine stops by itself, whatever it has or hasn't heard
   save_plan: SavePlan? = none,
-  resumes_from: Int = 0,  // a checkpoint, or 0
+  resumes_from: Size = 0,  // a checkpoint, or 0
+}
+
+// Whether a launch saves at this progress, if it has more to compute.
+pub spec fn Lease.saves_at(self, progress: Int) -> Bool {
+  @save_plan is some(plan) and @resumes_from < progress < @limit and progress % plan.interval == 0
 }
 
 pub type Command = prepare(Lease) | start | stop

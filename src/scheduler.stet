@@ -47,7 +47,7 @@ pub data Entry {
   request: Request,
   limit: Int,
   save_plan: SavePlan?,
-  checkpoint: Int = 0,  // the highest that all the members of one launch have reported
+  checkpoint: Size = 0,  // the highest that all the members of one launch have reported
   has_ended: Bool,
 }
 
@@ -61,7 +61,7 @@ pub type Scheduler {
   pub readonly jobs: List<Entry> = [],
   pub readonly queue: List<Request> = [],  // oldest first
   pub readonly open: List<LaunchId> = [],  // the launches that still hold a machine
-  tallies: Map<LaunchId, Tally> = Map(),
+  pub readonly tallies: Map<LaunchId, Tally> = Map(),
   needs_plan: Bool = false,
   advanced: List<LaunchId> = [],  // the launches whose new stage hasn't been sent yet
   notices: List<Notice> = [],
@@ -259,7 +259,7 @@ pub fn Scheduler.tick(edit self, now: Tick) -> (List<Order>, List<Notice>) {
   claim every Planner.plan(_, _, _, _) returned decisions { tell_of(result.1, decisions) }
 
   claim @has_best_reservation()
-  claim @jobs == old @jobs
+  claim @jobs == old @jobs and identical(@tallies, old @tallies)
   claim @ledger.may_follow(old @ledger, now)
   claim every order in result.0 { @ledger.allows(order) }
 

@@ -10,6 +10,8 @@ import ./scenario { Job }
 import ./scheduler { Notice, Scheduler }
 import ./topology { Switch }
 
+data Save { machine: MachineId, launch: LaunchId, checkpoint: Int }
+
 pub type World {
   pub readonly now: Tick = 0,
   pub readonly scheduler: Scheduler,
@@ -19,6 +21,9 @@ pub type World {
 
   // Which machines have really joined which launches.
   joins: ProofOnly<List<(MachineId, LaunchId)>> = proof_only([]),
+
+  // The saves that machines have really finished.
+  saves: ProofOnly<List<Save>> = proof_only([]),
 }
   claim @machines.size == @scheduler.ledger.holds.size
 
@@ -38,17 +43,24 @@ pub type World {
     }
   }
 
+  // A launch resumes only from what all the members of an earlier launch of its job have saved.
+  claim every id, launch in @scheduler.ledger.launches {
+    launch.lease.resumes_from == 0 or any earlier in 0..id {
+      all_saved(@scheduler.ledger, @saves, earlier, launch.lease.job, launch.lease.resumes_from)
+    }
+  }
+
   // No reserved or protected start goes by without the scheduler acting on it.
   claim every had in @scheduler.planner.promised() { @now <= had.booking.start }
 
   // Only `compute` advances a calculation.
-  claim every method except [compute] {
+  claim every method except [compute, compute_on] {
     @machines.size == old @machines.size and every id, node in old @machines {
       @machines[id].steps == node.steps or @machines[id].steps == 0
     }
   }
 
-  // The rest say why the first two stay true. Whatever anyone believes about a join is so.
+  // The rest say why the rules above stay true. Whatever anyone believes about a join is so.
   claim every id, node in @machines {
     if node.phase.is_active and node.launch is some(launch) { @joins.has((id, launch)) }
   }
@@ -76,6 +88,51 @@ pub type World {
   claim every order in @orders {
     if order.command == :start { all_joined(@scheduler.ledger, @joins, order.launch) }
   }
+
+  // Whatever anyone believes about a save is so.
+  claim every id, node in @machines {
+    if node.launch is some(launch) {
+      saved_up_to(@scheduler.ledger, @saves, id, launch, node.saved)
+    }
+  }
+  claim every report in @reports {
+    if report.standing is some(said) {
+      saved_up_to(@scheduler.ledger, @saves, report.machine, said.launch, said.saved)
+    }
+  }
+  claim every launch: LaunchId {
+    every id: MachineId {
+      saved_up_to(@scheduler.ledger, @saves, id, launch, @scheduler.known_save(launch, id))
+    }
+  }
+  claim every id, job in @scheduler.jobs {
+    job.checkpoint == 0 or any launch in 0..@scheduler.ledger.launches.size {
+      all_saved(@scheduler.ledger, @saves, launch, id, job.checkpoint)
+    }
+  }
+
+spec fn has_saved(saves: [Save], machine: Int, launch: Int, checkpoint: Int) -> Bool {
+  any save in saves {
+    save.machine == machine and save.launch == launch and save.checkpoint == checkpoint
+  }
+}
+
+spec fn all_saved(books: Ledger, saves: [Save], id: Int, job: Int, checkpoint: Int) -> Bool {
+  books.launches.get(id) is some(launch)
+    and launch.lease.job == job
+    and launch.lease.saves_at(checkpoint)
+    and every member in launch.members { has_saved(saves, member, id, checkpoint) }
+}
+
+// The machine has saved this checkpoint, and each one before it in this launch.
+spec fn saved_up_to(books: Ledger, saves: [Save], machine: Int, id: Int, highest: Int) -> Bool {
+  highest == 0
+    or (books.launches.get(id) is some(launch)
+      and launch.lease.saves_at(highest)
+      and every point in 1..=highest {
+        if launch.lease.saves_at(point) { has_saved(saves, machine, id, point) }
+      })
+}
 
 spec fn all_joined(books: Ledger, joins: [(MachineId, LaunchId)], launch: LaunchId) -> Bool {
   launch < books.launches.size
@@ -116,17 +173,27 @@ pub fn World.pass_time(edit self) {
 // What can happen at the scheduler.
 
 pub fn World.submit(edit self, size: GangSize, limit: Int, save_plan: SavePlan?) {
+  claim @scheduler.jobs.size == old @scheduler.jobs.size + 1
+  claim (old @scheduler.jobs).is_prefix_of(@scheduler.jobs)
+  claim @scheduler.jobs.last() is some(job)
+    and job.request.size == size
+    and job.limit == limit
+    and job.save_plan == save_plan
+
   @scheduler.submit(size, limit, save_plan)
 }
 
 pub fn World.deliver_report(edit self, report: Report) {
   proved require @reports.has(report)
 
+  claim @scheduler.jobs.size == old @scheduler.jobs.size
+    and every id, job in old @scheduler.jobs { @scheduler.jobs[id].asks_the_same_as(job) }
+
   @scheduler.receive(report)
 }
 
 pub fn World.schedule(edit self) -> (List<Order>, List<Notice>) {
-  claim @orders == old @orders + result.0
+  claim @orders == old @orders + result.0 and @scheduler.jobs == old @scheduler.jobs
 
   (orders, notices) = @scheduler.tick(@now)
   @orders = proof_only(@orders + orders)
@@ -211,11 +278,19 @@ pub fn World.compute(edit self, can_compute: [Bool], jobs: [Job]) {
   }
 
   for id, answer in can_compute {
-    edit node = @machines[id]
-    if answer {
-      node.compute(jobs[node.lease.job].work, @now)
-    } else if node.is_saving(@now) {
-      node.save(@now)
-    }
+    if answer { @compute_on(id, jobs) } else if @machines[id].is_saving(@now) { @save_on(id) }
+  }
+}
+
+fn World.compute_on(edit self, id: MachineId, jobs: [Job]) {
+  edit node = @machines[id]
+  node.compute(jobs[node.lease.job].work, @now)
+}
+
+fn World.save_on(edit self, id: MachineId) {
+  edit node = @machines[id]
+  node.save(@now)
+  if node.saving_for == 0 and node.launch is some(launch) {
+    @saves = proof_only(@saves + [Save { machine: id, launch, checkpoint: node.saved }])
   }
 }

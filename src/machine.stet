@@ -6,7 +6,7 @@ pub type Machine {
   // order can't revive a launch that the machine has said it stopped.
   pub readonly launch: LaunchId? = none,
   pub readonly phase: Phase = :stopped,
-  pub readonly lease: Lease = Lease { job: 0, limit: 0, deadline: 0 },
+  pub readonly lease: Lease = Lease { job: 0, limit: 1, deadline: 0 },
   pub readonly steps: Int = 0,       // computed in this launch
   pub readonly saving_for: Int = 0,  // the ticks left of the save that it last began
   pub readonly saved: Int = 0,       // its highest checkpoint in this launch, which is on disk too

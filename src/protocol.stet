@@ -18,7 +18,7 @@ pub data Lease {
   deadline: Tick,  // when the machine stops by itself, whatever it has or hasn't heard
   save_plan: SavePlan? = none,
   resumes_from: Size = 0,  // a checkpoint, or 0
-}
+} where limit >= 1
 
 // Whether a launch saves at this progress, if it has more to compute.
 pub spec fn Lease.saves_at(self, progress: Int) -> Bool {

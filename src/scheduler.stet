@@ -64,7 +64,7 @@ pub type Scheduler {
   pub readonly tallies: Map<LaunchId, Tally> = Map(),
   needs_plan: Bool = false,
   advanced: List<LaunchId> = [],  // the launches whose new stage hasn't been sent yet
-  notices: List<Notice> = [],
+  pub readonly notices: List<Notice> = [],
 }
   // No job is lost. Each has ended, is waiting or has a launch under way.
   claim every id, job in @jobs {
@@ -113,6 +113,13 @@ pub type Scheduler {
       and is_gang_in(launch.members, @jobs[launch.lease.job].request.size, @switches)
   }
 
+  // It has its job's limit, and saves as its job asked.
+  claim every launch in @ledger.launches {
+    @jobs.get(launch.lease.job) is some(job)
+      and launch.lease.limit == job.limit
+      and launch.lease.save_plan == job.save_plan
+  }
+
   // A launch that's under way is supervised. Its job hasn't ended, isn't waiting and has no other.
   claim every id, launch in @ledger.launches {
     if launch.stage != :stopping {
@@ -155,6 +162,9 @@ pub type Scheduler {
 
   // The reservation changes only in a tick, where that's explained.
   claim every pub method except [tick] { identical(@planner, old @planner) }
+
+  // Only a report can have a job called finished.
+  claim every method except [receive, conclude] { finishes_no_more(@notices, old @notices) }
 
   // If the reserved job has left the queue, that's because its result came in.
   claim if @planner.reservation is some(held) {
@@ -219,6 +229,15 @@ pub fn Scheduler.receive(edit self, report: Report) {
     @jobs[id].has_ended == (job.has_ended or is_result) and @jobs[id].asks_the_same_as(job)
   }
 
+  // It's called finished only if that's what the report says.
+  claim every notice in @notices {
+    if notice is :ended(id, :finished) and not (old @notices).has(notice) {
+      report.standing is some(standing)
+        and standing.phase == :finished
+        and @ledger.launches.get(standing.launch)?.lease.job == id
+    }
+  }
+
   claim @counts_only(old self, report.machine, report.standing)
   claim if report.standing is some(standing) { @has_counted(report.machine, standing) }
 
@@ -257,6 +276,9 @@ pub fn Scheduler.tick(edit self, now: Tick) -> (List<Order>, List<Notice>) {
 
   // Each change that the planner makes is passed on.
   claim every Planner.plan(_, _, _, _) returned decisions { tell_of(result.1, decisions) }
+
+  // A tick never decides that a job has finished.
+  claim finishes_no_more(result.1, old @notices)
 
   claim @has_best_reservation()
   claim @jobs == old @jobs and identical(@tallies, old @tallies)
@@ -589,6 +611,12 @@ pub spec fn Scheduler.is_lowest_known(self, id: LaunchId, checkpoint: Int) -> Bo
   @ledger.launches.get(id) is some(launch)
     and (every member in launch.members { checkpoint <= @known_save(id, member) })
     and any member in launch.members { checkpoint == @known_save(id, member) }
+}
+
+pub spec fn finishes_no_more(notices: [Notice], earlier: [Notice]) -> Bool {
+  every notice in notices {
+    if notice is :ended(_, :finished) { earlier.has(notice) }
+  }
 }
 
 pub spec fn Entry.asks_the_same_as(self, other: Entry) -> Bool {

@@ -95,6 +95,7 @@ type Simulation {
       and entry.request.size == job.size
       and entry.limit == job.limit
       and entry.save_plan == job.save_plan
+      and @world.work.get(id) == job.work
   }
 
   // The network carries only what the nodes have really sent.
@@ -266,7 +267,7 @@ fn Simulation.run_scheduler(edit self) {
   claim @world.has_nothing_due()
 
   while @scenario.jobs.get(@submitted) is some(job) and job.at == @world.now {
-    @world.submit(job.size, job.limit, job.save_plan)
+    @world.submit(job)
     @submitted += 1
   }
 
@@ -295,5 +296,5 @@ fn Simulation.calculate(edit self) {
     @tracks[id].note(status, @world.now)
   }
 
-  @world.compute(can_compute, @scenario.jobs)
+  @world.compute(can_compute)
 }

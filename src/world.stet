@@ -1,11 +1,9 @@
 // The scheduler and its machines, with the proof that their exchange is safe as a whole. A World
 // has a method for each thing that can happen, and the simulation can change its nodes in no other
 // way. Any message that has ever been sent may be delivered at any time, many times or never.
-import ./booking { GangSize }
 import ./ledger { Ledger }
 import ./machine { Machine }
-import ./protocol { LaunchId, Lease, MachineId, Order, Report, Tick }
-import ./saves { SavePlan }
+import ./protocol { JobId, LaunchId, Lease, MachineId, Order, Report, Tick }
 import ./scenario { Job }
 import ./scheduler { Notice, Scheduler }
 import ./topology { Switch }
@@ -16,6 +14,7 @@ pub type World {
   pub readonly now: Tick = 0,
   pub readonly scheduler: Scheduler,
   pub readonly machines: List<Machine>,
+  pub readonly work: List<Int> = [],  // how many steps each job really takes
   pub readonly orders: ProofOnly<List<Order>> = proof_only([]),
   pub readonly reports: ProofOnly<List<Report>> = proof_only([]),
 
@@ -24,8 +23,12 @@ pub type World {
 
   // The saves that machines have really finished.
   saves: ProofOnly<List<Save>> = proof_only([]),
+
+  // Which steps of which jobs have really been computed, in any launch. The first step is 1.
+  computed: ProofOnly<List<(JobId, Int)>> = proof_only([]),
 }
   claim @machines.size == @scheduler.ledger.holds.size
+  claim @work.size == @scheduler.jobs.size
 
   // No machine runs a launch until all of its members have joined that launch.
   claim every node in @machines {
@@ -47,6 +50,19 @@ pub type World {
   claim every id, launch in @scheduler.ledger.launches {
     launch.lease.resumes_from == 0 or any earlier in 0..id {
       all_saved(@scheduler.ledger, @saves, earlier, launch.lease.job, launch.lease.resumes_from)
+    }
+  }
+
+  // No job finishes before all its work has been computed.
+  claim every notice in @scheduler.notices {
+    if notice is :ended(job, :finished) { is_done(@computed, @work, job) }
+  }
+
+  // No machine's progress passes the limit of its launch.
+  claim every node in @machines { node.lease.resumes_from + node.steps <= node.lease.limit }
+  claim every node in @machines {
+    if node.phase != :stopped {
+      node.launch is some(launch) and @scheduler.ledger.launches.get(launch)?.lease == node.lease
     }
   }
 
@@ -111,6 +127,37 @@ pub type World {
     }
   }
 
+  // No progress, checkpoint or result skips a step.
+  claim every node in @machines {
+    progress = node.lease.resumes_from + node.steps
+    is_computed(@computed, node.lease.job, progress)
+      and (if node.phase.is_active { progress < node.lease.limit })
+      and if node.phase == :finished { is_done(@computed, @work, node.lease.job) }
+  }
+  claim every save in @saves {
+    @scheduler.ledger.launches.get(save.launch) is some(launch)
+      and is_computed(@computed, launch.lease.job, save.checkpoint)
+  }
+  claim every id, job in @scheduler.jobs { is_computed(@computed, id, job.checkpoint) }
+  claim every launch in @scheduler.ledger.launches {
+    launch.lease.resumes_from < launch.lease.limit
+      and is_computed(@computed, launch.lease.job, launch.lease.resumes_from)
+  }
+  claim every report in @reports {
+    if report.standing is some(said) and said.phase == :finished {
+      @scheduler.ledger.launches.get(said.launch) is some(launch)
+        and is_done(@computed, @work, launch.lease.job)
+    }
+  }
+
+spec fn is_computed(computed: [(JobId, Int)], job: JobId, progress: Int) -> Bool {
+  every step in 1..=progress { computed.has((job, step)) }
+}
+
+spec fn is_done(computed: [(JobId, Int)], work: [Int], job: JobId) -> Bool {
+  job < work.size and is_computed(computed, job, work[job])
+}
+
 spec fn has_saved(saves: [Save], machine: Int, launch: Int, checkpoint: Int) -> Bool {
   any save in saves {
     save.machine == machine and save.launch == launch and save.checkpoint == checkpoint
@@ -172,15 +219,17 @@ pub fn World.pass_time(edit self) {
 
 // What can happen at the scheduler.
 
-pub fn World.submit(edit self, size: GangSize, limit: Int, save_plan: SavePlan?) {
+pub fn World.submit(edit self, job: Job) {
+  claim @work == old @work + [job.work]
   claim @scheduler.jobs.size == old @scheduler.jobs.size + 1
   claim (old @scheduler.jobs).is_prefix_of(@scheduler.jobs)
-  claim @scheduler.jobs.last() is some(job)
-    and job.request.size == size
-    and job.limit == limit
-    and job.save_plan == save_plan
+  claim @scheduler.jobs.last() is some(entry)
+    and entry.request.size == job.size
+    and entry.limit == job.limit
+    and entry.save_plan == job.save_plan
 
-  @scheduler.submit(size, limit, save_plan)
+  @scheduler.submit(job.size, job.limit, job.save_plan)
+  @work.push(job.work)
 }
 
 pub fn World.deliver_report(edit self, report: Report) {
@@ -194,10 +243,18 @@ pub fn World.deliver_report(edit self, report: Report) {
 
 pub fn World.schedule(edit self) -> (List<Order>, List<Notice>) {
   claim @orders == old @orders + result.0 and @scheduler.jobs == old @scheduler.jobs
+  claim @are_all_done(result.1)
 
   (orders, notices) = @scheduler.tick(@now)
   @orders = proof_only(@orders + orders)
   (orders, notices)
+}
+
+// Each job that these notices call finished has had all its work computed.
+pub spec fn World.are_all_done(self, notices: [Notice]) -> Bool {
+  every notice in notices {
+    if notice is :ended(job, :finished) { is_done(@computed, @work, job) }
+  }
 }
 
 // What can happen on a machine.
@@ -268,7 +325,7 @@ fn World.all_ready(self, launch: LaunchId) -> Bool {
 }
 
 // Spends a tick on each machine that can compute or is saving.
-pub fn World.compute(edit self, can_compute: [Bool], jobs: [Job]) {
+pub fn World.compute(edit self, can_compute: [Bool]) {
   proved require can_compute.size == @machines.size
   proved require every id, answer in can_compute { answer == @is_in_whole_gang(id) }
 
@@ -278,16 +335,31 @@ pub fn World.compute(edit self, can_compute: [Bool], jobs: [Job]) {
   }
 
   for id, answer in can_compute {
-    if answer { @compute_on(id, jobs) } else if @machines[id].is_saving(@now) { @save_on(id) }
+    invariant @machines.size == old @machines.size and every other, node in old @machines {
+      @machines[other].steps == node.steps + Int(other < id and can_compute[other])
+    }
+
+    if answer { @compute_on(id) } else if @machines[id].is_saving(@now) { @save_on(id) }
   }
 }
 
-fn World.compute_on(edit self, id: MachineId, jobs: [Job]) {
+spec fn World.differs_only_at(self, id: MachineId, earlier: World) -> Bool {
+  id < @machines.size
+    and @machines.size == earlier.machines.size
+    and every other, node in earlier.machines { other == id or @machines[other] == node }
+}
+
+fn World.compute_on(edit self, id: MachineId) {
+  claim @differs_only_at(id, old self) and @machines[id].steps == (old @machines)[id].steps + 1
+
   edit node = @machines[id]
-  node.compute(jobs[node.lease.job].work, @now)
+  node.compute(@work[node.lease.job], @now)
+  @computed = proof_only(@computed + [(node.lease.job, node.progress())])
 }
 
 fn World.save_on(edit self, id: MachineId) {
+  claim @differs_only_at(id, old self) and @machines[id].steps == (old @machines)[id].steps
+
   edit node = @machines[id]
   node.save(@now)
   if node.saving_for == 0 and node.launch is some(launch) {

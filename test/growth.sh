@@ -35,6 +35,17 @@ printf 'switch a machines=100000\njob x size=100000 limit=5\njob y size=100000 l
 timeout 20 "$PROGRAM" in > out
 grep -qF 'y: finished' out
 
+# One gang of 100,000 machines reports each of its checkpoints, and resumes from the second.
+printf 'switch a machines=100000\njob x size=100000 limit=16 checkpoint=4\ncrash a.1 at=14 for=1\n' > in
+timeout 20 "$PROGRAM" in --totals > out
+grep -qF 'prepares on a.1-100000 from checkpoint 8,' out
+grep -qF 'Machine-ticks: 1700000 computing, of which 100000 repeated, and 300000 saving.' out
+
+# One job saves 199,999 checkpoints.
+printf 'switch a machines=1\njob x size=1 limit=200000 checkpoint=1\n' > in
+timeout 20 "$PROGRAM" in --totals > out
+test "$(grep -c 'saved checkpoint' out)" = 199999
+
 # A long run is drawn with a column for each tick.
 printf 'switch a machines=1\njob x size=1 limit=3000000\n' > in
 timeout 20 "$PROGRAM" in --width 4000000 > out

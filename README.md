@@ -36,6 +36,7 @@ A scenario comes from a file or standard input. Times are in ticks, and `#` begi
 |-|-|
 | `switch a machines=5` | A switch with the machines a.1 to a.5. |
 | `job fold size=4 limit=200 work=150 at=10` | A job for 4 machines and at most 200 ticks, submitted at 10 (default 0). It really takes 150 (default: its limit), which the scheduler doesn't know. |
+| `job fold size=4 limit=200 checkpoint=50 save=5` | The job saves a checkpoint after each 50 ticks of computing, which takes 5 ticks (default 1). Its limit and saves may come to at most a billion ticks. |
 | `crash a.4 at=70 for=30` | The machine goes down. Without `for`, it stays down. A switch's name means all its machines. |
 | `cut a at=100 for=80` | The same, but the machines go on computing, out of the scheduler's reach. |
 | `network loss=25 duplicate=10 late=5 delay=3 timeout=30` | The percent of messages that are lost, repeated and late (default 0). One takes up to `delay` ticks (default 1), or 50 times that if it's late. The scheduler waits `timeout` ticks for an answer (default 20, or 5 delays if that's more). |
@@ -43,16 +44,49 @@ A scenario comes from a file or standard input. Times are in ticks, and `#` begi
 Numbers go up to a billion, and machines to a million. A run's time grows with machines × ticks:
 10,000 jobs on 2,048 machines, over 30,000 ticks, take about 10 seconds. Each launch also looks at
 every machine and waiting job, so 20,000 jobs that launch together take a few seconds more.
+Each save by each machine takes up to about 350 bytes to record, so that run needs over 1 GB if every job
+has `checkpoint=5`, and 200 MB with `checkpoint=50`.
 
 ## How a launch works
-The scheduler sends each member *prepare*, with a deadline: the job's limit plus two timeouts from
-now. When all have joined, it sends *start*. If a member drops out, goes silent or doesn't join in
-time, it sends *stop*, and the job returns to its place in the queue. A machine that hears nothing
-stops by itself at the deadline.
+The scheduler sends each member *prepare*, with a deadline: now, plus the job's limit less its
+checkpoint, plus the saves between those two, plus two timeouts. When all have joined, it sends
+*start*. If a member drops out, goes silent or doesn't join within a timeout, it sends *stop*, and the
+job returns to its place in the queue. A machine that hears nothing stops by itself at the deadline.
 
 A machine's rules are in src/machine.stet. The scheduler's are in src/scheduler.stet, which uses
-src/ledger.stet for the exchange and src/planner.stet for reservations. src/world.stet joins them,
-and src/simulation.stet adds the network and the faults.
+src/ledger.stet for the exchange, src/planner.stet for reservations and src/tally.stet for checkpoints.
+src/world.stet joins them, and src/simulation.stet adds the network and the faults.
+
+## Checkpoints
+A launch's *progress* is the checkpoint that it resumed from, or 0, plus the ticks that it has computed.
+`work` and `limit` apply to progress, so saving counts toward neither. At each multiple of `checkpoint`
+that's below both, every member saves by itself, and then computing goes on. A crash, a stop or the
+deadline loses a save that's under way.
+
+A machine's usual reports say what it has saved. A checkpoint counts once every member of one launch has
+reported it or a higher one, however late. Each launch resumes from the highest that counts when it
+prepares. Its deadline is then nearer, so a waiting job can take a gap on the tick that its checkpoint rises.
+
+**Storage is assumed** to be shared by all the machines, and never to fail or fill up. A machine can reach
+it even while it's cut off from the scheduler, and any machines can resume. Every finished save is kept,
+and a lost one harms no other. A save takes the same time however many machines are saving, and loading
+one takes no time. Real storage may cost more than the totals show.
+
+**To compare two intervals,** run the same scenario with each, and add `--totals`:
+
+    $ tmp/main examples/intervals.txt --totals | tail -2
+    Machine-ticks: 4256 computing, of which 256 repeated, and 397 saving.
+    Every job has ended, and every machine is released, at tick 1235.
+    $ sed 's/checkpoint=50/checkpoint=200/' examples/intervals.txt | tmp/main --totals | tail -2
+    Machine-ticks: 5544 computing, of which 1544 repeated, and 80 saving.
+    Every job has ended, and every machine is released, at tick 1479.
+
+An interval costs what's repeated plus what's spent saving: here 653 machine-ticks for 50, and 1,624 for
+200. That depends on where the faults fall, so try other times for them, and on a faulty network other seeds.
+
+The totals count what machines really did, through the last tick, with failed launches and unfinished
+saves. *Repeated* is all computing less, for each job, its size times the furthest progress that any of
+its launches reached.
 
 ## How a job keeps its start
 A gap-filling job may take a reserved machine only if its deadline is at or before the reserved start.
@@ -79,13 +113,13 @@ So a job can still lose its start:
 ## What's proved
 These hold of the code that the command runs, for any number of machines and jobs, any crashes, and any
 loss, repetition or reordering of messages. They assume a shared clock, and that a machine remembers its
-newest launch through a crash. The numbers are those of the rules in NOTES.md.
+newest launch, and what it saved in it, through a crash. The numbers are those of the rules in NOTES.md.
 
 **Launches (2, 3 and 4).** The simulation reaches its nodes only through src/world.stet, and delivers
 only messages that they've sent.
 - No machine runs a launch until all its members have joined that same launch.
 - In a step of computing, a machine advances if, and only if, it and all the members of its launch are
-  running that launch. Nothing else advances it.
+  running that launch, and none is saving. Nothing else advances it.
 - The scheduler releases a machine only once it has confirmed stopping or the deadline has passed. While
   a machine is really busy with a launch, the scheduler holds it for that launch.
 - Every launch has as many different machines as its job asked for, all under one switch.
@@ -122,6 +156,14 @@ launch, or an older job's protection that hasn't ended can close one.
 - A run is called complete only if every job has ended and every machine is released. It's said to have
   work left just when a job hasn't ended.
 
+**Checkpoints (9, 10 and 11).** Storage itself isn't modeled: a finished save is taken to be kept.
+- A launch resumes only from a checkpoint that every member of one earlier launch of its job really
+  finished saving.
+- A job's checkpoint never goes down. Each launch begins from just the one that its job has when it
+  prepares, and is never changed by a later one.
+- The scheduler calls a job finished only once each step of its work has been computed in one of its
+  launches. No launch's progress passes its job's limit.
+
 ## What's checked as it runs
 That a new launch takes only machines that nothing holds is checked on every launch. So are the indexes
 and sums that the compiler can't prove safe. The proofs don't rule out a stop at one of these checks.
@@ -131,14 +173,17 @@ and sums that the compiler can't prove safe. The proofs don't rule out a stop at
   deadlines, and every job gets its result once the faults are over.
 - That the planner has a round on every tick when a gap opens, and which machines a gap filler prefers.
 - That a younger job goes ahead of one with room only as a gap filler.
-- That the scheduler is right about which machines answer, and that a deadline is the job's limit plus
-  two timeouts.
+- That the scheduler is right about which machines answer, and that a deadline is the sum given above.
+- That a save takes `save` ticks, that it's reported and logged, and that a job whose work fits its limit
+  is never stopped at that limit.
 - That an explanation names all the machines that a job waits for, or that came free or came back. That
   a job is told when it has no room, or its reservation is at risk.
 - That the notices reach the log, with none added, and that the printed words say what they do.
 - That a run is called stuck only when no more jobs can end. That the last line and the exit code tell
   how the run ended.
-- Reading scenarios, applying their faults, and drawing the timeline and the table of jobs.
+- Reading scenarios, applying their faults, adding up the totals, and drawing the timeline and the table
+  of jobs.
 
-src/audit.tests checks the rules in NOTES.md at each tick of whole runs of random scenarios. It goes by
-the printed log, which src/transcript.tests reads back, and by what each machine really did.
+src/audit.tests checks the rules in NOTES.md at each tick of whole runs of random scenarios, with and
+without checkpoints. It goes by the printed log, which src/transcript.tests reads back, and by what each
+machine really did.

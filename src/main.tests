@@ -4,6 +4,7 @@ import server/scenarios { CommandResult, run_command }
 const repair: Str = embed "../examples/repair.txt"
 const repair_output: Str = embed "../test/repair.out"
 const storm: Str = embed "../examples/storm.txt"
+const intervals: Str = embed "../examples/intervals.txt"
 const silences = embed "../test/silences/"
 const retries = embed "../test/retries/"
 const checkpoints = embed "../test/checkpoints/"
@@ -209,5 +210,16 @@ test "a save with no checkpoint, or too much saving, is bad input" with scenario
   with_tool(() => {
     expect run_command("", input: "switch a machines=2\njob fold size=2 {fields}\n")
       == CommandResult { exit_code: 2, stderr: "gangs: line 2: {message}\n" }
+  })
+}
+
+test "two intervals compare as README.md shows" with scenarios {
+  (interval, counts) = each(
+    (50, "4256 computing, of which 256 repeated, and 397 saving"),
+    (200, "5544 computing, of which 1544 repeated, and 80 saving"),
+  )
+  input = intervals.replace("checkpoint=50", "checkpoint={interval}")
+  with_tool(() => {
+    expect run_command("--totals", input: input).stdout.contains(counts)
   })
 }

@@ -160,6 +160,9 @@ fn Simulation.run(edit self, until: Tick?) -> Ending {
     @step()
     if @submitted == @scenario.jobs.size and @world.scheduler.open.is_empty() {
       if @world.scheduler.queue.is_empty() { return :complete }
+
+      // The first waiting job shows that work is left.
+      prove not @world.scheduler.jobs[@world.scheduler.queue[0].job].has_ended
       if @world.now >= script_end + @scenario.timeout and @is_stuck() { return :stuck }
     }
 

@@ -1,14 +1,18 @@
 # Notes
 
 ## Open questions
-None.
+- Is it acceptable that a cancelled job can hold a machine for more than one timeout? The ticket wants
+  its machines free by then, but one that hasn't confirmed stopping may still be computing, and the
+  scheduler can't tell a cut from a crash. So rule 3 wins: it's held until it confirms, or its deadline.
+- Should the message for an unknown kind of line list `cancel`? It doesn't, since a scenario without
+  `cancel` has to print just what it did.
 
 ## Rules that must always hold
 1. A gap-filling job never pushes back the reserved start, or a protected start of any job that's
    older than it.
 2. No calculation advances until all its members have joined the same launch.
-3. Machines from a failed launch are reused only after they confirm stopping or their time limit
-   passes, so no machine is ever given a job while it's still busy with another.
+3. Machines from a failed or cancelled launch are reused only after they confirm stopping or their time
+   limit passes, so no machine is ever given a job while it's still busy with another.
 4. A job gets exactly as many machines as it asked for, all under one switch.
 5. No reservation changes without a true explanation that accounts for the change.
 6. No job is lost: one whose launch fails keeps its place in the queue.
@@ -21,6 +25,9 @@ None.
     prepares.
 11. Checkpoints never change a result: no job finishes before all its work has been computed, and no
     launch's progress passes the limit.
+12. Once a job is cancelled, the scheduler never prepares or starts a launch of it, and no late report
+    changes its result.
+13. A job is called cancelled only if a line names it, and only at that line's tick.
 
 ## Other rules
 - The nodes share a clock, and reuse after a time limit depends on it.
@@ -55,12 +62,17 @@ None.
 - A failed launch is retried without limit. A job that uses up its own time limit isn't retried.
 - A retry may run while a cut-off gang is still computing the same job. The first result to arrive
   counts, and the other launch is stopped.
-- A launch's machines that still answer are released together, once all have confirmed stopping.
+- A launch's machines that still answer are released together, once all have confirmed stopping. From
+  one timeout after its job is cancelled, each that has confirmed is released without waiting for the rest.
+  That goes for the job's earlier, failed launches too.
+- An order that was sent before a cancel may still arrive. So a cancelled job's machines may join, compute
+  and save until they hear *stop*, and the timeline and the totals show that.
 - A timeout that's too short for the network is accepted, though no launch may ever start.
 - A job that's larger than every switch is refused when it's submitted, and the run goes on.
 - A run stops once the waiting jobs can never fit, and no result for one can still arrive. It
-  doesn't wait for news of a checkpoint. Without `--until`, it also gives up when, after the last job or
-  fault, there has been time to try every job 20 times from nothing, with its saves, one after another.
+  doesn't wait for news of a checkpoint. Without `--until`, it also gives up when, after the last job,
+  fault or cancel, there has been time to try every job 20 times from nothing, with its saves, one after
+  another. Even the cancel of a job that has ended puts off both endings, though not a complete run's.
 - A timeline column shows what took most of its ticks, and job letters repeat after Z. A machine that
   computes while it's cut off is shown as computing, and one that saves is shown as cut off.
 - A log line in parentheses is a real fault or recovery, which the scheduler can't see.

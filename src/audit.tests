@@ -141,7 +141,7 @@ data Reader {
   reservation: Reservation? = none,
   protected: List<Reservation> = [],
   waiting: Set<JobId> = Set(),
-  ended: Set<JobId> = Set(),
+  ended: Map<JobId, Outcome> = Map(),
   checkpoints: Map<JobId, Int> = Map(),
   silent: Set<MachineId> = Set(),
   held_until: Map<MachineId, Tick> = Map(),
@@ -237,7 +237,7 @@ fn Reader.read_change(edit self, plot: Scenario, change: Change) {
 
 // A reason fits the change, and names just the machines that caused it.
 fn Reader.check_reason(self, plot: Scenario, change: Change) {
-  expect (change.after is none) == (change.reason is :no_room | :displaced(_) | :ended)
+  expect (change.after is none) == (change.reason is :no_room | :displaced(_) | :ended | :cancelled)
   match change.reason {
     :oldest(busy) => {
       expect change.before is none and busy.size > 0
@@ -261,7 +261,8 @@ fn Reader.check_reason(self, plot: Scenario, change: Change) {
     }
     :no_room => expect not @fits(plot, change.job)
     :displaced(older) => expect older < change.job and @is_next(plot, older)
-    :ended => expect @ended.has(change.job)
+    :ended => expect @ended.get(change.job) is some(:finished | :out_of_time)
+    :cancelled => expect @ended.get(change.job) == :cancelled
   }
 }
 
@@ -310,7 +311,8 @@ fn Reader.read_save(edit self, run: Run, launch: LaunchId, checkpoint: Int) {
 }
 
 fn Reader.read_end(edit self, plot: Scenario, run: Run, id: JobId, outcome: Outcome) {
-  expect @ended.add(id)
+  expect not @ended.has(id)
+  @ended[id] = outcome
   _ = @waiting.swap_remove(id)
   @protected.retain(had => had.job != id)
   job = plot.jobs[id]

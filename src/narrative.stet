@@ -27,6 +27,7 @@ pub table outcome_text(outcome: Outcome) -> Str {
   :finished    => "finished"
   :out_of_time => "stopped at its time limit"
   :too_large   => "refused, as no switch has that many machines"
+  :cancelled   => "cancelled"
 }
 
 fn Narrator.names(self, machines: [MachineId]) -> Text {
@@ -112,5 +113,6 @@ fn Narrator.reason(self, reason: Reason) -> Text {
     :no_room => "no switch has enough machines that answer"
     :displaced(older) => "{@job(older)} is older, and is back in line"
     :ended => "the result of an earlier launch came in"
+    :cancelled => "it was cancelled"
   }
 }

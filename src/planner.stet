@@ -21,6 +21,7 @@ pub type Reason =
   | no_room                         // no switch has enough live machines
   | displaced(older: JobId)
   | ended  // the result of an earlier launch came late
+  | cancelled
 
 pub data Change { job: JobId, before: Booking?, after: Booking?, reason: Reason }
 
@@ -53,6 +54,7 @@ pub fn Planner.is_due(self, now: Tick) -> Bool {
 pub fn Planner.plan(
   edit self,
   queue: [Request],
+  cancelled_at: Map<JobId, Tick>,
   edit outlooks: [Outlook],
   now: Tick,
 ) -> List<Decision> {
@@ -150,7 +152,8 @@ pub fn Planner.plan(
 
   var decisions = List<Decision>()
   if @reservation is some(held) and not is_queued(held.job, queue) {
-    decisions.push(@rebook(held.job, none, :ended))
+    reason: Reason = if cancelled_at.has(held.job) { :cancelled } else { :ended }
+    decisions.push(@rebook(held.job, none, reason))
   }
 
   room = most_live(@switches, outlooks)

@@ -5,7 +5,7 @@ const first = Booking { start: 30, machines: [0, 1, 2] }
 
 fn Planner.round(edit self, now: Tick, queue: [Request], ticks: [Int]) -> List<Decision> {
   var outlooks = free_at(ticks)
-  @plan(queue, edit outlooks, now)
+  @plan(queue, Map(), edit outlooks, now)
 }
 
 fn reserved() -> Planner {

@@ -14,7 +14,7 @@ import ./saves { SavePlan, running_time }
 import ./tally { Tally }
 import ./topology { Switch }
 
-pub type Outcome = finished | out_of_time | too_large
+pub type Outcome = finished | out_of_time | too_large | cancelled
 
 pub type Trouble =
   | dropped_out(MachineId)
@@ -62,6 +62,7 @@ pub type Scheduler {
   pub readonly queue: List<Request> = [],  // oldest first
   pub readonly open: List<LaunchId> = [],  // the launches that still hold a machine
   pub readonly tallies: Map<LaunchId, Tally> = Map(),
+  pub readonly cancelled_at: Map<JobId, Tick> = Map(),
   needs_plan: Bool = false,
   advanced: List<LaunchId> = [],  // the launches whose new stage hasn't been sent yet
   pub readonly notices: List<Notice> = [],
@@ -166,7 +167,7 @@ pub type Scheduler {
   // Only a report can have a job called finished.
   claim every method except [receive, conclude] { finishes_no_more(@notices, old @notices) }
 
-  // If the reserved job has left the queue, that's because its result came in.
+  // If the reserved job has left the queue, that's because it has ended.
   claim if @planner.reservation is some(held) {
     @jobs.get(held.job) is some(job) and (job.has_ended or @queue.has(job.request))
   }
@@ -255,8 +256,14 @@ pub fn Scheduler.receive(edit self, report: Report) {
   }
 }
 
-// Call this once each tick, after that tick's jobs and reports. Returns the orders to send, and
-// what has happened since the last call.
+pub fn Scheduler.cancel(edit self, job: JobId, now: Tick) {
+  if @jobs[job].has_ended { return }
+  @conclude(job, :cancelled)
+  @cancelled_at[job] = now
+}
+
+// Call this once each tick, after that tick's jobs, reports and cancels. Returns the orders to
+// send, and what has happened since the last call.
 pub fn Scheduler.tick(edit self, now: Tick) -> (List<Order>, List<Notice>) {
   proved require every had in @planner.promised() { now <= had.booking.start }
 
@@ -275,7 +282,7 @@ pub fn Scheduler.tick(edit self, now: Tick) -> (List<Order>, List<Notice>) {
   }
 
   // Each change that the planner makes is passed on.
-  claim every Planner.plan(_, _, _, _) returned decisions { tell_of(result.1, decisions) }
+  claim every Planner.plan(_, _, _, _, _) returned decisions { tell_of(result.1, decisions) }
 
   // A tick never decides that a job has finished.
   claim finishes_no_more(result.1, old @notices)
@@ -345,7 +352,7 @@ fn Scheduler.count_save(edit self, machine: MachineId, standing: Standing) {
   if renew(edit @queue, job.request) { @needs_plan = true }
 }
 
-// A result counts even if its launch was given up on, and then any retry is called off.
+// Ends a job and stops its launches. A result counts even if its launch was given up on.
 fn Scheduler.conclude(edit self, job: JobId, outcome: Outcome) {
   if @jobs[job].has_ended { return }
   @jobs[job].has_ended = true
@@ -448,7 +455,7 @@ fn Scheduler.plan(edit self, now: Tick) {
   proved require @needs_plan
   proved require every had in @planner.promised() { now <= had.booking.start }
 
-  claim every Planner.plan(_, _, _, _) returned made { tell_of(@notices, made) }
+  claim every Planner.plan(_, _, _, _, _) returned made { tell_of(@notices, made) }
   claim every had in @planner.promised() { now < had.booking.start }
   claim @ledger.may_follow(old @ledger, now)
   claim every had in (old @planner).promised() { @honors(had, old @ledger) }
@@ -461,7 +468,7 @@ fn Scheduler.plan(edit self, now: Tick) {
   var outlooks = List.filled_by(@is_live.size, machine => @outlook(machine, now))
   prove liveness(outlooks) == @is_live
 
-  decisions = @planner.plan(@queue, edit outlooks, now)
+  decisions = @planner.plan(@queue, @cancelled_at, edit outlooks, now)
   @carry_out(decisions, proof_only(now))
 
   prove every id in 0..outlooks.size { outlooks[id] == @outlook(id, now) }

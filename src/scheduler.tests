@@ -1,3 +1,4 @@
+import ./planner { Reason }
 import ./protocol { Phase, Standing }
 
 // One job, whose launch 0 is prepared on both machines at tick 0, with a deadline of 140.
@@ -135,4 +136,48 @@ test "a waiting job takes a gap on the tick that its checkpoint rises" {
   standing = Standing { launch: 1, phase: :running, saved: 50 }
   scheduler.receive(Report { machine: 0, standing, sent_at: 10 })
   expect scheduler.hear(41, []) == [:saved(1, 50), :prepared(2, Turn { job: 1, start: 150 })]
+}
+
+test "a cancelled launch is stopped and not started, though all its members have joined" {
+  var scheduler = preparing()
+  for machine in 0..2 {
+    standing = Standing { launch: 0, phase: :joined }
+    scheduler.receive(Report { machine, standing, sent_at: 1 })
+  }
+
+  scheduler.cancel(0, 3)
+  (orders, notices) = scheduler.tick(3)
+  expect notices == [:ended(0, :cancelled)]
+  expect orders.map(order => (order.machine, order.command)) == [(0, :stop), (1, :stop)]
+}
+
+test "no late report changes a cancelled job" {
+  var scheduler = preparing_to_save()
+  scheduler.cancel(0, 1)
+  _ = scheduler.tick(1)
+  phase = each(Phase.all)
+  notices = scheduler.hear(2, [(0, phase), (1, phase)], saved: 30)
+  expect if phase.is_active { notices.is_empty() } else { notices == [:confirmed(0, [0, 1])] }
+}
+
+test "cancelling a job that has ended does nothing" {
+  var scheduler = preparing()
+  _ = scheduler.hear(1, [(0, :finished)])
+  scheduler.cancel(0, 2)
+  expect scheduler.tick(2).1.is_empty() and scheduler.cancelled_at.is_empty()
+}
+
+test "a withdrawn reservation blames a cancel only if no result came first" {
+  var scheduler = preparing()
+  _ = scheduler.hear(1, [(0, :stopped)])
+  (phase, outcome, reason) = each(
+    (Phase.running, Outcome.cancelled, Reason.cancelled),
+    (Phase.finished, Outcome.finished, Reason.ended),
+  )
+  scheduler.receive(Report { machine: 1, standing: Standing { launch: 0, phase }, sent_at: 1 })
+  scheduler.cancel(0, 2)
+
+  before = Booking { start: 140, machines: [0, 1] }
+  expect scheduler.tick(2).1.filter(notice => notice is not :confirmed(_, _))
+    == [:ended(0, outcome), :rebooked(Change { job: 0, before, after: none, reason })]
 }

@@ -8,6 +8,7 @@ const intervals: Str = embed "../examples/intervals.txt"
 const silences = embed "../test/silences/"
 const retries = embed "../test/retries/"
 const checkpoints = embed "../test/checkpoints/"
+const cancels = embed "../test/cancels/"
 
 fn with_tool(scene: fn()) {
   scenarios.run(main, autostart: false, files: [("repair", repair)], scene)
@@ -221,5 +222,32 @@ test "two intervals compare as README.md shows" with scenarios {
   input = intervals.replace("checkpoint=50", "checkpoint={interval}")
   with_tool(() => {
     expect run_command("--totals", input: input).stdout.contains(counts)
+  })
+}
+
+test "a cancelled job ends, and makes way for others" with scenarios {
+  (name, options, exit_code) = each(
+    ("under_way", "--width 60 --totals", 0),
+    ("reserved", "--width 60", 0),
+    ("same_tick", "--width 60 --totals", 0),
+    ("protected", "--width 60 --until 59", 1),
+    ("no_room", "--width 60", 0),
+  )
+  with_tool(() => {
+    expect run_command(options, input: text_of("{name}.txt", cancels))
+      == CommandResult { exit_code, stdout: text_of("{name}.out", cancels) }
+  })
+}
+
+test "a cancel that's above its job, too early or repeated is bad input" with scenarios {
+  job = "job fold size=2 limit=100"
+  (lines, message) = each(
+    ("cancel fold at=5\n{job}", "line 2: no job above is named fold"),
+    ("{job} at=10\ncancel fold at=9", "line 3: fold is cancelled before it's submitted"),
+    ("{job}\ncancel fold at=5\ncancel fold at=9", "line 4: fold is cancelled twice"),
+  )
+  with_tool(() => {
+    expect run_command("", input: "switch a machines=2\n{lines}\n")
+      == CommandResult { exit_code: 2, stderr: "gangs: {message}\n" }
   })
 }

@@ -17,6 +17,7 @@ pub data Job {
   work: Int,
   at: Tick,
   save_plan: SavePlan? = none,
+  cancel_at: Tick? = none,
 }
 
 // A crash stops a machine. A cut leaves it computing, but out of the scheduler's reach.
@@ -63,9 +64,10 @@ fn Fields.finish(self) {
 }
 
 pub fn parse(text: Str) -> Scenario {
-  var scenario = Scenario {}, declared = Set<Text>()
+  var scenario = Scenario {}, declared = Set<Text>(), job_places = Map<Text, Size>()
   for index, line in text.lines() {
-    scenario.add_line(line.cut('#').0.words().list(), edit declared) catch problem {
+    words = line.cut('#').0.words().list()
+    scenario.add_line(words, edit declared, edit job_places) catch problem {
       fail Invalid { message: "line {index + 1}: {problem.message}" }
     }
   }
@@ -75,7 +77,12 @@ pub fn parse(text: Str) -> Scenario {
   scenario
 }
 
-fn Scenario.add_line(edit self, words: [Str], edit declared: Set<Text>) {
+fn Scenario.add_line(
+  edit self,
+  words: [Str],
+  edit declared: Set<Text>,
+  edit job_places: Map<Text, Size>,
+) {
   keyword = words.first() else return
   match keyword {
     "network" => {
@@ -88,8 +95,10 @@ fn Scenario.add_line(edit self, words: [Str], edit declared: Set<Text>) {
     }
     "job" => {
       declare(edit declared, "job {new_name(words)}")
+      job_places[words[1]] = @jobs.size
       @add_job(words[1], Fields(words[2..]))
     }
+    "cancel" => @add_cancel(subject(words), Fields(words[2..]), job_places)
     "crash" => @add_fault(:crash, subject(words), Fields(words[2..]))
     "cut" => @add_fault(:cut, subject(words), Fields(words[2..]))
     else => fail Invalid { message: "expected switch, job, crash, cut or network, not {keyword}" }
@@ -154,6 +163,20 @@ fn Scenario.add_job(edit self, name: Str, take fields: Fields) {
   }
 
   @jobs.push(Job { name, size, limit, work, at, save_plan })
+}
+
+fn Scenario.add_cancel(edit self, name: Str, take fields: Fields, job_places: Map<Text, Size>) {
+  place = job_places.get(name) else fail Invalid { message: "no job above is named {name}" }
+  at = fields.required("at", 0)
+  fields.finish()
+
+  edit job = @jobs[place]
+  if at < job.at {
+    fail Invalid { message: "{name} is cancelled before it's submitted" }
+  }
+
+  if job.cancel_at is not none { fail Invalid { message: "{name} is cancelled twice" } }
+  job.cancel_at = at
 }
 
 fn Scenario.add_fault(edit self, kind: FaultKind, name: Str, take fields: Fields) {

@@ -10,6 +10,7 @@ const sample = """
   job saver size=1 limit=9 at=8 checkpoint=4 save=2
   crash b.2 at=3
   cut a at=4 for=6
+  cancel late at=7
   """
 
 test "reads each kind of line" {
@@ -18,7 +19,7 @@ test "reads each kind of line" {
     jobs: [
       Job { name: "first", size: 2, limit: 50, work: 40, at: 0 },
       Job { name: "second", size: 1, limit: 5, work: 5, at: 0 },
-      Job { name: "late", size: 1, limit: 9, work: 9, at: 7 },
+      Job { name: "late", size: 1, limit: 9, work: 9, at: 7, cancel_at: 7 },
       Job {
         name: "saver",
         size: 1,
@@ -67,6 +68,20 @@ test "says what's wrong with a line" {
 
   expect parse("switch a machines=2\n{line}") fails problem
     and problem.message == "line 2: {message}"
+}
+
+test "says what's wrong with a cancel" {
+  (line, message) = each(
+    ("cancel", "expected a name after cancel"),
+    ("cancel x", "at is missing"),
+    ("cancel x at=-1", "at must be a whole number from 0 to 1,000,000,000"),
+    ("cancel x at=1000000001", "at must be a whole number from 0 to 1,000,000,000"),
+    ("cancel x at=1 for=2", "unknown key for"),
+    ("cancel a at=1", "no job above is named a"),
+  )
+
+  expect parse("switch a machines=2\njob x size=1 limit=1\n{line}") fails problem
+    and problem.message == "line 3: {message}"
 }
 
 fn save_plan_of(fields: Str) -> SavePlan? {

@@ -4,9 +4,9 @@ import random
 import ./booking { is_gang_in }
 import ./ledger { Launch }
 import ./network { Network }
-import ./protocol { LaunchId, MachineId, Order, Report, Standing, Tick }
+import ./protocol { JobId, LaunchId, MachineId, Order, Report, Standing, Tick }
 import ./saves { running_time }
-import ./scenario { Fault, Scenario }
+import ./scenario { Fault, Job, Scenario }
 import ./scheduler { Notice, repeat_interval }
 import ./world { World }
 
@@ -84,6 +84,7 @@ type Simulation {
   tracks: List<Track>,
   orders: Network<Order>,
   reports: Network<Report>,
+  cancels: Map<Tick, List<JobId>>,
   submitted: Size = 0,
   events: List<Event> = [],
 }
@@ -121,6 +122,7 @@ pub fn play(scenario: Scenario, settings: Settings = Settings {}) -> Run {
     tracks: List.filled(machines, Track {}),
     orders: Network<Order>(scenario.quality, random.stream(settings.seed, 0)),
     reports: Network<Report>(scenario.quality, random.stream(settings.seed, 1)),
+    cancels: cancels_by_tick(scenario.jobs),
   }
 
   ending = simulation.run(settings.until)
@@ -131,6 +133,16 @@ pub fn play(scenario: Scenario, settings: Settings = Settings {}) -> Run {
     launches: simulation.world.scheduler.ledger.launches,
     tracks: spans_of(take simulation.tracks),
   }
+}
+
+// Each tick's jobs are oldest first.
+fn cancels_by_tick(jobs: [Job]) -> Map<Tick, List<JobId>> {
+  var cancels = Map<Tick, List<JobId>>()
+  for id, job in jobs {
+    if job.cancel_at is some(at) { cancels.get_or_insert(at, []).push(id) }
+  }
+
+  cancels
 }
 
 // A bad enough network defeats every launch. Unless it's told when to stop, a run gives up once
@@ -150,8 +162,9 @@ fn Simulation.run(edit self, until: Tick?) -> Ending {
     == (@world.scheduler.jobs.size != @scenario.jobs.size
       or any job in @world.scheduler.jobs { not job.has_ended })
 
-  script =
-    @scenario.jobs.map(job => job.at) + @scenario.faults.map(fault => fault.until else fault.at)
+  script = @scenario.jobs.map(job => job.at)
+    + @scenario.faults.map(fault => fault.until else fault.at)
+    + @cancels.keys()
   script_end = script.max() else 0
   serial_time =
     @scenario.jobs.sum(job => running_time(0, job.limit, job.save_plan) + 2 * @scenario.timeout)
@@ -178,7 +191,7 @@ fn Simulation.has_work_left(self) -> Bool {
   @submitted != @scenario.jobs.size or @world.scheduler.jobs.any(job => not job.has_ended)
 }
 
-// This takes it that no fault will begin or end.
+// This takes it that no fault will begin or end, and no job will be cancelled.
 fn Simulation.is_stuck(self) -> Bool { not @has_room() and not @is_result_coming() }
 
 // Whether any waiting job fits on the machines that are really up.
@@ -277,6 +290,8 @@ fn Simulation.run_scheduler(edit self) {
   for report in @reports.deliver(@world.now) {
     if @hosts[report.machine].cuts == 0 { @world.deliver_report(report) }
   }
+
+  for job in @cancels.swap_remove(@world.now) else [] { @world.cancel(job) }
 
   (orders, notices) = @world.schedule()
   for notice in notices { @log(:notice(notice)) }

@@ -91,6 +91,32 @@ test "a member finishes its save, though it's cut off and the other has crashed"
   expect saving == [[(13, 20)], [(13, 14)]]
 }
 
+test "a cancelled job's machine that's out of reach is held until it confirms, or the deadline" {
+  (fault, release, at) = each(
+    ("cut a.2 at=10 for=70", Notice.confirmed(0, [1]), 82),
+    ("cut a.2 at=10", Notice.expired(0, [1]), 140),
+    ("crash a.2 at=10", Notice.expired(0, [1]), 140),
+  )
+  run = play(parse(pair + "cancel x at=15\n{fault}"))
+  expect run.when(:confirmed(0, [0])) == 28 and run.when(release) == at
+  expect run.ending == :complete and run.launches.size == 1
+}
+
+test "a gang that's cut off computes past its cancel, and its late result doesn't count" {
+  run = play(parse(pair + "cut a at=10 for=70\ncancel x at={each(15, 40)}"))
+  expect run.tracks[0].last_where(span => span.status.is_computing)?.until == 53
+  expect run.when(:ended(0, :finished)) is none and run.when(:confirmed(0, [0, 1])) == 81
+}
+
+test "a cancel puts off being stuck or giving up as a fault does, even if its job has ended" {
+  text = pair
+    + "job huge size=3 limit=1\ncrash a.2 at=0\n"
+    + each("", "switch b machines=2\nnetwork loss=100\n")
+  cancelled = play(parse(text + "cancel huge at=5000"))
+  faulty = play(parse(text + "crash a.2 at=5000"))
+  expect cancelled == faulty and cancelled.last_tick > 5000
+}
+
 test "a seed repeats its run" {
   scenario = parse(pair + "network loss=30 delay=3")
   expect play(scenario) == play(scenario)

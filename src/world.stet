@@ -241,6 +241,8 @@ pub fn World.deliver_report(edit self, report: Report) {
   @scheduler.receive(report)
 }
 
+pub fn World.cancel(edit self, job: JobId) { @scheduler.cancel(job, @now) }
+
 pub fn World.schedule(edit self) -> (List<Order>, List<Notice>) {
   claim @orders == old @orders + result.0 and @scheduler.jobs == old @scheduler.jobs
   claim @are_all_done(result.1)

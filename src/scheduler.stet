@@ -422,6 +422,14 @@ fn Scheduler.held_by(self, launch: LaunchId) -> List<MachineId> {
   @ledger.launches[launch].members.filter(member => @ledger.answer(launch, member) is not none)
 }
 
+// When the members that have confirmed stopping no longer wait for the rest. A cancel can't free
+// those others any sooner, since they may still be computing.
+fn Scheduler.settle_by(self, launch: LaunchId) -> Tick {
+  lease = @ledger.launches[launch].lease
+  cancelled_at = @cancelled_at.get(lease.job) else return lease.deadline
+  min(cancelled_at + @timeout, lease.deadline)
+}
+
 fn Scheduler.release(edit self, launch: LaunchId, now: Tick) {
   proved require @ledger.launches.get(launch)?.stage == :stopping
 
@@ -432,7 +440,7 @@ fn Scheduler.release(edit self, launch: LaunchId, now: Tick) {
   // The live members go back together. One at a time, they'd look like gaps, and small jobs would
   // take them from a gang that could have had them all a moment later.
   is_settling = held.any(member => @is_live[member] and @ledger.answer(launch, member) != :stopped)
-  if is_settling and now < @ledger.launches[launch].lease.deadline { return }
+  if is_settling and now < @settle_by(launch) { return }
 
   var confirmed = List<MachineId>(), expired = List<MachineId>()
   for member in held {

@@ -181,3 +181,22 @@ test "a withdrawn reservation blames a cancel only if no result came first" {
   expect scheduler.tick(2).1.filter(notice => notice is not :confirmed(_, _))
     == [:ended(0, outcome), :rebooked(Change { job: 0, before, after: none, reason })]
 }
+
+test "a member that has stopped waits for the rest until one timeout after a cancel" {
+  var scheduler = preparing()
+  has_failed = each(false, true)
+  _ = scheduler.hear(2, [(0, if has_failed { :stopped } else { :joined }), (1, :joined)])
+  scheduler.cancel(0, 10)
+  expect scheduler.hear(10, []) == [:ended(0, :cancelled)]
+  expect scheduler.hear(29, [(0, :stopped), (1, :joined)]).is_empty()
+  expect scheduler.hear(30, []) == [:confirmed(0, [0])]
+  expect scheduler.hear(31, [(1, :stopped)]) == [:confirmed(0, [1])]
+}
+
+test "a cancel just before the deadline doesn't put off the release" {
+  var scheduler = preparing()
+  _ = scheduler.hear(2, [(0, :joined), (1, :joined)])
+  scheduler.cancel(0, 139)
+  _ = scheduler.hear(139, [(0, :stopped), (1, :running)])
+  expect scheduler.hear(140, []) == [:confirmed(0, [0]), :expired(0, [1])]
+}

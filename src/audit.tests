@@ -321,6 +321,11 @@ fn Reader.read_end(edit self, plot: Scenario, run: Run, id: JobId, outcome: Outc
     return
   }
 
+  if outcome == :cancelled {
+    expect job.cancel_at == @now
+    return
+  }
+
   expect outcome == if job.work <= job.limit { :finished } else { :out_of_time }
   for number, launch in run.launches {
     if launch.lease.job != id { continue }
@@ -333,7 +338,10 @@ fn Reader.read_end(edit self, plot: Scenario, run: Run, id: JobId, outcome: Outc
 fn Reader.read(edit self, plot: Scenario, run: Run, notice: Notice) {
   match notice {
     :submitted(job) => @waiting.add(job)
-    :failed(launch, _) => expect @waiting.add(run.launches[launch].lease.job)
+    :failed(launch, _) => {
+      job = run.launches[launch].lease.job
+      expect not @ended.has(job) and @waiting.add(job)
+    }
     :rebooked(change) => @read_change(plot, change)
     :prepared(launch, ahead_of) => @read_launch(plot, run, launch, ahead_of)
     :saved(launch, checkpoint) => @read_save(run, launch, checkpoint)
@@ -350,7 +358,7 @@ fn Reader.read(edit self, plot: Scenario, run: Run, notice: Notice) {
       expect @silent.swap_remove(id)
       @just_back.add(id)
     }
-    :started(_) => {}
+    :started(launch) => expect not @ended.has(run.launches[launch].lease.job)
   }
 }
 
@@ -377,6 +385,10 @@ fn Reader.check_reservation(self, plot: Scenario) {
 // No job is left waiting at the end of a tick in which it should have launched.
 fn Reader.end_tick(edit self, plot: Scenario) {
   expect @held_until.all((_, deadline) => @now < deadline)
+  for id, job in plot.jobs {
+    if job.cancel_at == @now { expect @ended.has(id) }
+  }
+
   for had in @protected {
     if had.booking.start > @now {
       expect had.booking.machines.all(id => @free_at(id) <= had.booking.start)
@@ -645,6 +657,58 @@ test "the rules hold when room comes and goes" (seed: u32) {
   run = play(plot)
   audit(plot, run)
   expect run.ending == :complete
+}
+
+// Any of the scenarios above, with some of its jobs cancelled. Each cancel is within a tick of
+// something that happens without them, so that they often tie.
+fn cancelling_scenario(seed: Int, network: Str) -> Text {
+  var text = network
+    + "\n"
+    + each(
+      random_scenario(seed, true),
+      crowded_scenario(seed),
+      retrying_scenario(seed),
+      stranded_scenario(seed),
+      flickering_scenario(seed),
+    )
+
+  plot = parse(text)
+  events = play(plot, Settings { seed, until: 500 }).events
+  var rng = random.stream(seed, 3)
+  for job in plot.jobs {
+    if rng.chance(0.5) { continue }
+    later = events.filter(event => event.at >= job.at)
+    at = later[rng.below(later.size)].at + rng.between(-1, 1)
+    text.add("cancel {job.name} at={max(at, job.at)}\n")
+  }
+
+  text
+}
+
+test "the rules hold when jobs are cancelled" (seed: u32, is_lossy: Bool) {
+  network = if is_lossy { "network loss=30 duplicate=20 late=20 delay=3" } else { "" }
+  plot = parse(cancelling_scenario(seed, network))
+  run = play(plot, Settings { seed })
+  audit(plot, run)
+  expect run.ending == :complete
+}
+
+test "if no message is lost or late, a cancel frees the machines in reach within a timeout" (
+  seed: u32,
+) {
+  plot = parse(cancelling_scenario(seed, "network delay={1 + seed % 8}"))
+  run = play(plot, Settings { seed, until: 600 })
+  for id, job in plot.jobs {
+    at = job.cancel_at else continue
+    if not run.events.has(Event { at, what: :notice(:ended(id, :cancelled)) }) { continue }
+
+    due = min(at + plot.timeout, run.last_tick)
+    for machine, track in run.tracks {
+      launch = run.status(machine, due).held_by else continue
+      expect run.launches[launch].lease.job != id
+        or track.any(span => span.from <= due and at < span.until and span.status.condition != :up)
+    }
+  }
 }
 
 // Just after a job computes its last step, one of its machines dies, and the other dies or is cut

@@ -117,6 +117,7 @@ fn Transcript.reason(self, text: Str) -> Reason {
   match text {
     "no switch has enough machines that answer" => :no_room
     "the result of an earlier launch came in" => :ended
+    "it was cancelled" => :cancelled
     else => @causes_of_move(text)
   }
 }
@@ -160,6 +161,7 @@ fn Transcript.about_job(self, id: JobId, text: Str) -> Notice {
     "finished" => :ended(id, :finished)
     "stopped at its time limit" => :ended(id, :out_of_time)
     "refused, as no switch has that many machines" => :ended(id, :too_large)
+    "cancelled" => :ended(id, :cancelled)
     else => {
       expect text == "submitted, size {@plot.jobs[id].size}, limit {@plot.jobs[id].limit}"
       :submitted(id)

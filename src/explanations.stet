@@ -35,9 +35,11 @@ spec fn begins_with(decision: Decision, known: Reservation?, now: Tick) -> Bool 
   }
 }
 
-// What a reason is judged by: who is waiting, and the machines in the last round and in this one.
+// What a reason is judged by: who is waiting or was cancelled, and the machines in the last round
+// and in this one.
 pub spec data Facts {
   queue: List<Request>,
+  cancelled: List<JobId>,
   switches: List<Switch>,
   previous: List<Outlook>,
   outlooks: List<Outlook>,
@@ -74,7 +76,9 @@ pub spec fn Facts.bear_out(self, change: Change) -> Bool {
       and @is_waiting(change.job, with_room: false)
     (_, none, :no_room) => @is_waiting(change.job, with_room: false)
     (some(_), none, :displaced(older)) => older < change.job and @is_waiting(older, with_room: true)
-    (some(_), none, :ended) => every request in @queue { request.job != change.job }
+    (some(_), none, :ended | :cancelled) => (change.reason == :cancelled)
+        == @cancelled.has(change.job)
+      and every request in @queue { request.job != change.job }
     else => false
   }
 }

@@ -60,6 +60,7 @@ pub fn Planner.plan(
 ) -> List<Decision> {
   spec facts = Facts {
     queue,
+    cancelled: cancelled_at.keys(),
     switches: old @switches,
     previous: old @previous,
     outlooks: old outlooks,
@@ -366,10 +367,17 @@ fn Planner.book(
   // It adds only changes, with true reasons, and they tell of all that it does to the reservation.
   claim placements(decisions) == placements(old decisions)
   claim every decision in decisions {
-    facts = Facts { queue: [request], switches: @switches, previous: @previous, outlooks }
+    facts = Facts {
+      queue: [request],
+      cancelled: [],
+      switches: @switches,
+      previous: @previous,
+      outlooks,
+    }
+
     (old decisions).has(decision)
       or (decision is :change(change)
-        and change.reason is not :ended
+        and change.reason is not :ended | :cancelled
         and facts.bear_out(change)
         and (if change.reason is :oldest(_) {
           change.after == result and result is some(next) and now < next.start

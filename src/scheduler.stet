@@ -257,6 +257,14 @@ pub fn Scheduler.receive(edit self, report: Report) {
 }
 
 pub fn Scheduler.cancel(edit self, job: JobId, now: Tick) {
+  claim @ledger.holds == old @ledger.holds and @ledger.starts_safely(old @ledger)
+  claim @ledger.launches.size == old @ledger.launches.size
+
+  // It ends this job, and no other.
+  claim @jobs.size == old @jobs.size and every id, was in old @jobs {
+    @jobs[id] == if id == job { Entry { ..was, has_ended: true } } else { was }
+  }
+
   if @jobs[job].has_ended { return }
   @conclude(job, :cancelled)
   @cancelled_at[job] = now

@@ -149,13 +149,15 @@ pub fn Ledger.try_release(edit self, machine: MachineId, now: Tick) -> Bool {
   is_safe
 }
 
-// A prepare goes only to a machine that its launch holds, and a start only for a started launch.
+// An order goes only to a machine that its launch holds, and only for that launch's stage.
 pub spec fn Ledger.allows(self, order: Order) -> Bool {
   order.machine < @holds.size
     and @holds[order.machine] is some(hold)
     and hold.launch == order.launch
     and match order.command {
-      :prepare(lease) => hold.answer != :stopped and lease == @launches[hold.launch].lease
+      :prepare(lease) => @launches[hold.launch].stage == :preparing
+        and hold.answer != :stopped
+        and lease == @launches[hold.launch].lease
       :start => @launches[hold.launch].stage == :started
       :stop => @launches[hold.launch].stage == :stopping
     }

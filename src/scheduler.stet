@@ -167,6 +167,20 @@ pub type Scheduler {
   // Only a report can have a job called finished.
   claim every method except [receive, conclude] { finishes_no_more(@notices, old @notices) }
 
+  // Only `cancel` cancels a job, and nothing undoes that.
+  claim every method except [cancel] { identical(@cancelled_at, old @cancelled_at) }
+  claim every job, _ in @cancelled_at { @jobs.get(job)?.has_ended == true }
+
+  // A cancelled job's launches are all stopping, and it never gets another.
+  claim every launch in @ledger.launches {
+    if @cancelled_at.has(launch.lease.job) { launch.stage == :stopping }
+  }
+  claim every method {
+    every id in old @ledger.launches.size..@ledger.launches.size {
+      not @cancelled_at.has(@ledger.launches[id].lease.job)
+    }
+  }
+
   // If the reserved job has left the queue, that's because it has ended.
   claim if @planner.reservation is some(held) {
     @jobs.get(held.job) is some(job) and (job.has_ended or @queue.has(job.request))
@@ -265,6 +279,11 @@ pub fn Scheduler.cancel(edit self, job: JobId, now: Tick) {
     @jobs[id] == if id == job { Entry { ..was, has_ended: true } } else { was }
   }
 
+  claim every id: JobId {
+    is_new = id == job and not (old @jobs)[job].has_ended
+    @cancelled_at.get(id) == if is_new { now } else { (old @cancelled_at).get(id) }
+  }
+
   if @jobs[job].has_ended { return }
   @conclude(job, :cancelled)
   @cancelled_at[job] = now
@@ -294,6 +313,11 @@ pub fn Scheduler.tick(edit self, now: Tick) -> (List<Order>, List<Notice>) {
 
   // A tick never decides that a job has finished.
   claim finishes_no_more(result.1, old @notices)
+
+  // A cancelled job's machines are only ever told to stop.
+  claim every order in result.0 {
+    order.command == :stop or not @cancelled_at.has(@ledger.launches[order.launch].lease.job)
+  }
 
   claim @has_best_reservation()
   claim @jobs == old @jobs and identical(@tallies, old @tallies)

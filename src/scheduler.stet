@@ -171,6 +171,10 @@ pub type Scheduler {
   claim every method except [cancel] { identical(@cancelled_at, old @cancelled_at) }
   claim every job, _ in @cancelled_at { @jobs.get(job)?.has_ended == true }
 
+  // Only `cancel` has a job called cancelled, and that job is never given another result.
+  claim every method except [cancel] { cancels_no_more(@notices, old @notices) }
+  claim every notice in @notices { @agrees_with(notice) }
+
   // A cancelled job's launches are all stopping, and it never gets another.
   claim every launch in @ledger.launches {
     if @cancelled_at.has(launch.lease.job) { launch.stage == :stopping }
@@ -284,9 +288,17 @@ pub fn Scheduler.cancel(edit self, job: JobId, now: Tick) {
     @cancelled_at.get(id) == if is_new { now } else { (old @cancelled_at).get(id) }
   }
 
+  claim @notices
+    == if (old @jobs)[job].has_ended {
+      old @notices
+    } else {
+      old @notices + [:ended(job, :cancelled)]
+    }
+
   if @jobs[job].has_ended { return }
-  @conclude(job, :cancelled)
+  @retire(job)
   @cancelled_at[job] = now
+  @notices.push(:ended(job, :cancelled))
 }
 
 // Call this once each tick, after that tick's jobs, reports and cancels. Returns the orders to
@@ -311,8 +323,10 @@ pub fn Scheduler.tick(edit self, now: Tick) -> (List<Order>, List<Notice>) {
   // Each change that the planner makes is passed on.
   claim every Planner.plan(_, _, _, _, _) returned decisions { tell_of(result.1, decisions) }
 
-  // A tick never decides that a job has finished.
+  // A tick never decides that a job has finished, or is cancelled.
   claim finishes_no_more(result.1, old @notices)
+  claim cancels_no_more(result.1, old @notices)
+  claim @notices.is_empty() and every notice in result.1 { @agrees_with(notice) }
 
   // A cancelled job's machines are only ever told to stop.
   claim every order in result.0 {
@@ -384,11 +398,18 @@ fn Scheduler.count_save(edit self, machine: MachineId, standing: Standing) {
   if renew(edit @queue, job.request) { @needs_plan = true }
 }
 
-// Ends a job and stops its launches. A result counts even if its launch was given up on.
+// A result counts even if its launch was given up on, and then any retry is called off.
 fn Scheduler.conclude(edit self, job: JobId, outcome: Outcome) {
+  proved require outcome != :cancelled
+
   if @jobs[job].has_ended { return }
-  @jobs[job].has_ended = true
+  @retire(job)
   @notices.push(:ended(job, outcome))
+}
+
+// Ends a job, takes it out of the queue and stops its launches.
+fn Scheduler.retire(edit self, job: JobId) {
+  @jobs[job].has_ended = true
   @queue.retain(request => request.job != job)
   @needs_plan = true
   tries = @open.filter(launch => @ledger.launches[launch].lease.job == job)
@@ -663,6 +684,19 @@ pub spec fn Scheduler.is_lowest_known(self, id: LaunchId, checkpoint: Int) -> Bo
 pub spec fn finishes_no_more(notices: [Notice], earlier: [Notice]) -> Bool {
   every notice in notices {
     if notice is :ended(_, :finished) { earlier.has(notice) }
+  }
+}
+
+pub spec fn cancels_no_more(notices: [Notice], earlier: [Notice]) -> Bool {
+  every notice in notices {
+    if notice is :ended(_, :cancelled) { earlier.has(notice) }
+  }
+}
+
+// A job that's given a result has ended, and that result is `cancelled` just when the job was.
+pub spec fn Scheduler.agrees_with(self, notice: Notice) -> Bool {
+  if notice is :ended(job, outcome) {
+    @jobs.get(job)?.has_ended == true and (outcome == :cancelled) == @cancelled_at.has(job)
   }
 }
 

@@ -7,7 +7,7 @@ import ./network { Network }
 import ./protocol { JobId, LaunchId, MachineId, Order, Report, Standing, Tick }
 import ./saves { running_time }
 import ./scenario { Fault, Job, Scenario }
-import ./scheduler { Notice, repeat_interval }
+import ./scheduler { Notice, Scheduler, repeat_interval }
 import ./world { World }
 
 pub type Condition = up | cut_off | down
@@ -99,6 +99,13 @@ type Simulation {
       and @world.work.get(id) == job.work
   }
 
+  // A job is cancelled only at the tick that the scenario gives it.
+  claim every at, jobs in @cancels {
+    every job in jobs { @scenario.jobs.get(job)?.cancel_at == at }
+  }
+  claim every job, at in @world.scheduler.cancelled_at { @scenario.jobs.get(job)?.cancel_at == at }
+  claim every event in @events { is_borne_out(event, @world.scheduler) }
+
   // The network carries only what the nodes have really sent.
   claim every _, orders in @orders.due {
     every order in orders { @world.orders.has(order) }
@@ -107,11 +114,28 @@ type Simulation {
     every report in reports { @world.reports.has(report) }
   }
 
+// If it gives a job's result, the scheduler agrees with that, and with the tick of a cancel.
+spec fn is_borne_out(event: Event, scheduler: Scheduler) -> Bool {
+  if event.what is :notice(notice) {
+    scheduler.agrees_with(notice)
+      and if notice is :ended(job, :cancelled) { scheduler.cancelled_at.get(job) == event.at }
+  }
+}
+
 pub fn play(scenario: Scenario, settings: Settings = Settings {}) -> Run {
   // A job gets exactly as many machines as it asked for, all under one switch.
   claim every launch in result.launches {
     scenario.jobs.get(launch.lease.job) is some(job)
       and is_gang_in(launch.members, job.size, scenario.switches)
+  }
+
+  // A job is called cancelled only at the tick that the scenario gives it, and has no other result.
+  claim every event in result.events {
+    if event.what is :notice(:ended(job, :cancelled)) {
+      scenario.jobs.get(job)?.cancel_at == event.at and every other in result.events {
+        if other.what is :notice(:ended(id, outcome)) and id == job { outcome == :cancelled }
+      }
+    }
   }
 
   machines = scenario.switches.sum(switch => switch.size())
@@ -137,6 +161,10 @@ pub fn play(scenario: Scenario, settings: Settings = Settings {}) -> Run {
 
 // Each tick's jobs are oldest first.
 fn cancels_by_tick(jobs: [Job]) -> Map<Tick, List<JobId>> {
+  claim every at, ids in result {
+    every id in ids { jobs.get(id)?.cancel_at == at }
+  }
+
   var cancels = Map<Tick, List<JobId>>()
   for id, job in jobs {
     if job.cancel_at is some(at) { cancels.get_or_insert(at, []).push(id) }
@@ -228,7 +256,11 @@ fn Simulation.step(edit self) {
   @calculate()
 }
 
-fn Simulation.log(edit self, take what: Happening) { @events.push(Event { at: @world.now, what }) }
+fn Simulation.log(edit self, take what: Happening) {
+  proved require is_borne_out(Event { at: @world.now, what }, @world.scheduler)
+
+  @events.push(Event { at: @world.now, what })
+}
 
 fn Simulation.apply_faults(edit self) {
   due = @scenario.faults.filter(fault => fault.at == @world.now or fault.until == @world.now)
@@ -291,13 +323,19 @@ fn Simulation.run_scheduler(edit self) {
     if @hosts[report.machine].cuts == 0 { @world.deliver_report(report) }
   }
 
-  for job in @cancels.swap_remove(@world.now) else [] { @world.cancel(job) }
+  @apply_cancels()
 
   (orders, notices) = @world.schedule()
   for notice in notices { @log(:notice(notice)) }
   for order in orders {
     if @hosts[order.machine].cuts == 0 { @orders.send(order, @world.now) }
   }
+}
+
+fn Simulation.apply_cancels(edit self) {
+  due = @cancels.swap_remove(@world.now) else return
+  prove every job in due { @scenario.jobs.get(job)?.cancel_at == @world.now }
+  for job in due { @world.cancel(job) }
 }
 
 fn Simulation.calculate(edit self) {

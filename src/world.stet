@@ -58,6 +58,11 @@ pub type World {
     if notice is :ended(job, :finished) { is_done(@computed, @work, job) }
   }
 
+  // A cancel is told of on the tick that it happens.
+  claim every notice in @scheduler.notices {
+    if notice is :ended(job, :cancelled) { @scheduler.cancelled_at.get(job) == @now }
+  }
+
   // No machine's progress passes the limit of its launch.
   claim every node in @machines { node.lease.resumes_from + node.steps <= node.lease.limit }
   claim every node in @machines {
@@ -208,7 +213,8 @@ pub fn World.new(switches: [Switch], timeout: Int) -> World {
 }
 
 pub spec fn World.has_nothing_due(self) -> Bool {
-  every had in @scheduler.planner.promised() { @now < had.booking.start }
+  @scheduler.notices.is_empty()
+    and every had in @scheduler.planner.promised() { @now < had.booking.start }
 }
 
 pub fn World.pass_time(edit self) {
@@ -237,15 +243,30 @@ pub fn World.deliver_report(edit self, report: Report) {
 
   claim @scheduler.jobs.size == old @scheduler.jobs.size
     and every id, job in old @scheduler.jobs { @scheduler.jobs[id].asks_the_same_as(job) }
+  claim every id, job in old @scheduler.jobs {
+    if job.has_ended { @scheduler.jobs[id].has_ended }
+  }
 
   @scheduler.receive(report)
 }
 
-pub fn World.cancel(edit self, job: JobId) { @scheduler.cancel(job, @now) }
+pub fn World.cancel(edit self, job: JobId) {
+  claim @scheduler.jobs.size == old @scheduler.jobs.size
+    and every id, was in old @scheduler.jobs { @scheduler.jobs[id].asks_the_same_as(was) }
+  claim every id, at in @scheduler.cancelled_at {
+    (old @scheduler.cancelled_at).get(id) == at or (id == job and at == @now)
+  }
+
+  @scheduler.cancel(job, @now)
+}
 
 pub fn World.schedule(edit self) -> (List<Order>, List<Notice>) {
   claim @orders == old @orders + result.0 and @scheduler.jobs == old @scheduler.jobs
   claim @are_all_done(result.1)
+  claim every notice in result.1 { @scheduler.agrees_with(notice) }
+  claim every notice in result.1 {
+    if notice is :ended(job, :cancelled) { @scheduler.cancelled_at.get(job) == @now }
+  }
 
   (orders, notices) = @scheduler.tick(@now)
   @orders = proof_only(@orders + orders)

@@ -50,3 +50,22 @@ test "$(grep -c 'saved checkpoint' out)" = 199999
 printf 'switch a machines=1\njob x size=1 limit=3000000\n' > in
 timeout 20 "$PROGRAM" in --width 4000000 > out
 grep -qF '|2999990  |3000000' out
+
+# 5,000 jobs under way and 15,000 waiting are cancelled on one tick, by lines in reverse order.
+awk 'BEGIN {
+  print "switch a machines=5000"
+  for (i = 0; i < 20000; i++) print "job j" i " size=1 limit=1000000000"
+  for (i = 19999; i >= 0; i--) print "cancel j" i " at=5"
+}' > in
+timeout 20 "$PROGRAM" in > out
+test "$(grep -c ': cancelled$' out)" = 20000
+grep -qF 'every machine is released, at tick 7.' out
+
+# 100,000 jobs are cancelled one after another.
+awk 'BEGIN {
+  print "switch a machines=1"
+  for (i = 0; i < 100000; i++) print "job j" i " size=1 limit=1000 at=" 10 * i
+  for (i = 0; i < 100000; i++) print "cancel j" i " at=" 10 * i + 5
+}' > in
+timeout 20 "$PROGRAM" in > out
+test "$(grep -c ': cancelled$' out)" = 100000

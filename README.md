@@ -37,13 +37,15 @@ A scenario comes from a file or standard input. Times are in ticks, and `#` begi
 | `switch a machines=5` | A switch with the machines a.1 to a.5. |
 | `job fold size=4 limit=200 work=150 at=10` | A job for 4 machines and at most 200 ticks, submitted at 10 (default 0). It really takes 150 (default: its limit), which the scheduler doesn't know. |
 | `job fold size=4 limit=200 checkpoint=50 save=5` | The job saves a checkpoint after each 50 ticks of computing, which takes 5 ticks (default 1). Its limit and saves may come to at most a billion ticks. |
+| `cancel fold at=120` | The job ends at that tick, unless it has already. It has to be named above and submitted by then, and can have one such line. |
 | `crash a.4 at=70 for=30` | The machine goes down. Without `for`, it stays down. A switch's name means all its machines. |
 | `cut a at=100 for=80` | The same, but the machines go on computing, out of the scheduler's reach. |
 | `network loss=25 duplicate=10 late=5 delay=3 timeout=30` | The percent of messages that are lost, repeated and late (default 0). One takes up to `delay` ticks (default 1), or 50 times that if it's late. The scheduler waits `timeout` ticks for an answer (default 20, or 5 delays if that's more). |
 
 Numbers go up to a billion, and machines to a million. A run's time grows with machines × ticks:
 10,000 jobs on 2,048 machines, over 30,000 ticks, take about 10 seconds. Each launch also looks at
-every machine and waiting job, so 20,000 jobs that launch together take a few seconds more.
+every machine and waiting job, so 20,000 jobs that launch together take a few seconds more. So does
+cancelling 100,000 jobs that are all waiting.
 Each save by each machine takes up to about 350 bytes to record, so that run needs over 1 GB if every job
 has `checkpoint=5`, and 200 MB with `checkpoint=50`.
 
@@ -56,6 +58,15 @@ job returns to its place in the queue. A machine that hears nothing stops by its
 A machine's rules are in src/machine.stet. The scheduler's are in src/scheduler.stet, which uses
 src/ledger.stet for the exchange, src/planner.stet for reservations and src/tally.stet for checkpoints.
 src/world.stet joins them, and src/simulation.stet adds the network and the faults.
+
+## Cancelling a job
+A cancel comes after its tick's submissions and reports, so a result that arrives on that tick wins.
+Several on one tick go oldest job first. The job's result is `cancelled`, and it has ended like any other.
+A waiting job leaves the queue, and gives up its reservation and its protections. A launch is stopped.
+
+One timeout after the cancel, each of the job's machines that has confirmed stopping is free. **One that
+hasn't confirmed stays held** until it does, or until the launch's deadline, since it may be cut off and
+still computing. The totals count whatever it computes or saves.
 
 ## Checkpoints
 A launch's *progress* is the checkpoint that it resumed from, or 0, plus the ticks that it has computed.
@@ -144,15 +155,16 @@ launch, or an older job's protection that hasn't ended can close one.
 **Explanations (5),** for each round of src/planner.stet, in the terms of src/explanations.stet.
 - Reading the round's decisions in order leads from the old reservation to the new one, with no step
   missing. The scheduler passes on each change as a notice, and changes the reservation only in a tick.
-- Each reason is true of the queue and the machines as the planner was shown them. One that names
-  machines names at least one.
+- Each reason is true of the queue, the cancels and the machines as the planner was shown them. One that
+  names machines names at least one.
 - A move to an earlier start, or out of risk, names a machine that has just come free or come back. A move
   to the same start or a later one names a silent machine.
 
 **Jobs (6).**
 - Each submitted job is in just one state: waiting, ended, or with one launch under way.
 - The queue is oldest first, so a job whose launch fails gets its place back.
-- A job ends only by a result from one of its own launches, or by being larger than every switch.
+- A job ends only by a result from one of its own launches, by a cancel, or by being larger than every
+  switch.
 - A run is called complete only if every job has ended and every machine is released. It's said to have
   work left just when a job hasn't ended.
 
@@ -164,6 +176,11 @@ launch, or an older job's protection that hasn't ended can close one.
 - The scheduler calls a job finished only once each step of its work has been computed in one of its
   launches. No launch's progress passes its job's limit.
 
+**Cancels (12 and 13).**
+- Once a job is cancelled, it gets no new launch, and the only order sent for its launches is *stop*.
+- A run's events call a job cancelled only at the tick that the scenario, as it was read, gives for that
+  job. They never give that job another result.
+
 ## What's checked as it runs
 That a new launch takes only machines that nothing holds is checked on every launch. So are the indexes
 and sums that the compiler can't prove safe. The proofs don't rule out a stop at one of these checks.
@@ -171,6 +188,8 @@ and sums that the compiler can't prove safe. The proofs don't rule out a stop at
 ## What's only tested
 - That work gets done: orders go out, launches start or time out, machines are released by their
   deadlines, and every job gets its result once the faults are over.
+- That each cancel is carried out, in the order given above, and frees the machines that have confirmed
+  stopping within one timeout.
 - That the planner has a round on every tick when a gap opens, and which machines a gap filler prefers.
 - That a younger job goes ahead of one with room only as a gap filler.
 - That the scheduler is right about which machines answer, and that a deadline is the sum given above.
@@ -185,5 +204,5 @@ and sums that the compiler can't prove safe. The proofs don't rule out a stop at
   of jobs.
 
 src/audit.tests checks the rules in NOTES.md at each tick of whole runs of random scenarios, with and
-without checkpoints. It goes by the printed log, which src/transcript.tests reads back, and by what each
-machine really did.
+without checkpoints and cancels. It goes by the printed log, which src/transcript.tests reads back, and by
+what each machine really did.

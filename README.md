@@ -122,9 +122,12 @@ So a job can still lose its start:
 - A failure may outlast the start, or break the job's launch.
 
 ## What's proved
-These hold of the code that the command runs, for any number of machines and jobs, any crashes, and any
-loss, repetition or reordering of messages. They assume a shared clock, and that a machine remembers its
-newest launch, and what it saved in it, through a crash. The numbers are those of the rules in NOTES.md.
+These hold of the code that the command runs, for any number of machines and jobs, any crashes of
+machines, and any loss, repetition or reordering of messages. They assume a shared clock, a scheduler that
+never fails, and that a machine remembers its newest launch, and what it saved in it, through a crash.
+
+The proofs are about what the scheduler and the machines do. Reading the scenario and printing the
+output are only tested. The numbers below are those of the rules in NOTES.md.
 
 **Launches (2, 3 and 4).** The simulation reaches its nodes only through src/world.stet, and delivers
 only messages that they've sent.
@@ -136,17 +139,19 @@ only messages that they've sent.
 - Every launch has as many different machines as its job asked for, all under one switch.
 
 **Reservations (1 and 7),** after each tick of src/scheduler.stet. A machine *answers* if the scheduler
-believes so, and a job has *room* if some switch has enough machines that answer.
+believes so, and a job has *room* if some switch has enough machines that answer. A waiting job is *next
+in line* if no older waiting job has room.
 - If a waiting job has room, then it or an older waiting job has the reservation.
-- If any gang of answering machines could be reserved for that job, it has one, and none could start
-  sooner, going by the deadlines of the launches that hold them.
-- No launch holds a machine past a reserved or protected start that needs it.
-- While a job stays next in line, it keeps the reservation, unless a machine is silent at its start.
-- A waiting job is reserved no later than any of its reserved or protected starts whose machines all
-  answer, unless an older job has the reservation or has just overrun that start. Apart from those
-  cases, once such a start has come, the job is no longer waiting.
-- A start that a job loses is protected until one of the four endings above, so no younger gap filler
-  overruns it before then. A planning round leaves nothing else protected.
+- If any gang of answering machines would do for the reserved job, the reservation is on such a gang, and
+  no other could start sooner, going by the deadlines of the launches that hold them.
+- Each launch that holds a reserved machine has its deadline at or before the reserved start.
+- A start that a job loses is protected until one of the four endings above. No younger gap filler
+  overruns it before then, but another job can, as listed under "So a job can still lose its start".
+- While a job stays next in line, it keeps the reservation, unless one of its machines is silent when the
+  start comes. A silence before then can move that start later.
+- If all the machines of a job's reserved or protected start answer, the job is reserved for that start or
+  an earlier one, and is no longer waiting once it comes. The exceptions are when an older job has the
+  reservation, or has just overrun that start.
 
 **Gaps (8),** for each round of src/planner.stet. A waiting job that's younger than the reserved one
 launches if any gang of idle, answering machines is open to it. Only the reservation, an older job's
@@ -162,7 +167,8 @@ launch, or an older job's protection that hasn't ended can close one.
 
 **Jobs (6).**
 - Each submitted job is in just one state: waiting, ended, or with one launch under way.
-- The queue is oldest first, so a job whose launch fails gets its place back.
+- The queue is oldest first, so a job whose launch fails gets its place back. Younger jobs can still go
+  ahead while it has no room.
 - A job ends only by a result from one of its own launches, by a cancel, or by being larger than every
   switch.
 - A run is called complete only if every job has ended and every machine is released. It's said to have
@@ -173,13 +179,14 @@ launch, or an older job's protection that hasn't ended can close one.
   finished saving.
 - A job's checkpoint never goes down. Each launch begins from just the one that its job has when it
   prepares, and is never changed by a later one.
-- The scheduler calls a job finished only once each step of its work has been computed in one of its
-  launches. No launch's progress passes its job's limit.
+- The scheduler calls a job finished only once each step of its work has been computed, counting
+  all its launches. No launch's progress passes its job's limit.
 
 **Cancels (12 and 13).**
-- Once a job is cancelled, it gets no new launch, and the only order sent for its launches is *stop*.
-- A run's events call a job cancelled only at the tick that the scenario, as it was read, gives for that
-  job. They never give that job another result.
+- Once a job is cancelled, it gets no new launch, and the only order sent for its launches is *stop*. An
+  order sent earlier may still arrive, so its machines may even begin computing after the cancel.
+- A job is called cancelled only if the scenario cancels it, and only at that tick. A job that's called
+  cancelled never has another result.
 
 ## What's checked as it runs
 That a new launch takes only machines that nothing holds is checked on every launch. So are the indexes
@@ -197,7 +204,8 @@ and sums that the compiler can't prove safe. The proofs don't rule out a stop at
   is never stopped at that limit.
 - That an explanation names all the machines that a job waits for, or that came free or came back. That
   a job is told when it has no room, or its reservation is at risk.
-- That the notices reach the log, with none added, and that the printed words say what they do.
+- That the scheduler's notices reach the log in order, with none added, and that the printed words match
+  them.
 - That a run is called stuck only when no more jobs can end. That the last line and the exit code tell
   how the run ended.
 - Reading scenarios, applying their faults, adding up the totals, and drawing the timeline and the table

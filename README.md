@@ -147,6 +147,7 @@ in line* if no older waiting job has room.
 - Each launch that holds a reserved machine has its deadline at or before the reserved start.
 - A start that a job loses is protected until one of the four endings above. No younger gap filler
   overruns it before then, but another job can, as listed under "So a job can still lose its start".
+  Nothing else is left protected after a planning round.
 - While a job stays next in line, it keeps the reservation, unless one of its machines is silent when the
   start comes. A silence before then can move that start later.
 - If all the machines of a job's reserved or protected start answer, the job is reserved for that start or

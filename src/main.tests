@@ -9,6 +9,7 @@ const silences = embed "../test/silences/"
 const retries = embed "../test/retries/"
 const checkpoints = embed "../test/checkpoints/"
 const cancels = embed "../test/cancels/"
+const stuck_runs = embed "../test/stuck/"
 
 fn with_tool(scene: fn()) {
   scenarios.run(main, autostart: false, files: [("repair", repair)], scene)
@@ -249,5 +250,20 @@ test "a cancel that's above its job, too early or repeated is bad input" with sc
   with_tool(() => {
     expect run_command("", input: "switch a machines=2\n{lines}\n")
       == CommandResult { exit_code: 2, stderr: "gangs: {message}\n" }
+  })
+}
+
+test "a machine that's gone for good is waited for only if every job has ended" with scenarios {
+  (name, options, exit_code) = each(
+    ("between_beats", "--width 60", 1),
+    ("at_once", "--width 60", 1),
+    ("cut_off", "--width 60 --totals", 1),
+    ("small_job", "--width 60", 1),
+    ("comes_back", "--width 60", 1),
+    ("all_ended", "--width 60", 0),
+  )
+  with_tool(() => {
+    expect run_command(options, input: text_of("{name}.txt", stuck_runs))
+      == CommandResult { exit_code, stdout: text_of("{name}.out", stuck_runs) }
   })
 }

@@ -414,7 +414,36 @@ fn Reader.advance(edit self, plot: Scenario, to: Tick) {
   }
 }
 
+// Whether all that could still happen after this tick is that a result arrives, or that a machine
+// that's gone for good is released.
+fn is_stalled(plot: Scenario, run: Run, now: Tick) -> Bool {
+  script = plot.jobs.map(job => job.cancel_at else job.at)
+    + plot.faults.map(fault => fault.until else fault.at)
+  if script.any(at => now < at + plot.timeout) { return false }
+
+  statuses = List.filled_by(run.tracks.size, id => run.status(id, now))
+  if statuses.any(status => status.condition == :up and status.held_by is not none) { return false }
+
+  var left: List<Int?> = plot.jobs.map(job => some(Int(job.size)))
+  for event in run.events {
+    if event.at <= now and event.what is :notice(:ended(job, _)) { left[job] = none }
+  }
+
+  smallest = left.filter_map(size => size).min() else return false
+  plot.switches.all(each => {
+    statuses[each.first..each.end].count(status => status.condition == :up) < smallest
+  })
+}
+
+// A run is stuck on the first tick that it's stalled with no result to come.
+fn audit_ending(plot: Scenario, run: Run) {
+  if run.ending != :stuck { return }
+  expect is_stalled(plot, run, run.last_tick)
+  expect not is_stalled(plot, run, run.last_tick - 1) or run.results().last()?.at == run.last_tick
+}
+
 fn audit(plot: Scenario, run: Run) {
+  audit_ending(plot, run)
   audit_launches(plot, run)
   audit_computing(run)
   audit_reuse(run)
@@ -734,6 +763,33 @@ test "a run is only stuck if going on would end no more jobs" (seed: u32) {
 
   // This machine is already down for good, so the fault does nothing but keep the run going.
   longer = play(parse(text + "crash s.1 at=1000"), Settings { seed })
+  expect run.results() == longer.results()
+}
+
+test "a run that loses machines for good stops as soon as it can, and misses nothing" (
+  seed: u32,
+  is_lossy: Bool,
+) {
+  var rng = random.stream(seed, 4), text = random_scenario(seed, false)
+  if is_lossy { text.add("network loss=20 duplicate=20 late=30 delay=3\n") }
+  for switch in parse(text).switches {
+    for number in 1..=switch.size() {
+      kind = if rng.chance(0.5) { "crash" } else { "cut" }
+      if rng.chance(0.4) {
+        text.add("{kind} {switch.name}.{number} at={rng.below(500)}\n")
+      }
+    }
+  }
+
+  text.add("crash s0.1 at={rng.below(500)}\n")
+  plot = parse(text)
+  run = play(plot, Settings { seed })
+  audit(plot, run)
+  expect run.ending is :complete | :stuck
+
+  // Stopping does nothing of its own, such as release a machine.
+  longer = play(parse(text + "crash s0.1 at={run.last_tick + 1000}"), Settings { seed })
+  expect run.events == longer.events.filter(event => event.at <= run.last_tick)
   expect run.results() == longer.results()
 }
 

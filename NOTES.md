@@ -1,9 +1,6 @@
 # Notes
 
 ## Open questions
-- Is it acceptable that a cancelled job can hold a machine for more than one timeout? The ticket wants
-  its machines free by then, but one that hasn't confirmed stopping may still be computing, and the
-  scheduler can't tell a cut from a crash. So rule 3 wins: it's held until it confirms, or its deadline.
 - Should the message for an unknown kind of line list `cancel`? It doesn't, since a scenario without
   `cancel` has to print just what it did.
 
@@ -28,6 +25,8 @@
 12. Once a job is cancelled, the scheduler never prepares or starts a launch of it, and no late report
     changes its result.
 13. A job is called cancelled only if a line names it, and only at that line's tick.
+14. A run is called stuck only when no more jobs could end if it went on, and stopping never releases a
+    machine early.
 
 ## Other rules
 - The nodes share a clock, and reuse after a time limit depends on it.
@@ -69,10 +68,13 @@
   and save until they hear *stop*, and the timeline and the totals show that.
 - A timeout that's too short for the network is accepted, though no launch may ever start.
 - A job that's larger than every switch is refused when it's submitted, and the run goes on.
-- A run stops once the waiting jobs can never fit, and no result for one can still arrive. It
-  doesn't wait for news of a checkpoint. Without `--until`, it also gives up when, after the last job,
-  fault or cancel, there has been time to try every job 20 times from nothing, with its saves, one after
-  another. Even the cancel of a job that has ended puts off both endings, though not a complete run's.
+- A run is stuck once the waiting jobs can never fit, no result for one can still arrive, every held
+  machine is down or cut off for good, and a timeout has passed since the last job, fault or cancel. Those
+  machines stay held, with no release line. It doesn't wait for news of a checkpoint, or for a dead
+  machine's late confirmation. A run whose jobs have all ended waits for every release.
+- Without `--until`, a run gives up when, after the last job, fault or cancel, there has been time to try
+  every job 20 times from nothing, with its saves, one after another. Even the cancel of a job that has
+  ended puts off giving up and being stuck, though not a complete run's end.
 - A timeline column shows what took most of its ticks, and job letters repeat after Z. A machine that
   computes while it's cut off is shown as computing, and one that saves is shown as cut off.
 - A log line in parentheses is a real fault or recovery, which the scheduler can't see.

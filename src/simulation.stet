@@ -190,6 +190,13 @@ fn Simulation.run(edit self, until: Tick?) -> Ending {
     == (@world.scheduler.jobs.size != @scenario.jobs.size
       or any job in @world.scheduler.jobs { not job.has_ended })
 
+  // A stuck run leaves a machine held only if it's down or cut off.
+  claim if result == :stuck {
+    every id, hold in @world.scheduler.ledger.holds {
+      hold is none or (@hosts.get(id) is some(host) and (host.crashes > 0 or host.cuts > 0))
+    }
+  }
+
   script = @scenario.jobs.map(job => job.at)
     + @scenario.faults.map(fault => fault.until else fault.at)
     + @cancels.keys()
@@ -197,14 +204,27 @@ fn Simulation.run(edit self, until: Tick?) -> Ending {
   serial_time =
     @scenario.jobs.sum(job => running_time(0, job.limit, job.save_plan) + 2 * @scenario.timeout)
   last_tick = until else (script_end + patience * serial_time)
+  var fitting = jobs_with_lasting_room(@scenario)
   loop {
     @step()
-    if @submitted == @scenario.jobs.size and @world.scheduler.open.is_empty() {
-      if @world.scheduler.queue.is_empty() { return :complete }
+    if @submitted == @scenario.jobs.size
+        and @world.scheduler.open.is_empty()
+        and @world.scheduler.queue.is_empty() {
+      return :complete
+    }
 
+    if @world.now >= script_end + @scenario.timeout and not @world.scheduler.queue.is_empty() {
       // The first waiting job shows that work is left.
       prove not @world.scheduler.jobs[@world.scheduler.queue[0].job].has_ended
-      if @world.now >= script_end + @scenario.timeout and @is_stuck() { return :stuck }
+
+      // One such job that hasn't ended is enough to go on for, so no tick has to search the queue.
+      while fitting.last() is some(job) and @world.scheduler.jobs[job].has_ended {
+        _ = fitting.pop()
+      }
+
+      if fitting.is_empty() and not @holds_a_machine_in_reach() and not @is_result_coming() {
+        return :stuck
+      }
     }
 
     if @world.now >= last_tick {
@@ -219,15 +239,33 @@ fn Simulation.has_work_left(self) -> Bool {
   @submitted != @scenario.jobs.size or @world.scheduler.jobs.any(job => not job.has_ended)
 }
 
-// This takes it that no fault will begin or end, and no job will be cancelled.
-fn Simulation.is_stuck(self) -> Bool { not @has_room() and not @is_result_coming() }
+// The jobs that fit on the machines that no fault takes away for good.
+fn jobs_with_lasting_room(scenario: Scenario) -> List<JobId> {
+  var is_lost = List.filled(scenario.switches.sum(switch => switch.size()), false)
+  for fault in scenario.faults {
+    if fault.until is not none { continue }
+    for id in fault.machines { is_lost[id] = true }
+  }
 
-// Whether any waiting job fits on the machines that are really up.
-fn Simulation.has_room(self) -> Bool {
-  @scenario.switches.any(switch => {
-    up = @hosts[switch.first..switch.end].count(host => host.condition() == :up)
-    @world.scheduler.queue.any(request => request.size <= up)
-  })
+  room = scenario.switches
+      .map(switch => is_lost[switch.first..switch.end].count(lost => not lost))
+      .max()
+    else 0
+  var fitting = List<JobId>()
+  for id, job in scenario.jobs {
+    if job.size <= room { fitting.push(id) }
+  }
+
+  fitting
+}
+
+// This and the next take it that no more faults will begin or end.
+fn Simulation.holds_a_machine_in_reach(self) -> Bool {
+  for id, hold in @world.scheduler.ledger.holds {
+    if hold is not none and @hosts[id].condition() == :up { return true }
+  }
+
+  false
 }
 
 // A result may be on the network, or on a machine that will repeat it in its next heartbeat.

@@ -40,7 +40,8 @@ test "a late result calls off the retry" {
 
 test "a run ends when too few machines are left for good" {
   run = play(parse(pair + "crash a.2 at=10\ncrash a.2 at=5 for=10"))
-  expect run.ending == :stuck and run.when(:expired(0, [1])) == 140
+  expect run.ending == :stuck and run.last_tick == 35
+  expect run.when(:expired(0, [1])) is none and run.tracks[1].last()?.status.held_by == 0
 }
 
 test "a run with too few machines left waits for a result that's on its way" {
@@ -57,7 +58,7 @@ test "a run with too few machines left waits for a result that will be sent agai
 
 test "a run doesn't wait for a result that's out of reach for good" {
   run = play(parse(pair + "cut a at=10"))
-  expect run.ending == :stuck and run.last_tick == 140
+  expect run.ending == :stuck and run.last_tick == 30
 }
 
 test "a report that's on its way is lost to a cut, however many are in force" {

@@ -240,10 +240,15 @@ test "a cancelled job ends, and makes way for others" with scenarios {
   })
 }
 
-test "a cancel that's above its job, too early or repeated is bad input" with scenarios {
+test "a cancel that's above its job, misspelled, too early or repeated is bad input"
+    with scenarios {
   job = "job fold size=2 limit=100"
   (lines, message) = each(
     ("cancel fold at=5\n{job}", "line 2: no job above is named fold"),
+    (
+      "{job}\ncancle fold at=6",
+      "line 3: expected switch, job, cancel, crash, cut or network, not cancle",
+    ),
     ("{job} at=10\ncancel fold at=9", "line 3: fold is cancelled before it's submitted"),
     ("{job}\ncancel fold at=5\ncancel fold at=9", "line 4: fold is cancelled twice"),
   )

@@ -34,6 +34,9 @@ pub data Scenario {
 
 pub data Invalid { message: Text }
 
+// The words that a line can begin with.
+type Keyword = switch | job | cancel | crash | cut | network
+
 // The `key=number` words of a line that haven't been used yet.
 type Fields { unused: Map<Text, Text> }
 
@@ -83,25 +86,26 @@ fn Scenario.add_line(
   edit declared: Set<Text>,
   edit job_places: Map<Text, Size>,
 ) {
-  keyword = words.first() else return
+  first = words.first() else return
+  keyword = Keyword.from_name(first)
+    else fail Invalid { message: "expected switch, job, crash, cut or network, not {first}" }
   match keyword {
-    "network" => {
+    :network => {
       declare(edit declared, "the network")
       @set_network(Fields(words[1..]))
     }
-    "switch" => {
+    :switch => {
       declare(edit declared, "switch {new_name(words)}")
       @add_switch(words[1], Fields(words[2..]))
     }
-    "job" => {
+    :job => {
       declare(edit declared, "job {new_name(words)}")
       job_places[words[1]] = @jobs.size
       @add_job(words[1], Fields(words[2..]))
     }
-    "cancel" => @add_cancel(subject(words), Fields(words[2..]), job_places)
-    "crash" => @add_fault(:crash, subject(words), Fields(words[2..]))
-    "cut" => @add_fault(:cut, subject(words), Fields(words[2..]))
-    else => fail Invalid { message: "expected switch, job, crash, cut or network, not {keyword}" }
+    :cancel => @add_cancel(subject(words), Fields(words[2..]), job_places)
+    :crash => @add_fault(:crash, subject(words), Fields(words[2..]))
+    :cut => @add_fault(:cut, subject(words), Fields(words[2..]))
   }
 }
 

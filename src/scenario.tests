@@ -70,6 +70,10 @@ test "says what's wrong with a line" {
     and problem.message == "line 2: {message}"
 }
 
+test "an unknown line is told of each kind that there is" {
+  expect parse("rack b") fails problem and problem.message.contains(each(Keyword.all).name)
+}
+
 test "says what's wrong with a cancel" {
   (line, message) = each(
     ("cancel", "expected a name after cancel"),

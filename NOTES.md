@@ -1,8 +1,7 @@
 # Notes
 
 ## Open questions
-- Should the message for an unknown kind of line list `cancel`? It doesn't, since a scenario without
-  `cancel` has to print just what it did.
+None.
 
 ## Rules that must always hold
 1. A gap-filling job never pushes back the reserved start, or a protected start of any job that's

@@ -37,6 +37,11 @@ pub data Invalid { message: Text }
 // The words that a line can begin with.
 type Keyword = switch | job | cancel | crash | cut | network
 
+fn any_keyword() -> Text {
+  names = Keyword.all.map(keyword => keyword.name)
+  "{names[..names.size - 1].join(", ")} or {names[names.size - 1]}"
+}
+
 // The `key=number` words of a line that haven't been used yet.
 type Fields { unused: Map<Text, Text> }
 
@@ -88,7 +93,7 @@ fn Scenario.add_line(
 ) {
   first = words.first() else return
   keyword = Keyword.from_name(first)
-    else fail Invalid { message: "expected switch, job, crash, cut or network, not {first}" }
+    else fail Invalid { message: "expected {any_keyword()}, not {first}" }
   match keyword {
     :network => {
       declare(edit declared, "the network")

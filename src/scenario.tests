@@ -40,7 +40,7 @@ test "reads each kind of line" {
 
 test "says what's wrong with a line" {
   (line, message) = each(
-    ("rack b", "expected switch, job, crash, cut or network, not rack"),
+    ("rack b", "expected switch, job, cancel, crash, cut or network, not rack"),
     ("job", "expected a name after job"),
     ("cut at=1", "expected a name after cut"),
     ("job x size=1", "limit is missing"),

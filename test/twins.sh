@@ -1,0 +1,28 @@
+#!/bin/sh
+# Pairs of scenarios with as many machines, ticks and jobs, which should take about as long.
+# slow/twins.sh runs them five times as long.
+set -eu
+
+# Prints the processor time of a run, which other work on the machine changes little.
+seconds() {
+  awk -v varied="$1" -v scale="${SCALE:-1}" "
+    function draw(n) { seed = (seed * 69069 + 1) % 4294967296; return int(seed / 4294967296 * n) }
+    BEGIN { $2 }" > in
+  (timeout 300 "$PROGRAM" in > out && times > used) || return 1
+  awk -F '[ms ]+' 'NR == 2 { print 60 * ($1 + $3) + $2 + $4 }' used
+}
+
+# Takes a name, and awk code that prints a scenario, or its plain twin if `varied` is 0.
+failed=0
+twins() {
+  plain=$(seconds 0 "$2")
+  varied=$(seconds 1 "$2")
+  echo "$1: $varied s, against $plain s"
+  awk "BEGIN { exit ($varied > 3 * $plain + 0.5) }" || { echo "  That's too slow."; failed=1; }
+}
+
+twins "many cuts" '
+  print "switch a machines=16\njob x size=4 limit=" 1000000 * scale
+  for (i = 0; varied && i < 5000 * scale; i++) print "cut a." 5 + i % 12 " at=" 200 * i " for=5"'
+
+exit $failed

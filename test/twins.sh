@@ -25,4 +25,18 @@ twins "many cuts" '
   print "switch a machines=16\njob x size=4 limit=" 1000000 * scale
   for (i = 0; varied && i < 5000 * scale; i++) print "cut a." 5 + i % 12 " at=" 200 * i " for=5"'
 
+twins "drawn faults of every kind, which overlap" '
+  print "switch a machines=4\nswitch b machines=6\nswitch c machines=6"
+  print "job x size=4 limit=" 1000000 * scale
+  for (i = 0; varied && i < 5000 * scale; i++) {
+    printf "%s b%s", draw(2) ? "crash" : "cut", draw(5) ? "." 1 + draw(6) : ""
+    print " at=" draw(1000000 * scale) " for=" 1 + draw(1000)
+    print (draw(2) ? "crash" : "cut") " c." 1 + draw(6) " at=" draw(1000000 * scale)
+  }'
+
+twins "drawn faults among many switches" '
+  for (i = 0; i < 50000; i++) print "switch s" i " machines=1"
+  print "job x size=1 limit=" 20 * scale
+  for (i = 0; varied && i < 25000 * scale; i++) print "cut s" draw(50000) " at=" draw(20) " for=2"'
+
 exit $failed

@@ -71,11 +71,14 @@ fn Fields.finish(self) {
   if @unused.keys().first() is some(key) { fail Invalid { message: "unknown key {key}" } }
 }
 
+// Where each name so far is in the scenario's lists.
+data Places { switches: Map<Text, Size> = Map(), jobs: Map<Text, Size> = Map() }
+
 pub fn parse(text: Str) -> Scenario {
-  var scenario = Scenario {}, declared = Set<Text>(), job_places = Map<Text, Size>()
+  var scenario = Scenario {}, declared = Set<Text>(), places = Places {}
   for index, line in text.lines() {
     words = line.cut('#').0.words().list()
-    scenario.add_line(words, edit declared, edit job_places) catch problem {
+    scenario.add_line(words, edit declared, edit places) catch problem {
       fail Invalid { message: "line {index + 1}: {problem.message}" }
     }
   }
@@ -85,12 +88,7 @@ pub fn parse(text: Str) -> Scenario {
   scenario
 }
 
-fn Scenario.add_line(
-  edit self,
-  words: [Str],
-  edit declared: Set<Text>,
-  edit job_places: Map<Text, Size>,
-) {
+fn Scenario.add_line(edit self, words: [Str], edit declared: Set<Text>, edit places: Places) {
   first = words.first() else return
   keyword = Keyword.from_name(first)
     else fail Invalid { message: "expected {any_keyword()}, not {first}" }
@@ -101,16 +99,17 @@ fn Scenario.add_line(
     }
     :switch => {
       declare(edit declared, "switch {new_name(words)}")
+      places.switches[words[1]] = @switches.size
       @add_switch(words[1], Fields(words[2..]))
     }
     :job => {
       declare(edit declared, "job {new_name(words)}")
-      job_places[words[1]] = @jobs.size
+      places.jobs[words[1]] = @jobs.size
       @add_job(words[1], Fields(words[2..]))
     }
-    :cancel => @add_cancel(subject(words), Fields(words[2..]), job_places)
-    :crash => @add_fault(:crash, subject(words), Fields(words[2..]))
-    :cut => @add_fault(:cut, subject(words), Fields(words[2..]))
+    :cancel => @add_cancel(subject(words), Fields(words[2..]), places)
+    :crash => @add_fault(:crash, subject(words), Fields(words[2..]), places)
+    :cut => @add_fault(:cut, subject(words), Fields(words[2..]), places)
   }
 }
 
@@ -174,8 +173,8 @@ fn Scenario.add_job(edit self, name: Str, take fields: Fields) {
   @jobs.push(Job { name, size, limit, work, at, save_plan })
 }
 
-fn Scenario.add_cancel(edit self, name: Str, take fields: Fields, job_places: Map<Text, Size>) {
-  place = job_places.get(name) else fail Invalid { message: "no job above is named {name}" }
+fn Scenario.add_cancel(edit self, name: Str, take fields: Fields, places: Places) {
+  place = places.jobs.get(name) else fail Invalid { message: "no job above is named {name}" }
   at = fields.required("at", 0)
   fields.finish()
 
@@ -188,8 +187,8 @@ fn Scenario.add_cancel(edit self, name: Str, take fields: Fields, job_places: Ma
   job.cancel_at = at
 }
 
-fn Scenario.add_fault(edit self, kind: FaultKind, name: Str, take fields: Fields) {
-  machines = machines_named(@switches, name)
+fn Scenario.add_fault(edit self, kind: FaultKind, name: Str, take fields: Fields, places: Places) {
+  machines = machines_named(@switches, places.switches, name)
     else fail Invalid { message: "no switch or machine above is named {name}" }
   at = fields.required("at", 0)
   @faults.push(Fault {

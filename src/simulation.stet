@@ -49,6 +49,19 @@ fn Host.condition(self) -> Condition {
   if @crashes > 0 { :down } else if @cuts > 0 { :cut_off } else { :up }
 }
 
+// The beginning or the end of one of the scenario's faults.
+data FaultEdge { at: Tick, fault: Size }
+
+fn edges_of(faults: [Fault]) -> List<FaultEdge> {
+  var edges = List<FaultEdge>()
+  for id, fault in faults {
+    edges.push(FaultEdge { at: fault.at, fault: id })
+    if fault.until is some(at) { edges.push(FaultEdge { at, fault: id }) }
+  }
+
+  edges.sorted_by(edge => -edge.at)
+}
+
 // One machine's spans so far. The latest is read on every tick, which is quicker outside the list.
 data Track { earlier: List<Span> = [], latest: Span? = none }
 
@@ -85,6 +98,7 @@ type Simulation {
   orders: Network<Order>,
   reports: Network<Report>,
   cancels: Map<Tick, List<JobId>>,
+  fault_edges: List<FaultEdge>,  // those still to come, with the next one last
   submitted: Size = 0,
   events: List<Event> = [],
 }
@@ -147,6 +161,7 @@ pub fn play(scenario: Scenario, settings: Settings = Settings {}) -> Run {
     orders: Network<Order>(scenario.quality, random.stream(settings.seed, 0)),
     reports: Network<Report>(scenario.quality, random.stream(settings.seed, 1)),
     cancels: cancels_by_tick(scenario.jobs),
+    fault_edges: edges_of(scenario.faults),
   }
 
   ending = simulation.run(settings.until)
@@ -301,11 +316,14 @@ fn Simulation.log(edit self, take what: Happening) {
 }
 
 fn Simulation.apply_faults(edit self) {
-  due = @scenario.faults.filter(fault => fault.at == @world.now or fault.until == @world.now)
-  if due.is_empty() { return }
+  if @fault_edges.last()?.at != @world.now { return }
 
   before = @hosts.map(host => host.condition())
-  for fault in due { @apply(fault) }
+  while @fault_edges.last() is some(edge) and edge.at == @world.now {
+    @apply(@scenario.faults[edge.fault])
+    _ = @fault_edges.pop()
+  }
+
   for condition in Condition.all {
     var changed = List<MachineId>()
     for id, host in @hosts {

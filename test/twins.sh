@@ -39,4 +39,14 @@ twins "drawn faults among many switches" '
   print "job x size=1 limit=" 20 * scale
   for (i = 0; varied && i < 25000 * scale; i++) print "cut s" draw(50000) " at=" draw(20) " for=2"'
 
+twins "many sizes of job" '
+  print "switch a machines=2048"
+  for (i = 0; i < 2000 * scale; i++)
+    print "job j" i " size=" (varied ? 1 + 37 * i % 1500 : 250 * (1 + i % 5)) " limit=" 1 + i % 7'
+
+twins "many sizes of job, cancelled as they wait" '
+  print "switch a machines=2048\njob long size=2048 limit=" 6000 * scale
+  for (i = 0; i < 2000 * scale; i++)
+    print "job j" i " size=" (varied ? 1 + i % 2048 : 1024) " limit=100\ncancel j" i " at=" 3 * i'
+
 exit $failed

@@ -49,4 +49,18 @@ twins "many sizes of job, cancelled as they wait" '
   for (i = 0; i < 2000 * scale; i++)
     print "job j" i " size=" (varied ? 1 + i % 2048 : 1024) " limit=100\ncancel j" i " at=" 3 * i'
 
+# Half the machines are idle. Some jobs are too wide for them, and the others too long for the
+# reserved start, or for one of the starts that the crashes leave protected.
+twins "drawn sizes and limits, beside gaps that are too small" '
+  print "switch a machines=1024\njob pad size=512 limit=1"
+  for (i = 0; i < 512; i++) print "job r" i " size=1 limit=" 100000 + 100 * i " work=" 3000 * scale
+  print "job wide size=800 limit=1"
+  for (i = 0; i < 20; i++) print "crash a." 1 + i " at=" 10 + 2 * i
+  for (i = 0; i < 1000 * scale; i++) {
+    size = varied ? 1 + draw(1000) : 500
+    limit = !varied ? 200000 : size > 512 ? 1 + draw(200000) : 129000 + draw(3000)
+    print "job j" i " size=" size " limit=" limit " at=100"
+    print "cancel j" i " at=" 100 + 2 * i
+  }'
+
 exit $failed

@@ -7,16 +7,15 @@ import ./protocol { JobId, MachineId, Tick }
 import ./topology { Switch }
 
 // Keeps, for each machine, the first start that needs it.
-fn note_start(edit starts: Map<MachineId, Tick>, booking: Booking) {
-  claim every machine: MachineId {
-    before = (old starts).get(machine)
-    first = min(before else booking.start, booking.start)
-    starts.get(machine) == if booking.machines.has(machine) { first } else { before }
+fn note_start(edit needed_from: [Tick], booking: Booking) {
+  claim every machine in booking.machines { machine < needed_from.size }
+  claim every machine, before in old needed_from {
+    needed_from[machine]
+      == if booking.machines.has(machine) { min(before, booking.start) } else { before }
   }
 
   for machine in booking.machines {
-    edit start = starts.get_or_insert(machine, booking.start)
-    start = min(start, booking.start)
+    needed_from[machine] = min(needed_from[machine], booking.start)
   }
 }
 
@@ -25,41 +24,33 @@ fn first_gap(
   switches: [Switch],
   request: Request,
   reserved: Booking,
-  protected_from: Map<MachineId, Tick>,
+  needed_from: [Tick],
   outlooks: [Outlook],
   now: Tick,
 ) -> List<MachineId>? {
   claim if result is some(gang) { is_gang_in(gang, request.size, switches) }
   claim if result is some(gang) { Booking { start: now, machines: gang }.is_sound(outlooks) }
-  claim if result is some(gang) and now + request.ticks > reserved.start {
-    every machine in gang { not reserved.machines.has(machine) }
-  }
-
   claim if result is some(gang) {
     every machine in gang {
-      if protected_from.get(machine) is some(start) { now + request.ticks <= start }
+      needed_from.get(machine) is some(start) and now + request.ticks <= start
     }
   }
 
   claim result is not none or every other: Placement {
     if is_gang_in(other.machines, request.size, switches)
-        and fits(other, reserved, protected_from, outlooks, now) {
+        and fits(other, needed_from, outlooks, now) {
       other.deadline < now + request.ticks
     }
   }
 
   // This goes by the deadline, since a launch that fails may hold its machines until then.
   deadline = now + request.ticks
-  promised = Set.of(reserved.machines)
   for switch in switches {
-    usable = free_by(now, switch, outlooks).filter(machine => {
-      if protected_from.get(machine) is some(start) and start < deadline { return false }
-      deadline <= reserved.start or not promised.has(machine)
-    })
+    usable = free_by(now, switch, outlooks).filter(machine => deadline <= needed_from[machine])
 
     prove every other: Placement {
       if is_gang(other.machines, request.size, switch)
-          and fits(other, reserved, protected_from, outlooks, now)
+          and fits(other, needed_from, outlooks, now)
           and other.deadline >= deadline {
         request.size <= usable.size
       }
@@ -70,43 +61,70 @@ fn first_gap(
     if usable.size < request.size { continue }
 
     // A short job takes reserved machines first, since only the others will do for a long one.
+    promised = Set.of(reserved.machines)
     return usable.sorted_by(machine => not promised.has(machine))[..request.size].sorted()
   }
 
   none
 }
 
-// The last start before this deadline that's reserved, or protected on an idle machine. If there's
-// none, it's the present tick.
-fn last_obstacle(
-  deadline: Tick,
-  reserved: Booking,
-  protected_from: Map<MachineId, Tick>,
+// For each size of gang from 1 up, the latest deadline that a gap allows. It ends at the widest
+// gap.
+fn gap_ends(switches: [Switch], needed_from: [Tick], outlooks: [Outlook], now: Tick) -> List<Tick> {
+  claim are_gap_ends(result, switches, needed_from, outlooks, now)
+
+  var ends = List<Tick>()
+  for done, switch in switches {
+    invariant every earlier in switches[..done] {
+      every gap: Placement {
+        if is_gang(gap.machines, gap.machines.size, earlier)
+            and fits(gap, needed_from, outlooks, now) {
+          is_within(gap, ends)
+        }
+      }
+    }
+
+    here = gap_ends_under(switch, needed_from, outlooks, now)
+    raise_to(edit ends, here)
+  }
+
+  ends
+}
+
+fn gap_ends_under(
+  switch: Switch,
+  needed_from: [Tick],
   outlooks: [Outlook],
   now: Tick,
-) -> Tick {
-  // A gap that outlasts it is long enough for this deadline.
-  claim every other: Placement {
-    if fits(other, reserved, protected_from, outlooks, now) and result < other.deadline {
-      fits(Placement { ..other, deadline }, reserved, protected_from, outlooks, now)
+) -> List<Tick> {
+  claim every gap: Placement {
+    if is_gang(gap.machines, gap.machines.size, switch) and fits(gap, needed_from, outlooks, now) {
+      is_within(gap, result)
     }
   }
 
-  var last = if now < reserved.start < deadline { reserved.start } else { now }
-  for machine, start in protected_from {
-    invariant every id, tick in protected_from {
-      _rest.has(id)
-        or not (last < tick < deadline
-          and outlooks.get(id) is some(outlook)
-          and outlook.is_live
-          and outlook.free_at <= now)
+  idle = free_by(now, switch, outlooks)
+  ticks = idle.map(machine => needed_from[machine]).sorted()
+  prove every gap: Placement {
+    if is_gang(gap.machines, gap.machines.size, switch)
+        and fits(gap, needed_from, outlooks, now)
+        and gap.machines.size >= 1 {
+      ticks.get(ticks.size - gap.machines.size) is some(tick) and gap.deadline <= tick
     }
-
-    is_idle = outlooks[machine].is_live and outlooks[machine].free_at <= now
-    if is_idle and last < start < deadline { last = start }
+  } by {
+    last_needed_are_no_sooner(gap, idle, needed_from, ticks)
   }
 
-  last
+  ticks.reversed()
+}
+
+fn raise_to(edit ends: List<Tick>, others: [Tick]) {
+  claim every at, end in old ends { at < ends.size and end <= ends[at] }
+  claim every at, end in others { at < ends.size and end <= ends[at] }
+
+  for at, end in others {
+    if at < ends.size { ends[at] = max(ends[at], end) } else { ends.push(end) }
+  }
 }
 
 // A job either keeps off the booking's machines, or has to leave them by its start.
@@ -192,12 +210,14 @@ pub fn fill_gaps(
   claim accounts_for(result, old outlooks, outlooks)
   claim are_oldest_first(result)
 
-  var placements = List<Placement>(), protected_from = Map<MachineId, Tick>()
+  var placements = List<Placement>(), needed_from = List.filled(outlooks.size, Int.max_value())
+  note_start(edit needed_from, reserved)
   by_age = protected.sorted_by(had => had.job)
   var older: Size = 0  // how many of those belong to jobs that have had their turn
 
-  // For each size that didn't fit, a tick that no gap outlasts. Gaps only shrink, so it stays true.
-  var gaps_end = Map<Int, Tick>()
+  // The gaps as they were when a search last failed. They only shrink, so a job that these rule out
+  // needs no search.
+  var known_ends: List<Tick>? = none
   for at, request in queue {
     invariant accounts_for(placements, old outlooks, outlooks)
     invariant if at < queue.size {
@@ -209,20 +229,18 @@ pub fn fill_gaps(
     }
 
     invariant older <= by_age.size and every had in by_age[..older] {
-      if stands(had, placements, old outlooks) { covers(protected_from, had.booking) }
+      if stands(had, placements, old outlooks) { covers(needed_from, had.booking) }
     }
 
     invariant if at < queue.size {
-      come_from(protected_from, queue[at].job, protected, placements, old outlooks)
+      come_from(needed_from, queue[at].job, reserved, protected, placements, old outlooks)
     }
 
-    invariant every gap: Placement {
-      if gaps_end.get(gap.machines.size) is some(end)
-          and is_gang_in(gap.machines, gap.machines.size, switches)
-          and fits(gap, reserved, protected_from, outlooks, now) {
-        gap.deadline <= end
-      }
+    invariant if known_ends is some(ends) {
+      are_gap_ends(ends, switches, needed_from, outlooks, now)
     }
+
+    invariant needed_from.size == outlooks.size and covers(needed_from, reserved)
 
     invariant every gap: Placement {
       if gap.serves(queue[..at], switches, now)
@@ -236,22 +254,20 @@ pub fn fill_gaps(
     // Each job that could end these protections has had its turn, so they hold for all the rest.
     while by_age.get(older) is some(had) and had.job < request.job {
       invariant older <= by_age.size and every seen in by_age[..older] {
-        if stands(seen, placements, old outlooks) { covers(protected_from, seen.booking) }
+        if stands(seen, placements, old outlooks) { covers(needed_from, seen.booking) }
       }
 
-      invariant come_from(protected_from, request.job, protected, placements, old outlooks)
-      invariant every gap: Placement {
-        if gaps_end.get(gap.machines.size) is some(end)
-            and is_gang_in(gap.machines, gap.machines.size, switches)
-            and fits(gap, reserved, protected_from, outlooks, now) {
-          gap.deadline <= end
-        }
+      invariant come_from(needed_from, request.job, reserved, protected, placements, old outlooks)
+      invariant if known_ends is some(ends) {
+        are_gap_ends(ends, switches, needed_from, outlooks, now)
       }
+
+      invariant needed_from.size == outlooks.size and covers(needed_from, reserved)
 
       has_ended =
         placements.any(placed => placed.job == had.job) or had.booking.is_overrun(outlooks)
       prove protected.has(had) and has_ended == not stands(had, placements, old outlooks)
-      if not has_ended { note_start(edit protected_from, had.booking) }
+      if not has_ended { note_start(edit needed_from, had.booking) }
       older += 1
     }
 
@@ -260,61 +276,105 @@ pub fn fill_gaps(
           and was_on_offer(gap, placements, old outlooks, now)
           and leaves_room(gap, reserved)
           and spares(gap, protected, placements, old outlooks) {
-        fits(gap, reserved, protected_from, outlooks, now)
+        fits(gap, needed_from, outlooks, now)
       }
     }
 
-    deadline = now + request.ticks
-    if gaps_end.get(request.size) is some(end) and end < deadline { continue }
-    if first_gap(switches, request, reserved, protected_from, outlooks, now) is some(gang) {
+    if known_ends is some(ends) {
+      end = ends.get(request.size - 1) else continue
+      if end < now + request.ticks { continue }
+    }
+
+    if first_gap(switches, request, reserved, needed_from, outlooks, now) is some(gang) {
       placements.push(place(request, gang, edit outlooks, now))
     } else {
-      gaps_end[request.size] = last_obstacle(deadline, reserved, protected_from, outlooks, now)
+      known_ends = gap_ends(switches, needed_from, outlooks, now)
     }
   }
 
   placements
 }
 
-// The rest of this file is terms that only the proofs use, and a lemma.
+// The rest of this file is terms that only the proofs use, and lemmas.
 
 // Its machines are idle, and it would leave each before any of these starts needs it.
-spec fn fits(
-  gap: Placement,
-  reserved: Booking,
-  starts: Map<MachineId, Tick>,
+spec fn fits(gap: Placement, starts: [Tick], outlooks: [Outlook], now: Tick) -> Bool {
+  Booking { start: now, machines: gap.machines }.is_sound(outlooks)
+    and every machine in gap.machines { machine < starts.size and gap.deadline <= starts[machine] }
+}
+
+spec fn is_within(gap: Placement, ends: [Tick]) -> Bool {
+  gap.machines.is_empty() or (ends.get(gap.machines.size - 1) is some(end) and gap.deadline <= end)
+}
+
+// No gap is wider or longer than these allow.
+spec fn are_gap_ends(
+  ends: [Tick],
+  switches: [Switch],
+  starts: [Tick],
   outlooks: [Outlook],
   now: Tick,
 ) -> Bool {
-  Booking { start: now, machines: gap.machines }.is_sound(outlooks)
-    and leaves_room(gap, reserved)
-    and every machine in gap.machines {
-      if starts.get(machine) is some(start) { gap.deadline <= start }
+  every gap: Placement {
+    if is_gang_in(gap.machines, gap.machines.size, switches) and fits(gap, starts, outlooks, now) {
+      is_within(gap, ends)
     }
+  }
 }
 
-// Each of these starts is that of a protection that stands, and is older than this job.
+// Each of these starts is the reserved one, or that of a protection that stands and is older than
+// this job.
 spec fn come_from(
-  starts: Map<MachineId, Tick>,
+  starts: [Tick],
   job: JobId,
+  reserved: Booking,
   protected: [Reservation],
   launched: [Placement],
   before: [Outlook],
 ) -> Bool {
   every machine, start in starts {
-    any had in protected {
-      had.job < job
-        and stands(had, launched, before)
-        and had.booking.start == start
-        and had.booking.machines.has(machine)
-    }
+    start == Int.max_value()
+      or (start == reserved.start and reserved.machines.has(machine))
+      or any had in protected {
+        had.job < job
+          and stands(had, launched, before)
+          and had.booking.start == start
+          and had.booking.machines.has(machine)
+      }
   }
 }
 
-spec fn covers(starts: Map<MachineId, Tick>, booking: Booking) -> Bool {
-  every machine in booking.machines {
-    starts.get(machine) is some(start) and start <= booking.start
+spec fn covers(starts: [Tick], booking: Booking) -> Bool {
+  every machine in booking.machines { machine < starts.size and starts[machine] <= booking.start }
+}
+
+// If a gap's machines aren't needed before its deadline, then nor are that many of the last needed.
+proof fn last_needed_are_no_sooner(
+  gap: Placement,
+  idle: [MachineId],
+  starts: [Tick],
+  ticks: [Tick],
+) {
+  require every machine in idle { machine < starts.size }
+  require ticks == idle.map(machine => starts[machine]).sorted()
+  require gap.machines.size >= 1
+  require every machine in gap.machines {
+    idle.has(machine) and gap.machines.count_of(machine) == 1 and gap.deadline <= starts[machine]
   }
+
+  claim ticks.get(ticks.size - gap.machines.size) is some(tick) and gap.deadline <= tick
+
+  fits_among(gap.machines, idle.filter(machine => gap.deadline <= starts[machine]))
+  late_ticks_sort_last(idle.map(machine => starts[machine]), ticks, gap.machines.size, gap.deadline)
+}
+
+proof fn late_ticks_sort_last(ticks: [Tick], sorted: [Tick], count: Int, limit: Tick) {
+  require is_permutation(ticks, sorted), sorted.is_sorted()
+  require 1 <= count <= ticks.count(tick => limit <= tick)
+  claim count <= sorted.size and limit <= sorted[sorted.size - count]
+
+  after = sorted.size - count + 1
+  prove sorted[..after] + sorted[after..] == sorted
 }
 
 // A booking is overrun just when one of a round's launches leaves it no room.

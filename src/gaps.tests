@@ -37,6 +37,12 @@ test "a job that doesn't fit doesn't block the ones behind it" {
   expect filled([(2, 5), (1, 500), (1, 5)], [10, 30, 30, 90, 90, 90]) == [(3, [0])]
 }
 
+test "a refusal doesn't rule out a job that just fits, under any switch" {
+  ticks = [10, 10, 10, 90, 10, 10]
+  refused = each((4, 1), (3, 21))
+  expect filled([refused, (3, 20), (2, 500)], ticks) == [(2, [0, 1, 2]), (3, [4, 5])]
+}
+
 test "a gap doesn't span switches or include a silent machine" {
   expect filled([(2, 5)], [10, 30, 30, silent, 10, 90]).is_empty()
 }

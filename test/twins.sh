@@ -63,4 +63,11 @@ twins "drawn sizes and limits, beside gaps that are too small" '
     print "cancel j" i " at=" 100 + 2 * i
   }'
 
+twins "a reservation that keeps moving later" '
+  print "switch a machines=4096"
+  for (i = 0; i < 3000; i++) print "job r" i " size=1 limit=" 6000 * scale + i
+  print "job wide size=3000 limit=100"
+  for (i = 0; i < 1400 * scale; i++) print "job j" i " size=1 limit=" 1 + i % 7 " at=" 4 * i
+  for (i = 0; i < 800; i++) print "crash a." 4096 - i " at=" 5 * i * varied'
+
 exit $failed

@@ -70,4 +70,27 @@ twins "a reservation that keeps moving later" '
   for (i = 0; i < 1400 * scale; i++) print "job j" i " size=1 limit=" 1 + i % 7 " at=" 4 * i
   for (i = 0; i < 800; i++) print "crash a." 4096 - i " at=" 5 * i * varied'
 
+# The long job waits throughout, so every protection matters to every round.
+twins "drawn faults that move a reservation to and fro, under two switches" '
+  print "switch a machines=2048\nswitch b machines=2048"
+  for (i = 0; i < 4096; i++) {
+    limit = i % 2048 < 1448 ? 100000 + 2 * (i % 2048) + int(i / 2048) : 1
+    print "job r" i " size=1 limit=" limit " work=" 6000 * scale
+  }
+  print "job wide size=1400 limit=1\njob long size=601 limit=200000 work=1"
+  for (i = 0; i < 1500 * scale; i++) print "job j" i " size=1 limit=" 1 + draw(9) " at=" 4 * i
+  for (i = 0; i < 1160; i++) {
+    printf "%s %s.%d", draw(2) ? "crash" : "cut", i % 2 ? "b" : "a", 1449 + int(i / 2)
+    print " at=" 20 + 2 * i * varied (draw(10) ? "" : " for=" 30 + draw(5000))
+  }'
+
+# Each machine that comes back makes room for a wider and older job, which takes the reservation.
+twins "many wide jobs that each have a protection" '
+  print "switch a machines=3072\njob first size=1 limit=100000 work=" 6000 * scale
+  for (i = 0; i < 800; i++) {
+    print "job w" i " size=" 3072 - i " limit=1 at=30\ncancel w" i " at=" 6000 * scale
+    print "cut a." 3072 - i " at=0 for=" 40 + 2 * i * varied
+  }
+  for (i = 10; i < 1500 * scale; i++) print "job j" i " size=1 limit=" 1 + draw(9) " at=" 4 * i'
+
 exit $failed

@@ -120,6 +120,19 @@ pub fn Booking.is_overrun(self, outlooks: [Outlook]) -> Bool {
   @machines.any(machine => outlooks[machine].free_at > @start)
 }
 
+// Keeps, for each machine, the first start that needs it.
+pub fn note_start(edit needed_from: [Tick], booking: Booking) {
+  claim every machine in booking.machines { machine < needed_from.size }
+  claim every machine, before in old needed_from {
+    needed_from[machine]
+      == if booking.machines.has(machine) { min(before, booking.start) } else { before }
+  }
+
+  for machine in booking.machines {
+    needed_from[machine] = min(needed_from[machine], booking.start)
+  }
+}
+
 // The live machines of a switch that will be free at this tick.
 pub fn free_by(tick: Tick, switch: Switch, outlooks: [Outlook]) -> List<MachineId> {
   claim is_gang(result, result.size, switch)

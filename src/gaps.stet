@@ -1,23 +1,11 @@
 // Slips younger jobs in around the reservation, and the protected starts of older jobs.
 import ./booking {
   Booking, Outlook, Placement, Request, Reservation, accounts_for, are_oldest_first, fits_among,
-  free_by, is_gang, is_gang_in, is_oldest_first, only_idle_taken, place,
+  free_by, is_gang, is_gang_in, is_oldest_first, note_start, only_idle_taken, place,
 }
+import ./protections { Protections }
 import ./protocol { JobId, MachineId, Tick }
 import ./topology { Switch }
-
-// Keeps, for each machine, the first start that needs it.
-fn note_start(edit needed_from: [Tick], booking: Booking) {
-  claim every machine in booking.machines { machine < needed_from.size }
-  claim every machine, before in old needed_from {
-    needed_from[machine]
-      == if booking.machines.has(machine) { min(before, booking.start) } else { before }
-  }
-
-  for machine in booking.machines {
-    needed_from[machine] = min(needed_from[machine], booking.start)
-  }
-}
 
 // Picks idle machines for a job that's launched out of turn, under the first switch with enough.
 fn first_gap(
@@ -174,11 +162,12 @@ pub spec fn spares(
 pub fn fill_gaps(
   queue: [Request],
   reserved: Booking,
-  protected: [Reservation],
+  protections: Protections,
   switches: [Switch],
   edit outlooks: [Outlook],
   now: Tick,
 ) -> List<Placement> {
+  require protections.machine_count == outlooks.size
   proved require is_oldest_first(queue)
 
   claim every placed in result { leaves_room(placed, reserved) }
@@ -186,10 +175,10 @@ pub fn fill_gaps(
   // If the oldest job could start on time before, it still can.
   claim if reserved.is_sound(old outlooks) { reserved.is_sound(outlooks) }
 
-  // A reserved or protected machine that would have been free in time still will be, even if it's
-  // silent now.
+  // A reserved or protections.list machine that would have been free in time still will be, even if
+  // it's silent now.
   claim if reserved.will_be_free(old outlooks) { reserved.will_be_free(outlooks) }
-  claim every had in protected {
+  claim every had in protections.list {
     if stands(had, result, old outlooks) { had.booking.will_be_free(outlooks) }
   }
 
@@ -198,7 +187,7 @@ pub fn fill_gaps(
     if gap.serves(queue, switches, now)
         and was_on_offer(gap, result, old outlooks, now)
         and leaves_room(gap, reserved)
-        and spares(gap, protected, result, old outlooks) {
+        and spares(gap, protections.list, result, old outlooks) {
       any placed in result { placed.job == gap.job }
     }
   }
@@ -212,8 +201,8 @@ pub fn fill_gaps(
 
   var placements = List<Placement>(), needed_from = List.filled(outlooks.size, Int.max_value())
   note_start(edit needed_from, reserved)
-  by_age = protected.sorted_by(had => had.job)
-  var older: Size = 0  // how many of those belong to jobs that have had their turn
+  var older: Size = 0   // how many protections belong to jobs that have had their turn
+  var all_stand = true  // of those
 
   // The gaps as they were when a search last failed. They only shrink, so a job that these rule out
   // needs no search.
@@ -224,16 +213,22 @@ pub fn fill_gaps(
       every placed in placements { placed.job < queue[at].job }
     }
 
-    invariant every had in protected {
+    invariant every had in protections.list {
       if stands(had, placements, old outlooks) { had.booking.will_be_free(outlooks) }
     }
 
-    invariant older <= by_age.size and every had in by_age[..older] {
+    invariant older <= protections.list.size and every had in protections.list[..older] {
       if stands(had, placements, old outlooks) { covers(needed_from, had.booking) }
     }
 
+    invariant if all_stand and at < queue.size {
+      every had in protections.list[..older] {
+        had.job < queue[at].job and stands(had, placements, old outlooks)
+      }
+    }
+
     invariant if at < queue.size {
-      come_from(needed_from, queue[at].job, reserved, protected, placements, old outlooks)
+      come_from(needed_from, queue[at].job, reserved, protections.list, placements, old outlooks)
     }
 
     invariant if known_ends is some(ends) {
@@ -246,28 +241,42 @@ pub fn fill_gaps(
       if gap.serves(queue[..at], switches, now)
           and was_on_offer(gap, placements, old outlooks, now)
           and leaves_room(gap, reserved)
-          and spares(gap, protected, placements, old outlooks) {
+          and spares(gap, protections.list, placements, old outlooks) {
         any placed in placements { placed.job == gap.job }
       }
     }
 
     // Each job that could end these protections has had its turn, so they hold for all the rest.
-    while by_age.get(older) is some(had) and had.job < request.job {
-      invariant older <= by_age.size and every seen in by_age[..older] {
+    while protections.list.get(older) is some(had) and had.job < request.job {
+      invariant older <= protections.list.size and every seen in protections.list[..older] {
         if stands(seen, placements, old outlooks) { covers(needed_from, seen.booking) }
       }
 
-      invariant come_from(needed_from, request.job, reserved, protected, placements, old outlooks)
+      invariant if all_stand {
+        every seen in protections.list[..older] {
+          seen.job < request.job and stands(seen, placements, old outlooks)
+        }
+      }
+
+      invariant come_from(
+        needed_from,
+        request.job,
+        reserved,
+        protections.list,
+        placements,
+        old outlooks,
+      )
       invariant if known_ends is some(ends) {
         are_gap_ends(ends, switches, needed_from, outlooks, now)
       }
 
       invariant needed_from.size == outlooks.size and covers(needed_from, reserved)
 
-      has_ended =
-        placements.any(placed => placed.job == had.job) or had.booking.is_overrun(outlooks)
-      prove protected.has(had) and has_ended == not stands(had, placements, old outlooks)
-      if not has_ended { note_start(edit needed_from, had.booking) }
+      // What was trimmed from this one may have been covered only by one that has ended.
+      booking = if all_stand { protections.trimmed[older] } else { had.booking }
+      has_ended = placements.any(placed => placed.job == had.job) or booking.is_overrun(outlooks)
+      prove protections.list.has(had) and has_ended == not stands(had, placements, old outlooks)
+      if has_ended { all_stand = false } else { note_start(edit needed_from, booking) }
       older += 1
     }
 
@@ -275,7 +284,7 @@ pub fn fill_gaps(
       if gap.job == request.job
           and was_on_offer(gap, placements, old outlooks, now)
           and leaves_room(gap, reserved)
-          and spares(gap, protected, placements, old outlooks) {
+          and spares(gap, protections.list, placements, old outlooks) {
         fits(gap, needed_from, outlooks, now)
       }
     }

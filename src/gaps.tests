@@ -9,11 +9,12 @@ fn filled(
 ) -> List<(Int, List<MachineId>)> {
   queue =
     List.filled_by(jobs.size, at => Request { job: at + 1, size: jobs[at].0, ticks: jobs[at].1 })
-  var outlooks = free_at(ticks)
+  var outlooks = free_at(ticks), protections = Protections(ticks.size)
+  for had in protected { protections.add(had) }
   fill_gaps(
     queue,
     Booking { start: 30, machines: [0, 1, 2] },
-    protected,
+    protections,
     switches,
     edit outlooks,
     10,
@@ -76,4 +77,10 @@ test "a protection stops counting as soon as an older job overruns it, by even a
   protected = [protection(2, 20, [4, 5])]
   expect filled([(1, 10), (2, 5), (1, 50)], ticks, protected) == [(1, [4])]
   expect filled([(1, 11), (2, 5), (1, 50)], ticks, protected) == [(1, [4]), (3, [5])]
+}
+
+test "a protection still holds the machines that it shared with one that has ended" {
+  protected = [protection(1, 20, [3]), protection(2, 25, [3])]
+  expect filled([(1, 5), (4, 5), (1, 16), (1, 15)], [10, 30, 30, 10, 90, 90], protected)
+    == [(1, [0]), (4, [3])]
 }

@@ -8,6 +8,7 @@ import ./explanations { Facts, as_told, is_unbroken }
 import ./gaps {
   fill_gaps, is_ended_by, leaves_room, overrun_by_launches, spares, stands, was_on_offer,
 }
+import ./protections { Protections }
 import ./protocol { JobId, MachineId, Tick }
 import ./topology { Switch }
 
@@ -30,23 +31,25 @@ pub type Decision = change(Change) | launch(Placement) | fill(Placement, ahead_o
 pub type Planner {
   pub readonly switches: List<Switch>,
   pub readonly reservation: Reservation? = none,
-  pub readonly protected: List<Reservation> = [],  // lost starts that jobs may yet get back
-  pub readonly previous: List<Outlook> = [],       // how the last round left the machines
-  passed_over: Set<JobId> = Set(),                 // jobs that have been told that there's no room
+  pub readonly protections: Protections,
+  pub readonly previous: List<Outlook> = [],  // how the last round left the machines
+  passed_over: Set<JobId> = Set(),            // jobs that have been told that there's no room
 }
   // A protection never stands once its job is reserved for that start or an earlier one.
-  claim every had in @protected {
+  claim every had in @protections.list {
     if @reservation is some(held) and held.job == had.job { had.booking.start < held.booking.start }
   }
 
   // So the loss of a reservation for want of room is never kept quiet as old news.
   claim if @reservation is some(held) { not @passed_over.has(held.job) }
 
-pub fn Planner.new(switches: [Switch]) -> Planner { Planner { switches } }
+pub fn Planner.new(switches: [Switch]) -> Planner {
+  Planner { switches, protections: Protections(switches.sum(switch => switch.size())) }
+}
 
 // Whether a reserved or a protected start has come.
 pub fn Planner.is_due(self, now: Tick) -> Bool {
-  @reservation?.booking.start == now or @protected.any(had => had.booking.start == now)
+  @reservation?.booking.start == now or @protections.list.any(had => had.booking.start == now)
 }
 
 // Plans one round, for a queue that has the oldest job first. Call it whenever the queue or a
@@ -101,10 +104,10 @@ pub fn Planner.plan(
 
   // A promised start is protected until it ends in one of four ways, and nothing else is.
   claim every had in (old self).promised() {
-    @protected.has(had) or @has_ended(had, queue, placements(result), now)
+    @protections.list.has(had) or @has_ended(had, queue, placements(result), now)
   }
 
-  claim every had in @protected {
+  claim every had in @protections.list {
     (old self).promised().has(had) and not @has_ended(had, queue, placements(result), now)
   }
 
@@ -146,9 +149,9 @@ pub fn Planner.plan(
   claim facts.bear_out_all(result, outlooks)
   claim @previous == outlooks
 
-  @protected.retain(had => had.booking.start > now and is_queued(had.job, queue))
-  prove every had in old @protected {
-    if now < had.booking.start and is_waiting(had.job, queue) { @protected.has(had) }
+  @protections.retain(had => had.booking.start > now and is_queued(had.job, queue))
+  prove every had in old @protections.list {
+    if now < had.booking.start and is_waiting(had.job, queue) { @protections.list.has(had) }
   }
 
   var decisions = List<Decision>()
@@ -199,7 +202,7 @@ pub fn Planner.plan(
       any waiting in queue[place_in_line..] { waiting.job == held.job }
     }
 
-    invariant every had in @protected {
+    invariant every had in @protections.list {
       (old self).promised().has(had)
         and now < had.booking.start
         and is_waiting(had.job, queue)
@@ -208,7 +211,7 @@ pub fn Planner.plan(
 
     invariant every had in (old self).promised() {
       if now < had.booking.start and is_waiting(had.job, queue) {
-        @protected.has(had) or @reservation == had or launches(decisions, had.job)
+        @protections.list.has(had) or @reservation == had or launches(decisions, had.job)
       }
     }
 
@@ -233,7 +236,7 @@ pub fn Planner.plan(
       younger = queue[place_in_line + 1..]
 
       spec unfilled = outlooks
-      fillers = fill_gaps(younger, next, @protected, @switches, edit outlooks, now)
+      fillers = fill_gaps(younger, next, @protections, @switches, edit outlooks, now)
       prove facts.bear_out_all(decisions, outlooks)
       spec in_turn = placements(decisions)
       for done, placed in fillers {
@@ -261,10 +264,10 @@ pub fn Planner.plan(
       )
 
       prove every had in (old self).promised() {
-        @protected.has(had) or @has_ended(had, queue, placements(decisions), now)
+        @protections.list.has(had) or @has_ended(had, queue, placements(decisions), now)
       }
 
-      @protected.retain(had => not fillers.any(placed => placed.job == had.job))
+      @protections.retain(had => not fillers.any(placed => placed.job == had.job))
 
       prove every gap: Placement {
         if request.job < gap.job and was_on_offer(gap, placements(decisions), old outlooks, now) {
@@ -283,14 +286,14 @@ pub fn Planner.plan(
     }
 
     @reservation = none
-    @protected.retain(had => had.job != request.job)
+    @protections.retain(had => had.job != request.job)
     decisions.push(:launch(place(request, next.machines, edit outlooks, now)))
   }
 
   proof overrun_by_launches(placements(decisions), old outlooks, outlooks, now)
 
   prove every had in (old self).promised() {
-    @protected.has(had) or @has_ended(had, queue, placements(decisions), now)
+    @protections.list.has(had) or @has_ended(had, queue, placements(decisions), now)
   }
 
   @end_overrun_protections(outlooks)
@@ -300,15 +303,17 @@ pub fn Planner.plan(
 
 // Only a job that a protection doesn't hold back can have overrun it.
 fn Planner.end_overrun_protections(edit self, outlooks: [Outlook]) {
-  claim every had in @protected {
-    (old @protected).has(had) and had.booking.will_be_free(outlooks)
+  claim every had in @protections.list {
+    (old @protections.list).has(had) and had.booking.will_be_free(outlooks)
   }
 
-  claim every had in old @protected {
-    @protected.has(had) or not had.booking.will_be_free(outlooks)
+  claim every had in old @protections.list {
+    @protections.list.has(had) or not had.booking.will_be_free(outlooks)
   }
 
-  @protected.retain(had => not had.booking.is_overrun(outlooks))
+  if @protections.has_overrun(outlooks) {
+    @protections.retain(had => not had.booking.is_overrun(outlooks))
+  }
 }
 
 fn is_queued(job: JobId, queue: [Request]) -> Bool {
@@ -397,13 +402,13 @@ fn Planner.book(
   }
 
   // The only start that it may newly protect is the one that was reserved.
-  claim every had in @protected {
-    (old @protected).has(had) or (now < had.booking.start and old @reservation == had)
+  claim every had in @protections.list {
+    (old @protections.list).has(had) or (now < had.booking.start and old @reservation == had)
   }
 
   claim every had in (old self).promised() {
     had.booking.start <= now
-      or @protected.has(had)
+      or @protections.list.has(had)
       or @reservation == had
       or (had.job == request.job and result is some(next) and next.start <= had.booking.start)
   }
@@ -414,7 +419,7 @@ fn Planner.book(
       held.booking.start == now and not held.booking.is_sound(outlooks)
     }
   } else if result is none {
-    @reservation == old @reservation and @protected == old @protected
+    @reservation == old @reservation and @protections.list == old @protections.list
   } else {
     has_room(request.size, @switches, liveness(outlooks))
   }
@@ -466,7 +471,7 @@ fn Planner.book_first(
     decisions.push(@rebook(younger.job, none, :displaced(request.job)))
 
     // The older job may be out of the way again in time for this start.
-    if now < younger.booking.start { @protected.push(younger) }
+    if now < younger.booking.start { @protections.add(younger) }
   }
 
   if found.start > now {
@@ -497,7 +502,7 @@ fn Planner.review(
   claim if result is some(next) {
     every had in (old self).promised() {
       if now < had.booking.start and (had.job != request.job or had.booking.start < next.start) {
-        @protected.has(had)
+        @protections.list.has(had)
       }
     }
   }
@@ -524,7 +529,7 @@ fn Planner.review(
 
     // The silent machines may yet answer in time for the start that it had.
     if now < current.start < next.start {
-      @protected.push(Reservation { job: request.job, booking: current })
+      @protections.add(Reservation { job: request.job, booking: current })
     }
   }
 
@@ -560,7 +565,7 @@ fn Planner.rebook(edit self, job: JobId, after: Booking?, reason: Reason) -> Dec
   before = @booking_of(job)
   if after is some(next) {
     @reservation = Reservation { job, booking: next }
-    @protected.retain(had => had.job != job or had.booking.start < next.start)
+    @protections.retain(had => had.job != job or had.booking.start < next.start)
   } else if before is not none {
     @reservation = none
   }
@@ -576,7 +581,7 @@ spec fn Planner.is_respected_by(self, decisions: [Decision]) -> Bool {
     if decision is :fill(placed, _) {
       @reservation is some(held)
         and leaves_room(placed, held.booking)
-        and every had in @protected { leaves_room(placed, had.booking) }
+        and every had in @protections.list { leaves_room(placed, had.booking) }
     }
   }
 }
@@ -607,7 +612,7 @@ pub spec fn is_best(booking: Booking, switches: [Switch], outlooks: [Outlook]) -
 
 // The reserved start and the protected ones.
 pub spec fn Planner.promised(self) -> List<Reservation> {
-  if @reservation is some(held) { @protected + [held] } else { @protected }
+  if @reservation is some(held) { @protections.list + [held] } else { @protections.list }
 }
 
 pub spec fn Planner.reserves_by(self, job: JobId, start: Tick) -> Bool {
@@ -691,15 +696,15 @@ proof fn endings_add_up(
   now: Tick,
 ) {
   require both == in_turn + fillers
-  require every had in planner.protected {
+  require every had in planner.protections.list {
     had.booking.will_be_free(unfilled) or planner.has_ended(had, queue, in_turn, now)
   }
 
-  require every had in planner.protected {
+  require every had in planner.protections.list {
     if stands(had, fillers, unfilled) { had.booking.will_be_free(filled) }
   }
 
-  claim every had in planner.protected {
+  claim every had in planner.protections.list {
     had.booking.will_be_free(filled) or planner.has_ended(had, queue, both, now)
   }
 

@@ -100,10 +100,10 @@ test "a move leaves no protection if it's to the same tick, or the start has com
   var same = reserved(), due = reserved()
   expect fills(same.round(10, [wide, long], [10, silent, 30, 30, 10, 90]))
   expect fills(due.round(30, [wide, long], [30, silent, 30, 90, 90, 90]))
-  expect same.protected.is_empty() and due.protected.is_empty()
+  expect same.protections.list.is_empty() and due.protections.list.is_empty()
 }
 
-fn Planner.protected_starts(self) -> List<Tick> { @protected.map(had => had.booking.start) }
+fn Planner.protected_starts(self) -> List<Tick> { @protections.list.map(had => had.booking.start) }
 
 test "a job keeps its protections, and gains one, when an older job takes the reservation" {
   var planner = put_off()
@@ -123,7 +123,7 @@ test "a reservation that's withdrawn on the tick of its start leaves no protecti
   var planner = reserved()
   older = Request { job: 0, size: 4, ticks: 100 }
   expect fills(planner.round(30, [older, wide, long], [30, 30, 30, 90, 90, 90]))
-  expect planner.protected.is_empty()
+  expect planner.protections.list.is_empty()
 }
 
 test "a job's protections end with it, though another job has the reservation" {
@@ -131,7 +131,7 @@ test "a job's protections end with it, though another job has the reservation" {
   older = Request { ..wide, job: 0 }
   _ = planner.round(20, [older, wide, long], [20, silent, 30, 90, 90, 90])
   expect fills(planner.round(21, [older, long], [21, silent, 30, 90, 90, 90]))
-  expect planner.protected.is_empty()
+  expect planner.protections.list.is_empty()
 }
 
 test "a start that was at risk is protected too, but not from the job that's next in line" {
@@ -147,7 +147,7 @@ test "a start that was at risk is protected too, but not from the job that's nex
   expect planner.reservation?.job == 2 and planner.protected_starts() == [30]
   expect planner.round(13, [wide, pair], [13, silent, 13, silent, 111, 111]).last()
     == :launch(Placement { job: 2, machines: [0, 2], deadline: 63 })
-  expect planner.protected.is_empty()
+  expect planner.protections.list.is_empty()
 }
 
 test "a protection isn't handed on to the next job in line" {
@@ -161,5 +161,5 @@ test "a protection outlasts an older job that has no room, and a reservation at 
   queue = [Request { job: 0, size: 4, ticks: 100 }, wide, long]
   expect not fills(planner.round(20, queue, [20, silent, 30, 90, 90, 90]))
   expect not fills(planner.round(21, queue, [21, silent, 30, silent, 90, 90]))
-  expect planner.protected == [Reservation { job: 1, booking: first }]
+  expect planner.protections.list == [Reservation { job: 1, booking: first }]
 }

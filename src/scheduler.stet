@@ -158,8 +158,9 @@ pub type Scheduler {
 
   // A tick only skips planning if the last plan still stands.
   claim @needs_plan or @has_best_reservation()
-  claim @needs_plan
-    or every had in @planner.protected { @has_silent(had.booking) or @planner.is_behind(had.job) }
+  claim @needs_plan or every had in @planner.protections.list {
+    @has_silent(had.booking) or @planner.is_behind(had.job)
+  }
 
   // The reservation changes only in a tick, where that's explained.
   claim every pub method except [tick] { identical(@planner, old @planner) }
@@ -760,7 +761,7 @@ pub spec fn Scheduler.honors(self, had: Reservation, earlier: Ledger) -> Bool {
 pub spec fn Scheduler.protects(self, had: Reservation, earlier: Ledger, now: Tick) -> Bool {
   not is_waiting(had.job, @queue)
     or @planner.reserves_by(had.job, had.booking.start)
-    or @planner.protected.has(had)
+    or @planner.protections.list.has(had)
     or had.booking.start == now
     or any placed: Placement {
       @has_launched(placed, earlier)

@@ -1,0 +1,89 @@
+// The lost starts that jobs may yet get back. Hundreds can have nearly the same machines, so this
+// also keeps just what each adds to those before it, which is all that most rounds have to read.
+import ./booking { Booking, Outlook, Reservation, note_start }
+import ./protocol { MachineId, Tick }
+
+pub type Protections {
+  pub readonly machine_count: Size,
+  pub readonly list: List<Reservation> = [],  // oldest job first
+
+  // Each one's booking, less the machines that one before it needs as soon or sooner.
+  pub readonly trimmed: List<Booking> = [],
+}
+  claim is_by_age(@list)
+  claim @trimmed.size == @list.size and are_trimmed(@trimmed, @list, @machine_count)
+
+pub fn Protections.new(machine_count: Size) -> Protections { Protections { machine_count } }
+
+pub fn Protections.add(edit self, take added: Reservation) {
+  claim every had: Reservation { @list.has(had) == (had == added or (old @list).has(had)) }
+
+  place = @list.partition_point(had => had.job <= added.job)
+  @list.insert(place, added)
+  @trimmed.truncate(place)
+  trim_rest(edit @trimmed, @list, @machine_count)
+}
+
+pub fn Protections.retain(edit self, keep: fn(Reservation) -> Bool) {
+  claim every had in @list { (old @list).has(had) and keep(had) }
+  claim every had in old @list { @list.has(had) or not keep(had) }
+
+  first = @list.find_where(had => not keep(had)) else return
+  var rest = @list.split_off(first)
+  rest.retain(keep)
+  @list.append(rest)
+  @trimmed.truncate(first)
+  trim_rest(edit @trimmed, @list, @machine_count)
+}
+
+pub fn Protections.has_overrun(self, outlooks: [Outlook]) -> Bool {
+  require outlooks.size == @machine_count
+
+  claim result == any had in @list { not had.booking.will_be_free(outlooks) }
+
+  @trimmed.any(booking => booking.is_overrun(outlooks))
+}
+
+fn trim_rest(edit trimmed: List<Booking>, list: [Reservation], machine_count: Size) {
+  proved require trimmed.size <= list.size and are_trimmed(trimmed, list, machine_count)
+
+  claim trimmed.size == list.size and are_trimmed(trimmed, list, machine_count)
+
+  var needed_from = List.filled(machine_count, Int.max_value())
+  for booking in trimmed { note_start(edit needed_from, booking) }
+  for had in list[trimmed.size..] {
+    part = trim(had.booking, needed_from)
+    note_start(edit needed_from, part)
+    trimmed.push(part)
+  }
+}
+
+fn trim(booking: Booking, needed_from: [Tick]) -> Booking {
+  machines = booking.machines.filter(machine => booking.start < needed_from[machine])
+  Booking { start: booking.start, machines }
+}
+
+// The rest of this file is the terms that claims use.
+
+pub spec fn is_by_age(list: [Reservation]) -> Bool {
+  opaque
+  every j in 0..list.size {
+    every i in 0..j { list[i].job <= list[j].job }
+  }
+}
+
+// Each is part of its protection, and with those before it, stands in for the whole.
+pub spec fn are_trimmed(trimmed: [Booking], list: [Reservation], machine_count: Int) -> Bool {
+  opaque
+  every at, part in trimmed {
+    at < list.size
+      and part.start == list[at].booking.start
+      and (every machine in part.machines { list[at].booking.machines.has(machine) })
+      and every machine in list[at].booking.machines {
+        machine < machine_count
+          and (part.start == Int.max_value() or any earlier in 0..=at {
+            trimmed[earlier].machines.has(machine) and trimmed[earlier].start <= part.start
+          })
+      }
+  }
+}

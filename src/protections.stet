@@ -28,12 +28,18 @@ pub fn Protections.retain(edit self, keep: fn(Reservation) -> Bool) {
   claim every had in @list { (old @list).has(had) and keep(had) }
   claim every had in old @list { @list.has(had) or not keep(had) }
 
-  first = @list.find_where(had => not keep(had)) else return
-  var rest = @list.split_off(first)
-  rest.retain(keep)
-  @list.append(rest)
-  @trimmed.truncate(first)
-  trim_rest(edit @trimmed, @list, @machine_count)
+  for at in reverse 0..@list.size {
+    invariant is_by_age(@list) and at <= @list.size
+    invariant @trimmed.size <= @list.size and are_trimmed(@trimmed, @list, @machine_count)
+    invariant every place, had in @list { (old @list).has(had) and (place < at or keep(had)) }
+    invariant every had in old @list { @list.has(had) or not keep(had) }
+
+    if keep(@list[at]) { continue }
+    _ = @list.remove(at)
+    @trimmed.truncate(at)
+  }
+
+  if @trimmed.size < @list.size { trim_rest(edit @trimmed, @list, @machine_count) }
 }
 
 pub fn Protections.has_overrun(self, outlooks: [Outlook]) -> Bool {
@@ -50,17 +56,22 @@ fn trim_rest(edit trimmed: List<Booking>, list: [Reservation], machine_count: Si
   claim trimmed.size == list.size and are_trimmed(trimmed, list, machine_count)
 
   var needed_from = List.filled(machine_count, Int.max_value())
-  for booking in trimmed { note_start(edit needed_from, booking) }
-  for had in list[trimmed.size..] {
-    part = trim(had.booking, needed_from)
+  for done, part in trimmed {
+    invariant needed_from.size == machine_count and are_starts_of(needed_from, trimmed[..done])
+
+    note_start(edit needed_from, part)
+  }
+
+  while list.get(trimmed.size) is some(had) {
+    invariant needed_from.size == machine_count and are_starts_of(needed_from, trimmed)
+    invariant trimmed.size <= list.size and are_trimmed(trimmed, list, machine_count)
+
+    start = had.booking.start
+    machines = had.booking.machines.filter(machine => start < needed_from[machine])
+    part = Booking { start, machines }
     note_start(edit needed_from, part)
     trimmed.push(part)
   }
-}
-
-fn trim(booking: Booking, needed_from: [Tick]) -> Booking {
-  machines = booking.machines.filter(machine => booking.start < needed_from[machine])
-  Booking { start: booking.start, machines }
 }
 
 // The rest of this file is the terms that claims use.
@@ -85,5 +96,12 @@ pub spec fn are_trimmed(trimmed: [Booking], list: [Reservation], machine_count: 
             trimmed[earlier].machines.has(machine) and trimmed[earlier].start <= part.start
           })
       }
+  }
+}
+
+spec fn are_starts_of(starts: [Tick], parts: [Booking]) -> Bool {
+  every machine, start in starts {
+    start == Int.max_value()
+      or any at in 0..parts.size { parts[at].machines.has(machine) and parts[at].start == start }
   }
 }

@@ -276,6 +276,10 @@ fn jobs_with_lasting_room(scenario: Scenario) -> List<JobId> {
 
 // This and the next take it that no more faults will begin or end.
 fn Simulation.holds_a_machine_in_reach(self) -> Bool {
+  claim result or every id, hold in @world.scheduler.ledger.holds {
+    hold is none or (@hosts.get(id) is some(host) and (host.crashes > 0 or host.cuts > 0))
+  }
+
   for id, hold in @world.scheduler.ledger.holds {
     if hold is not none and @hosts[id].condition() == :up { return true }
   }

@@ -33,8 +33,9 @@ fn first_gap(
 
   // This goes by the deadline, since a launch that fails may hold its machines until then.
   deadline = now + request.ticks
+  var usable = List<MachineId>()
   for switch in switches {
-    usable = free_by(now, switch, outlooks).filter(machine => deadline <= needed_from[machine])
+    list_usable(edit usable, switch, deadline, needed_from, outlooks, now)
 
     prove every other: Placement {
       if is_gang(other.machines, request.size, switch)
@@ -54,6 +55,37 @@ fn first_gap(
   }
 
   none
+}
+
+// The idle machines that can be spared until this deadline. One list serves for every switch, since
+// with many small ones, making a list for each is most of the work.
+fn list_usable(
+  edit usable: List<MachineId>,
+  switch: Switch,
+  deadline: Tick,
+  needed_from: [Tick],
+  outlooks: [Outlook],
+  now: Tick,
+) {
+  claim is_gang(usable, usable.size, switch)
+  claim every machine in switch.first..switch.end {
+    usable.has(machine)
+      == (outlooks.get(machine) is some(outlook)
+        and outlook.is_live
+        and outlook.free_at <= now
+        and needed_from.get(machine) is some(start)
+        and deadline <= start)
+  }
+
+  usable.clear()
+  for machine in switch.first..switch.end {
+    invariant every found in usable {
+      switch.first <= found < machine and usable.count_of(found) == 1
+    }
+
+    is_idle = outlooks[machine].is_live and outlooks[machine].free_at <= now
+    if is_idle and deadline <= needed_from[machine] { usable.push(machine) }
+  }
 }
 
 // For each size of gang from 1 up, the latest deadline that a gap allows. It ends at the widest
@@ -92,7 +124,8 @@ fn gap_ends_under(
   }
 
   idle = free_by(now, switch, outlooks)
-  ticks = idle.map(machine => needed_from[machine]).sorted()
+  var ticks = idle.map(machine => needed_from[machine])
+  ticks.sort()
   prove every gap: Placement {
     if is_gang(gap.machines, gap.machines.size, switch)
         and fits(gap, needed_from, outlooks, now)
@@ -103,7 +136,8 @@ fn gap_ends_under(
     last_needed_are_no_sooner(gap, idle, needed_from, ticks)
   }
 
-  ticks.reversed()
+  ticks.reverse()
+  ticks
 }
 
 fn raise_to(edit ends: List<Tick>, others: [Tick]) {
@@ -198,6 +232,8 @@ pub fn fill_gaps(
   claim only_idle_taken(old outlooks, outlooks, now)
   claim accounts_for(result, old outlooks, outlooks)
   claim are_oldest_first(result)
+
+  if queue.is_empty() { return [] }
 
   var placements = List<Placement>(), needed_from = List.filled(outlooks.size, Int.max_value())
   note_start(edit needed_from, reserved)
@@ -365,7 +401,7 @@ proof fn last_needed_are_no_sooner(
   ticks: [Tick],
 ) {
   require every machine in idle { machine < starts.size }
-  require ticks == idle.map(machine => starts[machine]).sorted()
+  require is_permutation(idle.map(machine => starts[machine]), ticks), ticks.is_sorted()
   require gap.machines.size >= 1
   require every machine in gap.machines {
     idle.has(machine) and gap.machines.count_of(machine) == 1 and gap.deadline <= starts[machine]

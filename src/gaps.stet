@@ -94,16 +94,7 @@ fn gap_ends(switches: [Switch], needed_from: [Tick], outlooks: [Outlook], now: T
   claim are_gap_ends(result, switches, needed_from, outlooks, now)
 
   var ends = List<Tick>()
-  for done, switch in switches {
-    invariant every earlier in switches[..done] {
-      every gap: Placement {
-        if is_gang(gap.machines, gap.machines.size, earlier)
-            and fits(gap, needed_from, outlooks, now) {
-          is_within(gap, ends)
-        }
-      }
-    }
-
+  for switch in switches {
     here = gap_ends_under(switch, needed_from, outlooks, now)
     raise_to(edit ends, here)
   }

@@ -56,15 +56,10 @@ fn trim_rest(edit trimmed: List<Booking>, list: [Reservation], machine_count: Si
   claim trimmed.size == list.size and are_trimmed(trimmed, list, machine_count)
 
   var needed_from = List.filled(machine_count, Int.max_value())
-  for done, part in trimmed {
-    invariant needed_from.size == machine_count and are_starts_of(needed_from, trimmed[..done])
-
-    note_start(edit needed_from, part)
-  }
+  for part in trimmed { note_start(edit needed_from, part) }
 
   while list.get(trimmed.size) is some(had) {
     invariant needed_from.size == machine_count and are_starts_of(needed_from, trimmed)
-    invariant trimmed.size <= list.size and are_trimmed(trimmed, list, machine_count)
 
     start = had.booking.start
     machines = had.booking.machines.filter(machine => start < needed_from[machine])

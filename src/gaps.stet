@@ -88,15 +88,13 @@ fn list_usable(
   }
 }
 
-// For each size of gang from 1 up, the latest deadline that a gap allows. It ends at the widest
-// gap.
+// For each size of gang from 1 to the widest gap, the latest deadline that a gap allows.
 fn gap_ends(switches: [Switch], needed_from: [Tick], outlooks: [Outlook], now: Tick) -> List<Tick> {
   claim are_gap_ends(result, switches, needed_from, outlooks, now)
 
   var ends = List<Tick>()
   for switch in switches {
-    here = gap_ends_under(switch, needed_from, outlooks, now)
-    raise_to(edit ends, here)
+    raise_to(edit ends, gap_ends_under(switch, needed_from, outlooks, now))
   }
 
   ends
@@ -200,8 +198,8 @@ pub fn fill_gaps(
   // If the oldest job could start on time before, it still can.
   claim if reserved.is_sound(old outlooks) { reserved.is_sound(outlooks) }
 
-  // A reserved or protections.list machine that would have been free in time still will be, even if
-  // it's silent now.
+  // A reserved or protected machine that would have been free in time still will be, even if it's
+  // silent now.
   claim if reserved.will_be_free(old outlooks) { reserved.will_be_free(outlooks) }
   claim every had in protections.list {
     if stands(had, result, old outlooks) { had.booking.will_be_free(outlooks) }
@@ -229,7 +227,7 @@ pub fn fill_gaps(
   var placements = List<Placement>(), needed_from = List.filled(outlooks.size, Int.max_value())
   note_start(edit needed_from, reserved)
   var older: Size = 0   // how many protections belong to jobs that have had their turn
-  var all_stand = true  // of those
+  var all_stand = true  // none of those has ended
 
   // The gaps as they were when a search last failed. They only shrink, so a job that these rule out
   // needs no search.

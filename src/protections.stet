@@ -1,7 +1,7 @@
 // The lost starts that jobs may yet get back. Hundreds can have nearly the same machines, so this
 // also keeps just what each adds to those before it, which is all that most rounds have to read.
 import ./booking { Booking, Outlook, Reservation, note_start }
-import ./protocol { MachineId, Tick }
+import ./protocol { Tick }
 
 pub type Protections {
   pub readonly machine_count: Size,

@@ -1,3 +1,5 @@
+import ./protocol { MachineId }
+
 fn protection(job: Size, start: Tick, machines: [MachineId]) -> Reservation {
   Reservation { job, booking: Booking { start, machines } }
 }

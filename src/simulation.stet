@@ -232,7 +232,7 @@ fn Simulation.run(edit self, until: Tick?) -> Ending {
       // The first waiting job shows that work is left.
       prove not @world.scheduler.jobs[@world.scheduler.queue[0].job].has_ended
 
-      // One such job that hasn't ended is enough to go on for, so no tick has to search the queue.
+      // One job that fits and hasn't ended keeps the run going, so no tick has to search the queue.
       while fitting.last() is some(job) and @world.scheduler.jobs[job].has_ended {
         _ = fitting.pop()
       }

@@ -1,7 +1,7 @@
 # Notes
 
 ## Open questions
-None.
+None. For all thirteen in REVIEWS.md, the owner has chosen to keep today's behavior.
 
 ## Rules that must always hold
 1. A gap-filling job never pushes back the reserved start, or a protected start of any job that's
@@ -62,7 +62,7 @@ None.
   counts, and the other launch is stopped.
 - A launch's machines that still answer are released together, once all have confirmed stopping. From
   one timeout after its job is cancelled, each that has confirmed is released without waiting for the rest.
-  That goes for the job's earlier, failed launches too.
+  That goes for the job's earlier, failed launches too. One that hasn't confirmed stays held, by rule 3.
 - An order that was sent before a cancel may still arrive. So a cancelled job's machines may join, compute
   and save until they hear *stop*, and the timeline and the totals show that.
 - A timeout that's too short for the network is accepted, though no launch may ever start.

@@ -42,12 +42,36 @@ A scenario comes from a file or standard input. Times are in ticks, and `#` begi
 | `cut a at=100 for=80` | The same, but the machines go on computing, out of the scheduler's reach. |
 | `network loss=25 duplicate=10 late=5 delay=3 timeout=30` | The percent of messages that are lost, repeated and late (default 0). One takes up to `delay` ticks (default 1), or 50 times that if it's late. The scheduler waits `timeout` ticks for an answer (default 20, or 5 delays if that's more). |
 
-Numbers go up to a billion, and machines to a million. A run's time grows with machines × ticks:
-10,000 jobs on 2,048 machines, over 30,000 ticks, take about 10 seconds. Each launch also looks at
-every machine and waiting job, so 20,000 jobs that launch together take a few seconds more. So does
-cancelling 100,000 jobs that are all waiting.
-Each save by each machine takes up to about 350 bytes to record, so that run needs over 1 GB if every job
-has `checkpoint=5`, and 200 MB with `checkpoint=50`.
+Numbers go up to a billion, and machines to a million.
+
+If too few machines are left for the waiting jobs, the run is *stuck*, and stops. It first waits for any
+result that can still arrive, for one timeout after the last job, fault or cancel, and for each held
+machine that isn't down or cut off for good. One that is stays held, with no release line.
+
+## What to watch for
+- A short silence can let a younger job hold up the oldest for the younger one's whole limit.
+- A reservation at risk can keep free machines idle until its start.
+- A job whose launches keep failing can keep everyone else waiting.
+
+## Time and memory
+A run's time grows with machines × ticks. Each launch and each cancel also looks at every machine and
+waiting job. These were measured on one core, and times vary by about a third:
+
+| Run | Seconds | Memory |
+|-|-:|-:|
+| 10,000 jobs of size 16 on 2,048 machines, over 30,000 ticks | 4 | 60 MB |
+| The same with `checkpoint=50` | 5 | 300 MB |
+| The same with `checkpoint=5` | 8 | 2.2 GB |
+| 10,000 jobs of sizes 1 to 1,500 on 2,048 machines, over 33,000 ticks | 10 | 2.4 GB |
+| 10,000 jobs on 4,096 machines, over 33,000 ticks, as 800 crashes put off a wide one | 18 | 90 MB |
+| 25,000 cuts on 16 machines, over 5 million ticks | 3 | 30 MB |
+| 20,000 jobs that launch together | 6 | 50 MB |
+| 100,000 short jobs, submitted together on 8 machines | 18 | 270 MB |
+| 100,000 waiting jobs, cancelled on one tick | 6 | 100 MB |
+| 100,000 waiting jobs, cancelled one a tick | 19 | 160 MB |
+
+The whole run is kept until it's printed. That takes about 350 bytes for each member of each launch, and
+about 200 for each save by each machine.
 
 ## How a launch works
 The scheduler sends each member *prepare*, with a deadline: now, plus the job's limit less its
@@ -173,7 +197,7 @@ launch, or an older job's protection that hasn't ended can close one.
 - A job ends only by a result from one of its own launches, by a cancel, or by being larger than every
   switch.
 - A run is called complete only if every job has ended and every machine is released. It's said to have
-  work left just when a job hasn't ended.
+  work left just when a job hasn't ended. A stuck run leaves a machine held only if it's down or cut off.
 
 **Checkpoints (9, 10 and 11).** Storage itself isn't modeled: a finished save is taken to be kept.
 - A launch resumes only from a checkpoint that every member of one earlier launch of its job really
@@ -207,8 +231,10 @@ and sums that the compiler can't prove safe. The proofs don't rule out a stop at
   a job is told when it has no room, or its reservation is at risk.
 - That the scheduler's notices reach the log in order, with none added, and that the printed words match
   them.
-- That a run is called stuck only when no more jobs can end. That the last line and the exit code tell
-  how the run ended.
+- That a run is called stuck only when no more jobs can end, and as soon as the waits given above are
+  over. That the last line and the exit code tell how the run ended.
+- That many faults, sizes of job or protections make a run at most about three times as slow.
+  test/twins.sh times that, and slow/twins.sh does so at full size.
 - Reading scenarios, applying their faults, adding up the totals, and drawing the timeline and the table
   of jobs.
 

@@ -55,7 +55,8 @@ machine that isn't down or cut off for good. One that is stays held, with no rel
 
 ## Time and memory
 A run's time grows with machines × ticks. Each launch and each cancel also looks at every machine and
-waiting job. These were measured on one core, and times vary by about a third:
+waiting job, and each protection that begins or ends can mean rereading all the others. These were
+measured on one core, and times vary by about a third:
 
 | Run | Seconds | Memory |
 |-|-:|-:|
@@ -233,8 +234,8 @@ and sums that the compiler can't prove safe. The proofs don't rule out a stop at
   them.
 - That a run is called stuck only when no more jobs can end, and as soon as the waits given above are
   over. That the last line and the exit code tell how the run ended.
-- That many faults, sizes of job or protections make a run at most about three times as slow.
-  test/twins.sh times that, and slow/twins.sh does so at full size.
+- Speed. test/twins.sh checks that nine runs with many faults, sizes of job or protections each take at
+  most about three times as long as a plain twin. slow/twins.sh does so at full size.
 - Reading scenarios, applying their faults, adding up the totals, and drawing the timeline and the table
   of jobs.
 

@@ -1,8 +1,5 @@
 # Notes
 
-## Open questions
-None. For all thirteen in REVIEWS.md, the owner has chosen to keep today's behavior.
-
 ## Rules that must always hold
 1. A gap-filling job never pushes back the reserved start, or a protected start of any job that's
    older than it.
@@ -28,52 +25,49 @@ None. For all thirteen in REVIEWS.md, the owner has chosen to keep today's behav
     machine early.
 
 ## Other rules
-- The nodes share a clock, and reuse after a time limit depends on it.
-- Only machines and the network fail. The scheduler doesn't.
-- The time limit that frees a silent machine is its launch's deadline. A gap has to be long enough
-  for that deadline too, and not just for the job's own limit.
-- Only the oldest waiting job has a reservation. Jobs submitted together go in the order written.
+These are the ones that neither SPEC.md nor README.md gives.
+
+### The queue and the reservation
+- A job that's larger than every switch is refused when it's submitted, and the run goes on.
+- Jobs submitted together go in the order written.
 - A reserved start is when *prepare* is sent. Computing begins a few messages later.
-- A reservation moves earlier whenever it can. It moves later only when one of its machines goes
-  silent, and it's withdrawn if an older job comes back into line.
-- A job of any length may fill a gap on machines that are neither reserved nor protected for an
-  older job. If a reserved machine then fails, the repair may have to wait for that job.
-- An older job is back in line when its launch fails, and also when it has room again. Either way,
-  the start that it displaces is protected, unless that start has come.
-- A job whose reservation is at risk is still next in line. So until its start, a younger job can
-  launch only as a gap filler, even at a protected start of its own.
-- If no switch has enough working machines for the oldest job, its reservation is kept until its
-  start, in case they come back. After that, younger jobs go ahead until they do. A job whose launch
-  has just failed has used its reservation, so they go ahead at once.
+- A reservation moves later only when one of its machines goes silent.
+- If no switch has enough working machines for the reserved job, its reservation is at risk, and is kept
+  until its start in case they come back. Until then, a younger job can launch only as a gap filler, even
+  at a protected start of its own. After that, younger jobs go ahead until the job has room. A job whose
+  launch has just failed has used its reservation, so if it has no room, they go ahead at once.
+- An older job is back in line when its launch fails, and also when it has room again.
 - A move's explanation names the old machines that are silent, and the new ones that have just come
   free or come back. A reservation at risk gets no line of its own if its machines simply come back.
 - A job is told that there's no room for it just once, until it's next reserved or launched.
+
+### Gaps
+- A job of any length may fill a gap on machines that are neither reserved nor protected for an
+  older job. If a reserved machine then fails, the repair may have to wait for that job.
 - A gap filler goes under the first switch with enough machines that it may take, and takes the
   reserved ones first. That preference, and "before" or "beside" in the log, go by the current
   reservation alone.
-- A calculation stalls unless all its members are running and none is saving. A retry begins from its
-  job's checkpoint, or from nothing if it has none.
+
+### Launches and checkpoints
+- A failed launch is retried without limit. A job that uses up its own time limit isn't retried.
+- A retry may run while a cut-off gang is still computing the same job. The first result to arrive
+  counts, and the other launch is stopped.
+- A launch's machines that still answer are released together, once all have confirmed stopping. The
+  exception that README.md gives for a cancelled job covers its earlier, failed launches too.
+- A timeout that's too short for the network is accepted, though no launch may ever start.
 - A machine reports only on the newest launch that it has heard of. So a save never counts if all its
   reports are lost before the machine hears of another launch.
 - Deadlines, the time after which a run gives up, and the bound of a billion ticks allow for every save
   below the job's limit, even if its work is less.
-- A failed launch is retried without limit. A job that uses up its own time limit isn't retried.
-- A retry may run while a cut-off gang is still computing the same job. The first result to arrive
-  counts, and the other launch is stopped.
-- A launch's machines that still answer are released together, once all have confirmed stopping. From
-  one timeout after its job is cancelled, each that has confirmed is released without waiting for the rest.
-  That goes for the job's earlier, failed launches too. One that hasn't confirmed stays held, by rule 3.
-- An order that was sent before a cancel may still arrive. So a cancelled job's machines may join, compute
-  and save until they hear *stop*, and the timeline and the totals show that.
-- A timeout that's too short for the network is accepted, though no launch may ever start.
-- A job that's larger than every switch is refused when it's submitted, and the run goes on.
-- A run is stuck once the waiting jobs can never fit, no result for one can still arrive, every held
-  machine is down or cut off for good, and a timeout has passed since the last job, fault or cancel. Those
-  machines stay held, with no release line. It doesn't wait for news of a checkpoint, or for a dead
-  machine's late confirmation. A run whose jobs have all ended waits for every release.
+
+### The end of a run
+- A run whose jobs have all ended waits for every release. A stuck one doesn't wait for news of a
+  checkpoint, or for a dead machine's late confirmation.
 - Without `--until`, a run gives up when, after the last job, fault or cancel, there has been time to try
-  every job 20 times from nothing, with its saves, one after another. Even the cancel of a job that has
-  ended puts off giving up and being stuck, though not a complete run's end.
+  every job 20 times from nothing, one after another. Even the cancel of a job that has ended puts off
+  giving up and being stuck, though not a complete run's end.
+
+### The output
 - A timeline column shows what took most of its ticks, and job letters repeat after Z. A machine that
   computes while it's cut off is shown as computing, and one that saves is shown as cut off.
 - A log line in parentheses is a real fault or recovery, which the scheduler can't see.

@@ -5,14 +5,39 @@ const repair: Str = embed "../examples/repair.txt"
 const repair_output: Str = embed "../test/repair.out"
 const storm: Str = embed "../examples/storm.txt"
 const intervals: Str = embed "../examples/intervals.txt"
-const silences = embed "../test/silences/"
-const retries = embed "../test/retries/"
-const checkpoints = embed "../test/checkpoints/"
-const cancels = embed "../test/cancels/"
-const stuck_runs = embed "../test/stuck/"
+
+// Each NAME.txt is a scenario, whose comments give its options and exit code. NAME.out is its
+// output.
+const cases: [(Str, Str)] = embed "../test/cases/"
 
 fn with_tool(scene: fn()) {
   scenarios.run(main, autostart: false, files: [("repair", repair)], scene)
+}
+
+// A file that lacks its other half is listed too, so that it fails.
+fn case_names() -> List<Text> { Set.of(cases.map(file => "{file.0.cut_last('.').0}")).keys() }
+
+fn case_file(path: Str) -> Str {
+  cases.first_where(file => file.0 == path)?.1 else panic("{path} is missing")
+}
+
+// Reads a comment such as "# exit code: 1".
+fn case_setting(input: Str, key: Str) -> Text {
+  for line in input.lines() {
+    if line.strip_prefix("# {key}:") is some(value) { return value.trim() }
+  }
+
+  panic("the case doesn't give its {key}")
+}
+
+test "each scenario in test/cases prints its .out file" with scenarios {
+  name = each(case_names())
+  input = case_file("{name}.txt")
+  exit_code = case_setting(input, "exit code").to_int() else panic("an exit code is a number")
+  with_tool(() => {
+    expect run_command(case_setting(input, "options"), input: input)
+      == CommandResult { exit_code, stdout: case_file("{name}.out") }
+  })
 }
 
 test "prints the timeline, the jobs and the events" with scenarios {
@@ -140,58 +165,6 @@ test "a gap filler that fails is told again that it has no room" with scenarios 
   })
 }
 
-fn text_of(name: Str, files: [(Str, [u8])]) -> Text {
-  (_, bytes) = files.first_where(file => file.0 == name) else panic("{name} is missing")
-  bytes.utf8_lossy()
-}
-
-test "a start that a silence put off is kept from gap fillers" with scenarios {
-  name = each("brief", "for_good", "exact_fit", "other_switch", "moved_twice", "back_earlier")
-  with_tool(() => {
-    expect run_command("--width 60", input: text_of("{name}.txt", silences))
-      == CommandResult { stdout: text_of("{name}.out", silences) }
-  })
-}
-
-test "a start that's withdrawn for an older job is kept from younger gap fillers" with scenarios {
-  name = each(
-    "brief",
-    "exact_fit",
-    "own_gap",
-    "start_comes",
-    "taken_in_turn",
-    "already_moved",
-    "two_jobs",
-    "taken_in_gap",
-  )
-  with_tool(() => {
-    expect run_command("--width 60", input: text_of("{name}.txt", retries))
-      == CommandResult { stdout: text_of("{name}.out", retries) }
-  })
-}
-
-test "a failed job resumes from its checkpoint, and the totals say what that cost" with scenarios {
-  (name, options) = each(
-    ("resumed", "--width 60 --totals"),
-    ("torn_save", "--width 60 --totals"),
-    ("late_gap", "--width 60 --totals"),
-    ("higher_meanwhile", "--width 60 --totals"),
-    ("limits", "--width 60"),
-  )
-  with_tool(() => {
-    expect run_command(options, input: text_of("{name}.txt", checkpoints))
-      == CommandResult { stdout: text_of("{name}.out", checkpoints) }
-  })
-}
-
-test "the totals run through the last tick, with a save that's unfinished" with scenarios {
-  input = text_of("cut_short.txt", checkpoints)
-  with_tool(() => {
-    expect run_command("--width 60 --totals --until 116", input: input)
-      == CommandResult { exit_code: 1, stdout: text_of("cut_short.out", checkpoints) }
-  })
-}
-
 test "the totals add just one line to a run without checkpoints" with scenarios {
   input = "switch a machines=2\njob x size=2 limit=1000\ncrash a.2 at=603 for=1"
   line = "Machine-ticks: 3200 computing, of which 1200 repeated, and 0 saving."
@@ -226,20 +199,6 @@ test "two intervals compare as README.md shows" with scenarios {
   })
 }
 
-test "a cancelled job ends, and makes way for others" with scenarios {
-  (name, options, exit_code) = each(
-    ("under_way", "--width 60 --totals", 0),
-    ("reserved", "--width 60", 0),
-    ("same_tick", "--width 60 --totals", 0),
-    ("protected", "--width 60 --until 59", 1),
-    ("no_room", "--width 60", 0),
-  )
-  with_tool(() => {
-    expect run_command(options, input: text_of("{name}.txt", cancels))
-      == CommandResult { exit_code, stdout: text_of("{name}.out", cancels) }
-  })
-}
-
 test "a cancel that's above its job, misspelled, too early or repeated is bad input"
     with scenarios {
   job = "job fold size=2 limit=100"
@@ -255,20 +214,5 @@ test "a cancel that's above its job, misspelled, too early or repeated is bad in
   with_tool(() => {
     expect run_command("", input: "switch a machines=2\n{lines}\n")
       == CommandResult { exit_code: 2, stderr: "gangs: {message}\n" }
-  })
-}
-
-test "a machine that's gone for good is waited for only if every job has ended" with scenarios {
-  (name, options, exit_code) = each(
-    ("between_beats", "--width 60", 1),
-    ("at_once", "--width 60", 1),
-    ("cut_off", "--width 60 --totals", 1),
-    ("small_job", "--width 60", 1),
-    ("comes_back", "--width 60", 1),
-    ("all_ended", "--width 60", 0),
-  )
-  with_tool(() => {
-    expect run_command(options, input: text_of("{name}.txt", stuck_runs))
-      == CommandResult { exit_code, stdout: text_of("{name}.out", stuck_runs) }
   })
 }

@@ -1,0 +1,11 @@
+# A start that's withdrawn for an older job is kept from younger gap fillers.
+# options: --width 60
+# exit code: 0
+switch a machines=5
+switch b machines=2
+job hold size=2 limit=200
+job brief size=3 limit=10
+job first size=2 limit=400
+job big size=5 limit=100
+job filler size=1 limit=300
+crash b at=40

@@ -1,9 +1,0 @@
-switch a machines=4
-switch b machines=2
-job hold size=3 limit=200
-job first size=2 limit=100
-job big size=4 limit=100
-job filler size=1 limit=4000
-job over size=1 limit=101 at=100
-job fits size=1 limit=100 at=100
-crash b.1 at=40 for=100

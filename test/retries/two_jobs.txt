@@ -1,10 +1,0 @@
-switch a machines=4
-switch b machines=3
-switch c machines=2
-job hold size=3 limit=200
-job first size=3 limit=100
-job second size=2 limit=100
-job big size=4 limit=100
-job filler size=1 limit=4000
-cut c at=30 for=50
-cut b at=40 for=40

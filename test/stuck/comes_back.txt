@@ -1,4 +1,0 @@
-switch a machines=3
-job x size=3 limit=5000
-crash a.1 at=10
-cut a.2 at=10 for=290

@@ -93,6 +93,22 @@ test "bad input exits with 2" with scenarios {
   })
 }
 
+test "a job, a switch or the network that's declared twice is bad input" with scenarios {
+  (lines, what) = each(
+    ("job x size=1 limit=5\njob x size=2 limit=9", "job x"),
+    ("switch b machines=1\nswitch b machines=2", "switch b"),
+    ("network\nnetwork loss=5", "the network"),
+    // That's reported ahead of anything else that's wrong with the line.
+    ("job x size=1 limit=5\njob x 4", "job x"),
+    ("switch b machines=1\nswitch b 4", "switch b"),
+    ("network\nnetwork 4", "the network"),
+  )
+  with_tool(() => {
+    expect run_command("", input: "switch a machines=2\n{lines}\n")
+      == CommandResult { exit_code: 2, stderr: "gangs: line 3: {what} is declared twice\n" }
+  })
+}
+
 test "a brief silence doesn't let a long job take the reserved machines" with scenarios {
   input = """
     switch a machines=3

@@ -38,6 +38,11 @@ test "reads each kind of line" {
   }
 }
 
+test "a job and a switch may share a name" {
+  plot = parse("switch a machines=1\njob a size=1 limit=5\ncancel a at=2\ncut a at=3")
+  expect plot.jobs[0].cancel_at == 2 and plot.faults[0].machines == [0]
+}
+
 test "says what's wrong with a line" {
   (line, message) = each(
     ("rack b", "expected switch, job, cancel, crash, cut or network, not rack"),

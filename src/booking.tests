@@ -1,4 +1,4 @@
-import ./racks { free_at, silent, switches }
+import ./fixtures { free_at, silent, switches }
 
 test "a gang waits for one switch, though enough machines are idle across two" {
   expect earliest(switches, free_at([0, 30, 20, 90, 0, 0]), 3)

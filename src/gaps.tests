@@ -1,4 +1,4 @@
-import ./racks { free_at, silent, switches }
+import ./fixtures { free_at, protection, silent, switches }
 
 // Takes each job's size and length, at tick 10, with machines 0 to 2 reserved for tick 30. The jobs
 // are numbered from 1.
@@ -19,10 +19,6 @@ fn filled(
     edit outlooks,
     10,
   ).map(placed => (Int(placed.job), placed.machines))
-}
-
-fn protection(job: Size, start: Tick, machines: [MachineId]) -> Reservation {
-  Reservation { job, booking: Booking { start, machines } }
 }
 
 test "a job may hold a reserved machine up to the reserved start, and not a tick more" {

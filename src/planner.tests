@@ -1,4 +1,4 @@
-import ./racks { free_at, silent, switches }
+import ./fixtures { free_at, silent, switches }
 
 const wide = Request { job: 1, size: 3, ticks: 100 }
 const first = Booking { start: 30, machines: [0, 1, 2] }

@@ -1,8 +1,5 @@
+import ./fixtures { protection }
 import ./protocol { MachineId }
-
-fn protection(job: Size, start: Tick, machines: [MachineId]) -> Reservation {
-  Reservation { job, booking: Booking { start, machines } }
-}
 
 fn Protections.parts(self) -> List<List<MachineId>> { @trimmed.map(booking => booking.machines) }
 

@@ -2,9 +2,9 @@ import ./planner { Reason }
 import ./protocol { Phase, Standing }
 
 // One job, whose launch 0 is prepared on both machines at tick 0, with a deadline of 140.
-fn preparing() -> Scheduler {
+fn preparing(save_plan: SavePlan? = none) -> Scheduler {
   var scheduler = Scheduler([Switch { name: "a", first: 0, end: 2 }], 20)
-  scheduler.submit(2, 100)
+  scheduler.submit(2, 100, save_plan)
   _ = scheduler.tick(0)
   scheduler
 }
@@ -70,16 +70,11 @@ test "a job that no switch could ever hold is refused" {
   expect scheduler.hear(1, []) == [:submitted(1), :ended(1, :too_large)]
 }
 
-// As `preparing`, but the job saves for 5 ticks after each 30, so its deadline is 155.
-fn preparing_to_save() -> Scheduler {
-  var scheduler = Scheduler([Switch { name: "a", first: 0, end: 2 }], 20)
-  scheduler.submit(2, 100, SavePlan { interval: 30, duration: 5 })
-  _ = scheduler.tick(0)
-  scheduler
-}
+// Its three saves put the deadline of `preparing` off to 155.
+const with_saves = SavePlan { interval: 30, duration: 5 }
 
 test "a checkpoint is logged once, when the last member reports it" {
-  var scheduler = preparing_to_save()
+  var scheduler = preparing(with_saves)
   expect scheduler.hear(1, [(0, :running), (0, :running)], saved: 60).is_empty()
   expect scheduler.hear(2, [(1, :running), (1, :running)], saved: 30) == [:saved(0, 30)]
   expect scheduler.hear(3, [(0, :running)], saved: 30).is_empty()
@@ -87,7 +82,7 @@ test "a checkpoint is logged once, when the last member reports it" {
 }
 
 test "a checkpoint is logged before anything else that its report causes" {
-  var scheduler = preparing_to_save()
+  var scheduler = preparing(with_saves)
   _ = scheduler.hear(1, [(0, :running)], saved: 30)
   if each(true, false) {
     expect scheduler.hear(2, [(1, :finished)], saved: 30) == [:saved(0, 30), :ended(0, :finished)]
@@ -98,19 +93,19 @@ test "a checkpoint is logged before anything else that its report causes" {
 }
 
 test "no checkpoint is logged for a job that has ended" {
-  var scheduler = preparing_to_save()
+  var scheduler = preparing(with_saves)
   expect scheduler.hear(1, [(0, :finished), (1, :running)], saved: 90) == [:ended(0, :finished)]
 }
 
 test "a save counts even after its launch has released the machines" {
-  var scheduler = preparing_to_save()
+  var scheduler = preparing(with_saves)
   _ = scheduler.hear(40, [(0, :stopped)], saved: 30)
   expect scheduler.hear(155, []) == [:silent([0]), :expired(0, [1])]
   expect scheduler.hear(900, [(1, :stopped)], saved: 30) == [:saved(0, 30), :back([1])]
 }
 
 test "a retry resumes from the checkpoint, and its members have one timeout to join" {
-  var scheduler = preparing_to_save()
+  var scheduler = preparing(with_saves)
   expect scheduler.hear(10, [(0, :stopped), (1, :stopped)], saved: 30).has(:prepared(1, none))
   lease = scheduler.ledger.launches[1].lease
   expect lease.resumes_from == 30 and lease.deadline == 10 + 70 + 2 * 5 + 2 * 20
@@ -152,7 +147,7 @@ test "a cancelled launch is stopped and not started, though all its members have
 }
 
 test "no late report changes a cancelled job" {
-  var scheduler = preparing_to_save()
+  var scheduler = preparing(with_saves)
   scheduler.cancel(0, 1)
   _ = scheduler.tick(1)
   phase = each(Phase.all)

@@ -1,4 +1,4 @@
-import ./racks { switches }
+import ./fixtures { switches }
 
 expect names(switches, [0, 2, 3, 4, 5]) == "a.1, a.3-4, b.1-2"
 

@@ -1,5 +1,7 @@
-// A small cluster for the tests of planning.
-import ./booking { Outlook }
+// What several modules' tests share: two small switches, and short ways to write the planner's
+// data.
+import ./booking { Booking, Outlook, Reservation }
+import ./protocol { JobId, MachineId, Tick }
 import ./topology { Switch }
 
 pub const switches: List<Switch> = [
@@ -12,4 +14,8 @@ pub const silent = -1
 // Takes the tick at which each machine is free, or `silent`.
 pub fn free_at(ticks: [Int]) -> List<Outlook> {
   ticks.map(tick => Outlook { is_live: tick != silent, free_at: max(tick, 0) })
+}
+
+pub fn protection(job: JobId, start: Tick, machines: [MachineId]) -> Reservation {
+  Reservation { job, booking: Booking { start, machines } }
 }

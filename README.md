@@ -239,6 +239,6 @@ and sums that the compiler can't prove safe. The proofs don't rule out a stop at
 - Reading scenarios, applying their faults, adding up the totals, and drawing the timeline and the table
   of jobs.
 
-src/audit.tests checks the rules in NOTES.md at each tick of whole runs of random scenarios, with and
-without checkpoints and cancels. It goes by the printed log, which src/transcript.tests reads back, and by
+src/whole_runs.tests plays random scenarios, with and without checkpoints and cancels, and src/audit.tests
+checks the rules in NOTES.md at each tick. It goes by the printed log, which src/transcript.tests reads back, and by
 what each machine really did.

@@ -1,15 +1,23 @@
-// Checks the rules in NOTES.md on whole runs of random scenarios. It reads only a run's record and
+// The audit, which checks the rules in NOTES.md on a whole run. It reads only the run's record and
 // its printed log, and calls none of the code that makes the decisions.
-import random
 import ./booking { Reservation }
 import ./narrative
 import ./planner { Change, Turn }
 import ./protocol { JobId, LaunchId, MachineId, Tick }
-import ./scenario { Scenario, parse }
+import ./scenario { Scenario }
 import ./scheduler { Notice, Outcome }
-import ./simulation { Event, Run, Settings, Status, play }
+import ./simulation { Event, Run, Status }
 import ./totals { Totals }
 import ./transcript { read_log }
+
+pub fn status_of(run: Run, machine: MachineId, at: Tick) -> Status {
+  track = run.tracks[machine]
+  track[track.partition_point(span => span.until <= at)].status
+}
+
+pub fn results_of(run: Run) -> List<Event> {
+  run.events.filter(event => event.what is :notice(:ended(_, _)))
+}
 
 fn audit_gang(plot: Scenario, job: JobId, machines: [MachineId]) {
   size = plot.jobs[job].size
@@ -41,7 +49,7 @@ fn audit_computing(run: Run) {
   for id, launch in run.launches {
     for member in launch.members {
       for span in run.tracks[member] {
-        statuses = launch.members.map(other => run.status(other, span.from))
+        statuses = launch.members.map(other => status_of(run, other, span.from))
         is_whole = statuses.all(status => is_running(status, id) and not status.is_saving)
         expect statuses.all(status => (status.is_computing and status.held_by == id) == is_whole)
       }
@@ -61,11 +69,6 @@ fn audit_computing(run: Run) {
 
 fn is_running(status: Status, launch: LaunchId) -> Bool {
   status.busy_with is some(busy) and busy.launch == launch and busy.phase == :running
-}
-
-fn Run.status(self, machine: MachineId, at: Tick) -> Status {
-  track = @tracks[machine]
-  track[track.partition_point(span => span.until <= at)].status
 }
 
 // What one member has done in one launch.
@@ -421,7 +424,7 @@ fn is_stalled(plot: Scenario, run: Run, now: Tick) -> Bool {
     + plot.faults.map(fault => fault.until else fault.at)
   if script.any(at => now < at + plot.timeout) { return false }
 
-  statuses = List.filled_by(run.tracks.size, id => run.status(id, now))
+  statuses = List.filled_by(run.tracks.size, id => status_of(run, id, now))
   if statuses.any(status => status.condition == :up and status.held_by is not none) { return false }
 
   var left: List<Int?> = plot.jobs.map(job => some(Int(job.size)))
@@ -439,10 +442,10 @@ fn is_stalled(plot: Scenario, run: Run, now: Tick) -> Bool {
 fn audit_ending(plot: Scenario, run: Run) {
   if run.ending != :stuck { return }
   expect is_stalled(plot, run, run.last_tick)
-  expect not is_stalled(plot, run, run.last_tick - 1) or run.results().last()?.at == run.last_tick
+  expect not is_stalled(plot, run, run.last_tick - 1) or results_of(run).last()?.at == run.last_tick
 }
 
-fn audit(plot: Scenario, run: Run) {
+pub fn audit(plot: Scenario, run: Run) {
   audit_ending(plot, run)
   audit_launches(plot, run)
   audit_computing(run)
@@ -466,350 +469,4 @@ fn audit(plot: Scenario, run: Run) {
 
   reader.advance(plot, run.last_tick + 1)
   if run.ending == :complete { expect reader.ended.size == plot.jobs.size }
-}
-
-// Up to 3 switches, 12 jobs and 6 faults. It leaves the network to the caller.
-fn random_scenario(seed: Int, faults_end: Bool) -> Text {
-  var rng = random.new(seed), text = ""
-  sizes = List.filled_by(rng.between(1, 3), _ => rng.between(1, 5))
-  for index, size in sizes { text.add("switch s{index} machines={size}\n") }
-  for index in 0..rng.between(1, 12) {
-    limit = rng.between(1, if rng.chance(0.5) { 20 } else { 300 })
-    text.add("job j{index} size={rng.between(1, 4)} limit={limit} ")
-    text.add("work={rng.between(1, limit + 5)} at={rng.below(5) * 50}\n")
-  }
-
-  for _ in 0..rng.below(7) {
-    index = rng.below(sizes.size)
-    text.add(if rng.chance(0.5) { "crash s{index}" } else { "cut s{index}" })
-    if rng.chance(0.8) { text.add(".{rng.between(1, sizes[index])}") }
-    text.add(" at={rng.below(400)}")
-    if faults_end or rng.chance(0.7) {
-      text.add(" for={rng.between(1, if rng.chance(0.3) { 5 } else { 300 })}")
-    }
-
-    text.add("\n")
-  }
-
-  text
-}
-
-// Has the test run twice: on the scenario as it is, and with checkpoints for most of its jobs.
-fn with_and_without_saves(text: Str, seed: Int) -> Text {
-  if each(true, false) { return text }
-
-  var rng = random.stream(seed, 2), changed = ""
-  for line in text.lines() {
-    changed.add(line)
-    if line.starts_with("job ") and rng.chance(0.8) {
-      changed.add(" checkpoint={rng.between(1, 6) * if rng.chance(0.2) { 1 } else { 10 }}")
-      if rng.chance(0.5) { changed.add(" save={rng.between(2, 5)}") }
-    }
-
-    changed.add("\n")
-  }
-
-  changed
-}
-
-test "once the faults are over, every job gets its result" (seed: u32) {
-  text = random_scenario(seed, true) + "network loss=20 duplicate=20 late=10 delay=3"
-  plot = parse(with_and_without_saves(text, seed))
-  run = play(plot, Settings { seed })
-  audit(plot, run)
-  expect run.ending == :complete
-}
-
-// The audit believes the log about who is silent, so this holds the log to what really happened.
-test "on a perfect network, a machine is silent just when it has missed a timeout's heartbeats" (
-  seed: u32,
-) {
-  plot = parse(random_scenario(seed, false) + "network timeout=10")
-  run = play(plot, Settings { until: 800 })
-  for id in 0..run.tracks.size {
-    var expected = List<(Tick, Bool)>(), last_heard = 0, was_silent = false
-    for now in 1..=run.last_tick {
-      // With this timeout it reports on every tick, and a report takes one tick.
-      if run.status(id, now - 1).condition == :up and not is_cut(plot, id, now) {
-        last_heard = now - 1
-      }
-
-      is_silent = now >= last_heard + 10
-      if is_silent != was_silent { expected.push((now, is_silent)) }
-      was_silent = is_silent
-    }
-
-    expect expected == run.events.filter_map(event => match event.what {
-      :notice(:silent(ids)) if ids.has(id) => (event.at, true)
-      :notice(:back(ids)) if ids.has(id) => (event.at, false)
-      else => none
-    })
-  }
-}
-
-fn is_cut(plot: Scenario, machine: MachineId, now: Tick) -> Bool {
-  plot.faults.any(fault => {
-    is_over = fault.until is some(until) and until <= now
-    fault.kind == :cut and fault.machines.has(machine) and fault.at <= now and not is_over
-  })
-}
-
-type Share = Int where 0 <= it <= 100
-type Wait = Int where 1 <= it <= 40
-
-test "the rules hold on any network" (
-  seed: u32,
-  loss: Share,
-  duplicate: Share,
-  late: Share,
-  timeout: Wait,
-) {
-  network =
-    "network loss={loss} duplicate={duplicate} late={late} delay={1 + seed % 4} timeout={timeout}"
-  plot = parse(with_and_without_saves(random_scenario(seed, false) + network, seed))
-  audit(plot, play(plot, Settings { seed, until: 1000 }))
-}
-
-// A wide job waits on a few idle machines and some that come free at different times, while small
-// jobs arrive and machines go silent. So its reservation often moves later, and more than once.
-fn crowded_scenario(seed: Int) -> Text {
-  var rng = random.new(seed), text = ""
-  sizes = List.filled_by(rng.between(1, 2), _ => rng.between(6, 8))
-  for index, size in sizes {
-    text.add("switch s{index} machines={size}\n")
-    for number in 1..=size {
-      is_brief = rng.chance(0.5)
-      limit = if is_brief { 1 } else { rng.between(2, 12) * 50 }
-      text.add("job first{index}_{number} size=1 limit={limit}\n")
-      if rng.chance(if is_brief { 0.6 } else { 0.05 }) {
-        text.add("cut s{index}.{number} at={rng.between(10, 150)} for={rng.between(20, 150)}\n")
-      }
-    }
-  }
-
-  text.add("job wide size={rng.between(4, 6)} limit=20\n")
-  for index in 0..rng.between(2, 8) {
-    text.add("job small{index} size={rng.between(1, 2)} ")
-    text.add("limit={rng.between(1, 40) * 10} at={rng.below(20) * 10}\n")
-  }
-
-  text
-}
-
-test "the rules hold when silences put off a wide job" (seed: u32, is_lossy: Bool) {
-  text = crowded_scenario(seed) + if is_lossy { "network loss=20 delay=3" } else { "" }
-  plot = parse(with_and_without_saves(text, seed))
-  run = play(plot, Settings { seed })
-  audit(plot, run)
-  expect run.ending == :complete
-}
-
-// Wide jobs wait for a large switch, with small ones behind them, while faults send the jobs that
-// are already running back into line. Times are round numbers, so that they often tie.
-fn retrying_scenario(seed: Int) -> Text {
-  var rng = random.new(seed), text = ""
-  sizes = [rng.between(4, 6), rng.between(2, 6), 2]
-  for index, size in sizes {
-    text.add("switch s{index} machines={size}\n")
-    text.add("job first{index} size={size - rng.below(2)} limit={rng.between(5, 30) * 10}\n")
-    for _ in 0..rng.between(1, 3) {
-      text.add(if rng.chance(0.5) { "crash s{index}" } else { "cut s{index}" })
-      if rng.chance(0.7) { text.add(".{rng.between(1, size)}") }
-      text.add(" at={rng.between(1, 20) * 10 + 2} for={rng.between(1, 20) * 10}\n")
-    }
-  }
-
-  for index in 0..rng.between(3, 10) {
-    size = if rng.chance(0.4) { rng.between(3, sizes[0]) } else { rng.between(1, 2) }
-    text.add("job j{index} size={size} limit={rng.between(1, 40) * 10} at={index / 3 * 30}\n")
-  }
-
-  text
-}
-
-test "the rules hold when older jobs come back into line" (seed: u32, is_lossy: Bool) {
-  text = retrying_scenario(seed) + if is_lossy { "network loss=20 delay=3" } else { "" }
-  plot = parse(with_and_without_saves(text, seed))
-  run = play(plot, Settings { seed })
-  audit(plot, run)
-  expect run.ending == :complete
-}
-
-// Jobs go on saving while they're cut off and back in the queue, and then bring news that may fit
-// them into a gap before a wide job. Members come back at different times.
-fn stranded_scenario(seed: Int) -> Text {
-  var rng = random.new(seed), text = "switch a machines=4\nswitch b machines=8\n"
-  text.add("job hold size=5 limit={rng.between(40, 70) * 10}\njob wide size=8 limit=20\n")
-  for index in 0..3 {
-    text.add("job j{index} size={rng.between(1, 2)} limit={rng.between(25, 35) * 10} ")
-    text.add("checkpoint={rng.between(10, 60)} save={rng.between(1, 4)}\n")
-  }
-
-  for number in 1..=4 {
-    text.add("cut a.{number} at={rng.between(60, 200)} for={rng.between(50, 200)}\n")
-    if rng.chance(0.3) {
-      text.add("crash a.{number} at={rng.between(100, 300)} for=10\n")
-    }
-  }
-
-  text
-}
-
-test "the rules hold when news of a checkpoint comes late" (seed: u32, is_lossy: Bool) {
-  network = if is_lossy { "network loss=20 duplicate=20 late=30 delay=3" } else { "" }
-  plot = parse(stranded_scenario(seed) + network)
-  run = play(plot, Settings { seed })
-  audit(plot, run)
-  expect run.ending == :complete
-}
-
-// Most of one switch goes down again and again, so jobs lose their room, run and lose it again.
-fn flickering_scenario(seed: Int) -> Text {
-  var rng = random.new(seed), text = "switch s machines=5\n"
-  text.add("job first size=1 limit={rng.between(100, 400)}\n")
-  for index in 0..rng.between(2, 6) {
-    text.add("job j{index} size={rng.between(2, 5)} limit={rng.between(1, 100)} at=30\n")
-  }
-
-  for round in 0..4 {
-    ticks = rng.between(40, 110)
-    for number in 2..=5 {
-      if rng.chance(0.9) { text.add("crash s.{number} at={round * 120} for={ticks}\n") }
-    }
-  }
-
-  text
-}
-
-test "the rules hold when room comes and goes" (seed: u32) {
-  plot = parse(flickering_scenario(seed))
-  run = play(plot)
-  audit(plot, run)
-  expect run.ending == :complete
-}
-
-// Any of the scenarios above, with some of its jobs cancelled. Each cancel is within a tick of
-// something that happens without them, so that they often tie.
-fn cancelling_scenario(seed: Int, network: Str) -> Text {
-  var text = network
-    + "\n"
-    + each(
-      random_scenario(seed, true),
-      crowded_scenario(seed),
-      retrying_scenario(seed),
-      stranded_scenario(seed),
-      flickering_scenario(seed),
-    )
-
-  plot = parse(text)
-  events = play(plot, Settings { seed, until: 500 }).events
-  var rng = random.stream(seed, 3)
-  for job in plot.jobs {
-    if rng.chance(0.5) { continue }
-    later = events.filter(event => event.at >= job.at)
-    at = later[rng.below(later.size)].at + rng.between(-1, 1)
-    text.add("cancel {job.name} at={max(at, job.at)}\n")
-  }
-
-  text
-}
-
-test "the rules hold when jobs are cancelled" (seed: u32, is_lossy: Bool) {
-  network = if is_lossy { "network loss=30 duplicate=20 late=20 delay=3" } else { "" }
-  plot = parse(cancelling_scenario(seed, network))
-  run = play(plot, Settings { seed })
-  audit(plot, run)
-  expect run.ending == :complete
-}
-
-test "if no message is lost or late, a cancel frees the machines in reach within a timeout" (
-  seed: u32,
-) {
-  plot = parse(cancelling_scenario(seed, "network delay={1 + seed % 8}"))
-  run = play(plot, Settings { seed, until: 600 })
-  for id, job in plot.jobs {
-    at = job.cancel_at else continue
-    if not run.events.has(Event { at, what: :notice(:ended(id, :cancelled)) }) { continue }
-
-    due = min(at + plot.timeout, run.last_tick)
-    for machine, track in run.tracks {
-      launch = run.status(machine, due).held_by else continue
-      expect run.launches[launch].lease.job != id
-        or track.any(span => span.from <= due and at < span.until and span.status.condition != :up)
-    }
-  }
-}
-
-// Just after a job computes its last step, one of its machines dies, and the other dies or is cut
-// off for a while. So its result has few chances on a poor network.
-fn doomed_scenario(seed: Int) -> Text {
-  var rng = random.new(seed), text = "switch s machines=2\n"
-  text.add("job x size=2 limit=10 work={rng.between(8, 12)}\n")
-  text.add("job y size=2 limit=10\n")
-  text.add("network loss={rng.below(30)} late={rng.between(20, 60)} timeout={rng.between(5, 10)}\n")
-
-  unharmed = play(parse(text), Settings { seed })
-  done = unharmed.tracks[0].first_where(span => span.status.is_computing)?.until else 0
-  text.add("crash s.1 at={done + 1}\n")
-  text + if rng.chance(0.5) { "crash s.2 at={done + 1}\n" } else { "cut s.2 at={done} for=60\n" }
-}
-
-test "a run is only stuck if going on would end no more jobs" (seed: u32) {
-  text = doomed_scenario(seed)
-  plot = parse(text)
-  run = play(plot, Settings { seed, until: 2000 })
-  audit(plot, run)
-  expect run.ending != :cut_short
-
-  // This machine is already down for good, so the fault does nothing but keep the run going.
-  longer = play(parse(text + "crash s.1 at=1000"), Settings { seed })
-  expect run.results() == longer.results()
-}
-
-test "a run that loses machines for good stops as soon as it can, and misses nothing" (
-  seed: u32,
-  is_lossy: Bool,
-) {
-  var rng = random.stream(seed, 4), text = random_scenario(seed, false)
-  if is_lossy { text.add("network loss=20 duplicate=20 late=30 delay=3\n") }
-  for switch in parse(text).switches {
-    for number in 1..=switch.size() {
-      kind = if rng.chance(0.5) { "crash" } else { "cut" }
-      if rng.chance(0.4) {
-        text.add("{kind} {switch.name}.{number} at={rng.below(500)}\n")
-      }
-    }
-  }
-
-  text.add("crash s0.1 at={rng.below(500)}\n")
-  plot = parse(text)
-  run = play(plot, Settings { seed })
-  audit(plot, run)
-  expect run.ending is :complete | :stuck
-
-  // Stopping does nothing of its own, such as release a machine.
-  longer = play(parse(text + "crash s0.1 at={run.last_tick + 1000}"), Settings { seed })
-  expect run.events == longer.events.filter(event => event.at <= run.last_tick)
-  expect run.results() == longer.results()
-}
-
-fn Run.results(self) -> List<Event> { @events.filter(event => event.what is :notice(:ended(_, _))) }
-
-// Events are kept until the end of a run, so one that holds more than it prints can fill memory.
-test "however wide the gangs, an event holds little more than its line says" (seed: u32) {
-  var rng = random.new(seed), text = "switch s machines=100\n"
-  for index in 0..12 {
-    size = if rng.chance(0.3) { rng.between(60, 100) } else { rng.between(1, 3) }
-    text.add("job j{index} size={size} limit={rng.between(1, 20)} at={index}\n")
-  }
-
-  plot = parse(text + "crash s.{rng.between(1, 100)} at={rng.below(20)} for=30")
-  run = play(plot, Settings { until: 60 })
-  for at, line in narrative.tell(plot, run).lines() {
-    // A reservation at risk is printed once, and held as both the old booking and the new.
-    ranges = line.count("-") * if line.contains("at risk") { 2 } else { 1 }
-
-    // Allow for the names of fields, and for spelling out each range of up to 100 machines.
-    expect "{run.events[at]}".size <= line.size + 200 + 400 * ranges
-  }
 }

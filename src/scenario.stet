@@ -9,6 +9,8 @@ import ./topology { Switch, machines_named }
 const max_number = 1_000_000_000
 const max_machines = 1_000_000
 
+const default_timeout = 20
+
 // `work` is how long the calculation really takes, which the scheduler isn't told.
 pub data Job {
   name: Text,
@@ -29,7 +31,7 @@ pub data Scenario {
   jobs: List<Job> = [],  // oldest first
   faults: List<Fault> = [],
   quality: Quality = Quality {},
-  timeout: Int = 20,
+  timeout: Int = default_timeout,
 }
 
 pub data Invalid { message: Text }
@@ -71,51 +73,63 @@ fn Fields.finish(self) {
   if @unused.keys().first() is some(key) { fail Invalid { message: "unknown key {key}" } }
 }
 
-// Where each name so far is in the scenario's lists.
-data Places { switches: Map<Text, Size> = Map(), jobs: Map<Text, Size> = Map() }
+// A scenario as far as it has been read. Its switches and jobs are by name, in the order written.
+data Draft {
+  switches: Map<Text, Switch> = Map(),
+  machine_count: Size = 0,
+  jobs: Map<Text, Job> = Map(),
+  faults: List<Fault> = [],
+  quality: Quality? = none,
+  timeout: Int = default_timeout,
+}
 
 pub fn parse(text: Str) -> Scenario {
-  var scenario = Scenario {}, declared = Set<Text>(), places = Places {}
+  var draft = Draft {}
   for index, line in text.lines() {
     words = line.cut('#').0.words().list()
-    scenario.add_line(words, edit declared, edit places) catch problem {
+    draft.add_line(words) catch problem {
       fail Invalid { message: "line {index + 1}: {problem.message}" }
     }
   }
 
-  if scenario.switches.is_empty() { fail Invalid { message: "the scenario has no switch" } }
-  scenario.jobs.sort_by(job => job.at)
-  scenario
+  if draft.switches.is_empty() { fail Invalid { message: "the scenario has no switch" } }
+  var jobs = draft.jobs.values()
+  jobs.sort_by(job => job.at)
+  Scenario {
+    switches: draft.switches.values(),
+    jobs,
+    faults: take draft.faults,
+    quality: draft.quality else Quality {},
+    timeout: draft.timeout,
+  }
 }
 
-fn Scenario.add_line(edit self, words: [Str], edit declared: Set<Text>, edit places: Places) {
+fn Draft.add_line(edit self, words: [Str]) {
   first = words.first() else return
   keyword = Keyword.from_name(first)
     else fail Invalid { message: "expected {any_keyword()}, not {first}" }
   match keyword {
     :network => {
-      declare(edit declared, "the network")
+      if @quality is not none { fail declared_twice("the network") }
       @set_network(Fields(words[1..]))
     }
     :switch => {
-      declare(edit declared, "switch {new_name(words)}")
-      places.switches[words[1]] = @switches.size
-      @add_switch(words[1], Fields(words[2..]))
+      name = new_name(words)
+      if @switches.has(name) { fail declared_twice("switch {name}") }
+      @add_switch(name, Fields(words[2..]))
     }
     :job => {
-      declare(edit declared, "job {new_name(words)}")
-      places.jobs[words[1]] = @jobs.size
-      @add_job(words[1], Fields(words[2..]))
+      name = new_name(words)
+      if @jobs.has(name) { fail declared_twice("job {name}") }
+      @add_job(name, Fields(words[2..]))
     }
-    :cancel => @add_cancel(subject(words), Fields(words[2..]), places)
-    :crash => @add_fault(:crash, subject(words), Fields(words[2..]), places)
-    :cut => @add_fault(:cut, subject(words), Fields(words[2..]), places)
+    :cancel => @add_cancel(subject(words), Fields(words[2..]))
+    :crash => @add_fault(:crash, subject(words), Fields(words[2..]))
+    :cut => @add_fault(:cut, subject(words), Fields(words[2..]))
   }
 }
 
-fn declare(edit declared: Set<Text>, what: Str) {
-  if not declared.add(what) { fail Invalid { message: "{what} is declared twice" } }
-}
+fn declared_twice(what: Str) -> Invalid { Invalid { message: "{what} is declared twice" } }
 
 fn subject(words: [Str]) -> Str {
   if words.get(1) is some(name) and not name.contains("=") { return name }
@@ -131,31 +145,33 @@ fn new_name(words: [Str]) -> Str {
   name
 }
 
-fn Scenario.set_network(edit self, take fields: Fields) {
-  @quality = Quality {
+fn Draft.set_network(edit self, take fields: Fields) {
+  quality = Quality {
     loss: fields.optional("loss", 0, 100) else 0,
     duplicate: fields.optional("duplicate", 0, 100) else 0,
     late: fields.optional("late", 0, 100) else 0,
     delay: fields.optional("delay", 1) else 1,
   }
 
-  @timeout = fields.optional("timeout", 1) else max(@timeout, 5 * @quality.delay)
+  @quality = quality
+  @timeout = fields.optional("timeout", 1) else max(default_timeout, 5 * quality.delay)
   fields.finish()
 }
 
-fn Scenario.add_switch(edit self, name: Str, take fields: Fields) {
+fn Draft.add_switch(edit self, name: Str, take fields: Fields) {
   if name.contains(".") { fail Invalid { message: "a switch's name can't have a dot" } }
-  first = @switches.last()?.end else 0
+  first = @machine_count
   end = first + fields.required("machines", 1)
   if end > max_machines {
     fail Invalid { message: "more than {max_machines.with_commas()} machines" }
   }
 
-  @switches.push(Switch { name, first, end })
+  @switches[name] = Switch { name, first, end }
+  @machine_count = end
   fields.finish()
 }
 
-fn Scenario.add_job(edit self, name: Str, take fields: Fields) {
+fn Draft.add_job(edit self, name: Str, take fields: Fields) {
   size = fields.required("size", 1)
   limit = fields.required("limit", 1)
   work = fields.optional("work", 1) else limit
@@ -170,15 +186,14 @@ fn Scenario.add_job(edit self, name: Str, take fields: Fields) {
     fail Invalid { message: "limit and saves come to over a billion ticks" }
   }
 
-  @jobs.push(Job { name, size, limit, work, at, save_plan })
+  @jobs[name] = Job { name, size, limit, work, at, save_plan }
 }
 
-fn Scenario.add_cancel(edit self, name: Str, take fields: Fields, places: Places) {
-  place = places.jobs.get(name) else fail Invalid { message: "no job above is named {name}" }
+fn Draft.add_cancel(edit self, name: Str, take fields: Fields) {
+  edit job = @jobs.get(name) else fail Invalid { message: "no job above is named {name}" }
   at = fields.required("at", 0)
   fields.finish()
 
-  edit job = @jobs[place]
   if at < job.at {
     fail Invalid { message: "{name} is cancelled before it's submitted" }
   }
@@ -187,8 +202,8 @@ fn Scenario.add_cancel(edit self, name: Str, take fields: Fields, places: Places
   job.cancel_at = at
 }
 
-fn Scenario.add_fault(edit self, kind: FaultKind, name: Str, take fields: Fields, places: Places) {
-  machines = machines_named(@switches, places.switches, name)
+fn Draft.add_fault(edit self, kind: FaultKind, name: Str, take fields: Fields) {
+  machines = machines_named(@switches, name)
     else fail Invalid { message: "no switch or machine above is named {name}" }
   at = fields.required("at", 0)
   @faults.push(Fault {

@@ -7,11 +7,10 @@ pub data Switch { name: Text, first: MachineId, end: MachineId } where first < e
 
 pub fn Switch.size(self) -> Int { @end - @first }
 
-// Looks up a switch's name, for all of its machines, or one machine's. `places` has each switch's
-// position, by its name.
-pub fn machines_named(switches: [Switch], places: Map<Text, Size>, name: Str) -> List<MachineId>? {
+// Looks up a switch's name, for all of its machines, or one machine's.
+pub fn machines_named(switches: Map<Text, Switch>, name: Str) -> List<MachineId>? {
   (switch_name, digits) = name.cut('.')
-  switch = switches[try places.get(switch_name)]
+  switch = try switches.get(switch_name)
   text =
     digits else return List.filled_by(switch.size(), offset => MachineId(switch.first + offset))
   number = try text.to_int()

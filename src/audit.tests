@@ -1,6 +1,6 @@
 // The audit, which checks the rules in NOTES.md on a whole run. It reads only the run's record and
 // its printed log, and calls none of the code that makes the decisions.
-import ./booking { Reservation }
+import ./booking { Promise }
 import ./narrative
 import ./planner { Change, Turn }
 import ./protocol { JobId, LaunchId, MachineId, Tick }
@@ -141,8 +141,8 @@ fn audit_reuse(run: Run) {
 data Reader {
   efforts: List<List<Effort>>,  // what each launch's members really did, to judge the log by
   now: Tick = 0,
-  reservation: Reservation? = none,
-  protected: List<Reservation> = [],
+  reservation: Promise? = none,
+  protected: List<Promise> = [],
   waiting: Set<JobId> = Set(),
   ended: Map<JobId, Outcome> = Map(),
   checkpoints: Map<JobId, Int> = Map(),
@@ -197,9 +197,11 @@ fn Reader.earliest_start(self, plot: Scenario, job: JobId) -> Tick? {
 
 // Whether this job, as a gap filler, may hold the machine until the deadline.
 fn Reader.can_spare(self, job: JobId, machine: MachineId, deadline: Tick) -> Bool {
-  held = @reservation else panic("there's no gap without a reservation")
-  not (@protected + [held]).any(had => {
-    had.job < job and had.booking.machines.has(machine) and @now < had.booking.start < deadline
+  reservation = @reservation else panic("there's no gap without a reservation")
+  not (@protected + [reservation]).any(promise => {
+    promise.job < job
+      and promise.booking.machines.has(machine)
+      and @now < promise.booking.start < deadline
   })
 }
 
@@ -218,10 +220,10 @@ fn Reader.has_gap(self, plot: Scenario, job: JobId) -> Bool {
 
 fn Reader.read_change(edit self, plot: Scenario, change: Change) {
   if change.before is some(before) {
-    expect @reservation == Reservation { job: change.job, booking: before }
+    expect @reservation == Promise { job: change.job, booking: before }
     @reservation = none
     if not @ended.has(change.job) {
-      @protected.push(Reservation { job: change.job, booking: before })
+      @protected.push(Promise { job: change.job, booking: before })
     }
   }
 
@@ -229,8 +231,10 @@ fn Reader.read_change(edit self, plot: Scenario, change: Change) {
     expect @reservation is none and @is_next(plot, change.job)
     audit_gang(plot, change.job, after.machines)
     _ = @told_no_room.swap_remove(change.job)
-    @reservation = Reservation { job: change.job, booking: after }
-    @protected.retain(had => had.job != change.job or had.booking.start < after.start)
+    @reservation = Promise { job: change.job, booking: after }
+    @protected.retain(
+      protection => protection.job != change.job or protection.booking.start < after.start
+    )
   }
 
   @check_reason(plot, change)
@@ -272,25 +276,26 @@ fn Reader.check_reason(self, plot: Scenario, change: Change) {
 fn Reader.read_launch(edit self, plot: Scenario, run: Run, id: LaunchId, ahead_of: Turn?) {
   launch = run.launches[id]
   if ahead_of is some(turn) {
-    held = @reservation else panic("there's no gap without a reservation")
-    expect turn == Turn { job: held.job, start: held.booking.start } and held.job < launch.lease.job
-    expect launch.lease.deadline <= held.booking.start
-      or launch.members.all(member => not held.booking.machines.has(member))
+    reservation = @reservation else panic("there's no gap without a reservation")
+    expect turn == Turn { job: reservation.job, start: reservation.booking.start }
+      and reservation.job < launch.lease.job
+    expect launch.lease.deadline <= reservation.booking.start
+      or launch.members.all(member => not reservation.booking.machines.has(member))
     expect launch.members.all(member => @can_spare(launch.lease.job, member, launch.lease.deadline))
-    expect not @waiting.any(job => held.job < job < launch.lease.job and @has_gap(plot, job))
+    expect not @waiting.any(job => reservation.job < job < launch.lease.job and @has_gap(plot, job))
   } else {
     expect @is_next(plot, launch.lease.job)
-    if @reservation.take() is some(held) {
-      expect held.job == launch.lease.job
-      expect held.booking.start == @now and held.booking.machines == launch.members
+    if @reservation.take() is some(reservation) {
+      expect reservation.job == launch.lease.job
+      expect reservation.booking.start == @now and reservation.booking.machines == launch.members
     }
   }
 
-  @protected.retain(had => {
-    is_held_back = ahead_of is not none and had.job < launch.lease.job
-    is_overrun = launch.lease.deadline > had.booking.start
-      and launch.members.any(member => had.booking.machines.has(member))
-    had.job != launch.lease.job and (is_held_back or not is_overrun)
+  @protected.retain(protection => {
+    is_held_back = ahead_of is not none and protection.job < launch.lease.job
+    is_overrun = launch.lease.deadline > protection.booking.start
+      and launch.members.any(member => protection.booking.machines.has(member))
+    protection.job != launch.lease.job and (is_held_back or not is_overrun)
   })
 
   expect launch.lease.resumes_from == @checkpoint(launch.lease.job)
@@ -317,7 +322,7 @@ fn Reader.read_end(edit self, plot: Scenario, run: Run, id: JobId, outcome: Outc
   expect not @ended.has(id)
   @ended[id] = outcome
   _ = @waiting.swap_remove(id)
-  @protected.retain(had => had.job != id)
+  @protected.retain(protection => protection.job != id)
   job = plot.jobs[id]
   if plot.switches.all(each => each.end - each.first < job.size) {
     expect outcome == :too_large
@@ -345,12 +350,12 @@ fn Reader.read(edit self, plot: Scenario, run: Run, notice: Notice) {
       job = run.launches[launch].lease.job
       expect not @ended.has(job) and @waiting.add(job)
     }
-    :rebooked(change) => @read_change(plot, change)
+    :reservation_changed(change) => @read_change(plot, change)
     :prepared(launch, ahead_of) => @read_launch(plot, run, launch, ahead_of)
     :saved(launch, checkpoint) => @read_save(run, launch, checkpoint)
     :ended(job, outcome) => @read_end(plot, run, job, outcome)
     :confirmed(_, machines) => for id in machines {
-      @just_freed[id] = @held_until.swap_remove(id) else panic("machine {id} wasn't held")
+      @just_freed[id] = @held_until.swap_remove(id) else panic("machine {id} wasn't reservation")
     }
     :expired(_, machines) => for id in machines { expect @held_until.swap_remove(id) == @now }
     :silent(machines) => {
@@ -367,21 +372,22 @@ fn Reader.read(edit self, plot: Scenario, run: Run, notice: Notice) {
 
 // The next job in line has the earliest reservation that it could, on machines that will be free.
 fn Reader.check_reservation(self, plot: Scenario) {
-  held = @reservation else {
+  reservation = @reservation else {
     expect @waiting.all(job => not @fits(plot, job) and @told_no_room.has(job))
     return
   }
 
-  expect @is_next(plot, held.job) and @now < held.booking.start
-  expect held.booking.machines.all(id => @free_at(id) <= held.booking.start)
+  expect @is_next(plot, reservation.job) and @now < reservation.booking.start
+  expect reservation.booking.machines.all(id => @free_at(id) <= reservation.booking.start)
 
   // Older jobs have been told why they were passed over, and this one of each machine it has lost.
-  expect @waiting.all(job => job >= held.job or @told_no_room.has(job))
-  expect held.booking.machines.all(id => not (@silent.has(id) and @unremarked.has(id)))
+  expect @waiting.all(job => job >= reservation.job or @told_no_room.has(job))
+  expect reservation.booking.machines.all(id => not (@silent.has(id) and @unremarked.has(id)))
 
   // If there's no room for the job, its reservation is only kept in case machines come back.
-  if @earliest_start(plot, held.job) is some(start) {
-    expect held.booking.start == start and held.booking.machines.all(id => not @silent.has(id))
+  if @earliest_start(plot, reservation.job) is some(start) {
+    expect reservation.booking.start == start
+      and reservation.booking.machines.all(id => not @silent.has(id))
   }
 }
 
@@ -392,19 +398,19 @@ fn Reader.end_tick(edit self, plot: Scenario) {
     if job.cancel_at == @now { expect @ended.has(id) }
   }
 
-  for had in @protected {
-    if had.booking.start > @now {
-      expect had.booking.machines.all(id => @free_at(id) <= had.booking.start)
+  for protection in @protected {
+    if protection.booking.start > @now {
+      expect protection.booking.machines.all(id => @free_at(id) <= protection.booking.start)
     } else {
-      is_behind = @reservation is some(held) and held.job < had.job
-      expect is_behind or had.booking.machines.any(id => @silent.has(id))
+      is_behind = @reservation is some(reservation) and reservation.job < protection.job
+      expect is_behind or protection.booking.machines.any(id => @silent.has(id))
     }
   }
 
-  @protected.retain(had => had.booking.start > @now)
+  @protected.retain(protection => protection.booking.start > @now)
   @check_reservation(plot)
-  held = @reservation else return
-  expect not @waiting.any(job => job > held.job and @has_gap(plot, job))
+  reservation = @reservation else return
+  expect not @waiting.any(job => job > reservation.job and @has_gap(plot, job))
 }
 
 // Ticks that have no line in the log are checked too.
@@ -463,7 +469,7 @@ pub fn audit(plot: Scenario, run: Run) {
   var reader = Reader { efforts }
   for event in printed {
     reader.advance(plot, event.at)
-    if reader.reservation is some(held) { expect event.at <= held.booking.start }
+    if reader.reservation is some(reservation) { expect event.at <= reservation.booking.start }
     if event.what is :notice(notice) { reader.read(plot, run, notice) }
   }
 

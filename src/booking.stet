@@ -13,8 +13,9 @@ pub data Request { job: JobId, size: GangSize, ticks: Int } where ticks >= 1
 
 pub data Booking { start: Tick, machines: List<MachineId> }
 
-// A start that a job has, or one that it had and that's still protected.
-pub data Reservation { job: JobId, booking: Booking }
+// A start that's kept clear for a job. It's either the one reservation, or a protection, which is a
+// start that the job has lost and may get back.
+pub data Promise { job: JobId, booking: Booking }
 
 // A job to launch now.
 pub data Placement { job: JobId, machines: List<MachineId>, deadline: Tick }
@@ -222,7 +223,7 @@ pub fn earliest(
 }
 
 // Keeps a booking unless it has lost a machine or can be brought forward.
-pub fn revise(
+pub fn keep_or_replace(
   current: Booking,
   switches: [Switch],
   outlooks: [Outlook],

@@ -12,12 +12,13 @@ test "a booking leaves idle machines alone where it can" {
 
 test "a booking is kept, brought forward, repaired or lost" {
   current = Booking { start: 30, machines: [2, 3] }
-  expect revise(current, switches, free_at([30, 30, 30, 30, 30, 30]), 2) == current
-  expect revise(current, switches, free_at([30, 30, 30, 30, 10, 10]), 2)
+  expect keep_or_replace(current, switches, free_at([30, 30, 30, 30, 30, 30]), 2) == current
+  expect keep_or_replace(current, switches, free_at([30, 30, 30, 30, 10, 10]), 2)
     == Booking { start: 10, machines: [4, 5] }
-  expect revise(current, switches, free_at([30, 30, silent, 30, 90, 90]), 2)
+  expect keep_or_replace(current, switches, free_at([30, 30, silent, 30, 90, 90]), 2)
     == Booking { start: 30, machines: [0, 3] }
-  expect revise(current, switches, free_at([silent, silent, silent, 30, silent, 0]), 2) is none
+  expect keep_or_replace(current, switches, free_at([silent, silent, silent, 30, silent, 0]), 2)
+    is none
 }
 
 type FreeAt = Int where silent <= it <= 4

@@ -1,6 +1,6 @@
 // What several modules' tests share: two small switches, and short ways to write the planner's
 // data.
-import ./booking { Booking, Outlook, Reservation }
+import ./booking { Booking, Outlook, Promise }
 import ./protocol { JobId, MachineId, Tick }
 import ./topology { Switch }
 
@@ -16,6 +16,6 @@ pub fn free_at(ticks: [Int]) -> List<Outlook> {
   ticks.map(tick => Outlook { is_live: tick != silent, free_at: max(tick, 0) })
 }
 
-pub fn protection(job: JobId, start: Tick, machines: [MachineId]) -> Reservation {
-  Reservation { job, booking: Booking { start, machines } }
+pub fn protection(job: JobId, start: Tick, machines: [MachineId]) -> Promise {
+  Promise { job, booking: Booking { start, machines } }
 }

@@ -1,6 +1,6 @@
 // Slips younger jobs in around the reservation, and the protected starts of older jobs.
 import ./booking {
-  Booking, Outlook, Placement, Request, Reservation, accounts_for, are_oldest_first, fits_among,
+  Booking, Outlook, Placement, Request, Promise, accounts_for, are_oldest_first, fits_among,
   free_by, is_gang, is_gang_in, is_oldest_first, note_start, only_idle_taken, place,
 }
 import ./protections { Protections }
@@ -145,15 +145,16 @@ pub spec fn leaves_room(placed: Placement, booking: Booking) -> Bool {
 }
 
 // Whether its own job is among those launched, or an older one has overrun it.
-pub spec fn is_ended_by(had: Reservation, launched: [Placement]) -> Bool {
+pub spec fn is_ended_by(promise: Promise, launched: [Placement]) -> Bool {
   any placed in launched {
-    placed.job == had.job or (placed.job < had.job and not leaves_room(placed, had.booking))
+    placed.job == promise.job
+      or (placed.job < promise.job and not leaves_room(placed, promise.booking))
   }
 }
 
 // It wasn't overrun before these launches, and they haven't ended it.
-pub spec fn stands(had: Reservation, launched: [Placement], before: [Outlook]) -> Bool {
-  had.booking.will_be_free(before) and not is_ended_by(had, launched)
+pub spec fn stands(protection: Promise, launched: [Placement], before: [Outlook]) -> Bool {
+  protection.booking.will_be_free(before) and not is_ended_by(protection, launched)
 }
 
 // Its machines were live and idle, and no older job has been launched on any of them.
@@ -171,12 +172,14 @@ pub spec fn was_on_offer(
 // It leaves room for each older job's protection that hasn't ended.
 pub spec fn spares(
   gap: Placement,
-  protected: [Reservation],
+  protected: [Promise],
   launched: [Placement],
   before: [Outlook],
 ) -> Bool {
-  every had in protected {
-    if had.job < gap.job and stands(had, launched, before) { leaves_room(gap, had.booking) }
+  every protection in protected {
+    if protection.job < gap.job and stands(protection, launched, before) {
+      leaves_room(gap, protection.booking)
+    }
   }
 }
 
@@ -201,8 +204,8 @@ pub fn fill_gaps(
   // A reserved or protected machine that would have been free in time still will be, even if it's
   // silent now.
   claim if reserved.will_be_free(old outlooks) { reserved.will_be_free(outlooks) }
-  claim every had in protections.list {
-    if stands(had, result, old outlooks) { had.booking.will_be_free(outlooks) }
+  claim every protection in protections.list {
+    if stands(protection, result, old outlooks) { protection.booking.will_be_free(outlooks) }
   }
 
   // Nothing else keeps a job out of a gap.
@@ -238,17 +241,17 @@ pub fn fill_gaps(
       every placed in placements { placed.job < queue[at].job }
     }
 
-    invariant every had in protections.list {
-      if stands(had, placements, old outlooks) { had.booking.will_be_free(outlooks) }
+    invariant every protection in protections.list {
+      if stands(protection, placements, old outlooks) { protection.booking.will_be_free(outlooks) }
     }
 
-    invariant older <= protections.list.size and every had in protections.list[..older] {
-      if stands(had, placements, old outlooks) { covers(needed_from, had.booking) }
+    invariant older <= protections.list.size and every protection in protections.list[..older] {
+      if stands(protection, placements, old outlooks) { covers(needed_from, protection.booking) }
     }
 
     invariant if all_stand and at < queue.size {
-      every had in protections.list[..older] {
-        had.job < queue[at].job and stands(had, placements, old outlooks)
+      every protection in protections.list[..older] {
+        protection.job < queue[at].job and stands(protection, placements, old outlooks)
       }
     }
 
@@ -272,7 +275,7 @@ pub fn fill_gaps(
     }
 
     // Each job that could end these protections has had its turn, so they hold for all the rest.
-    while protections.list.get(older) is some(had) and had.job < request.job {
+    while protections.list.get(older) is some(protection) and protection.job < request.job {
       invariant older <= protections.list.size and every seen in protections.list[..older] {
         if stands(seen, placements, old outlooks) { covers(needed_from, seen.booking) }
       }
@@ -298,9 +301,11 @@ pub fn fill_gaps(
       invariant needed_from.size == outlooks.size and covers(needed_from, reserved)
 
       // What was trimmed from this one may have been covered only by one that has ended.
-      booking = if all_stand { protections.trimmed[older] } else { had.booking }
-      has_ended = placements.any(placed => placed.job == had.job) or booking.is_overrun(outlooks)
-      prove protections.list.has(had) and has_ended == not stands(had, placements, old outlooks)
+      booking = if all_stand { protections.trimmed[older] } else { protection.booking }
+      has_ended =
+        placements.any(placed => placed.job == protection.job) or booking.is_overrun(outlooks)
+      prove protections.list.has(protection)
+        and has_ended == not stands(protection, placements, old outlooks)
       if has_ended { all_stand = false } else { note_start(edit needed_from, booking) }
       older += 1
     }
@@ -331,10 +336,12 @@ pub fn fill_gaps(
 
 // The rest of this file is terms that only the proofs use, and lemmas.
 
-// Its machines are idle, and it would leave each before any of these starts needs it.
-spec fn fits(gap: Placement, starts: [Tick], outlooks: [Outlook], now: Tick) -> Bool {
+// Its machines are idle, and it would leave each before it's needed.
+spec fn fits(gap: Placement, needed_from: [Tick], outlooks: [Outlook], now: Tick) -> Bool {
   Booking { start: now, machines: gap.machines }.is_sound(outlooks)
-    and every machine in gap.machines { machine < starts.size and gap.deadline <= starts[machine] }
+    and every machine in gap.machines {
+      machine < needed_from.size and gap.deadline <= needed_from[machine]
+    }
 }
 
 spec fn is_within(gap: Placement, ends: [Tick]) -> Bool {
@@ -345,61 +352,71 @@ spec fn is_within(gap: Placement, ends: [Tick]) -> Bool {
 spec fn are_gap_ends(
   ends: [Tick],
   switches: [Switch],
-  starts: [Tick],
+  needed_from: [Tick],
   outlooks: [Outlook],
   now: Tick,
 ) -> Bool {
   every gap: Placement {
-    if is_gang_in(gap.machines, gap.machines.size, switches) and fits(gap, starts, outlooks, now) {
+    if is_gang_in(gap.machines, gap.machines.size, switches)
+        and fits(gap, needed_from, outlooks, now) {
       is_within(gap, ends)
     }
   }
 }
 
-// Each of these starts is the reserved one, or that of a protection that stands and is older than
-// this job.
+// Each machine is needed only for the reserved start, or that of a protection that stands and is
+// older than this job.
 spec fn come_from(
-  starts: [Tick],
+  needed_from: [Tick],
   job: JobId,
   reserved: Booking,
-  protected: [Reservation],
+  protected: [Promise],
   launched: [Placement],
   before: [Outlook],
 ) -> Bool {
-  every machine, start in starts {
+  every machine, start in needed_from {
     start == Int.max_value()
       or (start == reserved.start and reserved.machines.has(machine))
-      or any had in protected {
-        had.job < job
-          and stands(had, launched, before)
-          and had.booking.start == start
-          and had.booking.machines.has(machine)
+      or any protection in protected {
+        protection.job < job
+          and stands(protection, launched, before)
+          and protection.booking.start == start
+          and protection.booking.machines.has(machine)
       }
   }
 }
 
-spec fn covers(starts: [Tick], booking: Booking) -> Bool {
-  every machine in booking.machines { machine < starts.size and starts[machine] <= booking.start }
+spec fn covers(needed_from: [Tick], booking: Booking) -> Bool {
+  every machine in booking.machines {
+    machine < needed_from.size and needed_from[machine] <= booking.start
+  }
 }
 
 // If a gap's machines aren't needed before its deadline, then nor are that many of the last needed.
 proof fn last_needed_are_no_sooner(
   gap: Placement,
   idle: [MachineId],
-  starts: [Tick],
+  needed_from: [Tick],
   ticks: [Tick],
 ) {
-  require every machine in idle { machine < starts.size }
-  require is_permutation(idle.map(machine => starts[machine]), ticks), ticks.is_sorted()
+  require every machine in idle { machine < needed_from.size }
+  require is_permutation(idle.map(machine => needed_from[machine]), ticks), ticks.is_sorted()
   require gap.machines.size >= 1
   require every machine in gap.machines {
-    idle.has(machine) and gap.machines.count_of(machine) == 1 and gap.deadline <= starts[machine]
+    idle.has(machine)
+      and gap.machines.count_of(machine) == 1
+      and gap.deadline <= needed_from[machine]
   }
 
   claim ticks.get(ticks.size - gap.machines.size) is some(tick) and gap.deadline <= tick
 
-  fits_among(gap.machines, idle.filter(machine => gap.deadline <= starts[machine]))
-  late_ticks_sort_last(idle.map(machine => starts[machine]), ticks, gap.machines.size, gap.deadline)
+  fits_among(gap.machines, idle.filter(machine => gap.deadline <= needed_from[machine]))
+  late_ticks_sort_last(
+    idle.map(machine => needed_from[machine]),
+    ticks,
+    gap.machines.size,
+    gap.deadline,
+  )
 }
 
 proof fn late_ticks_sort_last(ticks: [Tick], sorted: [Tick], count: Int, limit: Tick) {

@@ -5,12 +5,12 @@ import ./fixtures { free_at, protection, silent, switches }
 fn filled(
   jobs: [(Int, Int)],
   ticks: [Int],
-  protected: [Reservation] = [],
+  protected: [Promise] = [],
 ) -> List<(Int, List<MachineId>)> {
   queue =
     List.filled_by(jobs.size, at => Request { job: at + 1, size: jobs[at].0, ticks: jobs[at].1 })
   var outlooks = free_at(ticks), protections = Protections(ticks.size)
-  for had in protected { protections.add(had) }
+  for promise in protected { protections.add(promise) }
   fill_gaps(
     queue,
     Booking { start: 30, machines: [0, 1, 2] },

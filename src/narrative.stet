@@ -16,7 +16,7 @@ pub fn tell(scenario: Scenario, run: Run) -> Text {
   var text = ""
   for event in run.events {
     tick = "{event.at}".pad_start(width)
-    mark = if event.what is :notice(:rebooked(_)) { "*" } else { " " }
+    mark = if event.what is :notice(:reservation_changed(_)) { "*" } else { " " }
     text.add("{tick} {mark} {narrator.happening(event.what)}\n")
   }
 
@@ -55,15 +55,16 @@ fn Narrator.notice(self, notice: Notice) -> Text {
       job = @scenario.jobs[id]
       "{job.name}: submitted, size {job.size}, limit {job.limit}"
     }
-    :rebooked(change) => "{@job(change.job)}: {@change(change)}: {@reason(change.reason)}"
+    :reservation_changed(change) =>
+      "{@job(change.job)}: {@change(change)}: {@reason(change.reason)}"
     :prepared(id, ahead_of) => {
       launch = @run.launches[id]
       var text = "{@launch(id)} prepares on {@names(launch.members)}"
       if launch.lease.resumes_from > 0 { text.add(" from checkpoint {launch.lease.resumes_from}") }
       text.add(", deadline {launch.lease.deadline}")
-      held = ahead_of else return text
-      side = if launch.lease.deadline <= held.start { "before" } else { "beside" }
-      "{text}, in a gap {side} {@job(held.job)}'s reservation"
+      turn = ahead_of else return text
+      side = if launch.lease.deadline <= turn.start { "before" } else { "beside" }
+      "{text}, in a gap {side} {@job(turn.job)}'s reservation"
     }
     :started(id) => "{@launch(id)} starts, as all its members have joined"
     :saved(id, checkpoint) => "{@launch(id)} saved checkpoint {checkpoint}"

@@ -1,8 +1,8 @@
 // Decides which jobs to launch, keeps the oldest job's reservation, and says why it changes.
 import ./booking {
-  Booking, Outlook, Placement, Request, Reservation, accounts_for, are_oldest_first, earliest,
-  has_room, gangs_fit, is_gang, is_gang_in, is_oldest_first, live_under, liveness, only_idle_taken,
-  place, revise,
+  Booking, Outlook, Placement, Request, Promise, accounts_for, are_oldest_first, earliest, has_room,
+  gangs_fit, is_gang, is_gang_in, is_oldest_first, live_under, liveness, only_idle_taken, place,
+  keep_or_replace,
 }
 import ./explanations { Facts, as_told, is_unbroken }
 import ./gaps {
@@ -30,18 +30,20 @@ pub type Decision = change(Change) | launch(Placement) | fill(Placement, ahead_o
 
 pub type Planner {
   pub readonly switches: List<Switch>,
-  pub readonly reservation: Reservation? = none,
+  pub readonly reservation: Promise? = none,
   pub readonly protections: Protections,
   pub readonly previous: List<Outlook> = [],  // how the last round left the machines
   passed_over: Set<JobId> = Set(),            // jobs that have been told that there's no room
 }
   // A protection never stands once its job is reserved for that start or an earlier one.
-  claim every had in @protections.list {
-    if @reservation is some(held) and held.job == had.job { had.booking.start < held.booking.start }
+  claim every protection in @protections.list {
+    if @reservation is some(reservation) and reservation.job == protection.job {
+      protection.booking.start < reservation.booking.start
+    }
   }
 
   // So the loss of a reservation for want of room is never kept quiet as old news.
-  claim if @reservation is some(held) { not @passed_over.has(held.job) }
+  claim if @reservation is some(reservation) { not @passed_over.has(reservation.job) }
 
 pub fn Planner.new(switches: [Switch]) -> Planner {
   Planner { switches, protections: Protections(switches.sum(switch => switch.size())) }
@@ -49,7 +51,8 @@ pub fn Planner.new(switches: [Switch]) -> Planner {
 
 // Whether a reserved or a protected start has come.
 pub fn Planner.is_due(self, now: Tick) -> Bool {
-  @reservation?.booking.start == now or @protections.list.any(had => had.booking.start == now)
+  @reservation?.booking.start == now
+    or @protections.list.any(protection => protection.booking.start == now)
 }
 
 // Plans one round, for a queue that has the oldest job first. Call it whenever the queue or a
@@ -71,44 +74,47 @@ pub fn Planner.plan(
 
   proved require is_oldest_first(queue)
   proved require every request in queue { @suits(request) }
-  proved require every had in @promised() {
-    now <= had.booking.start and had.booking.will_be_free(outlooks)
+  proved require every promise in @promised() {
+    now <= promise.booking.start and promise.booking.will_be_free(outlooks)
   }
 
-  proved require if @reservation is some(held) { is_best(held.booking, @switches, @previous) }
+  proved require if @reservation is some(reservation) {
+    is_best(reservation.booking, @switches, @previous)
+  }
 
   // Each promised start is still to come, and its machines will be free for it.
   claim @is_respected_by(result)
-  claim every had in @promised() {
-    now < had.booking.start and had.booking.will_be_free(outlooks)
+  claim every promise in @promised() {
+    now < promise.booking.start and promise.booking.will_be_free(outlooks)
   }
 
   // A waiting job keeps or regains each promised start whose machines all answer, unless an older
   // job overruns it or has the reservation. No reservation is left for the present tick, so if that
   // start has come, the job launches.
-  claim every had in (old self).promised() {
-    if is_waiting(had.job, queue) and had.booking.is_sound(old outlooks) {
-      is_ended_by(had, placements(result))
-        or @reserves_by(had.job, had.booking.start)
-        or @is_behind(had.job)
+  claim every promise in (old self).promised() {
+    if is_waiting(promise.job, queue) and promise.booking.is_sound(old outlooks) {
+      is_ended_by(promise, placements(result))
+        or @reserves_by(promise.job, promise.booking.start)
+        or @is_behind(promise.job)
     }
   }
 
   // While a job is next in line, it has the reservation until it launches or misses its start.
-  claim if old @reservation is some(held)
-      and is_next(held.job, queue, @switches, liveness(old outlooks)) {
-    launches(result, held.job)
-      or @reservation?.job == held.job
-      or (held.booking.start == now and not held.booking.is_sound(old outlooks))
+  claim if old @reservation is some(reservation)
+      and is_next(reservation.job, queue, @switches, liveness(old outlooks)) {
+    launches(result, reservation.job)
+      or @reservation?.job == reservation.job
+      or (reservation.booking.start == now and not reservation.booking.is_sound(old outlooks))
   }
 
   // A promised start is protected until it ends in one of four ways, and nothing else is.
-  claim every had in (old self).promised() {
-    @protections.list.has(had) or @has_ended(had, queue, placements(result), now)
+  claim every promise in (old self).promised() {
+    @protections.list.has(promise) or @has_ended(promise, queue, placements(result), now)
   }
 
-  claim every had in @protections.list {
-    (old self).promised().has(had) and not @has_ended(had, queue, placements(result), now)
+  claim every protection in @protections.list {
+    (old self).promised().has(protection)
+      and not @has_ended(protection, queue, placements(result), now)
   }
 
   // Only the reservation, and the protections that older jobs still have, keep a job out of a gap.
@@ -128,18 +134,19 @@ pub fn Planner.plan(
   claim are_oldest_first(placements(result))
   claim every placed in placements(result) { @reservation?.job != placed.job }
   claim every request in queue { @suits(request) }
-  claim if @reservation is some(held) {
-    any request in queue { request.job == held.job }
+  claim if @reservation is some(reservation) {
+    any request in queue { request.job == reservation.job }
   }
 
   // The oldest job that's left, of those that there's room for, has the reservation.
   claim every request in queue {
     if has_room(request.size, @switches, liveness(outlooks)) {
-      launches(result, request.job) or (@reservation is some(held) and held.job <= request.job)
+      launches(result, request.job)
+        or (@reservation is some(reservation) and reservation.job <= request.job)
     }
   }
 
-  claim if @reservation is some(held) { is_best(held.booking, @switches, outlooks) }
+  claim if @reservation is some(reservation) { is_best(reservation.booking, @switches, outlooks) }
 
   // The decisions tell of each change to the reservation.
   claim is_unbroken(old @reservation, result, now)
@@ -149,15 +156,19 @@ pub fn Planner.plan(
   claim facts.bear_out_all(result, outlooks)
   claim @previous == outlooks
 
-  @protections.retain(had => had.booking.start > now and is_queued(had.job, queue))
-  prove every had in old @protections.list {
-    if now < had.booking.start and is_waiting(had.job, queue) { @protections.list.has(had) }
+  @protections.retain(
+    protection => protection.booking.start > now and is_queued(protection.job, queue)
+  )
+  prove every protection in old @protections.list {
+    if now < protection.booking.start and is_waiting(protection.job, queue) {
+      @protections.list.has(protection)
+    }
   }
 
   var decisions = List<Decision>()
-  if @reservation is some(held) and not is_queued(held.job, queue) {
-    reason: Reason = if cancelled_at.has(held.job) { :cancelled } else { :ended }
-    decisions.push(@rebook(held.job, none, reason))
+  if @reservation is some(reservation) and not is_queued(reservation.job, queue) {
+    reason: Reason = if cancelled_at.has(reservation.job) { :cancelled } else { :ended }
+    decisions.push(@record_change(reservation.job, none, reason))
   }
 
   room = most_live(@switches, outlooks)
@@ -187,10 +198,10 @@ pub fn Planner.plan(
     }
 
     invariant if @reservation is none
-        and old @reservation is some(held)
-        and is_next(held.job, queue, @switches, liveness(old outlooks)) {
-      launches(decisions, held.job)
-        or (held.booking.start == now and not held.booking.is_sound(old outlooks))
+        and old @reservation is some(reservation)
+        and is_next(reservation.job, queue, @switches, liveness(old outlooks)) {
+      launches(decisions, reservation.job)
+        or (reservation.booking.start == now and not reservation.booking.is_sound(old outlooks))
     }
 
     invariant liveness(outlooks) == liveness(old outlooks)
@@ -198,40 +209,43 @@ pub fn Planner.plan(
       launches(decisions, older.job) or not has_room(older.size, @switches, liveness(old outlooks))
     }
 
-    invariant if @reservation is some(held) {
-      any waiting in queue[place_in_line..] { waiting.job == held.job }
+    invariant if @reservation is some(reservation) {
+      any waiting in queue[place_in_line..] { waiting.job == reservation.job }
     }
 
-    invariant every had in @protections.list {
-      (old self).promised().has(had)
-        and now < had.booking.start
-        and is_waiting(had.job, queue)
-        and not launches(decisions, had.job)
+    invariant every protection in @protections.list {
+      (old self).promised().has(protection)
+        and now < protection.booking.start
+        and is_waiting(protection.job, queue)
+        and not launches(decisions, protection.job)
     }
 
-    invariant every had in (old self).promised() {
-      if now < had.booking.start and is_waiting(had.job, queue) {
-        @protections.list.has(had) or @reservation == had or launches(decisions, had.job)
+    invariant every promise in (old self).promised() {
+      if now < promise.booking.start and is_waiting(promise.job, queue) {
+        @protections.list.has(promise)
+          or @reservation == promise
+          or launches(decisions, promise.job)
       }
     }
 
-    invariant every had in (old self).promised() {
-      if is_waiting(had.job, queue[..place_in_line]) and had.booking.is_sound(old outlooks) {
-        is_ended_by(had, placements(decisions))
+    invariant every promise in (old self).promised() {
+      if is_waiting(promise.job, queue[..place_in_line])
+          and promise.booking.is_sound(old outlooks) {
+        is_ended_by(promise, placements(decisions))
       }
     }
 
-    prove every had in (old self).promised() {
-      if had.job == request.job and had.booking.is_sound(old outlooks) {
-        is_gang_in(had.booking.machines, request.size, @switches)
-          and (had.booking.is_sound(outlooks) or is_ended_by(had, placements(decisions)))
+    prove every promise in (old self).promised() {
+      if promise.job == request.job and promise.booking.is_sound(old outlooks) {
+        is_gang_in(promise.booking.machines, request.size, @switches)
+          and (promise.booking.is_sound(outlooks) or is_ended_by(promise, placements(decisions)))
       }
     } by {
       overrun_by_launches(placements(decisions), old outlooks, outlooks, now)
     }
 
     if @passed_over.has(request.job) and request.size > room { continue }
-    next = @book(request, outlooks, now, edit decisions) else continue
+    next = @find_start(request, outlooks, now, edit decisions) else continue
     if next.start > now {
       younger = queue[place_in_line + 1..]
 
@@ -263,11 +277,11 @@ pub fn Planner.plan(
         now,
       )
 
-      prove every had in (old self).promised() {
-        @protections.list.has(had) or @has_ended(had, queue, placements(decisions), now)
+      prove every promise in (old self).promised() {
+        @protections.list.has(promise) or @has_ended(promise, queue, placements(decisions), now)
       }
 
-      @protections.retain(had => not fillers.any(placed => placed.job == had.job))
+      @protections.retain(protection => not fillers.any(placed => placed.job == protection.job))
 
       prove every gap: Placement {
         if request.job < gap.job and was_on_offer(gap, placements(decisions), old outlooks, now) {
@@ -286,14 +300,14 @@ pub fn Planner.plan(
     }
 
     @reservation = none
-    @protections.retain(had => had.job != request.job)
+    @protections.retain(protection => protection.job != request.job)
     decisions.push(:launch(place(request, next.machines, edit outlooks, now)))
   }
 
   proof overrun_by_launches(placements(decisions), old outlooks, outlooks, now)
 
-  prove every had in (old self).promised() {
-    @protections.list.has(had) or @has_ended(had, queue, placements(decisions), now)
+  prove every promise in (old self).promised() {
+    @protections.list.has(promise) or @has_ended(promise, queue, placements(decisions), now)
   }
 
   @end_overrun_protections(outlooks)
@@ -303,16 +317,16 @@ pub fn Planner.plan(
 
 // Only a job that a protection doesn't hold back can have overrun it.
 fn Planner.end_overrun_protections(edit self, outlooks: [Outlook]) {
-  claim every had in @protections.list {
-    (old @protections.list).has(had) and had.booking.will_be_free(outlooks)
+  claim every protection in @protections.list {
+    (old @protections.list).has(protection) and protection.booking.will_be_free(outlooks)
   }
 
-  claim every had in old @protections.list {
-    @protections.list.has(had) or not had.booking.will_be_free(outlooks)
+  claim every protection in old @protections.list {
+    @protections.list.has(protection) or not protection.booking.will_be_free(outlooks)
   }
 
   if @protections.has_overrun(outlooks) {
-    @protections.retain(had => not had.booking.is_overrun(outlooks))
+    @protections.retain(protection => not protection.booking.is_overrun(outlooks))
   }
 }
 
@@ -351,7 +365,7 @@ fn most_live(switches: [Switch], outlooks: [Outlook]) -> Int {
 }
 
 // Finds a start for the job that's next in line, and brings the reservation up to date with it.
-fn Planner.book(
+fn Planner.find_start(
   edit self,
   request: Request,
   outlooks: [Outlook],
@@ -359,12 +373,12 @@ fn Planner.book(
   edit decisions: List<Decision>,
 ) -> Booking? {
   proved require @suits(request)
-  proved require if @reservation is some(held) {
-    request.job <= held.job and is_best(held.booking, @switches, @previous)
+  proved require if @reservation is some(reservation) {
+    request.job <= reservation.job and is_best(reservation.booking, @switches, @previous)
   }
 
-  proved require if @reservation is some(held) {
-    now <= held.booking.start and held.booking.will_be_free(outlooks)
+  proved require if @reservation is some(reservation) {
+    now <= reservation.booking.start and reservation.booking.will_be_free(outlooks)
   }
 
   claim if result is some(next) and next.start > now { @reservation?.booking == next }
@@ -390,7 +404,7 @@ fn Planner.book(
         and if change.before is not none { old @reservation is not none })
   }
 
-  claim every first: Reservation? {
+  claim every first: Promise? {
     if is_unbroken(first, old decisions, now)
         and as_told(first, old decisions) == old @reservation {
       is_unbroken(first, decisions, now) and as_told(first, decisions) == @reservation
@@ -402,21 +416,24 @@ fn Planner.book(
   }
 
   // The only start that it may newly protect is the one that was reserved.
-  claim every had in @protections.list {
-    (old @protections.list).has(had) or (now < had.booking.start and old @reservation == had)
+  claim every protection in @protections.list {
+    (old @protections.list).has(protection)
+      or (now < protection.booking.start and old @reservation == protection)
   }
 
-  claim every had in (old self).promised() {
-    had.booking.start <= now
-      or @protections.list.has(had)
-      or @reservation == had
-      or (had.job == request.job and result is some(next) and next.start <= had.booking.start)
+  claim every promise in (old self).promised() {
+    promise.booking.start <= now
+      or @protections.list.has(promise)
+      or @reservation == promise
+      or (promise.job == request.job
+        and result is some(next)
+        and next.start <= promise.booking.start)
   }
 
   // A reservation is lost only if it can't be kept when it comes, or to an older job with room.
-  claim if old @reservation is some(held) and held.job == request.job {
+  claim if old @reservation is some(reservation) and reservation.job == request.job {
     if result is none {
-      held.booking.start == now and not held.booking.is_sound(outlooks)
+      reservation.booking.start == now and not reservation.booking.is_sound(outlooks)
     }
   } else if result is none {
     @reservation == old @reservation and @protections.list == old @protections.list
@@ -436,29 +453,29 @@ fn Planner.book(
 
   claim if result is some(next) { is_gang_in(next.machines, request.size, @switches) }
   claim if result is some(next) and next.start <= now { next.is_sound(outlooks) }
-  claim if @reservation is some(held) {
+  claim if @reservation is some(reservation) {
     if result is some(next) {
-      held.job == request.job and held.booking == next
+      reservation.job == request.job and reservation.booking == next
     } else {
-      old @reservation == held
+      old @reservation == reservation
     }
   }
 
   found = if @booking_of(request.job) is some(current) {
-    @review(request, current, outlooks, now, edit decisions)
+    @update_reservation(request, current, outlooks, now, edit decisions)
   } else {
-    @book_first(request, outlooks, now, edit decisions)
+    @make_reservation(request, outlooks, now, edit decisions)
   }
 
   if found is none and not @passed_over.has(request.job) {
-    decisions.push(@rebook(request.job, none, :no_room))
+    decisions.push(@record_change(request.job, none, :no_room))
     @passed_over.add(request.job)
   }
 
   found
 }
 
-fn Planner.book_first(
+fn Planner.make_reservation(
   edit self,
   request: Request,
   outlooks: [Outlook],
@@ -468,7 +485,7 @@ fn Planner.book_first(
   found = try earliest(@switches, outlooks, request.size)
   _ = @passed_over.swap_remove(request.job)
   if copy @reservation is some(younger) {
-    decisions.push(@rebook(younger.job, none, :displaced(request.job)))
+    decisions.push(@record_change(younger.job, none, :displaced(request.job)))
 
     // The older job may be out of the way again in time for this start.
     if now < younger.booking.start { @protections.add(younger) }
@@ -480,13 +497,13 @@ fn Planner.book_first(
     // If it waited for no machine, it could start a tick sooner.
     prove not Booking { ..found, start: found.start - 1 }.is_sound(outlooks)
     prove busy.size > 0
-    decisions.push(@rebook(request.job, found, :oldest(busy)))
+    decisions.push(@record_change(request.job, found, :oldest(busy)))
   }
 
   found
 }
 
-fn Planner.review(
+fn Planner.update_reservation(
   edit self,
   request: Request,
   current: Booking,
@@ -494,25 +511,26 @@ fn Planner.review(
   now: Tick,
   edit decisions: List<Decision>,
 ) -> Booking? {
-  proved require @reservation == Reservation { job: request.job, booking: current }
+  proved require @reservation == Promise { job: request.job, booking: current }
   proved require current.machines.size == request.size and current.will_be_free(outlooks)
   proved require is_best(current, @switches, @previous)
 
   // A move protects the start that it leaves, and ends only the protections that it gets back to.
   claim if result is some(next) {
-    every had in (old self).promised() {
-      if now < had.booking.start and (had.job != request.job or had.booking.start < next.start) {
-        @protections.list.has(had)
+    every promise in (old self).promised() {
+      if now < promise.booking.start
+          and (promise.job != request.job or promise.booking.start < next.start) {
+        @protections.list.has(promise)
       }
     }
   }
 
   lost = current.machines.filter(machine => not outlooks[machine].is_live)
-  next = revise(current, @switches, outlooks, request.size) else {
+  next = keep_or_replace(current, @switches, outlooks, request.size) else {
     // If it were dropped at once, a brief silence would let long jobs take its other machines.
     if now >= current.start { return none }
     if lost.any(machine => @previous[machine].is_live) {
-      decisions.push(@rebook(request.job, current, :at_risk(lost)))
+      decisions.push(@record_change(request.job, current, :at_risk(lost)))
     }
 
     return current
@@ -525,11 +543,11 @@ fn Planner.review(
     }
 
     (freed, returned) = @gains(next)
-    decisions.push(@rebook(request.job, next, :moved(lost, freed, returned)))
+    decisions.push(@record_change(request.job, next, :moved(lost, freed, returned)))
 
     // The silent machines may yet answer in time for the start that it had.
     if now < current.start < next.start {
-      @protections.add(Reservation { job: request.job, booking: current })
+      @protections.add(Promise { job: request.job, booking: current })
     }
   }
 
@@ -555,17 +573,23 @@ fn Planner.gains(self, next: Booking) -> (List<MachineId>, List<MachineId>) {
 }
 
 fn Planner.booking_of(self, job: JobId) -> Booking? {
-  if @reservation is some(held) and held.job == job { held.booking } else { none }
+  if @reservation is some(reservation) and reservation.job == job {
+    reservation.booking
+  } else {
+    none
+  }
 }
 
 // Apart from a launch that uses it up, this is the only way that a reservation changes.
-fn Planner.rebook(edit self, job: JobId, after: Booking?, reason: Reason) -> Decision {
+fn Planner.record_change(edit self, job: JobId, after: Booking?, reason: Reason) -> Decision {
   proved require after is none or not @passed_over.has(job)
 
   before = @booking_of(job)
   if after is some(next) {
-    @reservation = Reservation { job, booking: next }
-    @protections.retain(had => had.job != job or had.booking.start < next.start)
+    @reservation = Promise { job, booking: next }
+    @protections.retain(
+      protection => protection.job != job or protection.booking.start < next.start
+    )
   } else if before is not none {
     @reservation = none
   }
@@ -579,9 +603,9 @@ fn Planner.rebook(edit self, job: JobId, after: Booking?, reason: Reason) -> Dec
 spec fn Planner.is_respected_by(self, decisions: [Decision]) -> Bool {
   every decision in decisions {
     if decision is :fill(placed, _) {
-      @reservation is some(held)
-        and leaves_room(placed, held.booking)
-        and every had in @protections.list { leaves_room(placed, had.booking) }
+      @reservation is some(reservation)
+        and leaves_room(placed, reservation.booking)
+        and every protection in @protections.list { leaves_room(placed, protection.booking) }
     }
   }
 }
@@ -611,44 +635,50 @@ pub spec fn is_best(booking: Booking, switches: [Switch], outlooks: [Outlook]) -
 }
 
 // The reserved start and the protected ones.
-pub spec fn Planner.promised(self) -> List<Reservation> {
-  if @reservation is some(held) { @protections.list + [held] } else { @protections.list }
+pub spec fn Planner.promised(self) -> List<Promise> {
+  if @reservation is some(reservation) {
+    @protections.list + [reservation]
+  } else {
+    @protections.list
+  }
 }
 
 pub spec fn Planner.reserves_by(self, job: JobId, start: Tick) -> Bool {
-  @reservation is some(held) and held.job == job and held.booking.start <= start
+  @reservation is some(reservation)
+    and reservation.job == job
+    and reservation.booking.start <= start
 }
 
 // An older job has the reservation, so this one can launch only as a gap filler.
 pub spec fn Planner.is_behind(self, job: JobId) -> Bool {
-  @reservation is some(held) and held.job < job
+  @reservation is some(reservation) and reservation.job < job
 }
 
 // A protection holds back only gap fillers that are younger than its job.
-pub spec fn Planner.holds_back(self, had: Reservation, job: JobId) -> Bool {
-  had.job < job and @is_behind(job)
+pub spec fn Planner.holds_back(self, protection: Promise, job: JobId) -> Bool {
+  protection.job < job and @is_behind(job)
 }
 
 // It's for a gap filler, and leaves room for all that older jobs are promised.
 spec fn Planner.allows(self, gap: Placement) -> Bool {
   @is_behind(gap.job)
-    and every had in @promised() { had.job >= gap.job or leaves_room(gap, had.booking) }
+    and every promise in @promised() { promise.job >= gap.job or leaves_room(gap, promise.booking) }
 }
 
 // The ways that a protection ends, in a round that `launched` these jobs.
 spec fn Planner.has_ended(
   self,
-  had: Reservation,
+  promise: Promise,
   queue: [Request],
   launched: [Placement],
   now: Tick,
 ) -> Bool {
-  had.booking.start <= now
-    or @reserves_by(had.job, had.booking.start)
-    or not is_waiting(had.job, queue)
+  promise.booking.start <= now
+    or @reserves_by(promise.job, promise.booking.start)
+    or not is_waiting(promise.job, queue)
     or any placed in launched {
-      placed.job == had.job
-        or not (@holds_back(had, placed.job) or leaves_room(placed, had.booking))
+      placed.job == promise.job
+        or not (@holds_back(promise, placed.job) or leaves_room(placed, promise.booking))
     }
 }
 
@@ -665,8 +695,10 @@ pub spec fn is_next(job: JobId, queue: [Request], switches: [Switch], live: [Boo
 
 // All that this job is promised are gangs of the right size.
 pub spec fn Planner.suits(self, request: Request) -> Bool {
-  every had in @promised() {
-    if had.job == request.job { is_gang_in(had.booking.machines, request.size, @switches) }
+  every promise in @promised() {
+    if promise.job == request.job {
+      is_gang_in(promise.booking.machines, request.size, @switches)
+    }
   }
 }
 
@@ -696,21 +728,21 @@ proof fn endings_add_up(
   now: Tick,
 ) {
   require both == in_turn + fillers
-  require every had in planner.protections.list {
-    had.booking.will_be_free(unfilled) or planner.has_ended(had, queue, in_turn, now)
+  require every protection in planner.protections.list {
+    protection.booking.will_be_free(unfilled) or planner.has_ended(protection, queue, in_turn, now)
   }
 
-  require every had in planner.protections.list {
-    if stands(had, fillers, unfilled) { had.booking.will_be_free(filled) }
+  require every protection in planner.protections.list {
+    if stands(protection, fillers, unfilled) { protection.booking.will_be_free(filled) }
   }
 
-  claim every had in planner.protections.list {
-    had.booking.will_be_free(filled) or planner.has_ended(had, queue, both, now)
+  claim every protection in planner.protections.list {
+    protection.booking.will_be_free(filled) or planner.has_ended(protection, queue, both, now)
   }
 
-  claim every had: Reservation {
-    if planner.has_ended(had, queue, in_turn, now) or is_ended_by(had, fillers) {
-      planner.has_ended(had, queue, both, now)
+  claim every protection: Promise {
+    if planner.has_ended(protection, queue, in_turn, now) or is_ended_by(protection, fillers) {
+      planner.has_ended(protection, queue, both, now)
     }
   }
 }

@@ -60,7 +60,7 @@ test "an older job that comes back takes the reservation" {
   var planner = reserved()
   decisions = planner.round(10, [Request { ..wide, job: 0 }, wide], [10, 30, 30, 90, 90, 90])
   expect decisions[0] == changed(none, :displaced(0))
-  expect planner.reservation == Reservation { job: 0, booking: first }
+  expect planner.reservation == Promise { job: 0, booking: first }
 }
 
 test "a job that has left the queue gives up its reservation" {
@@ -70,11 +70,11 @@ test "a job that has left the queue gives up its reservation" {
 
 test "a younger job fills a gap, and the reservation stays as it is" {
   var planner = reserved()
-  held = Reservation { job: 1, booking: first }
+  reservation = Promise { job: 1, booking: first }
   expect planner.round(10, [wide, Request { job: 2, size: 1, ticks: 20 }], [10, 30, 30, 90, 90, 90])
     == [:fill(Placement { job: 2, machines: [0], deadline: 30 }, Turn { job: 1, start: 30 })]
   expect planner.round(11, [wide], [30, 30, 30, 90, 90, 90]).is_empty()
-  expect planner.reservation == held
+  expect planner.reservation == reservation
 }
 
 const long = Request { job: 2, size: 1, ticks: 50 }
@@ -103,7 +103,9 @@ test "a move leaves no protection if it's to the same tick, or the start has com
   expect same.protections.list.is_empty() and due.protections.list.is_empty()
 }
 
-fn Planner.protected_starts(self) -> List<Tick> { @protections.list.map(had => had.booking.start) }
+fn Planner.protected_starts(self) -> List<Tick> {
+  @protections.list.map(protection => protection.booking.start)
+}
 
 test "a job keeps its protections, and gains one, when an older job takes the reservation" {
   var planner = put_off()
@@ -161,5 +163,5 @@ test "a protection outlasts an older job that has no room, and a reservation at 
   queue = [Request { job: 0, size: 4, ticks: 100 }, wide, long]
   expect not fills(planner.round(20, queue, [20, silent, 30, 90, 90, 90]))
   expect not fills(planner.round(21, queue, [21, silent, 30, silent, 90, 90]))
-  expect planner.protections.list == [Reservation { job: 1, booking: first }]
+  expect planner.protections.list == [Promise { job: 1, booking: first }]
 }

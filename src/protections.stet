@@ -1,11 +1,11 @@
 // The lost starts that jobs may yet get back. Hundreds can have nearly the same machines, so this
 // also keeps just what each adds to those before it, which is all that most rounds have to read.
-import ./booking { Booking, Outlook, Reservation, note_start }
+import ./booking { Booking, Outlook, Promise, note_start }
 import ./protocol { Tick }
 
 pub type Protections {
   pub readonly machine_count: Size,
-  pub readonly list: List<Reservation> = [],  // oldest job first
+  pub readonly list: List<Promise> = [],  // oldest job first
 
   // Each one's booking, less the machines that one before it needs as soon or sooner.
   pub readonly trimmed: List<Booking> = [],
@@ -15,24 +15,29 @@ pub type Protections {
 
 pub fn Protections.new(machine_count: Size) -> Protections { Protections { machine_count } }
 
-pub fn Protections.add(edit self, take added: Reservation) {
-  claim every had: Reservation { @list.has(had) == (had == added or (old @list).has(had)) }
+pub fn Protections.add(edit self, take added: Promise) {
+  claim every protection: Promise {
+    @list.has(protection) == (protection == added or (old @list).has(protection))
+  }
 
-  place = @list.partition_point(had => had.job <= added.job)
+  place = @list.partition_point(protection => protection.job <= added.job)
   @list.insert(place, added)
   @trimmed.truncate(place)
   trim_rest(edit @trimmed, @list, @machine_count)
 }
 
-pub fn Protections.retain(edit self, keep: fn(Reservation) -> Bool) {
-  claim every had in @list { (old @list).has(had) and keep(had) }
-  claim every had in old @list { @list.has(had) or not keep(had) }
+pub fn Protections.retain(edit self, keep: fn(Promise) -> Bool) {
+  claim every protection in @list { (old @list).has(protection) and keep(protection) }
+  claim every protection in old @list { @list.has(protection) or not keep(protection) }
 
   for at in reverse 0..@list.size {
     invariant is_by_age(@list) and at <= @list.size
     invariant @trimmed.size <= @list.size and are_trimmed(@trimmed, @list, @machine_count)
-    invariant every place, had in @list { (old @list).has(had) and (place < at or keep(had)) }
-    invariant every had in old @list { @list.has(had) or not keep(had) }
+    invariant every place, protection in @list {
+      (old @list).has(protection) and (place < at or keep(protection))
+    }
+
+    invariant every protection in old @list { @list.has(protection) or not keep(protection) }
 
     if keep(@list[at]) { continue }
     _ = @list.remove(at)
@@ -45,12 +50,12 @@ pub fn Protections.retain(edit self, keep: fn(Reservation) -> Bool) {
 pub fn Protections.has_overrun(self, outlooks: [Outlook]) -> Bool {
   require outlooks.size == @machine_count
 
-  claim result == any had in @list { not had.booking.will_be_free(outlooks) }
+  claim result == any protection in @list { not protection.booking.will_be_free(outlooks) }
 
   @trimmed.any(booking => booking.is_overrun(outlooks))
 }
 
-fn trim_rest(edit trimmed: List<Booking>, list: [Reservation], machine_count: Size) {
+fn trim_rest(edit trimmed: List<Booking>, list: [Promise], machine_count: Size) {
   proved require trimmed.size <= list.size and are_trimmed(trimmed, list, machine_count)
 
   claim trimmed.size == list.size and are_trimmed(trimmed, list, machine_count)
@@ -58,11 +63,11 @@ fn trim_rest(edit trimmed: List<Booking>, list: [Reservation], machine_count: Si
   var needed_from = List.filled(machine_count, Int.max_value())
   for part in trimmed { note_start(edit needed_from, part) }
 
-  while list.get(trimmed.size) is some(had) {
+  while list.get(trimmed.size) is some(protection) {
     invariant needed_from.size == machine_count and are_starts_of(needed_from, trimmed)
 
-    start = had.booking.start
-    machines = had.booking.machines.filter(machine => start < needed_from[machine])
+    start = protection.booking.start
+    machines = protection.booking.machines.filter(machine => start < needed_from[machine])
     part = Booking { start, machines }
     note_start(edit needed_from, part)
     trimmed.push(part)
@@ -71,7 +76,7 @@ fn trim_rest(edit trimmed: List<Booking>, list: [Reservation], machine_count: Si
 
 // The rest of this file is the terms that claims use.
 
-pub spec fn is_by_age(list: [Reservation]) -> Bool {
+pub spec fn is_by_age(list: [Promise]) -> Bool {
   opaque
   every j in 0..list.size {
     every i in 0..j { list[i].job <= list[j].job }
@@ -79,7 +84,7 @@ pub spec fn is_by_age(list: [Reservation]) -> Bool {
 }
 
 // Each is part of its protection, and with those before it, stands in for the whole.
-pub spec fn are_trimmed(trimmed: [Booking], list: [Reservation], machine_count: Int) -> Bool {
+pub spec fn are_trimmed(trimmed: [Booking], list: [Promise], machine_count: Int) -> Bool {
   opaque
   every at, part in trimmed {
     at < list.size
@@ -94,8 +99,8 @@ pub spec fn are_trimmed(trimmed: [Booking], list: [Reservation], machine_count: 
   }
 }
 
-spec fn are_starts_of(starts: [Tick], parts: [Booking]) -> Bool {
-  every machine, start in starts {
+spec fn are_starts_of(needed_from: [Tick], parts: [Booking]) -> Bool {
+  every machine, start in needed_from {
     start == Int.max_value()
       or any at in 0..parts.size { parts[at].machines.has(machine) and parts[at].start == start }
   }

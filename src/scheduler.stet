@@ -1,7 +1,7 @@
 // The rules that the scheduler follows. It knows of the machines only what their reports tell it.
 import ./booking {
-  Booking, GangSize, Outlook, Placement, Request, Reservation, are_oldest_first, has_room,
-  is_gang_in, is_oldest_first, liveness,
+  Booking, GangSize, Outlook, Placement, Request, Promise, are_oldest_first, has_room, is_gang_in,
+  is_oldest_first, liveness,
 }
 import ./gaps { leaves_room }
 import ./ledger { Launch, Ledger, steps_chain }
@@ -24,7 +24,7 @@ pub type Trouble =
 
 pub type Notice =
   | submitted(JobId)
-  | rebooked(Change)
+  | reservation_changed(Change)
   | prepared(LaunchId, ahead_of: Turn?)
   | started(LaunchId)
   | saved(LaunchId, checkpoint: Int)
@@ -152,14 +152,14 @@ pub type Scheduler {
   }
 
   // No launch holds a machine past a reserved or a protected start that needs it.
-  claim every had in @planner.promised() {
-    every machine in had.booking.machines { @ledger.is_free_by(machine, had.booking.start) }
+  claim every promise in @planner.promised() {
+    every machine in promise.booking.machines { @ledger.is_free_by(machine, promise.booking.start) }
   }
 
   // A tick only skips planning if the last plan still stands.
   claim @needs_plan or @has_best_reservation()
-  claim @needs_plan or every had in @planner.protections.list {
-    @has_silent(had.booking) or @planner.is_behind(had.job)
+  claim @needs_plan or every protection in @planner.protections.list {
+    @has_silent(protection.booking) or @planner.is_behind(protection.job)
   }
 
   // The reservation changes only in a tick, where that's explained.
@@ -187,19 +187,19 @@ pub type Scheduler {
   }
 
   // If the reserved job has left the queue, that's because it has ended.
-  claim if @planner.reservation is some(held) {
-    @jobs.get(held.job) is some(job) and (job.has_ended or @queue.has(job.request))
+  claim if @planner.reservation is some(reservation) {
+    @jobs.get(reservation.job) is some(job) and (job.has_ended or @queue.has(job.request))
   }
 
   // The planner's next round relies on these.
   claim @is_live.size == @ledger.holds.size
   claim @planner.switches == @switches
-  claim if @planner.reservation is some(held) {
-    is_best(held.booking, @switches, @planner.previous)
+  claim if @planner.reservation is some(reservation) {
+    is_best(reservation.booking, @switches, @planner.previous)
   }
-  claim every had in @planner.promised() {
-    had.job < @jobs.size
-      and is_gang_in(had.booking.machines, @jobs[had.job].request.size, @switches)
+  claim every promise in @planner.promised() {
+    promise.job < @jobs.size
+      and is_gang_in(promise.booking.machines, @jobs[promise.job].request.size, @switches)
   }
 
 pub fn Scheduler.new(switches: [Switch], timeout: Int) -> Scheduler {
@@ -305,20 +305,21 @@ pub fn Scheduler.cancel(edit self, job: JobId, now: Tick) {
 // Call this once each tick, after that tick's jobs, reports and cancels. Returns the orders to
 // send, and what has happened since the last call.
 pub fn Scheduler.tick(edit self, now: Tick) -> (List<Order>, List<Notice>) {
-  proved require every had in @planner.promised() { now <= had.booking.start }
+  proved require every promise in @planner.promised() { now <= promise.booking.start }
 
   // Together these say that once a promised start has come, with all its machines answering, a job
   // that's next in line isn't left waiting.
-  claim every had in @planner.promised() { now < had.booking.start }
-  claim every had in (old @planner).promised() { @honors(had, old @ledger) }
+  claim every promise in @planner.promised() { now < promise.booking.start }
+  claim every promise in (old @planner).promised() { @honors(promise, old @ledger) }
 
   // No gap filler pushes back an older job's start, whoever has the reservation meanwhile.
-  claim every had in (old @planner).promised() { @protects(had, old @ledger, now) }
+  claim every promise in (old @planner).promised() { @protects(promise, old @ledger, now) }
 
   // A job that stays next in line keeps the reservation, unless a machine is silent at its start.
-  claim if old @planner.reservation is some(held) and @is_still_next(held.job, old @ledger) {
-    @planner.reservation?.job == held.job
-      or (held.booking.start == now and @has_silent(held.booking))
+  claim if old @planner.reservation is some(reservation)
+      and @is_still_next(reservation.job, old @ledger) {
+    @planner.reservation?.job == reservation.job
+      or (reservation.booking.start == now and @has_silent(reservation.booking))
   }
 
   // Each change that the planner makes is passed on.
@@ -515,16 +516,17 @@ fn Scheduler.outlook(self, machine: MachineId, now: Tick) -> Outlook {
 
 fn Scheduler.plan(edit self, now: Tick) {
   proved require @needs_plan
-  proved require every had in @planner.promised() { now <= had.booking.start }
+  proved require every promise in @planner.promised() { now <= promise.booking.start }
 
   claim every Planner.plan(_, _, _, _, _) returned made { tell_of(@notices, made) }
-  claim every had in @planner.promised() { now < had.booking.start }
+  claim every promise in @planner.promised() { now < promise.booking.start }
   claim @ledger.may_follow(old @ledger, now)
-  claim every had in (old @planner).promised() { @honors(had, old @ledger) }
-  claim every had in (old @planner).promised() { @protects(had, old @ledger, now) }
-  claim if old @planner.reservation is some(held) and @is_still_next(held.job, old @ledger) {
-    @planner.reservation?.job == held.job
-      or (held.booking.start == now and @has_silent(held.booking))
+  claim every promise in (old @planner).promised() { @honors(promise, old @ledger) }
+  claim every promise in (old @planner).promised() { @protects(promise, old @ledger, now) }
+  claim if old @planner.reservation is some(reservation)
+      and @is_still_next(reservation.job, old @ledger) {
+    @planner.reservation?.job == reservation.job
+      or (reservation.booking.start == now and @has_silent(reservation.booking))
   }
 
   var outlooks = List.filled_by(@is_live.size, machine => @outlook(machine, now))
@@ -534,8 +536,8 @@ fn Scheduler.plan(edit self, now: Tick) {
   @carry_out(decisions, proof_only(now))
 
   prove every id in 0..outlooks.size { outlooks[id] == @outlook(id, now) }
-  proof if @planner.reservation is some(held) {
-    best_is_earliest(self, held.booking, outlooks, now)
+  proof if @planner.reservation is some(reservation) {
+    best_is_earliest(self, reservation.booking, outlooks, now)
   }
 
   @needs_plan = false
@@ -546,7 +548,7 @@ fn Scheduler.carry_out(edit self, decisions: [Decision], now: ProofOnly<Tick>) {
   proved require every placed in placements(decisions) { @planner.reservation?.job != placed.job }
   proved require every placed in placements(decisions) { placed.serves(@queue, @switches, now) }
   proved require every placed in placements(decisions) {
-    every had in @planner.promised() { leaves_room(placed, had.booking) }
+    every promise in @planner.promised() { leaves_room(placed, promise.booking) }
   }
 
   claim @ledger.may_follow(old @ledger, now)
@@ -588,7 +590,7 @@ fn Scheduler.carry_out(edit self, decisions: [Decision], now: ProofOnly<Tick>) {
     spec before = @ledger
     proof next_placement(decisions, done)
     match decision {
-      :change(change) => @notices.push(:rebooked(change))
+      :change(change) => @notices.push(:reservation_changed(change))
       :launch(placed) => @prepare(placed, none)
       :fill(placed, ahead_of) => @prepare(placed, ahead_of)
     }
@@ -603,7 +605,7 @@ fn Scheduler.prepare(edit self, placed: Placement, ahead_of: Turn?) {
     request.job == placed.job and is_gang_in(placed.machines, request.size, @switches)
   }
 
-  proved require every had in @planner.promised() { leaves_room(placed, had.booking) }
+  proved require every promise in @planner.promised() { leaves_room(placed, promise.booking) }
 
   claim is_recorded([placed], old @ledger, @ledger)
   claim every now: Tick { @ledger.may_follow(old @ledger, now) }
@@ -710,12 +712,12 @@ pub spec fn Entry.asks_the_same_as(self, other: Entry) -> Bool {
 pub spec fn Scheduler.has_best_reservation(self) -> Bool {
   (every request in @queue {
     if has_room(request.size, @switches, @is_live) {
-      @planner.reservation is some(held) and held.job <= request.job
+      @planner.reservation is some(reservation) and reservation.job <= request.job
     }
   })
-    and if @planner.reservation is some(held) {
-      (any request in @queue { request.job == held.job })
-        and is_earliest(held.booking, @switches, @ledger, @is_live)
+    and if @planner.reservation is some(reservation) {
+      (any request in @queue { request.job == reservation.job })
+        and is_earliest(reservation.booking, @switches, @ledger, @is_live)
     }
 }
 
@@ -744,28 +746,28 @@ pub spec fn Scheduler.is_still_next(self, job: JobId, earlier: Ledger) -> Bool {
 
 // A waiting job is kept from a start that it was promised only by a silent machine, or by an older
 // job that has the reservation or has just overrun that start.
-pub spec fn Scheduler.honors(self, had: Reservation, earlier: Ledger) -> Bool {
-  not is_waiting(had.job, @queue)
-    or @planner.reserves_by(had.job, had.booking.start)
-    or @has_silent(had.booking)
-    or @planner.is_behind(had.job)
+pub spec fn Scheduler.honors(self, promise: Promise, earlier: Ledger) -> Bool {
+  not is_waiting(promise.job, @queue)
+    or @planner.reserves_by(promise.job, promise.booking.start)
+    or @has_silent(promise.booking)
+    or @planner.is_behind(promise.job)
     or any placed: Placement {
       @has_launched(placed, earlier)
-        and placed.job < had.job
-        and not leaves_room(placed, had.booking)
+        and placed.job < promise.job
+        and not leaves_room(placed, promise.booking)
     }
 }
 
 // A start that a waiting job has lost is protected until it comes, or a job that it doesn't hold
 // back overruns it.
-pub spec fn Scheduler.protects(self, had: Reservation, earlier: Ledger, now: Tick) -> Bool {
-  not is_waiting(had.job, @queue)
-    or @planner.reserves_by(had.job, had.booking.start)
-    or @planner.protections.list.has(had)
-    or had.booking.start == now
+pub spec fn Scheduler.protects(self, promise: Promise, earlier: Ledger, now: Tick) -> Bool {
+  not is_waiting(promise.job, @queue)
+    or @planner.reserves_by(promise.job, promise.booking.start)
+    or @planner.protections.list.has(promise)
+    or promise.booking.start == now
     or any placed: Placement {
       @has_launched(placed, earlier)
-        and not (@planner.holds_back(had, placed.job) or leaves_room(placed, had.booking))
+        and not (@planner.holds_back(promise, placed.job) or leaves_room(placed, promise.booking))
     }
 }
 
@@ -784,7 +786,7 @@ spec fn Scheduler.has_launched(self, placed: Placement, earlier: Ledger) -> Bool
 
 pub spec fn tell_of(notices: [Notice], decisions: [Decision]) -> Bool {
   every decision in decisions {
-    if decision is :change(change) { notices.has(:rebooked(change)) }
+    if decision is :change(change) { notices.has(:reservation_changed(change)) }
   }
 }
 

@@ -19,7 +19,7 @@ fn Scheduler.hear(
     @receive(Report { machine, standing: Standing { launch: 0, phase, saved }, sent_at: now })
   }
 
-  @tick(now).1.filter(notice => notice is not :rebooked(_))
+  @tick(now).1.filter(notice => notice is not :reservation_changed(_))
 }
 
 test "a launch is prepared, started, finished and released" {
@@ -174,7 +174,7 @@ test "a withdrawn reservation blames a cancel only if no result came first" {
 
   before = Booking { start: 140, machines: [0, 1] }
   expect scheduler.tick(2).1.filter(notice => notice is not :confirmed(_, _))
-    == [:ended(0, outcome), :rebooked(Change { job: 0, before, after: none, reason })]
+    == [:ended(0, outcome), :reservation_changed(Change { job: 0, before, after: none, reason })]
 }
 
 test "a member that has stopped waits for the rest until one timeout after a cancel" {

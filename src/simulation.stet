@@ -305,7 +305,7 @@ fn Simulation.would_end_a_job(self, standing: Standing?) -> Bool {
 }
 
 fn Simulation.step(edit self) {
-  claim @world.has_nothing_due()
+  claim @world.is_tick_done()
 
   @apply_faults()
   @run_machines()
@@ -372,7 +372,7 @@ fn Simulation.send_report(edit self, id: MachineId) {
 }
 
 fn Simulation.run_scheduler(edit self) {
-  claim @world.has_nothing_due()
+  claim @world.is_tick_done()
 
   while @scenario.jobs.get(@submitted) is some(job) and job.at == @world.now {
     @world.submit(job)

@@ -64,15 +64,15 @@ pub fn draw(scenario: Scenario, run: Run, width: Width) -> Text {
   "Timeline ({scale.with_noun("tick", "ticks")} a column)\n{unicode.format_table(rows, [])}{legend}\n"
 }
 
-data Progress {
+data JobSummary {
   launches: Int = 0,
   started: Tick? = none,
   ended: Tick? = none,
   state: Str = "not submitted",
 }
 
-fn progress(jobs: Size, run: Run) -> List<Progress> {
-  var all = List.filled(jobs, Progress {})
+fn summarize(jobs: Size, run: Run) -> List<JobSummary> {
+  var all = List.filled(jobs, JobSummary {})
   for launch in run.launches { all[launch.lease.job].launches += 1 }
   for event in run.events {
     :notice(notice) = event.what else continue
@@ -85,7 +85,12 @@ fn progress(jobs: Size, run: Run) -> List<Progress> {
         all[job].ended = event.at
         all[job].state = outcome_text(outcome)
       }
-      :rebooked(_) | :saved(_, _) | :confirmed(_, _) | :expired(_, _) | :silent(_) | :back(_) => {}
+      :reservation_changed(_)
+        | :saved(_, _)
+        | :confirmed(_, _)
+        | :expired(_, _)
+        | :silent(_)
+        | :back(_) => {}
     }
   }
 
@@ -100,16 +105,16 @@ pub fn job_table(scenario: Scenario, run: Run) -> Text {
   var rows: List<List<Text>> = [
     ["", "Job", "Submitted", "Launches", "Last start", "Ended", "Result"],
   ]
-  for id, done in progress(scenario.jobs.size, run) {
+  for id, summary in summarize(scenario.jobs.size, run) {
     job = scenario.jobs[id]
     rows.push([
       "{letter(id)}",
       job.name,
       "{job.at}",
-      "{done.launches}",
-      tick_text(done.started),
-      tick_text(done.ended),
-      done.state,
+      "{summary.launches}",
+      tick_text(summary.started),
+      tick_text(summary.ended),
+      summary.state,
     ])
   }
 

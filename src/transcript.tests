@@ -37,7 +37,7 @@ pub fn read_log(log: Str, plot: Scenario, launches: [Launch]) -> List<Event> {
   for line in log.lines() {
     (tick, some(rest)) = line.trim_start().cut(' ') else panic("{line} has no tick")
     what: Happening = if rest.strip_prefix("* ") is some(text) {
-      :notice(:rebooked(transcript.change(text)))
+      :notice(:reservation_changed(transcript.change(text)))
     } else {
       transcript.happening(rest.trim_start())
     }
@@ -87,14 +87,17 @@ fn Transcript.change(edit self, text: Str) -> Change {
 
 fn Transcript.before_and_after(self, text: Str) -> (Booking?, Booking?) {
   if blanks(text, "reserved for _") is some([made]) { return (none, @booking(made)) }
-  if blanks(text, "reservation for _ withdrawn") is some([had]) { return (@booking(had), none) }
+  if blanks(text, "reservation for _ withdrawn") is some([before]) {
+    return (@booking(before), none)
+  }
+
   if blanks(text, "reservation for _ at risk") is some([kept]) {
     return (@booking(kept), @booking(kept))
   }
 
-  if blanks(text, "moved from _ to _") is some([had, next]) {
-    expect had != next
-    return (@booking(had), @booking(next))
+  if blanks(text, "moved from _ to _") is some([before, next]) {
+    expect before != next
+    return (@booking(before), @booking(next))
   }
 
   expect text == "can't be reserved"
@@ -187,10 +190,10 @@ fn Transcript.about_launch(self, id: LaunchId, text: Str) -> Notice {
   expect number(deadline) == @launches[id].lease.deadline
   if gap is none { return :prepared(id, none) }
 
-  held = @reservation else panic("there's no gap without a reservation")
-  side = if number(deadline) > held.start { "beside" } else { "before" }
-  expect gap == "{side} {@plot.jobs[held.job].name}'s reservation"
-  :prepared(id, held)
+  turn = @reservation else panic("there's no gap without a reservation")
+  side = if number(deadline) > turn.start { "beside" } else { "before" }
+  expect gap == "{side} {@plot.jobs[turn.job].name}'s reservation"
+  :prepared(id, turn)
 }
 
 fn Transcript.trouble(self, text: Str) -> Trouble {

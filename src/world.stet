@@ -72,7 +72,7 @@ pub type World {
   }
 
   // No reserved or protected start goes by without the scheduler acting on it.
-  claim every had in @scheduler.planner.promised() { @now <= had.booking.start }
+  claim every promise in @scheduler.planner.promised() { @now <= promise.booking.start }
 
   // Only `compute` advances a calculation.
   claim every method except [compute, compute_on] {
@@ -212,13 +212,14 @@ pub fn World.new(switches: [Switch], timeout: Int) -> World {
   World { machines: List.filled(scheduler.ledger.holds.size, Machine()), scheduler }
 }
 
-pub spec fn World.has_nothing_due(self) -> Bool {
+// The scheduler has passed on all its notices, and acted on each promised start that has come.
+pub spec fn World.is_tick_done(self) -> Bool {
   @scheduler.notices.is_empty()
-    and every had in @scheduler.planner.promised() { @now < had.booking.start }
+    and every promise in @scheduler.planner.promised() { @now < promise.booking.start }
 }
 
 pub fn World.pass_time(edit self) {
-  proved require @has_nothing_due()
+  proved require @is_tick_done()
 
   @now += 1
 }

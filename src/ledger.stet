@@ -3,7 +3,7 @@
 import ./protocol { Command, LaunchId, Lease, MachineId, Order, Phase, Report, Tick }
 
 pub type Stage = preparing | started | stopping
-pub data Launch { members: List<MachineId>, lease: Lease, stage: Stage }
+pub data Launch { members: List<MachineId>, lease: Lease, prepared_at: Tick, stage: Stage }
 
 // The furthest that a machine is known to have got in the launch that holds it.
 pub type Answer = awaited | joined | running | stopped
@@ -90,10 +90,11 @@ pub spec fn Ledger.is_free_by(self, machine: MachineId, tick: Tick) -> Bool {
 }
 
 // Begins a launch on machines that nothing holds.
-pub fn Ledger.open(edit self, members: [MachineId], lease: Lease) -> LaunchId {
+pub fn Ledger.open(edit self, members: [MachineId], lease: Lease, now: Tick) -> LaunchId {
   require every member in members { member < @holds.size and @holds[member] is none }
 
-  claim @launches == old @launches + [Launch { members, lease, stage: :preparing }]
+  claim @launches
+    == old @launches + [Launch { members, lease, prepared_at: now, stage: :preparing }]
   claim result == old @launches.size
   claim @holds.size == old @holds.size and every machine, held in old @holds {
     @holds[machine]
@@ -101,7 +102,7 @@ pub fn Ledger.open(edit self, members: [MachineId], lease: Lease) -> LaunchId {
   }
 
   launch = @launches.size
-  @launches.push(Launch { members, lease, stage: :preparing })
+  @launches.push(Launch { members, lease, prepared_at: now, stage: :preparing })
   for member in members { @holds[member] = Hold { launch, answer: :awaited } }
   launch
 }

@@ -4,7 +4,7 @@ const lease = Lease { job: 0, limit: 10, deadline: 50 }
 
 fn with_launch() -> Ledger {
   var ledger = Ledger(3)
-  _ = ledger.open([0, 1], lease)
+  _ = ledger.open([0, 1], lease, 0)
   ledger
 }
 
@@ -27,7 +27,7 @@ test "a launch starts once every member has joined, however often one answers" {
 test "answers to an earlier launch neither start nor free a later one" {
   var ledger = with_launch()
   expect ledger.try_release(0, 50) and ledger.try_release(1, 50)
-  launch = ledger.open([0, 1], Lease { ..lease, deadline: 100 })
+  launch = ledger.open([0, 1], Lease { ..lease, deadline: 100 }, 50)
   phase = each(Phase.all)
   for machine in 0..2 { ledger.hear(machine, 0, phase) }
   expect not ledger.try_start(launch)

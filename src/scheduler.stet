@@ -10,8 +10,9 @@ import ./planner {
   placements,
 }
 import ./protocol { JobId, LaunchId, Lease, MachineId, Order, Report, Standing, Tick }
-import ./saves { SavePlan, running_time }
+import ./saves { SavePlan }
 import ./tally { Tally }
+import ./timing { join_by, lease_time, repeat_interval }
 import ./topology { Switch }
 
 pub type Outcome = finished | out_of_time | too_large | cancelled
@@ -34,14 +35,6 @@ pub type Notice =
   | ended(JobId, Outcome)
   | silent(List<MachineId>)
   | back(List<MachineId>)
-
-// How often a machine reports, and an order that isn't confirmed is sent again.
-pub fn repeat_interval(timeout: Int) -> Int { timeout.ceil_div(10) }
-
-// A launch gets one timeout to prepare and one to start, so neither uses up the job's own time.
-fn lease_time(checkpoint: Int, limit: Int, save_plan: SavePlan?, timeout: Int) -> Int {
-  running_time(checkpoint, limit, save_plan) + 2 * timeout
-}
 
 pub data Entry {
   request: Request,
@@ -465,10 +458,7 @@ fn Scheduler.trouble(self, id: LaunchId, now: Tick) -> Trouble? {
   if not silent.is_empty() { return :silent(silent) }
   if now >= launch.lease.deadline { return :overdue }
 
-  lease = launch.lease
-  join_by =
-    lease.deadline - running_time(lease.resumes_from, lease.limit, lease.save_plan) - @timeout
-  if launch.stage != :preparing or now < join_by { return none }
+  if launch.stage != :preparing or now < join_by(launch.prepared_at, @timeout) { return none }
   missing = launch.members.filter(member => @ledger.answer(id, member) == :awaited)
   if missing.is_empty() { none } else { :not_joined(missing) }
 }
@@ -533,7 +523,7 @@ fn Scheduler.plan(edit self, now: Tick) {
   prove liveness(outlooks) == @is_live
 
   decisions = @planner.plan(@queue, @cancelled_at, edit outlooks, now)
-  @carry_out(decisions, proof_only(now))
+  @carry_out(decisions, now)
 
   prove every id in 0..outlooks.size { outlooks[id] == @outlook(id, now) }
   proof if @planner.reservation is some(reservation) {
@@ -543,7 +533,7 @@ fn Scheduler.plan(edit self, now: Tick) {
   @needs_plan = false
 }
 
-fn Scheduler.carry_out(edit self, decisions: [Decision], now: ProofOnly<Tick>) {
+fn Scheduler.carry_out(edit self, decisions: [Decision], now: Tick) {
   proved require @needs_plan and are_oldest_first(placements(decisions))
   proved require every placed in placements(decisions) { @planner.reservation?.job != placed.job }
   proved require every placed in placements(decisions) { placed.serves(@queue, @switches, now) }
@@ -591,15 +581,15 @@ fn Scheduler.carry_out(edit self, decisions: [Decision], now: ProofOnly<Tick>) {
     proof next_placement(decisions, done)
     match decision {
       :change(change) => @notices.push(:reservation_changed(change))
-      :launch(placed) => @prepare(placed, none)
-      :fill(placed, ahead_of) => @prepare(placed, ahead_of)
+      :launch(placed) => @prepare(placed, none, now)
+      :fill(placed, ahead_of) => @prepare(placed, ahead_of, now)
     }
 
     proof steps_chain(old @ledger, before, @ledger, now)
   }
 }
 
-fn Scheduler.prepare(edit self, placed: Placement, ahead_of: Turn?) {
+fn Scheduler.prepare(edit self, placed: Placement, ahead_of: Turn?, now: Tick) {
   proved require @needs_plan and @planner.reservation?.job != placed.job
   proved require any request in @queue {
     request.job == placed.job and is_gang_in(placed.machines, request.size, @switches)
@@ -608,7 +598,7 @@ fn Scheduler.prepare(edit self, placed: Placement, ahead_of: Turn?) {
   proved require every promise in @planner.promised() { leaves_room(placed, promise.booking) }
 
   claim is_recorded([placed], old @ledger, @ledger)
-  claim every now: Tick { @ledger.may_follow(old @ledger, now) }
+  claim every tick: Tick { @ledger.may_follow(old @ledger, tick) }
   claim every request in old @queue { request.job == placed.job or @queue.has(request) }
 
   job = @jobs[placed.job]
@@ -620,7 +610,7 @@ fn Scheduler.prepare(edit self, placed: Placement, ahead_of: Turn?) {
     resumes_from: job.checkpoint,
   }
 
-  launch = @ledger.open(placed.machines, lease)
+  launch = @ledger.open(placed.machines, lease, now)
   @queue.retain(request => request.job != placed.job)
   @open.push(launch)
   @advanced.push(launch)

@@ -5,9 +5,9 @@ import ./booking { is_gang_in }
 import ./ledger { Launch }
 import ./network { Network }
 import ./protocol { JobId, LaunchId, MachineId, Order, Report, Standing, Tick }
-import ./saves { running_time }
 import ./scenario { Fault, Job, Scenario }
-import ./scheduler { Notice, Scheduler, repeat_interval }
+import ./scheduler { Notice, Scheduler }
+import ./timing { lease_time, repeat_interval }
 import ./world { World }
 
 pub type Condition = up | cut_off | down
@@ -217,7 +217,7 @@ fn Simulation.run(edit self, until: Tick?) -> Ending {
     + @cancels.keys()
   script_end = script.max() else 0
   serial_time =
-    @scenario.jobs.sum(job => running_time(0, job.limit, job.save_plan) + 2 * @scenario.timeout)
+    @scenario.jobs.sum(job => lease_time(0, job.limit, job.save_plan, @scenario.timeout))
   last_tick = until else (script_end + patience * serial_time)
   var fitting = jobs_with_lasting_room(@scenario)
   loop {

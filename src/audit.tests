@@ -6,8 +6,9 @@ import ./planner { Change, Turn }
 import ./protocol { JobId, LaunchId, MachineId, Tick }
 import ./scenario { Scenario }
 import ./scheduler { Notice, Outcome }
-import ./simulation { Event, Run, Status }
+import ./simulation { Event, Run }
 import ./totals { Totals }
+import ./tracks { Status }
 import ./transcript { read_log }
 
 pub fn status_of(run: Run, machine: MachineId, at: Tick) -> Status {

@@ -2,29 +2,18 @@
 // really happened.
 import random
 import ./booking { is_gang_in }
+import ./faults { Condition, Faults }
 import ./ledger { Launch }
 import ./network { Network }
-import ./protocol { JobId, LaunchId, MachineId, Order, Report, Standing, Tick }
-import ./scenario { Fault, Job, Scenario }
+import ./protocol { JobId, MachineId, Order, Report, Standing, Tick }
+import ./scenario { Job, Scenario }
 import ./scheduler { Notice, Scheduler }
 import ./timing { lease_time, repeat_interval }
+import ./tracks { Span, Status, Track, spans_of }
 import ./world { World }
-
-pub type Condition = up | cut_off | down
 
 pub type Happening = notice(Notice) | condition(Condition, List<MachineId>)
 pub data Event { at: Tick, what: Happening }
-
-// One machine during one tick.
-pub data Status {
-  condition: Condition,
-  held_by: LaunchId?,    // according to the scheduler
-  busy_with: Standing?,  // according to the machine
-  is_computing: Bool,
-  is_saving: Bool,
-}
-
-pub data Span { from: Tick, until: Tick, status: Status }
 
 pub type Ending =
   | complete
@@ -42,63 +31,14 @@ pub data Run {
 
 pub data Settings { seed: Int = 1, until: Tick? = none }
 
-// Faults may overlap, so this counts those that are in force.
-data Host { crashes: Int = 0, cuts: Int = 0 }
-
-fn Host.condition(self) -> Condition {
-  if @crashes > 0 { :down } else if @cuts > 0 { :cut_off } else { :up }
-}
-
-// The beginning or the end of one of the scenario's faults.
-data FaultEdge { at: Tick, fault: Size }
-
-fn edges_of(faults: [Fault]) -> List<FaultEdge> {
-  var edges = List<FaultEdge>()
-  for id, fault in faults {
-    edges.push(FaultEdge { at: fault.at, fault: id })
-    if fault.until is some(at) { edges.push(FaultEdge { at, fault: id }) }
-  }
-
-  edges.sorted_by(edge => -edge.at)
-}
-
-// One machine's spans so far. The latest is read on every tick, which is quicker outside the list.
-data Track { earlier: List<Span> = [], latest: Span? = none }
-
-fn Track.note(edit self, status: Status, now: Tick) {
-  if edit @latest is some(span) {
-    if span.status == status {
-      span.until = now + 1
-      return
-    }
-
-    @earlier.push(span)
-  }
-
-  @latest = Span { from: now, until: now + 1, status }
-}
-
-// Frequent saves make these long, so they're moved and not copied.
-fn spans_of(take tracks: List<Track>) -> List<List<Span>> {
-  var all = List<List<Span>>()
-  for track in take tracks {
-    var spans = take track.earlier
-    if track.latest is some(span) { spans.push(span) }
-    all.push(spans)
-  }
-
-  all
-}
-
 type Simulation {
   scenario: Scenario,
   world: World,
-  hosts: List<Host>,
+  faults: Faults,
   tracks: List<Track>,
   orders: Network<Order>,
   reports: Network<Report>,
   cancels: Map<Tick, List<JobId>>,
-  fault_edges: List<FaultEdge>,  // those still to come, with the next one last
   submitted: Size = 0,
   events: List<Event> = [],
 }
@@ -156,12 +96,11 @@ pub fn play(scenario: Scenario, settings: Settings = Settings {}) -> Run {
   var simulation = Simulation {
     scenario,
     world: World(scenario.switches, scenario.timeout),
-    hosts: List.filled(machines, Host {}),
+    faults: Faults(scenario.faults, machines),
     tracks: List.filled(machines, Track {}),
     orders: Network<Order>(scenario.quality, random.stream(settings.seed, 0)),
     reports: Network<Report>(scenario.quality, random.stream(settings.seed, 1)),
     cancels: cancels_by_tick(scenario.jobs),
-    fault_edges: edges_of(scenario.faults),
   }
 
   ending = simulation.run(settings.until)
@@ -208,7 +147,7 @@ fn Simulation.run(edit self, until: Tick?) -> Ending {
   // A stuck run leaves a machine held only if it's down or cut off.
   claim if result == :stuck {
     every id, hold in @world.scheduler.ledger.holds {
-      hold is none or (@hosts.get(id) is some(host) and (host.crashes > 0 or host.cuts > 0))
+      hold is none or (@faults.hosts.get(id) is some(host) and (host.crashes > 0 or host.cuts > 0))
     }
   }
 
@@ -277,11 +216,11 @@ fn jobs_with_lasting_room(scenario: Scenario) -> List<JobId> {
 // This and the next take it that no more faults will begin or end.
 fn Simulation.holds_a_machine_in_reach(self) -> Bool {
   claim result or every id, hold in @world.scheduler.ledger.holds {
-    hold is none or (@hosts.get(id) is some(host) and (host.crashes > 0 or host.cuts > 0))
+    hold is none or (@faults.hosts.get(id) is some(host) and (host.crashes > 0 or host.cuts > 0))
   }
 
   for id, hold in @world.scheduler.ledger.holds {
-    if hold is not none and @hosts[id].condition() == :up { return true }
+    if hold is not none and @faults.is_up(id) { return true }
   }
 
   false
@@ -290,11 +229,13 @@ fn Simulation.holds_a_machine_in_reach(self) -> Bool {
 // A result may be on the network, or on a machine that will repeat it in its next heartbeat.
 fn Simulation.is_result_coming(self) -> Bool {
   for id, node in @world.machines {
-    if @hosts[id].condition() == :up and @would_end_a_job(node.standing()) { return true }
+    if @faults.is_up(id) and @would_end_a_job(node.standing()) { return true }
   }
 
   @reports.due.any((_, reports) => {
-    reports.any(report => @hosts[report.machine].cuts == 0 and @would_end_a_job(report.standing))
+    reports.any(
+      report => @faults.is_connected(report.machine) and @would_end_a_job(report.standing)
+    )
   })
 }
 
@@ -320,49 +261,30 @@ fn Simulation.log(edit self, take what: Happening) {
 }
 
 fn Simulation.apply_faults(edit self) {
-  if @fault_edges.last()?.at != @world.now { return }
+  if not @faults.is_due(@world.now) { return }
 
-  before = @hosts.map(host => host.condition())
-  while @fault_edges.last() is some(edge) and edge.at == @world.now {
-    @apply(@scenario.faults[edge.fault])
-    _ = @fault_edges.pop()
-  }
-
-  for condition in Condition.all {
-    var changed = List<MachineId>()
-    for id, host in @hosts {
-      if host.condition() == condition and before[id] != condition { changed.push(id) }
+  for (condition, machines) in @faults.advance(@world.now) {
+    // A machine loses its calculation as it goes down. It hears no orders until it's up again, so
+    // coming back needs no step of its own.
+    if condition == :down {
+      for id in machines { @world.crash(id) }
     }
 
-    if not changed.is_empty() { @log(:condition(condition, changed)) }
-  }
-}
-
-fn Simulation.apply(edit self, fault: Fault) {
-  change = if fault.at == @world.now { 1 } else { -1 }
-  for id in fault.machines {
-    edit host = @hosts[id]
-    match fault.kind {
-      :crash => {
-        host.crashes += change
-        @world.crash(id)
-      }
-      :cut => host.cuts += change
-    }
+    @log(:condition(condition, machines))
   }
 }
 
 fn Simulation.run_machines(edit self) {
   for order in @orders.deliver(@world.now) {
-    if @hosts[order.machine].condition() != :up { continue }
+    if not @faults.is_up(order.machine) { continue }
     @world.deliver_order(order)
     @send_report(order.machine)
   }
 
   is_heartbeat = @world.now % repeat_interval(@scenario.timeout) == 0
-  for id in 0..@hosts.size {
+  for id in 0..@faults.hosts.size {
     @world.watch_deadline(id)
-    if is_heartbeat and @hosts[id].condition() == :up { @send_report(id) }
+    if is_heartbeat and @faults.is_up(id) { @send_report(id) }
   }
 }
 
@@ -380,7 +302,7 @@ fn Simulation.run_scheduler(edit self) {
   }
 
   for report in @reports.deliver(@world.now) {
-    if @hosts[report.machine].cuts == 0 { @world.deliver_report(report) }
+    if @faults.is_connected(report.machine) { @world.deliver_report(report) }
   }
 
   @apply_cancels()
@@ -388,7 +310,7 @@ fn Simulation.run_scheduler(edit self) {
   (orders, notices) = @world.schedule()
   for notice in notices { @log(:notice(notice)) }
   for order in orders {
-    if @hosts[order.machine].cuts == 0 { @orders.send(order, @world.now) }
+    if @faults.is_connected(order.machine) { @orders.send(order, @world.now) }
   }
 }
 
@@ -402,7 +324,7 @@ fn Simulation.calculate(edit self) {
   can_compute = @world.who_can_compute()
   for id, node in @world.machines {
     status = Status {
-      condition: @hosts[id].condition(),
+      condition: @faults.condition(id),
       held_by: @world.scheduler.ledger.holds[id]?.launch,
       busy_with: if node.phase.is_active { node.standing() } else { none },
       is_computing: can_compute[id],

@@ -3,8 +3,9 @@ import unicode
 import ./narrative { outcome_text }
 import ./protocol { JobId, Tick }
 import ./scenario { Scenario }
-import ./simulation { Run, Span, Status }
+import ./simulation { Run }
 import ./topology
+import ./tracks { Span, Status }
 
 pub type Width = Int where it >= 1
 

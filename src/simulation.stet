@@ -5,21 +5,16 @@ import ./booking { is_gang_in }
 import ./faults { Condition, Faults }
 import ./ledger { Launch }
 import ./network { Network }
-import ./protocol { JobId, MachineId, Order, Report, Standing, Tick }
+import ./protocol { JobId, MachineId, Order, Report, Tick }
 import ./scenario { Job, Scenario }
 import ./scheduler { Notice, Scheduler }
-import ./timing { lease_time, repeat_interval }
+import ./stopping { Ending, StopRules }
+import ./timing { repeat_interval }
 import ./tracks { Span, Status, Track, spans_of }
 import ./world { World }
 
 pub type Happening = notice(Notice) | condition(Condition, List<MachineId>)
 pub data Event { at: Tick, what: Happening }
-
-pub type Ending =
-  | complete
-  | still_held  // it reached its last tick after every job had ended, but with a machine held
-  | stuck
-  | cut_short
 
 pub data Run {
   ending: Ending,
@@ -127,10 +122,6 @@ fn cancels_by_tick(jobs: [Job]) -> Map<Tick, List<JobId>> {
   cancels
 }
 
-// A bad enough network defeats every launch. Unless it's told when to stop, a run gives up once
-// there has been time to try each job this often, one after another.
-const patience = 20
-
 fn Simulation.run(edit self, until: Tick?) -> Ending {
   // A run is only complete once every job has ended and every machine is released.
   claim if result == :complete {
@@ -151,98 +142,16 @@ fn Simulation.run(edit self, until: Tick?) -> Ending {
     }
   }
 
-  script = @scenario.jobs.map(job => job.at)
-    + @scenario.faults.map(fault => fault.until else fault.at)
-    + @cancels.keys()
-  script_end = script.max() else 0
-  serial_time =
-    @scenario.jobs.sum(job => lease_time(0, job.limit, job.save_plan, @scenario.timeout))
-  last_tick = until else (script_end + patience * serial_time)
-  var fitting = jobs_with_lasting_room(@scenario)
+  var stop_rules = StopRules(@scenario, until)
   loop {
     @step()
-    if @submitted == @scenario.jobs.size
-        and @world.scheduler.open.is_empty()
-        and @world.scheduler.queue.is_empty() {
-      return :complete
-    }
-
-    if @world.now >= script_end + @scenario.timeout and not @world.scheduler.queue.is_empty() {
-      // The first waiting job shows that work is left.
-      prove not @world.scheduler.jobs[@world.scheduler.queue[0].job].has_ended
-
-      // One job that fits and hasn't ended keeps the run going, so no tick has to search the queue.
-      while fitting.last() is some(job) and @world.scheduler.jobs[job].has_ended {
-        _ = fitting.pop()
-      }
-
-      if fitting.is_empty() and not @holds_a_machine_in_reach() and not @is_result_coming() {
-        return :stuck
-      }
-    }
-
-    if @world.now >= last_tick {
-      return if @has_work_left() { :cut_short } else { :still_held }
+    are_all_submitted = @submitted == @scenario.jobs.size
+    if stop_rules.ending(are_all_submitted, @world, @faults, @reports) is some(ending) {
+      return ending
     }
 
     @world.pass_time()
   }
-}
-
-fn Simulation.has_work_left(self) -> Bool {
-  @submitted != @scenario.jobs.size or @world.scheduler.jobs.any(job => not job.has_ended)
-}
-
-// The jobs that fit on the machines that no fault takes away for good.
-fn jobs_with_lasting_room(scenario: Scenario) -> List<JobId> {
-  var is_lost = List.filled(scenario.switches.sum(switch => switch.size()), false)
-  for fault in scenario.faults {
-    if fault.until is not none { continue }
-    for id in fault.machines { is_lost[id] = true }
-  }
-
-  room = scenario.switches
-      .map(switch => is_lost[switch.first..switch.end].count(lost => not lost))
-      .max()
-    else 0
-  var fitting = List<JobId>()
-  for id, job in scenario.jobs {
-    if job.size <= room { fitting.push(id) }
-  }
-
-  fitting
-}
-
-// This and the next take it that no more faults will begin or end.
-fn Simulation.holds_a_machine_in_reach(self) -> Bool {
-  claim result or every id, hold in @world.scheduler.ledger.holds {
-    hold is none or (@faults.hosts.get(id) is some(host) and (host.crashes > 0 or host.cuts > 0))
-  }
-
-  for id, hold in @world.scheduler.ledger.holds {
-    if hold is not none and @faults.is_up(id) { return true }
-  }
-
-  false
-}
-
-// A result may be on the network, or on a machine that will repeat it in its next heartbeat.
-fn Simulation.is_result_coming(self) -> Bool {
-  for id, node in @world.machines {
-    if @faults.is_up(id) and @would_end_a_job(node.standing()) { return true }
-  }
-
-  @reports.due.any((_, reports) => {
-    reports.any(
-      report => @faults.is_connected(report.machine) and @would_end_a_job(report.standing)
-    )
-  })
-}
-
-fn Simulation.would_end_a_job(self, standing: Standing?) -> Bool {
-  scheduler = @world.scheduler
-  standing is some(Standing { launch, phase: :finished | :out_of_time, .. })
-    and not scheduler.jobs[scheduler.ledger.launches[launch].lease.job].has_ended
 }
 
 fn Simulation.step(edit self) {

@@ -1,11 +1,35 @@
 // Slips younger jobs in around the reservation, and the protected starts of older jobs.
 import ./booking {
   Booking, Outlook, Placement, Request, Promise, accounts_for, are_oldest_first, fits_among,
-  free_by, is_gang, is_gang_in, is_oldest_first, note_start, only_idle_taken, place,
+  free_by, is_gang, is_gang_in, is_oldest_first, only_idle_taken, place,
 }
-import ./protections { Protections }
+import ./protections { Needs, Protections, covers, is_in_force }
 import ./protocol { JobId, MachineId, Tick }
 import ./topology { Switch }
+
+// Remembers the gaps as they were when a search last failed. In a round they only shrink, so a job
+// that those rule out needs no search.
+data GapFinder { known_ends: List<Tick>? = none }
+
+// Gives the same answer as `first_gap`.
+fn GapFinder.find(
+  edit self,
+  switches: [Switch],
+  request: Request,
+  reserved: Booking,
+  needed_from: [Tick],
+  outlooks: [Outlook],
+  now: Tick,
+) -> List<MachineId>? {
+  if @known_ends is some(ends) {
+    end = try ends.get(request.size - 1)
+    if end < now + request.ticks { return none }
+  }
+
+  gang = first_gap(switches, request, reserved, needed_from, outlooks, now)
+  if gang is none { @known_ends = gap_ends(switches, needed_from, outlooks, now) }
+  gang
+}
 
 // Picks idle machines for a job that's launched out of turn, under the first switch with enough.
 fn first_gap(
@@ -227,44 +251,22 @@ pub fn fill_gaps(
 
   if queue.is_empty() { return [] }
 
-  var placements = List<Placement>(), needed_from = List.filled(outlooks.size, Int.max_value())
-  note_start(edit needed_from, reserved)
-  var older: Size = 0   // how many protections belong to jobs that have had their turn
-  var all_stand = true  // none of those has ended
-
-  // The gaps as they were when a search last failed. They only shrink, so a job that these rule out
-  // needs no search.
-  var known_ends: List<Tick>? = none
+  var placements = List<Placement>(), needs = Needs(reserved, outlooks.size), finder = GapFinder {}
   for at, request in queue {
     invariant accounts_for(placements, old outlooks, outlooks)
-    invariant if at < queue.size {
-      every placed in placements { placed.job < queue[at].job }
-    }
-
     invariant every protection in protections.list {
-      if stands(protection, placements, old outlooks) { protection.booking.will_be_free(outlooks) }
-    }
-
-    invariant older <= protections.list.size and every protection in protections.list[..older] {
-      if stands(protection, placements, old outlooks) { covers(needed_from, protection.booking) }
-    }
-
-    invariant if all_stand and at < queue.size {
-      every protection in protections.list[..older] {
-        protection.job < queue[at].job and stands(protection, placements, old outlooks)
-      }
+      stands(protection, placements, old outlooks) == is_in_force(protection, placements, outlooks)
     }
 
     invariant if at < queue.size {
-      come_from(needed_from, queue[at].job, reserved, protections.list, placements, old outlooks)
+      job = queue[at].job
+      (every placed in placements { placed.job < job })
+        and needs.has_kept_up(job, protections, placements, outlooks)
+        and come_from(needs.needed_from, job, reserved, protections.list, placements, old outlooks)
     }
 
-    invariant if known_ends is some(ends) {
-      are_gap_ends(ends, switches, needed_from, outlooks, now)
-    }
-
-    invariant needed_from.size == outlooks.size and covers(needed_from, reserved)
-
+    invariant needs.needed_from.size == outlooks.size and covers(needs.needed_from, reserved)
+    invariant finder.misses_no_gap(switches, needs.needed_from, outlooks, now)
     invariant every gap: Placement {
       if gap.serves(queue[..at], switches, now)
           and was_on_offer(gap, placements, old outlooks, now)
@@ -274,61 +276,26 @@ pub fn fill_gaps(
       }
     }
 
-    // Each job that could end these protections has had its turn, so they hold for all the rest.
-    while protections.list.get(older) is some(protection) and protection.job < request.job {
-      invariant older <= protections.list.size and every seen in protections.list[..older] {
-        if stands(seen, placements, old outlooks) { covers(needed_from, seen.booking) }
-      }
-
-      invariant if all_stand {
-        every seen in protections.list[..older] {
-          seen.job < request.job and stands(seen, placements, old outlooks)
-        }
-      }
-
-      invariant come_from(
-        needed_from,
-        request.job,
-        reserved,
-        protections.list,
-        placements,
-        old outlooks,
-      )
-      invariant if known_ends is some(ends) {
-        are_gap_ends(ends, switches, needed_from, outlooks, now)
-      }
-
-      invariant needed_from.size == outlooks.size and covers(needed_from, reserved)
-
-      // What was trimmed from this one may have been covered only by one that has ended.
-      booking = if all_stand { protections.trimmed[older] } else { protection.booking }
-      has_ended =
-        placements.any(placed => placed.job == protection.job) or booking.is_overrun(outlooks)
-      prove protections.list.has(protection)
-        and has_ended == not stands(protection, placements, old outlooks)
-      if has_ended { all_stand = false } else { note_start(edit needed_from, booking) }
-      older += 1
-    }
-
+    needs.advance_to(request.job, protections, placements, outlooks)
+    prove come_from(
+      needs.needed_from,
+      request.job,
+      reserved,
+      protections.list,
+      placements,
+      old outlooks,
+    )
     prove every gap: Placement {
       if gap.job == request.job
           and was_on_offer(gap, placements, old outlooks, now)
           and leaves_room(gap, reserved)
           and spares(gap, protections.list, placements, old outlooks) {
-        fits(gap, needed_from, outlooks, now)
+        fits(gap, needs.needed_from, outlooks, now)
       }
     }
 
-    if known_ends is some(ends) {
-      end = ends.get(request.size - 1) else continue
-      if end < now + request.ticks { continue }
-    }
-
-    if first_gap(switches, request, reserved, needed_from, outlooks, now) is some(gang) {
-      placements.push(place(request, gang, edit outlooks, now))
-    } else {
-      known_ends = gap_ends(switches, needed_from, outlooks, now)
-    }
+    gang = finder.find(switches, request, reserved, needs.needed_from, outlooks, now) else continue
+    placements.push(place(request, gang, edit outlooks, now))
   }
 
   placements
@@ -364,6 +331,16 @@ spec fn are_gap_ends(
   }
 }
 
+spec fn GapFinder.misses_no_gap(
+  self,
+  switches: [Switch],
+  needed_from: [Tick],
+  outlooks: [Outlook],
+  now: Tick,
+) -> Bool {
+  if @known_ends is some(ends) { are_gap_ends(ends, switches, needed_from, outlooks, now) }
+}
+
 // Each machine is needed only for the reserved start, or that of a protection that stands and is
 // older than this job.
 spec fn come_from(
@@ -383,12 +360,6 @@ spec fn come_from(
           and protection.booking.start == start
           and protection.booking.machines.has(machine)
       }
-  }
-}
-
-spec fn covers(needed_from: [Tick], booking: Booking) -> Bool {
-  every machine in booking.machines {
-    machine < needed_from.size and needed_from[machine] <= booking.start
   }
 }
 

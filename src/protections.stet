@@ -1,14 +1,16 @@
 // The lost starts that jobs may yet get back. Hundreds can have nearly the same machines, so this
 // also keeps just what each adds to those before it, which is all that most rounds have to read.
-import ./booking { Booking, Outlook, Promise, note_start }
-import ./protocol { Tick }
+part needs
+
+import ./booking { Booking, Outlook, Placement, Promise, note_start }
+import ./protocol { JobId, Tick }
 
 pub type Protections {
   pub readonly machine_count: Size,
   pub readonly list: List<Promise> = [],  // oldest job first
 
   // Each one's booking, less the machines that one before it needs as soon or sooner.
-  pub readonly trimmed: List<Booking> = [],
+  trimmed: List<Booking> = [],
 }
   claim is_by_age(@list)
   claim @trimmed.size == @list.size and are_trimmed(@trimmed, @list, @machine_count)
@@ -64,7 +66,7 @@ fn trim_rest(edit trimmed: List<Booking>, list: [Promise], machine_count: Size) 
   for part in trimmed { note_start(edit needed_from, part) }
 
   while list.get(trimmed.size) is some(protection) {
-    invariant needed_from.size == machine_count and are_starts_of(needed_from, trimmed)
+    invariant needed_from.size == machine_count and is_set_by(needed_from, trimmed)
 
     start = protection.booking.start
     machines = protection.booking.machines.filter(machine => start < needed_from[machine])
@@ -99,7 +101,7 @@ pub spec fn are_trimmed(trimmed: [Booking], list: [Promise], machine_count: Int)
   }
 }
 
-spec fn are_starts_of(needed_from: [Tick], parts: [Booking]) -> Bool {
+spec fn is_set_by(needed_from: [Tick], parts: [Booking]) -> Bool {
   every machine, start in needed_from {
     start == Int.max_value()
       or any at in 0..parts.size { parts[at].machines.has(machine) and parts[at].start == start }

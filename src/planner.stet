@@ -8,7 +8,7 @@ import ./explanations { Facts, as_told, is_unbroken }
 import ./gaps {
   fill_gaps, is_ended_by, leaves_room, overrun_by_launches, spares, stands, was_on_offer,
 }
-import ./protections { Protections }
+import ./protections { Protections, is_in_force }
 import ./protocol { JobId, MachineId, Tick }
 import ./topology { Switch }
 
@@ -35,14 +35,16 @@ pub type Planner {
   pub readonly previous: List<Outlook> = [],  // how the last round left the machines
   passed_over: Set<JobId> = Set(),            // jobs that have been told that there's no room
 }
-  // A protection never stands once its job is reserved for that start or an earlier one.
-  claim every protection in @protections.list {
-    if @reservation is some(reservation) and reservation.job == protection.job {
-      protection.booking.start < reservation.booking.start
+  // No round leaves a protection whose job is reserved for that start or an earlier one.
+  claim every pub method {
+    every protection in @protections.list {
+      if @reservation is some(reservation) and reservation.job == protection.job {
+        protection.booking.start < reservation.booking.start
+      }
     }
   }
 
-  // So the loss of a reservation for want of room is never kept quiet as old news.
+  // The loss of a reservation for want of room is never kept quiet as old news.
   claim if @reservation is some(reservation) { not @passed_over.has(reservation.job) }
 
 pub fn Planner.new(switches: [Switch]) -> Planner {
@@ -156,15 +158,6 @@ pub fn Planner.plan(
   claim facts.bear_out_all(result, outlooks)
   claim @previous == outlooks
 
-  @protections.retain(
-    protection => protection.booking.start > now and is_queued(protection.job, queue)
-  )
-  prove every protection in old @protections.list {
-    if now < protection.booking.start and is_waiting(protection.job, queue) {
-      @protections.list.has(protection)
-    }
-  }
-
   var decisions = List<Decision>()
   if @reservation is some(reservation) and not is_queued(reservation.job, queue) {
     reason: Reason = if cancelled_at.has(reservation.job) { :cancelled } else { :ended }
@@ -249,6 +242,7 @@ pub fn Planner.plan(
     if next.start > now {
       younger = queue[place_in_line + 1..]
 
+      @end_protections(queue, decisions, outlooks, now)
       spec unfilled = outlooks
       fillers = fill_gaps(younger, next, @protections, @switches, edit outlooks, now)
       prove facts.bear_out_all(decisions, outlooks)
@@ -281,8 +275,6 @@ pub fn Planner.plan(
         @protections.list.has(promise) or @has_ended(promise, queue, placements(decisions), now)
       }
 
-      @protections.retain(protection => not fillers.any(placed => placed.job == protection.job))
-
       prove every gap: Placement {
         if request.job < gap.job and was_on_offer(gap, placements(decisions), old outlooks, now) {
           was_on_offer(gap, fillers, unfilled, now)
@@ -300,7 +292,6 @@ pub fn Planner.plan(
     }
 
     @reservation = none
-    @protections.retain(protection => protection.job != request.job)
     decisions.push(:launch(place(request, next.machines, edit outlooks, now)))
   }
 
@@ -310,24 +301,60 @@ pub fn Planner.plan(
     @protections.list.has(promise) or @has_ended(promise, queue, placements(decisions), now)
   }
 
-  @end_overrun_protections(outlooks)
+  @end_protections(queue, decisions, outlooks, now)
   @previous = outlooks
   decisions
 }
 
-// Only a job that a protection doesn't hold back can have overrun it.
-fn Planner.end_overrun_protections(edit self, outlooks: [Outlook]) {
-  claim every protection in @protections.list {
-    (old @protections.list).has(protection) and protection.booking.will_be_free(outlooks)
+// This is the only place where protections end. README.md lists the four ways, by these numbers.
+fn Planner.end_protections(
+  edit self,
+  queue: [Request],
+  decisions: [Decision],
+  outlooks: [Outlook],
+  now: Tick,
+) {
+  proved require is_oldest_first(queue)
+
+  claim every promise: Promise {
+    @protections.list.has(promise)
+      == ((old @protections.list).has(promise)
+        and now < promise.booking.start
+        and not @reserves_by(promise.job, promise.booking.start)
+        and is_waiting(promise.job, queue)
+        and is_in_force(promise, placements(decisions), outlooks))
   }
 
-  claim every protection in old @protections.list {
-    @protections.list.has(protection) or not protection.booking.will_be_free(outlooks)
+  if @protections.list.is_empty() { return }
+
+  launched = launched_jobs(decisions)
+  has_ended = @protections.list.map(protection => {
+    (job, start) = (protection.job, protection.booking.start)
+    has_come = start <= now  // 1
+
+    // 2
+    is_regained = @reservation is some(reservation)
+      and reservation.job == job
+      and reservation.booking.start <= start
+    has_left_queue = launched.has(job) or not is_queued(job, queue)  // 3
+    has_come or is_regained or has_left_queue
+  })
+
+  @protections.remove(has_ended)
+  @protections.remove_overrun(outlooks)  // 4
+}
+
+fn launched_jobs(decisions: [Decision]) -> Set<JobId> {
+  claim every job: JobId { result.has(job) == launches(decisions, job) }
+
+  var jobs = Set<JobId>()
+  for done, decision in decisions {
+    invariant every job: JobId { jobs.has(job) == launches(decisions[..done], job) }
+
+    if decision is :launch(placed) | :fill(placed, _) { jobs.add(placed.job) }
   }
 
-  if @protections.has_overrun(outlooks) {
-    @protections.retain(protection => not protection.booking.is_overrun(outlooks))
-  }
+  jobs
 }
 
 fn is_queued(job: JobId, queue: [Request]) -> Bool {
@@ -515,7 +542,7 @@ fn Planner.update_reservation(
   proved require current.machines.size == request.size and current.will_be_free(outlooks)
   proved require is_best(current, @switches, @previous)
 
-  // A move protects the start that it leaves, and ends only the protections that it gets back to.
+  // A move to a later start protects the one that it leaves.
   claim if result is some(next) {
     every promise in (old self).promised() {
       if now < promise.booking.start
@@ -587,9 +614,6 @@ fn Planner.record_change(edit self, job: JobId, after: Booking?, reason: Reason)
   before = @booking_of(job)
   if after is some(next) {
     @reservation = Promise { job, booking: next }
-    @protections.retain(
-      protection => protection.job != job or protection.booking.start < next.start
-    )
   } else if before is not none {
     @reservation = none
   }

@@ -28,20 +28,29 @@ pub fn Protections.add(edit self, take added: Promise) {
   trim_rest(edit @trimmed, @list, @machine_count)
 }
 
-pub fn Protections.retain(edit self, keep: fn(Promise) -> Bool) {
-  claim every protection in @list { (old @list).has(protection) and keep(protection) }
-  claim every protection in old @list { @list.has(protection) or not keep(protection) }
+// Takes a flag for each protection in `list`. If it took a closure, its claims would have to assume
+// that the closure returns.
+pub fn Protections.remove(edit self, has_ended: [Bool]) {
+  require has_ended.size == @list.size
+
+  claim every protection in @list {
+    any at, was in old @list { was == protection and not has_ended[at] }
+  }
+
+  claim every at, protection in old @list { @list.has(protection) or has_ended[at] }
 
   for at in reverse 0..@list.size {
-    invariant is_by_age(@list) and at <= @list.size
+    invariant is_by_age(@list) and at <= @list.size and @list[..at] == (old @list)[..at]
     invariant @trimmed.size <= @list.size and are_trimmed(@trimmed, @list, @machine_count)
-    invariant every place, protection in @list {
-      (old @list).has(protection) and (place < at or keep(protection))
+    invariant every protection in @list[at..] {
+      any place, was in old @list { was == protection and not has_ended[place] }
     }
 
-    invariant every protection in old @list { @list.has(protection) or not keep(protection) }
+    invariant every place, protection in old @list {
+      place < at or @list[at..].has(protection) or has_ended[place]
+    }
 
-    if keep(@list[at]) { continue }
+    if not has_ended[at] { continue }
     _ = @list.remove(at)
     @trimmed.truncate(at)
   }
@@ -49,7 +58,21 @@ pub fn Protections.retain(edit self, keep: fn(Promise) -> Bool) {
   if @trimmed.size < @list.size { trim_rest(edit @trimmed, @list, @machine_count) }
 }
 
-pub fn Protections.has_overrun(self, outlooks: [Outlook]) -> Bool {
+pub fn Protections.remove_overrun(edit self, outlooks: [Outlook]) {
+  claim every protection in @list {
+    (old @list).has(protection) and protection.booking.will_be_free(outlooks)
+  }
+
+  claim every protection in old @list {
+    @list.has(protection) or not protection.booking.will_be_free(outlooks)
+  }
+
+  if @has_overrun(outlooks) {
+    @remove(@list.map(protection => protection.booking.is_overrun(outlooks)))
+  }
+}
+
+fn Protections.has_overrun(self, outlooks: [Outlook]) -> Bool {
   require outlooks.size == @machine_count
 
   claim result == any protection in @list { not protection.booking.will_be_free(outlooks) }

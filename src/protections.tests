@@ -12,6 +12,6 @@ test "each protection is trimmed to just what it adds, as others come and go" {
   protections.add(protection(0, 30, [2, 3, 4]))
   expect protections.parts() == [[2, 3, 4], [0, 1, 2], []]
 
-  protections.retain(promise => promise.booking.start > 20)
+  protections.remove([false, true, false])
   expect protections.parts() == [[2, 3, 4], [1]]
 }

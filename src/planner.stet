@@ -66,23 +66,7 @@ pub fn Planner.plan(
   edit outlooks: [Outlook],
   now: Tick,
 ) -> List<Decision> {
-  spec facts = Facts {
-    queue,
-    cancelled: cancelled_at.keys(),
-    switches: old @switches,
-    previous: old @previous,
-    outlooks: old outlooks,
-  }
-
-  proved require is_oldest_first(queue)
-  proved require every request in queue { @suits(request) }
-  proved require every promise in @promised() {
-    now <= promise.booking.start and promise.booking.will_be_free(outlooks)
-  }
-
-  proved require if @reservation is some(reservation) {
-    is_best(reservation.booking, @switches, @previous)
-  }
+  proved require @is_ready_for(queue, outlooks, now)
 
   // Each promised start is still to come, and its machines will be free for it.
   claim @is_respected_by(result)
@@ -155,32 +139,76 @@ pub fn Planner.plan(
     and as_told(old @reservation, result) == @reservation
 
   // Each reason that they give is true.
-  claim facts.bear_out_all(result, outlooks)
+  claim (old self).facts(queue, cancelled_at, old outlooks).bear_out_all(result, outlooks)
   claim @previous == outlooks
 
-  var decisions = List<Decision>()
-  if @reservation is some(reservation) and not is_queued(reservation.job, queue) {
-    reason: Reason = if cancelled_at.has(reservation.job) { :cancelled } else { :ended }
-    decisions.push(@record_change(reservation.job, none, reason))
+  var decisions = @launch_in_turn(queue, cancelled_at, edit outlooks, now)
+  @end_protections(queue, decisions, outlooks, now)
+  prove every promise in (old self).promised() {
+    @protections.list.has(promise) or @has_ended(promise, queue, placements(decisions), now)
   }
 
+  spec unfilled = outlooks
+  fillers = @launch_in_gaps(queue, edit outlooks, now, edit decisions)
+  prove every protection in @protections.list {
+    protection.booking.will_be_free(outlooks)
+      or @has_ended(protection, queue, placements(decisions), now)
+  }
+
+  if not fillers.is_empty() { @end_protections(queue, decisions, outlooks, now) }
+  @previous = outlooks
+
+  proof overrun_by_launches(placements(decisions), old outlooks, outlooks, now)
+  prove every gap: Placement {
+    if @is_behind(gap.job) and was_on_offer(gap, placements(decisions), old outlooks, now) {
+      was_on_offer(gap, fillers, unfilled, now)
+    }
+  }
+
+  decisions
+}
+
+// Launches each job that's next in line, until one has to wait. That one gets the reservation.
+fn Planner.launch_in_turn(
+  edit self,
+  queue: [Request],
+  cancelled_at: Map<JobId, Tick>,
+  edit outlooks: [Outlook],
+  now: Tick,
+) -> List<Decision> {
+  spec facts = (old self).facts(queue, cancelled_at, old outlooks)
+
+  proved require @is_ready_for(queue, outlooks, now)
+
+  claim are_well_placed(placements(result), queue, @switches, old outlooks, outlooks, now)
+  claim every placed in placements(result) {
+    if @reservation is some(reservation) { placed.job < reservation.job }
+  }
+
+  claim facts.bear_out_all(result, outlooks)
+
+  // A promised start that hasn't ended is protected, and these jobs haven't overrun it.
+  claim every promise in (old self).promised() {
+    @protections.list.has(promise) or @has_ended(promise, queue, placements(result), now)
+  }
+
+  claim every promise in (old self).promised() {
+    promise.booking.will_be_free(outlooks) or @has_ended(promise, queue, placements(result), now)
+  } by {
+    overrun_by_launches(placements(result), old outlooks, outlooks, now)
+  }
+
+  var decisions = @withdraw_if_ended(queue, cancelled_at)
   room = most_live(@switches, outlooks)
   for place_in_line, request in queue {
     invariant every decision in decisions { decision is not :fill(_, _) }
-    invariant every placed in placements(decisions) { placed.serves(queue, @switches, now) }
-    invariant every placed in placements(decisions) {
-      placed.takes_idle(old outlooks, outlooks, now)
-    }
-
-    invariant accounts_for(placements(decisions), old outlooks, outlooks)
+    invariant are_well_placed(placements(decisions), queue, @switches, old outlooks, outlooks, now)
     invariant is_unbroken(old @reservation, decisions, now)
     invariant as_told(old @reservation, decisions) == @reservation
     invariant every decision in decisions {
       if decision is :change(change) { change.reason is not :oldest(_) and facts.bear_out(change) }
     }
 
-    invariant only_idle_taken(old outlooks, outlooks, now)
-    invariant are_oldest_first(placements(decisions))
     invariant if place_in_line < queue.size {
       every placed in placements(decisions) { placed.job < queue[place_in_line].job }
     }
@@ -206,13 +234,7 @@ pub fn Planner.plan(
       any waiting in queue[place_in_line..] { waiting.job == reservation.job }
     }
 
-    invariant every protection in @protections.list {
-      (old self).promised().has(protection)
-        and now < protection.booking.start
-        and is_waiting(protection.job, queue)
-        and not launches(decisions, protection.job)
-    }
-
+    invariant every protection in @protections.list { (old self).promised().has(protection) }
     invariant every promise in (old self).promised() {
       if now < promise.booking.start and is_waiting(promise.job, queue) {
         @protections.list.has(promise)
@@ -239,71 +261,68 @@ pub fn Planner.plan(
 
     if @passed_over.has(request.job) and request.size > room { continue }
     next = @find_start(request, outlooks, now, edit decisions) else continue
-    if next.start > now {
-      younger = queue[place_in_line + 1..]
-
-      @end_protections(queue, decisions, outlooks, now)
-      spec unfilled = outlooks
-      fillers = fill_gaps(younger, next, @protections, @switches, edit outlooks, now)
-      prove facts.bear_out_all(decisions, outlooks)
-      spec in_turn = placements(decisions)
-      for done, placed in fillers {
-        invariant placements(decisions) == in_turn + fillers[..done]
-        invariant is_unbroken(old @reservation, decisions, now)
-        invariant as_told(old @reservation, decisions) == @reservation
-        invariant every decision in decisions {
-          if decision is :fill(filler, _) { fillers.has(filler) }
-        }
-
-        _ = @passed_over.swap_remove(placed.job)
-        decisions.push(:fill(placed, Turn { job: request.job, start: next.start }))
-      }
-
-      // A protection that's now overrun was ended by a job that it doesn't hold back.
-      proof endings_add_up(
-        self,
-        queue,
-        in_turn,
-        fillers,
-        placements(decisions),
-        unfilled,
-        outlooks,
-        now,
-      )
-
-      prove every promise in (old self).promised() {
-        @protections.list.has(promise) or @has_ended(promise, queue, placements(decisions), now)
-      }
-
-      prove every gap: Placement {
-        if request.job < gap.job and was_on_offer(gap, placements(decisions), old outlooks, now) {
-          was_on_offer(gap, fillers, unfilled, now)
-        }
-      }
-
-      prove every gap: Placement {
-        if gap.serves(queue, @switches, now) and request.job < gap.job {
-          gap.serves(younger, @switches, now)
-        }
-      }
-
-      prove every placed in fillers { launches(decisions, placed.job) }
-      break
-    }
+    if next.start > now { break }
 
     @reservation = none
     decisions.push(:launch(place(request, next.machines, edit outlooks, now)))
   }
 
-  proof overrun_by_launches(placements(decisions), old outlooks, outlooks, now)
+  decisions
+}
 
-  prove every promise in (old self).promised() {
-    @protections.list.has(promise) or @has_ended(promise, queue, placements(decisions), now)
+// Launches each job behind the reservation that fits in a gap, and returns those.
+fn Planner.launch_in_gaps(
+  edit self,
+  queue: [Request],
+  edit outlooks: [Outlook],
+  now: Tick,
+  edit decisions: List<Decision>,
+) -> List<Placement> {
+  proved require is_oldest_first(queue)
+
+  // It adds just these launches to the decisions.
+  claim @adds_fillers(result, old decisions, decisions, now)
+  claim every placed in result { @is_behind(placed.job) }
+  claim are_well_placed(result, queue, @switches, old outlooks, outlooks, now)
+
+  // They leave room for the reservation, and for each protection that they don't end.
+  claim if @reservation is some(reservation) and reservation.booking.will_be_free(old outlooks) {
+    reservation.booking.will_be_free(outlooks)
   }
 
-  @end_protections(queue, decisions, outlooks, now)
-  @previous = outlooks
-  decisions
+  claim every protection in @protections.list {
+    if stands(protection, result, old outlooks) { protection.booking.will_be_free(outlooks) }
+  }
+
+  // Nothing else keeps a job out of a gap.
+  claim every gap: Placement {
+    if @reservation is some(reservation)
+        and reservation.job < gap.job
+        and gap.serves(queue, @switches, now)
+        and was_on_offer(gap, result, old outlooks, now)
+        and leaves_room(gap, reservation.booking)
+        and spares(gap, @protections.list, result, old outlooks) {
+      launches(decisions, gap.job)
+    }
+  }
+
+  reservation = @reservation else return []
+  younger = queue[queue.partition_point(request => request.job <= reservation.job)..]
+  prove every gap: Placement {
+    if gap.serves(queue, @switches, now) and reservation.job < gap.job {
+      gap.serves(younger, @switches, now)
+    }
+  }
+
+  fillers = fill_gaps(younger, reservation.booking, @protections, @switches, edit outlooks, now)
+  for done, placed in fillers {
+    invariant @adds_fillers(fillers[..done], old decisions, decisions, now)
+
+    _ = @passed_over.swap_remove(placed.job)
+    decisions.push(:fill(placed, Turn { job: reservation.job, start: reservation.booking.start }))
+  }
+
+  fillers
 }
 
 // This is the only place where protections end. README.md lists the four ways, by these numbers.
@@ -389,6 +408,19 @@ fn most_live(switches: [Switch], outlooks: [Outlook]) -> Int {
 
   switches.map(switch => outlooks[switch.first..switch.end].count(each => each.is_live)).max()
     else 0
+}
+
+// A job that has left the queue gives up its reservation.
+fn Planner.withdraw_if_ended(
+  edit self,
+  queue: [Request],
+  cancelled_at: Map<JobId, Tick>,
+) -> List<Decision> {
+  proved require is_oldest_first(queue)
+
+  job = @reservation?.job else return []
+  if is_queued(job, queue) { return [] }
+  [@record_change(job, none, if cancelled_at.has(job) { :cancelled } else { :ended })]
 }
 
 // Finds a start for the job that's next in line, and brings the reservation up to date with it.
@@ -623,6 +655,66 @@ fn Planner.record_change(edit self, job: JobId, after: Booking?, reason: Reason)
 
 // The rest of this file is the terms that claims use, and lemmas.
 
+// What a round relies on, of the queue and of how the last round left the promises.
+spec fn Planner.is_ready_for(self, queue: [Request], outlooks: [Outlook], now: Tick) -> Bool {
+  is_oldest_first(queue)
+    and (every request in queue { @suits(request) })
+    and (every promise in @promised() {
+      now <= promise.booking.start and promise.booking.will_be_free(outlooks)
+    })
+    and if @reservation is some(reservation) { is_best(reservation.booking, @switches, @previous) }
+}
+
+spec fn Planner.facts(
+  self,
+  queue: [Request],
+  cancelled_at: Map<JobId, Tick>,
+  outlooks: [Outlook],
+) -> Facts {
+  Facts {
+    queue,
+    cancelled: cancelled_at.keys(),
+    switches: @switches,
+    previous: @previous,
+    outlooks,
+  }
+}
+
+spec fn Planner.adds_fillers(
+  self,
+  fillers: [Placement],
+  before: [Decision],
+  after: [Decision],
+  now: Tick,
+) -> Bool {
+  placements(after) == placements(before) + fillers
+    and (every decision in after {
+      before.has(decision) or (decision is :fill(filler, _) and fillers.has(filler))
+    })
+    and every first: Promise? {
+      if is_unbroken(first, before, now) and as_told(first, before) == @reservation {
+        is_unbroken(first, after, now) and as_told(first, after) == @reservation
+      }
+    }
+}
+
+// Each of these jobs gets a whole gang of idle machines, and just one, and no other machine
+// changes.
+spec fn are_well_placed(
+  launched: [Placement],
+  queue: [Request],
+  switches: [Switch],
+  before: [Outlook],
+  after: [Outlook],
+  now: Tick,
+) -> Bool {
+  (every placed in launched { placed.serves(queue, switches, now) })
+    and (every placed in launched { placed.takes_idle(before, after, now) })
+    and only_idle_taken(before, after, now)
+    and accounts_for(launched, before, after)
+    and are_oldest_first(launched)
+}
+
 // No gap filler holds a machine past a reserved or a protected start that needs it.
 spec fn Planner.is_respected_by(self, decisions: [Decision]) -> Bool {
   every decision in decisions {
@@ -738,35 +830,4 @@ pub proof fn next_placement(decisions: [Decision], at: Int) {
     == if decisions[at] is :change(_) { count } else { count + 1 }
 
   if at < decisions.size - 1 { next_placement(decisions[..decisions.size - 1], at) }
-}
-
-// What ended a protection before or during gap filling has ended it in the round as a whole.
-proof fn endings_add_up(
-  planner: Planner,
-  queue: [Request],
-  in_turn: [Placement],
-  fillers: [Placement],
-  both: [Placement],
-  unfilled: [Outlook],
-  filled: [Outlook],
-  now: Tick,
-) {
-  require both == in_turn + fillers
-  require every protection in planner.protections.list {
-    protection.booking.will_be_free(unfilled) or planner.has_ended(protection, queue, in_turn, now)
-  }
-
-  require every protection in planner.protections.list {
-    if stands(protection, fillers, unfilled) { protection.booking.will_be_free(filled) }
-  }
-
-  claim every protection in planner.protections.list {
-    protection.booking.will_be_free(filled) or planner.has_ended(protection, queue, both, now)
-  }
-
-  claim every protection: Promise {
-    if planner.has_ended(protection, queue, in_turn, now) or is_ended_by(protection, fillers) {
-      planner.has_ended(protection, queue, both, now)
-    }
-  }
 }

@@ -20,7 +20,7 @@ table Side  | change: Int {
 data Edge { at: Tick, side: Side, fault: Size }
 
 pub type Faults {
-  all: List<Fault>,
+  all: [Fault],
   edges: List<Edge>,  // those still to come, with the next one last
   pub readonly hosts: List<Host>,
 }

@@ -11,7 +11,12 @@ import ./topology { Switch }
 // that those rule out needs no search.
 data GapFinder { known_ends: List<Tick>? = none }
 
-// Gives the same answer as `first_gap`.
+fn GapFinder.rules_out(self, request: Request, now: Tick) -> Bool {
+  ends = @known_ends else return false
+  end = ends.get(request.size - 1) else return true
+  end < now + request.ticks
+}
+
 fn GapFinder.find(
   edit self,
   switches: [Switch],
@@ -21,11 +26,6 @@ fn GapFinder.find(
   outlooks: [Outlook],
   now: Tick,
 ) -> List<MachineId>? {
-  if @known_ends is some(ends) {
-    end = try ends.get(request.size - 1)
-    if end < now + request.ticks { return none }
-  }
-
   gang = first_gap(switches, request, reserved, needed_from, outlooks, now)
   if gang is none { @known_ends = gap_ends(switches, needed_from, outlooks, now) }
   gang
@@ -276,6 +276,16 @@ pub fn fill_gaps(
       }
     }
 
+    prove every gap: Placement {
+      if gap.job == request.job
+          and was_on_offer(gap, placements, old outlooks, now)
+          and leaves_room(gap, reserved)
+          and spares(gap, protections.list, placements, old outlooks) {
+        fits(gap, needs.needed_from, outlooks, now)
+      }
+    }
+
+    if finder.rules_out(request, now) { continue }
     needs.advance_to(request.job, protections, placements, outlooks)
     prove come_from(
       needs.needed_from,

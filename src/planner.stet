@@ -334,6 +334,9 @@ fn Planner.end_protections(
   now: Tick,
 ) {
   proved require is_oldest_first(queue)
+  proved require if placements(decisions).is_empty() {
+    every protection in @protections.list { protection.booking.will_be_free(outlooks) }
+  }
 
   claim every promise: Promise {
     @protections.list.has(promise)
@@ -360,11 +363,12 @@ fn Planner.end_protections(
   })
 
   @protections.remove(has_ended)
-  @protections.remove_overrun(outlooks)  // 4
+  if not launched.is_empty() { @protections.remove_overrun(outlooks) }  // 4
 }
 
 fn launched_jobs(decisions: [Decision]) -> Set<JobId> {
   claim every job: JobId { result.has(job) == launches(decisions, job) }
+  claim result.is_empty() == placements(decisions).is_empty()
 
   var jobs = Set<JobId>()
   for done, decision in decisions {

@@ -39,7 +39,7 @@ pub fn Faults.condition(self, machine: MachineId) -> Condition { @hosts[machine]
 
 pub fn Faults.is_up(self, machine: MachineId) -> Bool { @condition(machine) == :up }
 
-// A cut stops messages even while its machine is down, but a crash alone doesn't.
+// Whether no cut is in force. A crash alone doesn't stop the messages that are on their way.
 pub fn Faults.is_connected(self, machine: MachineId) -> Bool { @hosts[machine].cuts == 0 }
 
 pub fn Faults.is_due(self, now: Tick) -> Bool { @edges.last()?.at == now }

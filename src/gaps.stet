@@ -1,6 +1,6 @@
 // Slips younger jobs in around the reservation, and the protected starts of older jobs.
 import ./booking {
-  Booking, Outlook, Placement, Request, Promise, accounts_for, are_oldest_first, fits_among,
+  Booking, Outlook, Placement, Promise, Request, accounts_for, are_oldest_first, fits_among,
   free_by, is_gang, is_gang_in, is_oldest_first, only_idle_taken, place,
 }
 import ./protections { Needs, Protections, covers, is_in_force }

@@ -61,6 +61,9 @@ pub fn Planner.is_due(self, now: Tick) -> Bool {
 
 // Plans one round, for a queue that has the oldest job first. Call it whenever the queue or a
 // machine's outlook changes, and at each tick when it `is_due`.
+//
+// A round launches jobs in turn, and then in gaps. Either step can end protections, and one that
+// the first has ended mustn't hold back the second.
 pub fn Planner.plan(
   edit self,
   queue: [Request],
@@ -354,18 +357,20 @@ fn Planner.end_protections(
   launched = launched_jobs(decisions)
   has_ended = @protections.list.map(protection => {
     (job, start) = (protection.job, protection.booking.start)
-    has_come = start <= now  // 1
-
-    // 2
-    is_regained = @reservation is some(reservation)
-      and reservation.job == job
-      and reservation.booking.start <= start
-    has_left_queue = launched.has(job) or not is_queued(job, queue)  // 3
+    has_come = start <= now                                          // ending 1
+    is_regained = @has_regained(job, start)                          // ending 2
+    has_left_queue = launched.has(job) or not is_queued(job, queue)  // ending 3
     has_come or is_regained or has_left_queue
   })
 
   @protections.remove(has_ended)
-  if not launched.is_empty() { @protections.remove_overrun(outlooks) }  // 4
+  if not launched.is_empty() { @protections.remove_overrun(outlooks) }  // ending 4
+}
+
+fn Planner.has_regained(self, job: JobId, start: Tick) -> Bool {
+  @reservation is some(reservation)
+    and reservation.job == job
+    and reservation.booking.start <= start
 }
 
 fn launched_jobs(decisions: [Decision]) -> Set<JobId> {

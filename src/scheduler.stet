@@ -1,6 +1,6 @@
 // The rules that the scheduler follows. It knows of the machines only what their reports tell it.
 import ./booking {
-  Booking, GangSize, Outlook, Placement, Request, Promise, are_oldest_first, has_room, is_gang_in,
+  Booking, GangSize, Outlook, Placement, Promise, Request, are_oldest_first, has_room, is_gang_in,
   is_oldest_first, liveness,
 }
 import ./gaps { leaves_room }

@@ -191,7 +191,7 @@ fn Simulation.run_machines(edit self) {
   }
 
   is_heartbeat = @world.now % repeat_interval(@scenario.timeout) == 0
-  for id in 0..@faults.hosts.size {
+  for id in 0..@world.machines.size {
     @world.watch_deadline(id)
     if is_heartbeat and @faults.is_up(id) { @send_report(id) }
   }

@@ -82,6 +82,10 @@ pub fn StopRules.ending(
 }
 
 fn StopRules.is_stuck(edit self, world: World, faults: Faults, reports: Network<Report>) -> Bool {
+  claim if result {
+    any job in world.scheduler.jobs { not job.has_ended }
+  }
+
   scheduler = world.scheduler
   if world.now < @stuck_from or scheduler.queue.is_empty() { return false }
 

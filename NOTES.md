@@ -32,10 +32,9 @@ These are the ones that neither SPEC.md nor README.md gives.
 - Jobs submitted together go in the order written.
 - A reserved start is when *prepare* is sent. Computing begins a few messages later.
 - A reservation moves later only when one of its machines goes silent.
-- If no switch has enough working machines for the reserved job, its reservation is at risk, and is kept
-  until its start in case they come back. Until then, a younger job can launch only as a gap filler, even
-  at a protected start of its own. After that, younger jobs go ahead until the job has room. A job whose
-  launch has just failed has used its reservation, so if it has no room, they go ahead at once.
+- While a reservation is at risk, a younger job can launch only as a gap filler, even at a protected start
+  of its own. Once its start has come, younger jobs go ahead until its job has room. A job whose launch has
+  just failed has used its reservation, so if it has no room, they go ahead at once.
 - An older job is back in line when its launch fails, and also when it has room again.
 - A move's explanation names the old machines that are silent, and the new ones that have just come
   free or come back. A reservation at risk gets no line of its own if its machines simply come back.

@@ -1,6 +1,8 @@
 // These tests run the real main on a simulated machine.
 import server/scenarios { CommandResult, run_command }
 
+const readme: Str = embed "../README.md"
+const first_run: Str = embed "../examples/first.txt"
 const repair: Str = embed "../examples/repair.txt"
 const repair_output: Str = embed "../test/repair.out"
 const storm: Str = embed "../examples/storm.txt"
@@ -37,6 +39,15 @@ test "each scenario in test/cases prints its .out file" with scenarios {
   with_tool(() => {
     expect run_command(case_setting(input, "options"), input: input)
       == CommandResult { exit_code, stdout: case_file("{name}.out") }
+  })
+}
+
+fn readme_shows(block: Str) -> Bool { readme.replace("\n    ", "\n").contains("\n\n{block}\n") }
+
+test "the first run is as README.md shows" with scenarios {
+  with_tool(() => {
+    outcome = run_command("", input: first_run)
+    expect outcome.exit_code == 0 and readme_shows(first_run) and readme_shows(outcome.stdout)
   })
 }
 

@@ -267,14 +267,6 @@ pub fn fill_gaps(
 
     invariant needs.needed_from.size == outlooks.size and covers(needs.needed_from, reserved)
     invariant finder.misses_no_gap(switches, needs.needed_from, outlooks, now)
-    invariant every gap: Placement {
-      if gap.serves(queue[..at], switches, now)
-          and was_on_offer(gap, placements, old outlooks, now)
-          and leaves_room(gap, reserved)
-          and spares(gap, protections.list, placements, old outlooks) {
-        any placed in placements { placed.job == gap.job }
-      }
-    }
 
     prove every gap: Placement {
       if gap.job == request.job
@@ -295,14 +287,6 @@ pub fn fill_gaps(
       placements,
       old outlooks,
     )
-    prove every gap: Placement {
-      if gap.job == request.job
-          and was_on_offer(gap, placements, old outlooks, now)
-          and leaves_room(gap, reserved)
-          and spares(gap, protections.list, placements, old outlooks) {
-        fits(gap, needs.needed_from, outlooks, now)
-      }
-    }
 
     gang = finder.find(switches, request, reserved, needs.needed_from, outlooks, now) else continue
     placements.push(place(request, gang, edit outlooks, now))

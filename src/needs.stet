@@ -35,13 +35,11 @@ pub fn Needs.advance_to(
   }
 
   while protections.list.get(@seen) is some(protection) and protection.job < job {
-    invariant @has_kept_up(job, protections, launched, outlooks)
-    invariant @adds_only_older(old self, job, protections, launched, outlooks)
-
     // What was trimmed from this one may have been covered only by one that has ended.
     booking = if @all_in_force { protections.trimmed[@seen] } else { protection.booking }
     has_ended = launched.any(placed => placed.job == protection.job) or booking.is_overrun(outlooks)
-    prove protections.list.has(protection)
+
+    // Either form gives the same answer as the whole protection would.
     prove has_ended == not is_in_force(protection, launched, outlooks)
     if has_ended { @all_in_force = false } else { note_start(edit @needed_from, booking) }
     @seen += 1

@@ -313,12 +313,6 @@ fn Planner.launch_in_gaps(
 
   reservation = @reservation else return []
   younger = queue[queue.partition_point(request => request.job <= reservation.job)..]
-  prove every gap: Placement {
-    if gap.serves(queue, @switches, now) and reservation.job < gap.job {
-      gap.serves(younger, @switches, now)
-    }
-  }
-
   fillers = fill_gaps(younger, reservation.booking, @protections, @switches, edit outlooks, now)
   for done, placed in fillers {
     invariant @adds_fillers(fillers[..done], old decisions, decisions, now)

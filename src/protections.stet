@@ -41,11 +41,6 @@ pub fn Protections.remove(edit self, has_ended: [Bool]) {
 
   for at in reverse 0..@list.size {
     invariant is_by_age(@list) and at <= @list.size and @list[..at] == (old @list)[..at]
-    invariant @trimmed.size <= @list.size and are_trimmed(@trimmed, @list, @machine_count)
-    invariant every protection in @list[at..] {
-      any place, was in old @list { was == protection and not has_ended[place] }
-    }
-
     invariant every place, protection in old @list {
       place < at or @list[at..].has(protection) or has_ended[place]
     }

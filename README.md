@@ -326,8 +326,8 @@ and sums that the compiler can't prove safe. The proofs don't rule out a stop at
   jobs are right.
 
 src/whole_runs.tests plays random scenarios, with and without checkpoints and cancels, and src/audit.tests
-checks the rules in NOTES.md at each tick. It goes by the printed log, which src/transcript.tests reads back, and by
-what each machine really did.
+checks the rules in NOTES.md at each tick. It goes by the printed log, which src/transcript.tests reads
+back, and by what each machine really did.
 
 ## Changing the program
 | To change | Look in src/ at |

@@ -40,6 +40,7 @@ pub fn Needs.advance_to(
     has_ended = launched.any(placed => placed.job == protection.job) or booking.is_overrun(outlooks)
 
     // Either form gives the same answer as the whole protection would.
+    prove protections.list.has(protection)
     prove has_ended == not is_in_force(protection, launched, outlooks)
     if has_ended { @all_in_force = false } else { note_start(edit @needed_from, booking) }
     @seen += 1

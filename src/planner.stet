@@ -149,19 +149,24 @@ pub fn Planner.plan(
 
   var decisions = @launch_in_turn(queue, cancelled_at, edit outlooks, now)
   @end_protections(queue, decisions, outlooks, now)
+  spec (halfway, in_turn, unfilled) = (self, placements(decisions), outlooks)
+  fillers = @launch_in_gaps(queue, edit outlooks, now, edit decisions)
+  if not fillers.is_empty() { @end_protections(queue, decisions, outlooks, now) }
+  @previous = outlooks
+
+  // The rest is proof, which joins what the two halves of the round claim.
   prove every promise in (old self).promised() {
-    @protections.list.has(promise) or @has_ended(promise, queue, placements(decisions), now)
+    halfway.protections.list.has(promise) or halfway.has_ended(promise, queue, in_turn, now)
   }
 
-  spec unfilled = outlooks
-  fillers = @launch_in_gaps(queue, edit outlooks, now, edit decisions)
-  prove every protection in @protections.list {
+  prove every protection in halfway.protections.list {
     protection.booking.will_be_free(outlooks)
       or @has_ended(protection, queue, placements(decisions), now)
   }
 
-  if not fillers.is_empty() { @end_protections(queue, decisions, outlooks, now) }
-  @previous = outlooks
+  prove every placed in fillers {
+    every promise in @promised() { leaves_room(placed, promise.booking) }
+  }
 
   proof overrun_by_launches(placements(decisions), old outlooks, outlooks, now)
   prove every gap: Placement {
